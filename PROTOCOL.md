@@ -47,8 +47,8 @@ The first four always get OK, which for them says nothing about earlier accesses
 ## Accesses
 An access is at the address register, which has to be a multiple of its width. Its value is in the
 word's low bytes, little-endian. If it succeeds, the register moves on by the width, but **wraps**
-to the start of its block in place of crossing into the next. If any of its bytes can't be accessed,
-it does nothing, and the register stays.
+to the start of its block in place of crossing into the next. It fails unless one device accepts
+all of its bytes. Then it does nothing, and the register stays.
 
 | Flag | Bit | Set when |
 |-|-|-|

@@ -1,0 +1,99 @@
+// The simulated board's devices, as the chip's memory bus sees them.
+
+// A FIFO is a register with side effects. At any of its addresses, a write adds a value to its
+// queue, and a read removes the oldest one, or gives 0 if there's none.
+pub type DeviceKind = ram | rom | fifo
+
+pub data Device {
+  name: Text,
+  kind: DeviceKind,
+  start: u32,
+  size: u32,
+  latency: Duration = 0s,  // How long each access takes.
+} where Int(start) + size <= 1 << 32
+
+// One load or store. A load has no value.
+pub data BusAccess { address: u32, width: Int, value: u32? = none } where width is 1 | 2 | 4
+
+type Slot { device: Device, memory: List<u8>, queue: Deque<u32> = Deque() }
+
+pub type Bus { slots: List<Slot> = [] }
+
+pub fn Bus.add(edit self, take device: Device) {
+  require @slots.all(slot => not overlap(slot.device, device))
+
+  memory = List.filled(if device.kind == :fifo { 0 } else { device.size }, u8(0))
+  @slots.push(Slot { device, memory })
+}
+
+fn overlap(a: Device, b: Device) -> Bool {
+  max(a.start, b.start) < min(Int(a.start) + a.size, Int(b.start) + b.size)
+}
+
+// Returns the position of the device that holds all of these bytes.
+fn Bus.find(self, address: u32, size: Size) -> Int? {
+  @slots.find_where(slot => {
+    slot.device.start <= address
+      and Int(address) + size <= Int(slot.device.start) + slot.device.size
+  })
+}
+
+pub fn Bus.latency(self, access: BusAccess) -> Duration {
+  at = @find(access.address, access.width) else return 0s
+  @slots[at].device.latency
+}
+
+// Returns the value that was loaded or stored, or none for a bus fault.
+pub fn Bus.perform(edit self, access: BusAccess) -> u32? {
+  if Int(access.address) % access.width != 0 { return none }
+  at = try @find(access.address, access.width)
+  edit slot = @slots[at]
+  offset = Int(access.address) - slot.device.start
+  mask = u32((1 << (8 * access.width)) - 1)
+
+  match (slot.device.kind, access.value) {
+    (:fifo, none) => (slot.queue.pop_front() else 0) & mask
+    (:fifo, some(value)) => {
+      slot.queue.push_back(value & mask)
+      value
+    }
+    (:ram | :rom, none) => u32(slot.memory[offset..offset + access.width].load_le64_padded())
+    (:ram, some(value)) => {
+      slot.memory[offset..offset + access.width].copy_from(value.le_bytes()[..access.width])
+      value
+    }
+    (:rom, some(_)) => none
+  }
+}
+
+// Returns the slot and the offset of bytes that have to be in one RAM or ROM.
+fn Bus.find_memory(self, address: u32, size: Size) -> (Int, Int) {
+  at = @find(address, size) else panic("no one device holds these bytes")
+  if @slots[at].device.kind == :fifo { panic("a FIFO has no memory") }
+  (at, Int(address) - @slots[at].device.start)
+}
+
+pub fn Bus.peek(self, address: u32, size: Size) -> List<u8> {
+  (at, offset) = @find_memory(address, size)
+  copy @slots[at].memory[offset..offset + size]
+}
+
+pub fn Bus.poke(edit self, address: u32, bytes: [u8]) {
+  (at, offset) = @find_memory(address, bytes.size)
+  @slots[at].memory[offset..offset + bytes.size].copy_from(bytes)
+}
+
+fn Bus.find_fifo(self, address: u32) -> Int {
+  at = @find(address, 1) else panic("no device is at this address")
+  if @slots[at].device.kind != :fifo { panic("this device isn't a FIFO") }
+  at
+}
+
+pub fn Bus.queued(self, address: u32) -> List<u32> {
+  @slots[@find_fifo(address)].queue.map(value => value)
+}
+
+pub fn Bus.enqueue(edit self, address: u32, values: [u32]) {
+  at = @find_fifo(address)
+  for value in values { @slots[at].queue.push_back(value) }
+}

@@ -1,0 +1,39 @@
+fn small_bus() -> Bus {
+  var bus = Bus {}
+  bus.add(Device { name: "rom", kind: :rom, start: 0, size: 8 })
+  bus.add(Device { name: "ram", kind: :ram, start: 0x100, size: 10, latency: 3us })
+  bus.add(Device { name: "fifo", kind: :fifo, start: 0x200, size: 4 })
+  bus
+}
+
+test "a store changes only its own bytes, lowest first" {
+  var bus = small_bus()
+  _ = bus.perform(BusAccess { address: 0x102, width: 2, value: 0xaabb_ccdd })
+  expect bus.peek(0x100, 6) == [0, 0, 0xdd, 0xcc, 0, 0]
+  expect bus.perform(BusAccess { address: 0x100, width: 4 }) == 0xccdd_0000
+  expect bus.latency(BusAccess { address: 0x100, width: 4 }) == 3us
+}
+
+test "an access faults if it's unaligned, outside a device, or a store to ROM" {
+  var bus = small_bus()
+  bus.poke(0, [7])
+  access = each(
+    BusAccess { address: 0x101, width: 2, value: 1 },
+    BusAccess { address: 0x108, width: 4, value: 1 },
+    BusAccess { address: 0x300, width: 1 },
+    BusAccess { address: 0, width: 1, value: 1 },
+  )
+
+  expect bus.perform(access) is none
+  expect bus.peek(0x100, 10) == [0; 10] and bus.peek(0, 1) == [7]
+}
+
+test "a FIFO gives each value once" {
+  var bus = small_bus()
+  bus.enqueue(0x200, [5])
+  _ = bus.perform(BusAccess { address: 0x200, width: 1, value: 0x106 })
+  expect bus.queued(0x200) == [5, 6]
+
+  load = BusAccess { address: 0x200, width: 4 }
+  for value in [5, 6, 0] { expect bus.perform(load) == u32(value) }
+}
