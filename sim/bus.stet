@@ -17,7 +17,9 @@ pub data BusAccess { address: u32, width: Int, value: u32? = none } where width 
 
 type Slot { device: Device, memory: List<u8>, queue: Deque<u32> = Deque() }
 
-pub type Bus { slots: List<Slot> = [] }
+pub type Bus { slots: List<Slot> }
+
+pub fn Bus.new() -> Bus { Bus { slots: [] } }
 
 pub fn Bus.add(edit self, take device: Device) {
   require @slots.all(slot => not overlap(slot.device, device))

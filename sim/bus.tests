@@ -1,5 +1,5 @@
 fn small_bus() -> Bus {
-  var bus = Bus {}
+  var bus = Bus.new()
   bus.add(Device { name: "rom", kind: :rom, start: 0, size: 8 })
   bus.add(Device { name: "ram", kind: :ram, start: 0x100, size: 10, latency: 3us })
   bus.add(Device { name: "fifo", kind: :fifo, start: 0x200, size: 4 })
