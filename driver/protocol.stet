@@ -1,18 +1,20 @@
 // The bit patterns of PROTOCOL.md.
 
-pub table Command | bits: u8 {
-  identify        | 0x2d
-  locate_table    | 0x1e
-  status          | 0x4b
-  clear           | 0x87
-  set_address     | 0x78
-  fetch           | 0xb4
-  read8           | 0xe1
-  read16          | 0xd2
-  read32          | 0x33
-  write8          | 0x55
-  write16         | 0x66
-  write32         | 0x99
+pub type Sender = chip | probe | nobody
+
+pub table Command | bits: u8 | word_from: Sender {
+  identify        | 0x2d     | :chip
+  locate_table    | 0x1e     | :chip
+  status          | 0x4b     | :chip
+  clear           | 0x87     | :nobody
+  set_address     | 0x78     | :probe
+  fetch           | 0xb4     | :chip
+  read8           | 0xe1     | :chip
+  read16          | 0xd2     | :chip
+  read32          | 0x33     | :chip
+  write8          | 0x55     | :probe
+  write16         | 0x66     | :probe
+  write32         | 0x99     | :probe
 }
 
 pub table Answer | bits: u8 {

@@ -1,0 +1,71 @@
+// A simulated board. It provides Pins, and sees only the levels on them and the time that passes.
+
+pub module
+
+import ./pins { Pins }
+import ./sim/bus
+import ./sim/chip { Chip }
+import ./sim/serial { Serial }
+
+pub type BlockSize = chip.BlockSize
+pub type BusAccess = bus.BusAccess
+pub type Device = bus.Device
+pub type DeviceKind = bus.DeviceKind
+
+pub type Board {
+  target: Chip,
+  serial: Serial = Serial.asleep(),
+  is_clock_high: Bool = false,
+  probe_output: Bool? = none,
+  pub readonly pulses: Int = 0,
+  pub readonly clashes: Int = 0,  // Pulses in which both sides drove the data pin.
+}
+
+// Automatic addressing wraps at each multiple of the block size. Devices mustn't overlap.
+pub fn Board.new(devices: [Device], block_size: BlockSize = 1024, part_number: u16 = 1) -> Board {
+  var target = Chip.new(part_number, block_size)
+  for device in devices { target.bus.add(device) }
+  Board { target }
+}
+
+// Reads memory behind the probe's back. The bytes have to be in one RAM or ROM.
+pub fn Board.peek(self, address: u32, size: Size) -> List<u8> { @target.bus.peek(address, size) }
+
+// Writes memory behind the probe's back. The bytes have to be in one RAM or ROM.
+pub fn Board.poke(edit self, address: u32, bytes: [u8]) { @target.bus.poke(address, bytes) }
+
+// The values in the FIFO at this address, oldest first.
+pub fn Board.queued(self, address: u32) -> List<u32> { @target.bus.queued(address) }
+
+pub fn Board.enqueue(edit self, address: u32, values: [u32]) {
+  @target.bus.enqueue(address, values)
+}
+
+// Starts a new log of the accesses that succeed.
+pub fn Board.start_log(edit self) { @target.log = [] }
+
+pub fn Board.log(self) -> List<BusAccess> { @target.log else panic("the log wasn't started") }
+
+// The simulated time, which passes only when the probe pauses.
+pub fn Board.elapsed(self) -> Duration { (@target.now_ns / 1000) * 1us }
+
+pub Board is Pins {
+  fn set_clock(edit self, is_high: Bool) {
+    if is_high and not @is_clock_high { @rising_edge() }
+    @is_clock_high = is_high
+  }
+
+  fn drive_data(edit self, is_high: Bool) { @probe_output = is_high }
+  fn release_data(edit self) { @probe_output = none }
+  fn read_data(self) -> Bool { @level() }
+  fn pause(edit self, nanoseconds: Size) { @target.pass_time(nanoseconds) }
+}
+
+fn Board.level(self) -> Bool { @probe_output else @serial.output() else true }
+
+fn Board.rising_edge(edit self) {
+  if @probe_output is not none and @serial.output() is not none { @clashes += 1 }
+  level = @level()
+  @serial.rising_edge(edit @target, level)
+  @pulses += 1
+}

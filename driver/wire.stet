@@ -1,0 +1,84 @@
+// Toggles the pins to make single transfers. Nothing here retries.
+
+import ../pins { Pins }
+import ./protocol { Command, answer_bits, command_bits, word_bits }
+
+// Enough to finish any transfer, put the port to sleep and wake it again.
+const line_reset_ones = 97
+
+pub type Reply =
+  | ok(u32)  // The word that the chip sent, or 0 if the command doesn't have one.
+  | wait
+  | fault
+  | damaged_word  // The chip accepted the command, but its word failed the parity check.
+  | no_answer     // The chip may or may not have accepted it, and the line needs a reset.
+
+pub type Wire { pub half_period_ns: Size, pub readonly pulses: Int }
+
+pub fn Wire.new(half_period_ns: Size) -> Wire { Wire { half_period_ns, pulses: 0 } }
+
+// Sends one command, and then the word, if the command takes one and the chip is ready for it.
+pub fn Wire.transfer(edit self, command: Command, word: u32 = 0) -> Reply {
+  @send(command.bits, command_bits)
+  @turn()
+  answer = protocol.parse_answer(@receive(answer_bits)) else return :no_answer
+  if answer != :ok {
+    @turn()
+    return if answer == :wait { :wait } else { :fault }
+  }
+
+  if command.word_from == :chip {
+    bits = @receive(word_bits)
+    @turn()
+    return if protocol.unseal(bits) is some(received) { :ok(received) } else { :damaged_word }
+  }
+
+  @turn()
+  if command.word_from == :probe { @send(protocol.seal(word), word_bits) }
+  :ok(0)
+}
+
+// The pull-up supplies the ones, since the chip may still be driving the pin.
+pub fn Wire.reset_line(edit self) {
+  Pins.release_data()
+  for _ in 0..line_reset_ones { _ = @pulse() }
+  @send(0, 1)
+}
+
+fn Wire.send(edit self, bits: u64, count: Int) {
+  require 0 <= count <= word_bits
+
+  for bit in 0..count {
+    Pins.set_clock(false)
+    Pins.drive_data(((bits >> bit) & 1) == 1)
+    Pins.pause(@half_period_ns)
+    Pins.set_clock(true)
+    Pins.pause(@half_period_ns)
+  }
+
+  @pulses += count
+}
+
+fn Wire.receive(edit self, count: Int) -> u64 {
+  require 0 <= count <= word_bits
+
+  var bits: u64 = 0
+  for bit in 0..count { bits |= u64(@pulse()) << bit }
+  bits
+}
+
+fn Wire.turn(edit self) {
+  Pins.release_data()
+  _ = @pulse()
+}
+
+// Makes one pulse without driving, and returns the level just before its rising edge.
+fn Wire.pulse(edit self) -> Bool {
+  Pins.set_clock(false)
+  Pins.pause(@half_period_ns)
+  is_high = Pins.read_data()
+  Pins.set_clock(true)
+  Pins.pause(@half_period_ns)
+  @pulses += 1
+  is_high
+}
