@@ -1,10 +1,11 @@
 // Splits requests into the accesses that the chip can make.
 
+import ./protocol { BlockSize, Command }
+
 // Each has an address, and then how many bytes to read, or the bytes to write.
 pub type Request = read(u32, Size) | write(u32, List<u8>)
 
 pub type Width = Int where it is 1 | 2 | 4
-pub type BlockSize = Int where 8 <= it <= 32768 and it.is_power_of_two()
 
 // One load or store. A load has no value.
 pub data Access { address: u32, width: Width, value: u32? } where Int(address) % width == 0
@@ -84,3 +85,14 @@ pub fn Access.address_after(self, block_size: BlockSize) -> u32 {
 }
 
 pub fn Access.end(self) -> Int { Int(@address) + @width }
+
+pub fn Access.command(self) -> Command { command_for(@value is not none, @width) }
+
+table command_for(is_write: Bool, width: Width) -> Command {
+  false | 1 => :read8
+  false | 2 => :read16
+  false | _ => :read32
+  true  | 1 => :write8
+  true  | 2 => :write16
+  true  | _ => :write32
+}

@@ -1,5 +1,6 @@
 // The bit patterns of PROTOCOL.md.
 
+pub type BlockSize = Int where 8 <= it <= 32768 and it.is_power_of_two()
 pub type Sender = chip | probe | nobody
 
 pub table Command | bits: u8 | word_from: Sender {
@@ -29,6 +30,26 @@ pub const word_bits = 40
 
 // A word as it is on the wire, with its parity bits and its stop bit.
 pub type Sealed = u64 where it < 1 << word_bits
+
+pub data Identity { part_number: u16, block_size: BlockSize }
+
+pub data Status { has_bus_fault: Bool, has_parity_error: Bool, was_reset: Bool, low_address: u16 }
+
+// Returns none if this isn't a chip that we know how to drive.
+pub fn parse_identity(word: u32) -> Identity? {
+  if word >> 20 != 0x2d0 { return none }
+  block_size = try BlockSize.of(1 << Int((word >> 16) & 15))
+  Identity { part_number: u16.wrap(word), block_size }
+}
+
+pub fn parse_status(word: u32) -> Status {
+  Status {
+    has_bus_fault: (word & 1) != 0,
+    has_parity_error: (word & 2) != 0,
+    was_reset: (word & 4) != 0,
+    low_address: u16(word >> 16),
+  }
+}
 
 // Returns none for silence, or for an answer that was damaged.
 pub fn parse_answer(bits: u64) -> Answer? {

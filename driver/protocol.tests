@@ -13,3 +13,7 @@ test "a word with a flipped bit is refused" (word: u32) {
 expect parse_answer(0b001100) == :wait
 expect parse_answer(0b001101) is none
 expect parse_answer(0b111111) is none
+
+expect parse_identity(0x2d0a_1234) == Identity { part_number: 0x1234, block_size: 1024 }
+expect parse_identity(0x2d02_1234) is none
+expect parse_identity(0x2ba0_1477) is none
