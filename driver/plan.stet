@@ -10,13 +10,13 @@ pub type Width = Int where it is 1 | 2 | 4
 // One load or store. A load has no value.
 pub data Access { address: u32, width: Width, value: u32? } where Int(address) % width == 0
 
-pub fn Request.address(self) -> u32 {
+internal fn Request.address(self) -> u32 {
   match self {
     :read(address, _) | :write(address, _) => address
   }
 }
 
-pub fn Request.size(self) -> Size {
+internal fn Request.size(self) -> Size {
   match self {
     :read(_, size) => size
     :write(_, bytes) => bytes.size
@@ -24,11 +24,11 @@ pub fn Request.size(self) -> Size {
 }
 
 // Whether the request ends within the address space.
-pub fn Request.fits(self) -> Bool { @size() <= (1 << 32) - Int(@address()) }
+internal fn Request.fits(self) -> Bool { @size() <= (1 << 32) - Int(@address()) }
 
 // Returns the access that starts this far into the request. It's never widened to a whole word,
 // even for a read, since the bytes next door may fault or have side effects.
-pub fn Request.access_at(self, offset: Size, widest: Width) -> Access {
+internal fn Request.access_at(self, offset: Size, widest: Width) -> Access {
   require @fits(), offset < @size()
 
   claim never panics

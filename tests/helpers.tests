@@ -1,0 +1,25 @@
+import ../board { Board, Device }
+
+pub const ram: u32 = 0x2000_0000
+pub const ram_size = 254  // Its last word is half missing.
+pub const flash: u32 = 0x0800_0000
+pub const hung: u32 = 0x3000_0000
+pub const top: u32 = 0xffff_fff0
+
+// No two bytes of the RAM are alike, so a byte from the wrong address always shows.
+pub fn pattern(from: Int, size: Size) -> List<u8> { List.filled_by(size, i => u8(from + i)) }
+
+// Its blocks are small, so that short requests cross their edges.
+pub fn test_board() -> Board {
+  devices = [
+    Device { name: "ram", kind: :ram, start: ram, size: ram_size },
+    Device { name: "flash", kind: :rom, start: flash, size: 64, latency: 20us },
+    Device { name: "hung", kind: :ram, start: hung, size: 8, latency: 1h },
+    Device { name: "top", kind: :ram, start: top, size: 16 },
+  ]
+
+  var board = Board.new(devices, block_size: 16)
+  board.poke(ram, pattern(0, ram_size))
+  board.poke(flash, pattern(100, 64))
+  board
+}
