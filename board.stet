@@ -4,18 +4,27 @@ pub module
 
 import ./pins { Pins }
 import ./sim/bus
+import ./sim/cable { Noise, Schedule }
 import ./sim/chip { Chip }
 import ./sim/serial { Serial }
 
 pub type BlockSize = chip.BlockSize
 pub type BusAccess = bus.BusAccess
+pub type Cable = cable.Cable
 pub type Device = bus.Device
 pub type DeviceKind = bus.DeviceKind
+pub type Mishap = cable.Mishap
+pub type Probability = cable.Probability
 
 pub type Board {
   target: Chip,
   serial: Serial = Serial.asleep(),
-  is_clock_high: Bool = false,
+  noise: Noise = Noise.new(Cable {}),
+  mishaps: Schedule = Schedule.new(),
+  is_plugged_in: Bool = true,
+  is_flipped: Bool = false,  // By a mishap, for this pulse.
+  is_clock_high: Bool = true,
+  clock_fell_ns: Int = 0,
   probe_output: Bool? = none,
   pub readonly pulses: Int = 0,
   pub readonly clashes: Int = 0,  // Pulses in which both sides drove the data pin.
@@ -26,6 +35,13 @@ pub fn Board.new(devices: [Device], block_size: BlockSize = 1024, part_number: u
   var target = Chip.new(part_number, block_size)
   for device in devices { target.bus.add(device) }
   Board { target }
+}
+
+pub fn Board.set_cable(edit self, new_cable: Cable) { @noise = Noise.new(new_cable) }
+
+// Has a mishap happen once this many more pulses have passed, as the next one begins.
+pub fn Board.schedule(edit self, mishap: Mishap, after_pulses: Size = 0) {
+  @mishaps.add(@pulses + after_pulses, mishap)
 }
 
 // Reads memory behind the probe's back. The bytes have to be in one RAM or ROM.
@@ -51,21 +67,47 @@ pub fn Board.elapsed(self) -> Duration { (@target.now_ns / 1000) * 1us }
 
 pub Board is Pins {
   fn set_clock(edit self, is_high: Bool) {
-    if is_high and not @is_clock_high { @rising_edge() }
+    if is_high == @is_clock_high { return }
     @is_clock_high = is_high
+    if is_high { @rising_edge() } else { @falling_edge() }
   }
 
   fn drive_data(edit self, is_high: Bool) { @probe_output = is_high }
   fn release_data(edit self) { @probe_output = none }
-  fn read_data(self) -> Bool { @level() }
+  fn read_data(edit self) -> Bool { not @is_plugged_in or @sample() }
   fn pause(edit self, nanoseconds: Size) { @target.pass_time(nanoseconds) }
 }
 
-fn Board.level(self) -> Bool { @probe_output else @serial.output() else true }
+// The data pin's level, as it looks from the far end of the cable.
+fn Board.sample(edit self) -> Bool {
+  level = @probe_output else @serial.output() else true
+  is_noisy = @noise.flips(@target.now_ns - @clock_fell_ns)
+  level != (is_noisy or @is_flipped)
+}
+
+fn Board.falling_edge(edit self) {
+  @clock_fell_ns = @target.now_ns
+  @is_flipped = false
+  while @mishaps.take_due(@pulses) is some(mishap) {
+    match mishap {
+      :flip => @is_flipped = true
+      :reset => {
+        @target.reset()
+        @serial.sleep()
+      }
+      :unplug => {
+        @is_plugged_in = false
+        @serial.sleep()
+      }
+      :plug_in => @is_plugged_in = true
+    }
+  }
+}
 
 fn Board.rising_edge(edit self) {
-  if @probe_output is not none and @serial.output() is not none { @clashes += 1 }
-  level = @level()
-  @serial.rising_edge(edit @target, level)
   @pulses += 1
+  if not @is_plugged_in { return }
+  if @probe_output is not none and @serial.output() is not none { @clashes += 1 }
+  level = @sample()
+  @serial.rising_edge(edit @target, level)
 }

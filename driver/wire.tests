@@ -1,4 +1,4 @@
-import ../board { Board, Device }
+import ../board { Board, Cable, Device }
 import ../sim/serial
 
 // Writes down the data pin at each rising edge: 0 and 1 from the probe, and L and H otherwise.
@@ -88,4 +88,50 @@ test "the driver's masks agree with the chip's shift register" (word: u32) {
   for bit in 0..32 {
     expect protocol.seal(1 << bit) == serial.with_parity(1 << bit)
   }
+}
+
+test "a flipped bit has the effect that its place in the transfer gives it" {
+  var wire = awake_wire()
+  (pulse, reply) = each(
+    (3, Reply.no_answer),
+    (8, Reply.ok(0)),
+    (10, Reply.no_answer),
+    (20, Reply.damaged_word),
+    (54, Reply.damaged_word),
+  )
+
+  Pins.schedule(:flip, Size(pulse))
+  expect wire.transfer(:fetch) == reply
+}
+
+test "the chip throws away a damaged word, and says so" {
+  var wire = awake_wire()
+  Pins.schedule(:flip, Size(each(16..56)))
+  expect wire.transfer(:write32, 7) == :ok(0)
+  expect wire.transfer(:fetch) == :fault and wire.transfer(:status) == :ok(2)
+  expect Pins.peek(0, 4) == [0; 4]
+}
+
+test "a word that's cut short by a reset or a pulled plug is never accepted" {
+  var wire = awake_wire()
+  Pins.schedule(each(:reset, :unplug), Size(each(0..55)))
+  expect wire.transfer(:identify) is :no_answer | :damaged_word
+}
+
+fn good_identifies(edit wire: Wire) -> Int {
+  var good = 0
+  for _ in 0..20 {
+    wire.reset_line()
+    good += Int(wire.transfer(:identify) is :ok(_))
+  }
+
+  good
+}
+
+test "a long cable only works with a slow clock" {
+  Pins.set_cable(Cable { settle_ns: 400 })
+  var wire = Wire.new(50)
+  expect good_identifies(edit wire) == 0
+  wire.half_period_ns = 400
+  expect good_identifies(edit wire) == 20
 }
