@@ -3,10 +3,12 @@
 pub module
 
 import ./driver/batch
+import ./driver/line { Line }
 import ./driver/link { Link }
 import ./driver/plan
 import ./pins { Pins }
 
+pub type Attempts = line.Attempts
 pub type ConnectError = link.ConnectError
 pub type OutOfRange = batch.OutOfRange
 pub type Reason = batch.Reason
@@ -16,20 +18,35 @@ pub type Stopped = batch.Stopped
 pub data Options {
   // How long to wait for one access, before it's abandoned as stalled.
   patience: Duration = 1s,
+
+  // How many tries in a row may get nowhere, before the link counts as lost.
+  attempts: Attempts = 16,
 }
 
 // What has happened since the probe began to connect.
-pub data Stats { pulses: Int, waits: Int }
+pub data Stats {
+  pulses: Int,
+  waits: Int,
+  wire_errors: Int,  // Transfers that were damaged, or that got no answer.
+  resets: Int,       // Times that the chip was found to have been reset.
+}
 
 pub type Probe { chip: Link }
 
 pub fn Probe.connect(options: Options = Options {}) -> Probe fails ConnectError uses Pins {
-  Probe { chip: Link.open(50, options.patience) }
+  Probe { chip: Link.open(Line.new(50, options.attempts), options.patience) }
 }
 
 pub fn Probe.part_number(self) -> u16 { @chip.identity.part_number }
 
-pub fn Probe.stats(self) -> Stats { Stats { pulses: @chip.wire.pulses, waits: @chip.waits } }
+pub fn Probe.stats(self) -> Stats {
+  Stats {
+    pulses: @chip.line.wire.pulses,
+    waits: @chip.line.waits,
+    wire_errors: @chip.line.errors,
+    resets: @chip.resets,
+  }
+}
 
 // Carries out the requests in order, as one pipeline. The result has the bytes that each one read,
 // and an empty list for each write.

@@ -7,9 +7,10 @@ import ./link { Link, Trouble }
 import ./plan { Access, Request }
 
 pub type Reason =
-  | fault      // The board refused the access, which changed nothing.
-  | stalled    // The access didn't finish in time. It may or may not have happened.
-  | link_lost  // The chip stopped answering. A write at this address may have happened.
+  | fault           // The board refused the access, which changed nothing.
+  | stalled         // The access didn't finish in time. It may or may not have happened.
+  | link_lost       // The chip stopped answering. A write at this address may have happened.
+  | different_chip  // Another kind of chip answers now. Connect again to use it.
 
 // Everything before the address was done, and nothing after its access was written.
 pub data Stopped {
@@ -25,6 +26,7 @@ Stopped is Shown {
       :fault => "bus fault"
       :stalled => "the access never finished"
       :link_lost => "lost contact with the chip"
+      :different_chip => "a different chip answered"
     }
 
     "{what} at 0x{@address.hex(8)}"
@@ -60,12 +62,13 @@ pub fn run(edit link: Link, requests: [Request]) -> List<List<u8>> fails Stopped
 
   // Another probe may have used the port since our last batch.
   link.forget_address()
+  link.line.note_progress()
 
   var batch = Batch { requests, results: List.filled(requests.size, List<u8>()) }
   loop {
     step = batch.next_step()
     if step is none and batch.pending is none { return take batch.results }
-    batch.advance(edit link, step) catch Trouble(trouble) { batch.recover(trouble) }
+    batch.advance(edit link, step) catch Trouble(trouble) { batch.recover(edit link, trouble) }
   }
 }
 
@@ -88,11 +91,13 @@ fn Batch.is_narrowing(self) -> Bool {
 // Either starts the next step, or finishes the pending one.
 fn Batch.advance(edit self, edit link: Link, next: Step?) fails Trouble {
   if next is some(step) and @can_overlap(step.access) {
-    @confirm_pending(link.start(step.access))
+    previous = link.start(step.access)
+    @confirm_pending(edit link, previous)
     @pending = step
     @offset += step.access.width
   } else {
-    @confirm_pending(link.finish())
+    last = link.finish()
+    @confirm_pending(edit link, last)
   }
 }
 
@@ -103,15 +108,16 @@ fn Batch.can_overlap(self, access: Access) -> Bool {
   access.value is none or pending.access.value is not none
 }
 
-fn Batch.confirm_pending(edit self, word: u32) {
+fn Batch.confirm_pending(edit self, edit link: Link, word: u32) {
   step = @pending.take() else return
+  link.line.note_progress()
   if step.access.value is none {
     @results[step.request].extend(word.le_bytes()[..step.access.width])
   }
 }
 
 // Goes back to the first access that isn't confirmed, or stops the batch there.
-fn Batch.recover(edit self, trouble: Trouble) fails Stopped {
+fn Batch.recover(edit self, edit link: Link, trouble: Trouble) fails Stopped {
   if @pending.take() is some(step) {
     @request = step.request
     @offset = Size(Int(step.access.address) - @requests[step.request].address())
@@ -125,7 +131,9 @@ fn Batch.recover(edit self, trouble: Trouble) fails Stopped {
     }
   }
 
-  fail @stop(:link_lost)
+  // With nothing pending, a fault or a stall is left over from an access that we'd given up on.
+  if trouble is :different_chip { fail @stop(:different_chip) }
+  if not link.line.may_retry() { fail @stop(:link_lost) }
 }
 
 fn Batch.stop(edit self, reason: Reason) -> Stopped {

@@ -1,15 +1,18 @@
-// Sends commands to one chip, waits while it's busy, and keeps track of its address register.
+// Sends commands to one chip. It waits while the chip is busy, wakes it when it has lost step, and
+// keeps track of its address register.
 
 import ../pins { Pins }
+import ./line { Line }
 import ./plan { Access }
 import ./protocol { Command, Identity, Status }
-import ./wire { Reply, Wire }
+import ./wire { Reply }
 
 // Why a command didn't go through.
 pub type Trouble =
   | noise            // A transfer was damaged or unanswered, so the command may have been accepted.
   | refused(Status)  // The chip had these flags set, and ignored the command.
   | stalled          // The chip stayed busy for too long, and was told to abandon its access.
+  | different_chip   // The probe has been moved to another kind of board.
 
 pub type ConnectError = no_answer | unknown_chip(u32)
 
@@ -29,21 +32,28 @@ const first_pause = 1us
 const longest_pause = 100ms
 
 pub type Link {
-  pub readonly wire: Wire,
+  pub line: Line,
   pub readonly identity: Identity,
   patience: Duration,
-  address: u32? = none,      // What the chip's address register will hold, if we know.
-  last_wait: Duration = 0s,  // How long we paused for the last time that the chip was busy.
-  pub readonly waits: Int = 0,
+  is_in_step: Bool = true,         // Whether the chip agrees with us on where a transfer starts.
+  address: u32? = none,            // What the chip's address register will hold, if we know.
+  last_wait: Duration = 0s,        // How long we paused for the last time that the chip was busy.
+  is_reset_counted: Bool = false,  // The flag may take several tries to clear.
+  pub readonly resets: Int = 0,
 }
 
-pub fn Link.open(half_period_ns: Size, patience: Duration) -> Link {
-  var wire = Wire.new(half_period_ns)
-  wire.reset_line()
-  :ok(word) = wire.transfer(:identify) else fail ConnectError.no_answer
-  identity = protocol.parse_identity(word) else fail ConnectError.unknown_chip(word)
-  if wire.transfer(:clear) is not :ok(_) { fail ConnectError.no_answer }
-  Link { wire, identity, patience }
+pub fn Link.open(take line: Line, patience: Duration) -> Link {
+  loop {
+    if line.wake() is some(word) {
+      identity = protocol.parse_identity(word) else fail ConnectError.unknown_chip(word)
+      if line.transfer(:clear) is :ok(_) {
+        line.note_progress()
+        return Link { line, identity, patience }
+      }
+    }
+
+    if not line.may_retry() { fail ConnectError.no_answer }
+  }
 }
 
 pub fn Link.forget_address(edit self) { @address = none }
@@ -62,12 +72,15 @@ pub fn Link.finish(edit self) -> u32 { @request(:fetch) }
 
 // Sends a command, and sends it again for as long as the chip says WAIT, up to our patience.
 fn Link.request(edit self, command: Command, word: u32 = 0) -> u32 fails Trouble {
+  if not @is_in_step { @get_in_step() }
+
   // Slow memory tends to stay slow, so starting from the last wait saves most of the polls.
   var waited = 0s, pause = max(@last_wait / 2, first_pause)
   loop {
     match @transfer(command, word) {
       :ok(received) => {
         if waited > 0s { @last_wait = waited }
+        @is_reset_counted = false
         return received
       }
       :fault => fail :refused(@take_status())
@@ -87,11 +100,28 @@ fn Link.request(edit self, command: Command, word: u32 = 0) -> u32 fails Trouble
   }
 }
 
+fn Link.get_in_step(edit self) fails Trouble {
+  word = @line.wake() else fail :noise
+  if protocol.parse_identity(word) != @identity {
+    // Ask twice, so that a burst of noise isn't taken for another board.
+    fail if @line.transfer(:identify) == :ok(word) { Trouble.different_chip } else { Trouble.noise }
+  }
+
+  @is_in_step = true
+}
+
 // Reads the flags, and then clears them.
 fn Link.take_status(edit self) -> Status fails Trouble {
   :ok(word) = @transfer(:status) else fail :noise
+  status = protocol.parse_status(word)
+  if status.has_parity_error { @line.note_error() }
+  if status.was_reset and not @is_reset_counted {
+    @resets += 1
+    @is_reset_counted = true
+  }
+
   @clear()
-  protocol.parse_status(word)
+  status
 }
 
 // If this doesn't get through, a later command is refused or stalls, and we clear again then.
@@ -101,12 +131,8 @@ fn Link.clear(edit self) {
 }
 
 fn Link.transfer(edit self, command: Command, word: u32 = 0) -> Reply {
-  reply = @wire.transfer(command, word)
-  match reply {
-    :ok(_) => {}
-    :wait => @waits += 1
-    :fault | :damaged_word | :no_answer => @address = none
-  }
-
+  reply = @line.transfer(command, word)
+  if reply is :fault | :damaged_word | :no_answer { @address = none }
+  if reply is :no_answer { @is_in_step = false }
   reply
 }

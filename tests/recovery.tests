@@ -1,0 +1,127 @@
+import ../board { Board, Device, Mishap }
+import ../pins { Pins }
+import ../twowire { Probe, Request, Stopped }
+import ./helpers { flash, hung, pattern, ram, ram_size, test_board }
+
+with Pins = test_board()
+
+// It has each width, both directions, a block's edge, slow memory, and a read of bytes that are
+// overwritten next.
+const mixed_batch: List<Request> = [
+  :read(ram + 13, 7),
+  :write(ram + 13, [1, 2, 3, 4, 5, 6, 7]),
+  :read(flash, 8),
+  :read(ram + 12, 4),
+]
+
+// The batch takes fewer pulses than this, so the tests below try each one of its pulses.
+const mixed_batch_pulses = 1300
+
+fn check_mixed_batch(mishaps: [(Mishap, Int)]) {
+  var board = test_board()
+  var probe = with Pins = edit board { Probe.connect() }
+  for (mishap, pulse) in mishaps { board.schedule(mishap, Size(pulse)) }
+  results = with Pins = edit board { probe.run(mixed_batch) }
+  expect results == [pattern(13, 7), [], pattern(100, 8), [12, 1, 2, 3]]
+  expect board.peek(ram, ram_size) == pattern(0, 13) + pattern(1, 7) + pattern(20, ram_size - 20)
+  expect board.clashes == 0
+}
+
+test "the mixed batch is as short as the tests assume" {
+  var probe = Probe.connect()
+  before = Pins.pulses
+  _ = probe.run(mixed_batch)
+  expect Pins.pulses - before <= mixed_batch_pulses
+}
+
+test "a flip or a reset at any pulse changes nothing" {
+  mishap = each(Mishap.flip, :reset)
+  for pulse in 0..mixed_batch_pulses { check_mixed_batch([(mishap, pulse)]) }
+}
+
+test "three flips in a row, or a loose plug, at any pulse change nothing" {
+  for at in 0..mixed_batch_pulses {
+    check_mixed_batch([(:flip, at), (:flip, at + 1), (:flip, at + 2)])
+    check_mixed_batch([(:unplug, at), (:plug_in, at + 5)])
+  }
+}
+
+test "a fault's address is exact, whichever pulse goes wrong" {
+  mishap = each(Mishap.flip, :reset)
+  pulse = Size(each(0..900))
+  var probe = Probe.connect()
+  Pins.schedule(mishap, pulse)
+  expect probe.read(ram + 248, 12) fails Stopped {
+    reason: :fault,
+    address: 0x2000_00fe,
+    partial: [248, 249, 250, 251, 252, 253],
+    ..,
+  }
+}
+
+test "a stall's address is exact, whichever pulse is flipped" {
+  pulse = Size(each(0..700))
+  var probe = Probe.connect()
+  Pins.schedule(:flip, pulse)
+  expect probe.run([:read(ram, 4), :read(hung, 8)]) fails Stopped {
+    reason: :stalled,
+    address: 0x3000_0000,
+    finished: [[0, 1, 2, 3]],
+    ..,
+  }
+}
+
+test "an error in a long read costs a few transfers, and not the whole read" {
+  var probe = Probe.connect()
+  before = Pins.pulses
+  Pins.schedule(each(:flip, :reset), 3000)
+  expect probe.read(ram, 240) == pattern(0, 240)
+  expect Pins.pulses - before <= (60 + 15 + 1 + 10) * 56
+}
+
+test "each reset is counted once, even if the flag is hard to clear" {
+  pulse = Size(each(0..400))
+  var probe = Probe.connect()
+  Pins.schedule(:reset)
+  Pins.schedule(:flip, pulse)
+  expect probe.read(ram, 16) == pattern(0, 16) and probe.stats().resets == 1
+  Pins.schedule(:reset)
+  expect probe.read(ram, 16) == pattern(0, 16) and probe.stats().resets == 2
+}
+
+test "a pulled plug stops a read where it got to, and the probe works once it's back" {
+  var probe = Probe.connect()
+  Pins.schedule(:unplug, 4 * 56)
+  expect probe.read(ram, 16) fails Stopped {
+    reason: :link_lost,
+    address: 0x2000_0008,
+    partial: [0, 1, 2, 3, 4, 5, 6, 7],
+    ..,
+  }
+
+  Pins.schedule(:plug_in)
+  expect probe.read(ram + 8, 8) == pattern(8, 8)
+}
+
+test "connecting survives a mishap" {
+  pulse = Size(each(0..200))
+  Pins.schedule(each(:flip, :reset), pulse)
+  expect Probe.connect().part_number() == 1
+}
+
+test "connecting fails when there's no chip" {
+  Pins.schedule(:unplug)
+  expect Probe.connect() fails :no_answer
+}
+
+test "a probe that's moved to another kind of board refuses to write to it" {
+  var probe = Probe.connect()
+  var other = Board.new([Device { name: "ram", kind: :ram, start: ram, size: 4 }], part_number: 2)
+  with Pins = edit other {
+    for _ in 0..2 {
+      expect probe.write(ram, [1]) fails Stopped { reason: :different_chip, .. }
+    }
+  }
+
+  expect other.peek(ram, 1) == [0]
+}
