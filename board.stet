@@ -44,16 +44,37 @@ pub fn Board.schedule(edit self, mishap: Mishap, after_pulses: Size = 0) {
   @mishaps.add(@pulses + after_pulses, mishap)
 }
 
-// Reads memory behind the probe's back. The bytes have to be in one RAM or ROM.
-pub fn Board.peek(self, address: u32, size: Size) -> List<u8> { @target.bus.peek(address, size) }
+// Whether one RAM or ROM holds all of these bytes.
+pub fn Board.has_memory(self, address: u32, size: Size) -> Bool {
+  @target.bus.has_memory(address, size)
+}
 
-// Writes memory behind the probe's back. The bytes have to be in one RAM or ROM.
-pub fn Board.poke(edit self, address: u32, bytes: [u8]) { @target.bus.poke(address, bytes) }
+pub fn Board.has_fifo(self, address: u32) -> Bool { @target.bus.has_fifo(address) }
+
+// Reads memory behind the probe's back.
+pub fn Board.peek(self, address: u32, size: Size) -> List<u8> {
+  require @has_memory(address, size)
+
+  @target.bus.peek(address, size)
+}
+
+// Writes memory behind the probe's back, even ROM.
+pub fn Board.poke(edit self, address: u32, bytes: [u8]) {
+  require @has_memory(address, bytes.size)
+
+  @target.bus.poke(address, bytes)
+}
 
 // The values in the FIFO at this address, oldest first.
-pub fn Board.queued(self, address: u32) -> List<u32> { @target.bus.queued(address) }
+pub fn Board.queued(self, address: u32) -> List<u32> {
+  require @has_fifo(address)
+
+  @target.bus.queued(address)
+}
 
 pub fn Board.enqueue(edit self, address: u32, values: [u32]) {
+  require @has_fifo(address)
+
   @target.bus.enqueue(address, values)
 }
 

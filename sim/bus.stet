@@ -68,34 +68,44 @@ pub fn Bus.perform(edit self, access: BusAccess) -> u32? {
   }
 }
 
-// Returns the slot and the offset of bytes that have to be in one RAM or ROM.
-fn Bus.find_memory(self, address: u32, size: Size) -> (Int, Int) {
-  at = @find(address, size) else panic("no one device holds these bytes")
-  if @slots[at].device.kind == :fifo { panic("a FIFO has no memory") }
+// Whether one RAM or ROM holds all of these bytes.
+pub fn Bus.has_memory(self, address: u32, size: Size) -> Bool {
+  @find(address, size) is some(at) and @slots[at].device.kind != :fifo
+}
+
+pub fn Bus.has_fifo(self, address: u32) -> Bool {
+  @find(address, 1) is some(at) and @slots[at].device.kind == :fifo
+}
+
+// Returns the position of the device that holds these bytes, and how far into it they are.
+fn Bus.locate(self, address: u32, size: Size) -> (Int, Int) {
+  at = @find(address, size) else panic("the caller has checked that there's a device here")
   (at, Int(address) - @slots[at].device.start)
 }
 
 pub fn Bus.peek(self, address: u32, size: Size) -> List<u8> {
-  (at, offset) = @find_memory(address, size)
+  require @has_memory(address, size)
+
+  (at, offset) = @locate(address, size)
   copy @slots[at].memory[offset..offset + size]
 }
 
 pub fn Bus.poke(edit self, address: u32, bytes: [u8]) {
-  (at, offset) = @find_memory(address, bytes.size)
+  require @has_memory(address, bytes.size)
+
+  (at, offset) = @locate(address, bytes.size)
   @slots[at].memory[offset..offset + bytes.size].copy_from(bytes)
 }
 
-fn Bus.find_fifo(self, address: u32) -> Int {
-  at = @find(address, 1) else panic("no device is at this address")
-  if @slots[at].device.kind != :fifo { panic("this device isn't a FIFO") }
-  at
-}
-
 pub fn Bus.queued(self, address: u32) -> List<u32> {
-  @slots[@find_fifo(address)].queue.map(value => value)
+  require @has_fifo(address)
+
+  @slots[@locate(address, 1).0].queue.map(value => value)
 }
 
 pub fn Bus.enqueue(edit self, address: u32, values: [u32]) {
-  at = @find_fifo(address)
+  require @has_fifo(address)
+
+  (at, _) = @locate(address, 1)
   for value in values { @slots[at].queue.push_back(value) }
 }
