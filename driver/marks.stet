@@ -1,0 +1,50 @@
+// The addresses that have side effects.
+
+data Span { start: Int, end: Int } where start < end
+
+// The spans are in order, with a gap after each.
+pub type Marks { spans: List<Span> }
+  claim every j in 0..@spans.size {
+    every i in 0..j { @spans[i].end < @spans[j].start }
+  }
+
+pub spec fn Marks.has(self, address: Int) -> Bool {
+  any span in @spans { span.start <= address < span.end }
+}
+
+pub fn Marks.new() -> Marks {
+  claim every address: Int { not result.has(address) }
+
+  Marks { spans: [] }
+}
+
+// Marks the addresses from start, up to but not including end.
+pub fn Marks.add(edit self, start: Int, end: Int) {
+  claim every address: Int {
+    @has(address) == ((old self).has(address) or start <= address < end)
+  }
+
+  if start >= end { return }
+  first = @spans.partition_point(span => span.end < start)
+  after = @spans.partition_point(span => span.start <= end)
+  if first == after { return @spans.insert(first, Span { start, end }) }
+
+  @spans[first] = Span {
+    start: min(start, @spans[first].start),
+    end: max(end, @spans[after - 1].end),
+  }
+
+  @spans.remove_range(first + 1, after)
+}
+
+// Whether any address from start, up to but not including end, is marked.
+pub fn Marks.touches(self, start: Int, end: Int) -> Bool {
+  require start < end
+
+  claim every address in start..end {
+    if @has(address) { result }
+  }
+
+  first = @spans.partition_point(span => span.end <= start)
+  first < @spans.size and @spans[first].start < end
+}
