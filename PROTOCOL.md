@@ -53,12 +53,13 @@ all of its bytes. Then it does nothing, and the register stays.
 | Flag | Bit | Set when |
 |-|-|-|
 | bus fault | 0 | An access failed. |
-| parity error | 1 | A word from the probe arrived damaged, and was thrown away. |
+| parity error | 1 | The chip agreed to take a word, but it arrived damaged or was cut short. |
 | reset | 2 | The chip was powered up or reset. That zeroes the other flags, the address register and the read buffer, and abandons a running access. |
 
 ## Sleep
 The port goes to sleep, and drives nothing, when the chip is reset, when the cable is unplugged, or
-when it gets a command that it doesn't know. Sleep alone changes no register or flag.
+when it gets a command that it doesn't know. Sleep changes no register. If a word was due from the
+probe, it sets the parity error flag, so that a word is never lost without a trace.
 
 A 0 after at least 48 ones wakes it, and the first command must then be `identify`, or it goes back
 to sleep. Since 0xff isn't a command, a *line reset* of 97 ones and a 0 works from any state: up to

@@ -33,6 +33,8 @@ pub type Board {
 // Automatic addressing wraps at each multiple of the block size. Devices mustn't overlap.
 pub fn Board.new(devices: [Device], block_size: BlockSize = 1024, part_number: u16 = 1) -> Board {
   var target = Chip.new(part_number, block_size)
+
+  // allow(slow-guard): a board has few devices, and they're only checked here.
   for device in devices { target.bus.add(device) }
   Board { target }
 }
@@ -113,12 +115,12 @@ fn Board.falling_edge(edit self) {
     match mishap {
       :flip => @is_flipped = true
       :reset => {
+        @serial.sleep(edit @target)
         @target.reset()
-        @serial.sleep()
       }
       :unplug => {
         @is_plugged_in = false
-        @serial.sleep()
+        @serial.sleep(edit @target)
       }
       :plug_in => @is_plugged_in = true
     }

@@ -5,6 +5,7 @@ pub module
 import ./driver/batch
 import ./driver/line { Line }
 import ./driver/link { Link }
+import ./driver/marks { Marks }
 import ./driver/plan
 import ./pins { Pins }
 
@@ -31,10 +32,13 @@ pub data Stats {
   resets: Int,       // Times that the chip was found to have been reset.
 }
 
-pub type Probe { chip: Link }
+pub type Probe { chip: Link, side_effects: Marks }
 
 pub fn Probe.connect(options: Options = Options {}) -> Probe fails ConnectError uses Pins {
-  Probe { chip: Link.open(Line.new(50, options.attempts), options.patience) }
+  Probe {
+    chip: Link.open(Line.new(50, options.attempts), options.patience),
+    side_effects: Marks.new(),
+  }
 }
 
 pub fn Probe.part_number(self) -> u16 { @chip.identity.part_number }
@@ -48,11 +52,17 @@ pub fn Probe.stats(self) -> Stats {
   }
 }
 
+// Says that reading or writing these bytes has side effects. An access that touches any of them is
+// never repeated if it may have arrived, and isn't split up to look for a fault.
+pub fn Probe.mark_side_effects(edit self, address: u32, size: Size) {
+  @side_effects.add(address, address + size)
+}
+
 // Carries out the requests in order, as one pipeline. The result has the bytes that each one read,
 // and an empty list for each write.
 pub fn Probe.run(edit self, requests: [Request]) -> List<List<u8>> fails OutOfRange | Stopped
     uses Pins {
-  batch.run(edit @chip, requests)
+  batch.run(edit @chip, @side_effects, requests)
 }
 
 pub fn Probe.read(edit self, address: u32, size: Size) -> List<u8> fails OutOfRange | Stopped

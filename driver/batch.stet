@@ -1,15 +1,20 @@
 // Runs a list of requests as one pipeline.
 //
 // The chip confirms an access only by accepting the command after it, so the latest access is
-// always pending. When something goes wrong, the batch goes back to that one.
+// always pending. When something goes wrong, the batch goes back to that one. So an access
+// that has side effects never joins the pipeline.
 
 import ./link { Link, Trouble }
+import ./marks { Marks }
+import ./once
 import ./plan { Access, Request }
 
 pub type Reason =
-  | fault           // The board refused the access, which changed nothing.
-  | stalled         // The access didn't finish in time. It may or may not have happened.
-  | link_lost       // The chip stopped answering. A write at this address may have happened.
+  | fault      // The board refused the access, which changed nothing.
+  | stalled    // The access didn't finish in time. It may or may not have happened.
+  | uncertain  // An access with side effects may or may not have happened, and wasn't repeated.
+  // The chip stopped answering. A write here may have happened, if it had no side effects.
+  | link_lost
   | different_chip  // Another kind of chip answers now. Connect again to use it.
 
 // Everything before the address was done, and nothing after its access was written.
@@ -25,6 +30,7 @@ Stopped is Shown {
     what = match @reason {
       :fault => "bus fault"
       :stalled => "the access never finished"
+      :uncertain => "can't tell whether the register was accessed"
       :link_lost => "lost contact with the chip"
       :different_chip => "a different chip answered"
     }
@@ -47,6 +53,7 @@ data Step { request: Int, access: Access }
 
 type Batch {
   requests: [Request],
+  marks: read Marks,
   results: List<List<u8>>,
   request: Int = 0,  // The next access is in this request,
   offset: Size = 0,  // and this many bytes into it.
@@ -55,7 +62,8 @@ type Batch {
 }
 
 // Returns the bytes that each request read, which for a write are none.
-pub fn run(edit link: Link, requests: [Request]) -> List<List<u8>> fails Stopped | OutOfRange {
+pub fn run(edit link: Link, marks: Marks, requests: [Request]) -> List<List<u8>>
+    fails Stopped | OutOfRange {
   if requests.find_where(request => not request.fits()) is some(request) {
     fail OutOfRange { request }
   }
@@ -64,7 +72,7 @@ pub fn run(edit link: Link, requests: [Request]) -> List<List<u8>> fails Stopped
   link.forget_address()
   link.line.note_progress()
 
-  var batch = Batch { requests, results: List.filled(requests.size, List<u8>()) }
+  var batch = Batch { requests, marks, results: List.filled(requests.size, List<u8>()) }
   loop {
     step = batch.next_step()
     if step is none and batch.pending is none { return take batch.results }
@@ -89,16 +97,44 @@ fn Batch.is_narrowing(self) -> Bool {
 }
 
 // Either starts the next step, or finishes the pending one.
-fn Batch.advance(edit self, edit link: Link, next: Step?) fails Trouble {
-  if next is some(step) and @can_overlap(step.access) {
+fn Batch.advance(edit self, edit link: Link, next: Step?) fails Trouble | Stopped {
+  // No marked byte is ever sent down the pipeline, where it could be redone.
+  claim before Link.start(_, access) {
+    every address in access.address..access.end() { not (old @marks).has(address) }
+  }
+
+  step = next else return @finish_pending(edit link)
+  if @marks.touches(step.access.address, step.access.end()) {
+    @finish_pending(edit link)
+    @perform_once(edit link, step)
+  } else if @can_overlap(step.access) {
     previous = link.start(step.access)
-    @confirm_pending(edit link, previous)
+    if @pending is some(earlier) { @confirm(edit link, earlier, previous) }
     @pending = step
     @offset += step.access.width
   } else {
-    last = link.finish()
-    @confirm_pending(edit link, last)
+    @finish_pending(edit link)
   }
+}
+
+fn Batch.finish_pending(edit self, edit link: Link) fails Trouble {
+  step = @pending else return
+  word = link.finish()
+  @confirm(edit link, step, word)
+  @pending = none
+}
+
+fn Batch.perform_once(edit self, edit link: Link, step: Step) fails Stopped {
+  match once.perform(edit link, step.access) {
+    :done(word) => @confirm(edit link, step, word)
+    :not_reached => fail @stop(:link_lost)
+    :different_chip => fail @stop(:different_chip)
+    :fault => fail @stop(:fault)
+    :stalled => fail @stop(:stalled)
+    :uncertain => fail @stop(:uncertain)
+  }
+
+  @offset += step.access.width
 }
 
 // A store doesn't bring back a pending load's result. And if that load were redone after the store,
@@ -108,8 +144,7 @@ fn Batch.can_overlap(self, access: Access) -> Bool {
   access.value is none or pending.access.value is not none
 }
 
-fn Batch.confirm_pending(edit self, edit link: Link, word: u32) {
-  step = @pending.take() else return
+fn Batch.confirm(edit self, edit link: Link, step: Step, word: u32) {
   link.line.note_progress()
   if step.access.value is none {
     @results[step.request].extend(word.le_bytes()[..step.access.width])

@@ -5,7 +5,7 @@ import ../pins { Pins }
 import ./line { Line }
 import ./plan { Access }
 import ./protocol { Command, Identity, Status }
-import ./wire { Reply }
+import ./wire { Reply, Wire }
 
 // Why a command didn't go through.
 pub type Trouble =
@@ -58,13 +58,27 @@ pub fn Link.open(take line: Line, patience: Duration) -> Link {
 
 pub fn Link.forget_address(edit self) { @address = none }
 
+pub fn Link.set_address(edit self, address: u32) {
+  _ = @request(:set_address, address)
+  @address = address
+}
+
 // Starts an access, which also shows that the one before it succeeded. For a load, it returns the
 // result of the load before it.
 pub fn Link.start(edit self, access: Access) -> u32 {
-  if @address != access.address { _ = @request(:set_address, access.address) }
+  if @address != access.address { @set_address(access.address) }
   previous = @request(access.command(), access.value else 0)
   @address = access.address_after(@identity.block_size)
   previous
+}
+
+// Sends an access's command exactly once, straight after its address. Returns true if the chip was
+// heard to accept it. Otherwise it still may have.
+pub fn Link.send_once(edit self, access: Access) -> Bool {
+  claim Wire.transfer.calls.size == 1
+
+  @address = none
+  @transfer(access.command(), access.value else 0) is :ok(_) | :damaged_word
 }
 
 // Waits for the last access to succeed, and returns the result of the last load.
@@ -110,10 +124,14 @@ fn Link.get_in_step(edit self) fails Trouble {
   @is_in_step = true
 }
 
+pub fn Link.status(edit self) -> Status fails Trouble {
+  :ok(word) = @transfer(:status) else fail :noise
+  protocol.parse_status(word)
+}
+
 // Reads the flags, and then clears them.
 fn Link.take_status(edit self) -> Status fails Trouble {
-  :ok(word) = @transfer(:status) else fail :noise
-  status = protocol.parse_status(word)
+  status = @status()
   if status.has_parity_error { @line.note_error() }
   if status.was_reset and not @is_reset_counted {
     @resets += 1

@@ -58,8 +58,8 @@ fn Serial.shift_in(edit self, is_high: Bool) {
 }
 
 fn Serial.end_command(edit self, edit chip: Chip) {
-  command = decode_command(@bits) else return @sleep()
-  if @needs_identify and command != :identify { return @sleep() }
+  command = decode_command(@bits) else return @sleep(edit chip)
+  if @needs_identify and command != :identify { return @sleep(edit chip) }
   @needs_identify = false
 
   answer = chip.answer(command)
@@ -86,7 +86,10 @@ fn Serial.end_word(edit self, edit chip: Chip) {
   @enter(:taking_command)
 }
 
-pub fn Serial.sleep(edit self) { self = Serial.asleep() }
+pub fn Serial.sleep(edit self, edit chip: Chip) {
+  if @awaiting_word is some(command) { chip.receive(command, none) }
+  self = Serial.asleep()
+}
 
 // Works out the CRC a bit at a time, as the hardware's shift register would.
 pub fn with_parity(word: u32) -> u64 {

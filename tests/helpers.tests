@@ -4,6 +4,7 @@ pub const ram: u32 = 0x2000_0000
 pub const ram_size = 254  // Its last word is half missing.
 pub const flash: u32 = 0x0800_0000
 pub const hung: u32 = 0x3000_0000
+pub const fifo: u32 = 0x4000_000c  // The address register wraps after it.
 pub const top: u32 = 0xffff_fff0
 
 // No two bytes of the RAM are alike, so a byte from the wrong address always shows.
@@ -15,6 +16,7 @@ pub fn test_board() -> Board {
     Device { name: "ram", kind: :ram, start: ram, size: ram_size },
     Device { name: "flash", kind: :rom, start: flash, size: 64, latency: 20us },
     Device { name: "hung", kind: :ram, start: hung, size: 8, latency: 1h },
+    Device { name: "fifo", kind: :fifo, start: fifo, size: 4, latency: 8us },
     Device { name: "top", kind: :ram, start: top, size: 16 },
   ]
 

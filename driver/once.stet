@@ -1,0 +1,89 @@
+// Makes an access that has side effects, and so mustn't reach its register twice.
+//
+// It runs alone, outside the pipeline. If its answer is lost, the chip's flags and address register
+// say whether it arrived, and a load's result can be fetched as often as it takes.
+
+import ./link { Link, Trouble }
+import ./plan { Access }
+import ./protocol { BlockSize, Status }
+
+pub type Outcome =
+  | done(u32)       // For a load, this is its result.
+  | not_reached     // The register certainly wasn't accessed.
+  | different_chip  // Nor was it here.
+  | fault
+  | stalled
+  | uncertain
+
+// The link must have no access pending.
+pub fn perform(edit link: Link, access: Access) -> Outcome {
+  claim before attempt(_, _) { attempt never called or last attempt returned :not_reached }
+
+  loop {
+    outcome = attempt(edit link, access)
+    if outcome != :not_reached or not link.line.may_retry() { return outcome }
+  }
+}
+
+fn attempt(edit link: Link, access: Access) -> Outcome {
+  claim Link.send_once.calls.size <= 1
+  claim if result is :not_reached | :different_chip {
+    Link.send_once never called or last ask_outcome returned :not_reached
+  }
+
+  // The address is always sent afresh. Its OK shows that no earlier access, flag or reset is left
+  // to be mistaken for this one's.
+  link.set_address(access.address) catch trouble {
+    return if trouble is :different_chip { :different_chip } else { :not_reached }
+  }
+
+  was_accepted = link.send_once(access)
+  loop {
+    return ask_outcome(edit link, access, was_accepted) catch trouble {
+      if trouble is :different_chip or not link.line.may_retry() { return :uncertain }
+      continue
+    }
+  }
+}
+
+// This is safe to repeat after a failure, since the flags are cleared only once there's an outcome.
+fn ask_outcome(edit link: Link, access: Access, was_accepted: Bool) -> Outcome fails Trouble {
+  word = link.finish() catch trouble {
+    match trouble {
+      :refused(status) => return outcome_of_refusal(status)
+      :stalled => return :stalled
+      :noise | :different_chip => fail trouble
+    }
+  }
+
+  if was_accepted { return :done(word) }
+  status = link.status()
+  outcome_of_address(status.low_address, access, link.identity.block_size, word)
+}
+
+fn outcome_of_refusal(status: Status) -> Outcome {
+  // A reset wipes the evidence, so it must never pass for an access that didn't arrive.
+  claim if result == :not_reached {
+    status.has_parity_error and not status.was_reset and not status.has_bus_fault
+  }
+
+  if status.was_reset { return :uncertain }
+  if status.has_bus_fault { return :fault }
+
+  // The chip threw away the address or the value, and has refused everything since.
+  if status.has_parity_error { :not_reached } else { :uncertain }
+}
+
+// For a chip that's idle with no flags set, whose address register has these low bits.
+fn outcome_of_address(
+  low_address: u16,
+  access: Access,
+  block_size: BlockSize,
+  word: u32,
+) -> Outcome {
+  claim if low_address == u16.wrap(access.address_after(block_size)) { result == :done(word) }
+  claim (result == :not_reached) == (low_address == u16.wrap(access.address))
+
+  if low_address == u16.wrap(access.address) { return :not_reached }
+  if low_address == u16.wrap(access.address_after(block_size)) { :done(word) } else { :uncertain }
+}

@@ -1,0 +1,119 @@
+import ../pins { Pins }
+import ../twowire { Probe, Reason, Stopped }
+import ./helpers { fifo, flash, hung, ram, test_board }
+
+with Pins = test_board()
+
+// More pulses than any batch below takes when nothing goes wrong.
+const pulses = 800
+
+fn connect() -> Probe {
+  var probe = Probe.connect()
+  probe.mark_side_effects(fifo, 4)
+  probe
+}
+
+test "a FIFO is read exactly once, whichever pulse is flipped or unplugged" {
+  var probe = connect()
+  Pins.enqueue(fifo, [11, 22, 33])
+  pulse = Size(each(0..pulses))
+  Pins.schedule(each(:flip, :unplug), pulse)
+  Pins.schedule(:plug_in, pulse + 3)
+  results = probe.run([:read(ram, 1), :read(fifo, 1), :read(fifo, 4), :read(ram + 1, 1)])
+  expect results == [[0], [11], [22, 0, 0, 0], [1]]
+  expect Pins.queued(fifo) == [33]
+}
+
+test "a FIFO is written exactly once, whichever pulse is flipped or unplugged" {
+  var probe = connect()
+  pulse = Size(each(0..pulses))
+  Pins.schedule(each(:flip, :unplug), pulse)
+  Pins.schedule(:plug_in, pulse + 3)
+  _ = probe.run([:write(ram, [9]), :write(fifo, [11]), :write(fifo, [22, 1]), :read(ram, 1)])
+  expect Pins.queued(fifo) == [11, 0x116]
+}
+
+test "a second mishap, while the probe asks what happened, doesn't repeat an access" {
+  var probe = connect()
+  Pins.enqueue(fifo, [11, 22])
+
+  // These flip the address, the command and the answer.
+  Pins.schedule(:flip, Size(each(30, 58, 66)))
+  pulse = Size(each(67..500))
+  Pins.schedule(each(:flip, :unplug), pulse)
+  Pins.schedule(:plug_in, pulse + 3)
+  if each(true, false) {
+    expect probe.read_word(fifo) == 11 and Pins.queued(fifo) == [22]
+  } else {
+    probe.write_word(fifo, 33)
+    expect Pins.queued(fifo) == [11, 22, 33]
+  }
+}
+
+test "after a reset at any pulse, a read is done once or reported as uncertain" {
+  var probe = connect()
+  Pins.enqueue(fifo, [11, 22, 33])
+  if each(true, false) { Pins.schedule(:flip, 66) }
+  pulse = Size(each(0..500))
+  Pins.schedule(:reset, pulse)
+  word = probe.read_word(fifo) catch Stopped(stopped) {
+    expect stopped.reason == :uncertain and stopped.address == fifo
+    expect Pins.queued(fifo) is [11, 22, 33] | [22, 33]
+
+    // A reset before the address was accepted leaves no doubt.
+    expect pulse >= 15
+    return
+  }
+
+  expect word == 11 and Pins.queued(fifo) == [22, 33]
+}
+
+test "after a reset at any pulse, a write is done once or reported as uncertain" {
+  var probe = connect()
+  if each(true, false) { Pins.schedule(:flip, 66) }
+  Pins.schedule(:reset, Size(each(0..500)))
+  probe.write_word(fifo, 11) catch Stopped(stopped) {
+    expect stopped.reason == :uncertain and Pins.queued(fifo) is [] | [11]
+    return
+  }
+
+  expect Pins.queued(fifo) == [11]
+}
+
+test "a lost link is told apart from an access that may have arrived" {
+  var probe = connect()
+  (pulse, reason) = each((0, Reason.link_lost), (112, Reason.uncertain))
+  Pins.schedule(:unplug, Size(pulse))
+  expect probe.write_word(fifo, 11) fails Stopped {
+    reason,
+    address: fifo,
+    finished: [],
+    partial: [],
+  }
+
+  expect Pins.queued(fifo).size == Int(reason == :uncertain)
+}
+
+test "a marked register that faults or hangs is tried once" {
+  var probe = connect()
+  (address, reason) = each((flash, Reason.fault), (hung, Reason.stalled))
+  probe.mark_side_effects(address, 4)
+  if each(true, false) { Pins.schedule(:flip, Size(each(0..250))) }
+  expect probe.write_word(address, 1) fails Stopped { reason, address, finished: [], partial: [] }
+}
+
+test "one marked byte protects its whole access, which isn't split at a fault" {
+  var probe = connect()
+  probe.mark_side_effects(ram + 255, 1)
+  Pins.start_log()
+  expect probe.read(ram + 252, 4) fails Stopped { reason: :fault, address: 0x2000_00fc, .. }
+  expect Pins.log() == []
+}
+
+// This shows that the tests above would notice a repeat.
+test "a FIFO that isn't marked does lose a value" {
+  var probe = Probe.connect()
+  Pins.enqueue(fifo, [11, 22])
+  Pins.schedule(:flip, 66)
+  expect probe.read_word(fifo) == 22
+}
