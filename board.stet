@@ -6,6 +6,7 @@ import ./pins { Pins }
 import ./sim/bus
 import ./sim/cable { Noise, Schedule }
 import ./sim/chip { Chip }
+import ./sim/listing
 import ./sim/serial { Serial }
 
 pub type BlockSize = chip.BlockSize
@@ -30,12 +31,26 @@ pub type Board {
   pub readonly clashes: Int = 0,  // Pulses in which both sides drove the data pin.
 }
 
-// Automatic addressing wraps at each multiple of the block size. Devices mustn't overlap.
-pub fn Board.new(devices: [Device], block_size: BlockSize = 1024, part_number: u16 = 1) -> Board {
+// Automatic addressing wraps at each multiple of the block size. The board also gets a ROM at
+// table_start, with 32 bytes for each device, that lists them. None of these may overlap.
+pub fn Board.new(
+  devices: [Device],
+  block_size: BlockSize = 1024,
+  part_number: u16 = 1,
+  table_start: u32 = 0xe000_0000,
+) -> Board {
+  require table_start % 4 == 0
+
+  (rom, first_entry) = listing.build_table(devices, table_start)
+  table_rom = Device { name: "table", kind: :rom, start: table_start, size: u32(rom.size) }
   var target = Chip.new(part_number, block_size)
 
   // allow(slow-guard): a board has few devices, and they're only checked here.
-  for device in devices { target.bus.add(device) }
+  for device in devices + [table_rom] { target.bus.add(device) }
+
+  // allow(slow-guard): as above.
+  target.bus.poke(table_start, rom)
+  target.table_address = first_entry
   Board { target }
 }
 

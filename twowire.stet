@@ -3,6 +3,7 @@
 pub module
 
 import ./driver/batch
+import ./driver/components
 import ./driver/line { Line }
 import ./driver/link { Link }
 import ./driver/marks { Marks }
@@ -10,11 +11,14 @@ import ./driver/plan
 import ./pins { Pins }
 
 pub type Attempts = line.Attempts
+pub type Component = components.Component
+pub type ComponentKind = components.ComponentKind
 pub type ConnectError = link.ConnectError
 pub type OutOfRange = batch.OutOfRange
 pub type Reason = batch.Reason
 pub type Request = plan.Request
 pub type Stopped = batch.Stopped
+pub type TableError = components.TableError
 
 pub data Options {
   // How long to wait for one access, before it's abandoned as stalled.
@@ -32,13 +36,26 @@ pub data Stats {
   resets: Int,       // Times that the chip was found to have been reset.
 }
 
-pub type Probe { chip: Link, side_effects: Marks }
+pub type Probe { chip: Link, side_effects: Marks, pub readonly components: List<Component> }
 
-pub fn Probe.connect(options: Options = Options {}) -> Probe fails ConnectError uses Pins {
-  Probe {
-    chip: Link.open(Line.new(50, options.attempts), options.patience),
-    side_effects: Marks.new(),
-  }
+// Wakes the chip and reads its component table, which says where there are side effects.
+pub fn Probe.connect(options: Options = Options {}) -> Probe fails ConnectError | TableError
+    uses Pins {
+  var probe = Probe.connect_without_table(options)
+  probe.components = components.discover(edit probe.chip, edit probe.side_effects)
+  probe
+}
+
+// For a board whose table is broken. Nothing is known to have side effects until you mark it.
+pub fn Probe.connect_without_table(options: Options = Options {}) -> Probe fails ConnectError
+    uses Pins {
+  chip = Link.open(Line.new(50, options.attempts), options.patience)
+  Probe { chip, side_effects: Marks.new(), components: [] }
+}
+
+// Returns the first component that has this name.
+pub fn Probe.component(self, name: Str) -> Component? {
+  @components.first_where(component => component.name == name)
 }
 
 pub fn Probe.part_number(self) -> u16 { @chip.identity.part_number }

@@ -56,6 +56,8 @@ pub fn Link.open(take line: Line, patience: Duration) -> Link {
   }
 }
 
+pub fn Link.locate_table(edit self) -> u32 { @request(:locate_table) }
+
 pub fn Link.forget_address(edit self) { @address = none }
 
 pub fn Link.set_address(edit self, address: u32) {

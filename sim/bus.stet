@@ -10,7 +10,7 @@ pub data Device {
   start: u32,
   size: u32,
   latency: Duration = 0s,  // How long each access takes.
-} where Int(start) + size <= 1 << 32
+} where name.size <= 8 and Int(start) + size <= 1 << 32
 
 // One load or store. A load has no value.
 pub data BusAccess { address: u32, width: Int, value: u32? = none } where width is 1 | 2 | 4

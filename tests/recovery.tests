@@ -19,7 +19,7 @@ const mixed_batch_pulses = 1300
 
 fn check_mixed_batch(mishaps: [(Mishap, Int)]) {
   var board = test_board()
-  var probe = with Pins = edit board { Probe.connect() }
+  var probe = with Pins = edit board { Probe.connect_without_table() }
   for (mishap, pulse) in mishaps { board.schedule(mishap, Size(pulse)) }
   results = with Pins = edit board { probe.run(mixed_batch) }
   expect results == [pattern(13, 7), [], pattern(100, 8), [12, 1, 2, 3]]
@@ -28,7 +28,7 @@ fn check_mixed_batch(mishaps: [(Mishap, Int)]) {
 }
 
 test "the mixed batch is as short as the tests assume" {
-  var probe = Probe.connect()
+  var probe = Probe.connect_without_table()
   before = Pins.pulses
   _ = probe.run(mixed_batch)
   expect Pins.pulses - before <= mixed_batch_pulses
@@ -49,7 +49,7 @@ test "three flips in a row, or a loose plug, at any pulse change nothing" {
 test "a fault's address is exact, whichever pulse goes wrong" {
   mishap = each(Mishap.flip, :reset)
   pulse = Size(each(0..900))
-  var probe = Probe.connect()
+  var probe = Probe.connect_without_table()
   Pins.schedule(mishap, pulse)
   expect probe.read(ram + 248, 12) fails Stopped {
     reason: :fault,
@@ -61,7 +61,7 @@ test "a fault's address is exact, whichever pulse goes wrong" {
 
 test "a stall's address is exact, whichever pulse is flipped" {
   pulse = Size(each(0..700))
-  var probe = Probe.connect()
+  var probe = Probe.connect_without_table()
   Pins.schedule(:flip, pulse)
   expect probe.run([:read(ram, 4), :read(hung, 8)]) fails Stopped {
     reason: :stalled,
@@ -72,7 +72,7 @@ test "a stall's address is exact, whichever pulse is flipped" {
 }
 
 test "an error in a long read costs a few transfers, and not the whole read" {
-  var probe = Probe.connect()
+  var probe = Probe.connect_without_table()
   before = Pins.pulses
   Pins.schedule(each(:flip, :reset), 3000)
   expect probe.read(ram, 240) == pattern(0, 240)
@@ -81,7 +81,7 @@ test "an error in a long read costs a few transfers, and not the whole read" {
 
 test "each reset is counted once, even if the flag is hard to clear" {
   pulse = Size(each(0..400))
-  var probe = Probe.connect()
+  var probe = Probe.connect_without_table()
   Pins.schedule(:reset)
   Pins.schedule(:flip, pulse)
   expect probe.read(ram, 16) == pattern(0, 16) and probe.stats().resets == 1
@@ -90,7 +90,7 @@ test "each reset is counted once, even if the flag is hard to clear" {
 }
 
 test "a pulled plug stops a read where it got to, and the probe works once it's back" {
-  var probe = Probe.connect()
+  var probe = Probe.connect_without_table()
   Pins.schedule(:unplug, 4 * 56)
   expect probe.read(ram, 16) fails Stopped {
     reason: :link_lost,
@@ -115,7 +115,7 @@ test "connecting fails when there's no chip" {
 }
 
 test "a probe that's moved to another kind of board refuses to write to it" {
-  var probe = Probe.connect()
+  var probe = Probe.connect_without_table()
   var other = Board.new([Device { name: "ram", kind: :ram, start: ram, size: 4 }], part_number: 2)
   with Pins = edit other {
     for _ in 0..2 {

@@ -2,19 +2,21 @@ import ../pins { Pins }
 import ../twowire { Probe, Reason, Stopped }
 import ./helpers { fifo, flash, hung, ram, test_board }
 
+// Its component table marks the FIFO.
 with Pins = test_board()
 
 // More pulses than any batch below takes when nothing goes wrong.
 const pulses = 800
 
-fn connect() -> Probe {
-  var probe = Probe.connect()
+// Skipping the table makes the tests with thousands of runs much cheaper.
+fn connect_and_mark() -> Probe {
+  var probe = Probe.connect_without_table()
   probe.mark_side_effects(fifo, 4)
   probe
 }
 
 test "a FIFO is read exactly once, whichever pulse is flipped or unplugged" {
-  var probe = connect()
+  var probe = Probe.connect()
   Pins.enqueue(fifo, [11, 22, 33])
   pulse = Size(each(0..pulses))
   Pins.schedule(each(:flip, :unplug), pulse)
@@ -25,7 +27,7 @@ test "a FIFO is read exactly once, whichever pulse is flipped or unplugged" {
 }
 
 test "a FIFO is written exactly once, whichever pulse is flipped or unplugged" {
-  var probe = connect()
+  var probe = connect_and_mark()
   pulse = Size(each(0..pulses))
   Pins.schedule(each(:flip, :unplug), pulse)
   Pins.schedule(:plug_in, pulse + 3)
@@ -34,7 +36,7 @@ test "a FIFO is written exactly once, whichever pulse is flipped or unplugged" {
 }
 
 test "a second mishap, while the probe asks what happened, doesn't repeat an access" {
-  var probe = connect()
+  var probe = connect_and_mark()
   Pins.enqueue(fifo, [11, 22])
 
   // These flip the address, the command and the answer.
@@ -51,7 +53,7 @@ test "a second mishap, while the probe asks what happened, doesn't repeat an acc
 }
 
 test "after a reset at any pulse, a read is done once or reported as uncertain" {
-  var probe = connect()
+  var probe = connect_and_mark()
   Pins.enqueue(fifo, [11, 22, 33])
   if each(true, false) { Pins.schedule(:flip, 66) }
   pulse = Size(each(0..500))
@@ -69,7 +71,7 @@ test "after a reset at any pulse, a read is done once or reported as uncertain" 
 }
 
 test "after a reset at any pulse, a write is done once or reported as uncertain" {
-  var probe = connect()
+  var probe = connect_and_mark()
   if each(true, false) { Pins.schedule(:flip, 66) }
   Pins.schedule(:reset, Size(each(0..500)))
   probe.write_word(fifo, 11) catch Stopped(stopped) {
@@ -81,7 +83,7 @@ test "after a reset at any pulse, a write is done once or reported as uncertain"
 }
 
 test "a lost link is told apart from an access that may have arrived" {
-  var probe = connect()
+  var probe = Probe.connect()
   (pulse, reason) = each((0, Reason.link_lost), (112, Reason.uncertain))
   Pins.schedule(:unplug, Size(pulse))
   expect probe.write_word(fifo, 11) fails Stopped {
@@ -95,7 +97,7 @@ test "a lost link is told apart from an access that may have arrived" {
 }
 
 test "a marked register that faults or hangs is tried once" {
-  var probe = connect()
+  var probe = connect_and_mark()
   (address, reason) = each((flash, Reason.fault), (hung, Reason.stalled))
   probe.mark_side_effects(address, 4)
   if each(true, false) { Pins.schedule(:flip, Size(each(0..250))) }
@@ -103,7 +105,7 @@ test "a marked register that faults or hangs is tried once" {
 }
 
 test "one marked byte protects its whole access, which isn't split at a fault" {
-  var probe = connect()
+  var probe = Probe.connect()
   probe.mark_side_effects(ram + 255, 1)
   Pins.start_log()
   expect probe.read(ram + 252, 4) fails Stopped { reason: :fault, address: 0x2000_00fc, .. }
@@ -112,7 +114,7 @@ test "one marked byte protects its whole access, which isn't split at a fault" {
 
 // This shows that the tests above would notice a repeat.
 test "a FIFO that isn't marked does lose a value" {
-  var probe = Probe.connect()
+  var probe = Probe.connect_without_table()
   Pins.enqueue(fifo, [11, 22])
   Pins.schedule(:flip, 66)
   expect probe.read_word(fifo) == 22

@@ -1,0 +1,103 @@
+// Follows the chip's linked table of components. Nothing in the table is trusted.
+
+import ./batch { Stopped }
+import ./link { Link }
+import ./marks { Marks }
+
+pub type ComponentKind = ram | rom | registers | other(u8)
+
+pub data Component {
+  name: Text,
+  kind: ComponentKind,
+  start: u32,
+  size: u32,
+  has_side_effects: Bool,
+} where Int(start) + size <= 1 << 32
+
+pub type TableError =
+  | not_located  // The link was lost before the chip said where the table is.
+  | unreadable(Stopped)
+  | bad_link(u32)  // It's unaligned, or leads to a place where an entry can't be.
+  | bad_entry(u32)
+  | loops(u32)  // A link leads back to this entry.
+
+TableError is Shown {
+  fn text(self) -> Text {
+    match self {
+      :not_located => "lost contact with the chip while asking for its component table"
+      :unreadable(stopped) => "can't read the component table: {stopped}"
+      :bad_link(address) => "the component table has a bad link, to 0x{address.hex(8)}"
+      :bad_entry(address) => "the component table has a bad entry at 0x{address.hex(8)}"
+      :loops(address) => "the component table loops back to 0x{address.hex(8)}"
+    }
+  }
+}
+
+const entry_size = 24
+const end_of_table: u32 = 0xffff_ffff
+
+data Entry { component: Component, next: u32 }
+
+// Returns the components in the table's order, and marks those that have side effects.
+pub fn discover(edit link: Link, edit marks: Marks) -> List<Component> fails TableError {
+  var components = List<Component>(), seen = Set<u32>(), address = locate(edit link)
+  while address != end_of_table {
+    if seen.has(address) { fail :loops(address) }
+    seen.add(address)
+
+    Entry { component, next } = read_entry(edit link, marks, address)
+    if component.has_side_effects {
+      marks.add(component.start, Int(component.start) + component.size)
+    }
+
+    components.push(component)
+    address = next
+  }
+
+  components
+}
+
+fn locate(edit link: Link) -> u32 fails TableError {
+  loop {
+    return link.locate_table() catch _ {
+      if not link.line.may_retry() { fail :not_located }
+      continue
+    }
+  }
+}
+
+fn read_entry(edit link: Link, marks: Marks, address: u32) -> Entry fails TableError {
+  // Looking for an entry mustn't set off a register.
+  if address % 4 != 0 or marks.touches(address, Int(address) + entry_size) {
+    fail :bad_link(address)
+  }
+
+  results = batch.run(edit link, marks, [:read(address, entry_size)]) catch e {
+    match e {
+      Stopped(stopped) => fail :unreadable(stopped)
+      batch.OutOfRange(_) => fail :bad_link(address)
+    }
+  }
+
+  parse_entry(results[0]) else fail :bad_entry(address)
+}
+
+fn parse_entry(bytes: [u8]) -> Entry? {
+  claim never panics
+
+  if bytes.size != entry_size or not bytes.starts_with("TW") { return none }
+  (start, size) = (bytes.load_le32(4), bytes.load_le32(8))
+  if Int(start) + size > 1 << 32 { return none }
+
+  name = bytes[16..].cut(0).0.utf8_lossy()
+  has_side_effects = (bytes[3] & 1) != 0
+  component = Component { name, kind: kind_of(bytes[2]), start, size, has_side_effects }
+  Entry { component, next: bytes.load_le32(12) }
+}
+
+table kind_of(code: u8) -> ComponentKind {
+  0    => :ram
+  1    => :rom
+  2    => :registers
+  else => :other(code)
+}
