@@ -7,6 +7,7 @@ import ./driver/components
 import ./driver/line { Line }
 import ./driver/link { Link }
 import ./driver/marks { Marks }
+import ./driver/pace { Pace }
 import ./driver/plan
 import ./pins { Pins }
 
@@ -14,6 +15,7 @@ pub type Attempts = line.Attempts
 pub type Component = components.Component
 pub type ComponentKind = components.ComponentKind
 pub type ConnectError = link.ConnectError
+pub type Hertz = pace.Hertz
 pub type OutOfRange = batch.OutOfRange
 pub type Reason = batch.Reason
 pub type Request = plan.Request
@@ -21,10 +23,15 @@ pub type Stopped = batch.Stopped
 pub type TableError = components.TableError
 
 pub data Options {
+  // The clock runs as fast as the cable allows, between these limits. If they cross, it stays at
+  // fastest_hz.
+  fastest_hz: Hertz = 10_000_000,
+  slowest_hz: Hertz = 10_000,
+
   // How long to wait for one access, before it's abandoned as stalled.
   patience: Duration = 1s,
 
-  // How many tries in a row may get nowhere, before the link counts as lost.
+  // How many tries in a row may get nowhere at one speed, before the link counts as lost.
   attempts: Attempts = 16,
 }
 
@@ -32,7 +39,7 @@ pub data Options {
 pub data Stats {
   pulses: Int,
   waits: Int,
-  wire_errors: Int,  // Transfers that were damaged, or that got no answer.
+  wire_errors: Int,  // Transfers that were damaged, or that got no answer, outside speed trials.
   resets: Int,       // Times that the chip was found to have been reset.
 }
 
@@ -49,7 +56,8 @@ pub fn Probe.connect(options: Options = Options {}) -> Probe fails ConnectError 
 // For a board whose table is broken. Nothing is known to have side effects until you mark it.
 pub fn Probe.connect_without_table(options: Options = Options {}) -> Probe fails ConnectError
     uses Pins {
-  chip = Link.open(Line.new(50, options.attempts), options.patience)
+  speed = Pace.new(options.fastest_hz, options.slowest_hz)
+  chip = Link.open(Line.new(speed, options.attempts), options.patience)
   Probe { chip, side_effects: Marks.new(), components: [] }
 }
 
@@ -59,6 +67,9 @@ pub fn Probe.component(self, name: Str) -> Component? {
 }
 
 pub fn Probe.part_number(self) -> u16 { @chip.identity.part_number }
+
+// The speed that the clock is set to now. Slow pins may make it run slower.
+pub fn Probe.clock_hz(self) -> Int { @chip.line.speed.hertz() }
 
 pub fn Probe.stats(self) -> Stats {
   Stats {

@@ -104,6 +104,11 @@ fn Batch.advance(edit self, edit link: Link, next: Step?) fails Trouble | Stoppe
   }
 
   step = next else return @finish_pending(edit link)
+  if link.line.is_trial_due() {
+    @finish_pending(edit link)
+    link.try_faster()
+  }
+
   if @marks.touches(step.access.address, step.access.end()) {
     @finish_pending(edit link)
     @perform_once(edit link, step)

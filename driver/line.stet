@@ -1,36 +1,48 @@
-// Keeps score of how well the wire is working, and decides when to give up on it.
+// Keeps score of how well the wire is working. It sets the clock's speed, and decides when to give
+// up.
 
+import ./pace { Pace }
 import ./protocol { Command }
 import ./wire { Reply, Wire }
 
 pub type Attempts = Int where it >= 1
 
+// A speed is tried out by asking for the chip's identity this many times, so that a speed that
+// doesn't work is found out with no memory at stake.
+const trial_transfers = 16
+
 pub type Line {
   pub readonly wire: Wire,
+  pub readonly speed: Pace,
   attempts: Attempts,
-  setbacks: Int = 0,  // Since the last progress.
+  setbacks: Int = 0,  // Since the last progress, or the last time that the clock slowed down.
   pub readonly waits: Int = 0,
   pub readonly errors: Int = 0,
 }
 
-pub fn Line.new(half_period_ns: Size, attempts: Attempts) -> Line {
-  Line { wire: Wire.new(half_period_ns), attempts }
+pub fn Line.new(speed: Pace, attempts: Attempts) -> Line {
+  Line { wire: Wire.new(speed.half_period_ns), speed, attempts }
 }
 
 pub fn Line.transfer(edit self, command: Command, word: u32 = 0) -> Reply {
+  @wire.half_period_ns = @speed.half_period_ns
   reply = @wire.transfer(command, word)
   if reply is :wait { @waits += 1 }
-  if reply is :damaged_word | :no_answer { @note_error() }
+  if reply is :damaged_word | :no_answer { @note_error() } else { @speed.note_clean_transfer() }
   reply
 }
 
 // Resets the line, and returns the chip's identity word if it answers.
 pub fn Line.wake(edit self) -> u32? {
+  @wire.half_period_ns = @speed.half_period_ns
   @wire.reset_line()
   if @transfer(:identify) is :ok(word) { word } else { none }
 }
 
-pub fn Line.note_error(edit self) { @errors += 1 }
+pub fn Line.note_error(edit self) {
+  @errors += 1
+  if @speed.note_error() { @setbacks = 0 }
+}
 
 pub fn Line.note_progress(edit self) { @setbacks = 0 }
 
@@ -40,4 +52,33 @@ pub fn Line.may_retry(edit self) -> Bool {
   if @setbacks < @attempts { return true }
   @setbacks = 0
   false
+}
+
+// Slows down until a speed passes its trial, or there's none slower. The chip then needs waking.
+pub fn Line.find_speed(edit self) {
+  while not @passes_trial(@speed.half_period_ns) and @speed.slow_down() {}
+}
+
+// Only progress earns a trial. Otherwise the clock could go up and down forever, and since slowing
+// down forgives setbacks, we'd never give up.
+pub fn Line.is_trial_due(self) -> Bool { @setbacks == 0 and @speed.is_trial_due() }
+
+// Speeds up for as long as the trials pass. The chip then needs waking.
+pub fn Line.try_faster(edit self) {
+  while @speed.is_trial_due() {
+    has_passed = @passes_trial(@speed.faster_ns())
+    @speed.note_trial(has_passed)
+  }
+}
+
+fn Line.passes_trial(edit self, half_period_ns: Size) -> Bool {
+  claim before Wire.transfer(_, command, _) { command == :identify }
+
+  @wire.half_period_ns = half_period_ns
+  @wire.reset_line()
+  for _ in 0..trial_transfers {
+    if @wire.transfer(:identify) is not :ok(_) { return false }
+  }
+
+  true
 }

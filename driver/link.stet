@@ -43,6 +43,7 @@ pub type Link {
 }
 
 pub fn Link.open(take line: Line, patience: Duration) -> Link {
+  line.find_speed()
   loop {
     if line.wake() is some(word) {
       identity = protocol.parse_identity(word) else fail ConnectError.unknown_chip(word)
@@ -57,6 +58,13 @@ pub fn Link.open(take line: Line, patience: Duration) -> Link {
 }
 
 pub fn Link.locate_table(edit self) -> u32 { @request(:locate_table) }
+
+// No access may be pending.
+pub fn Link.try_faster(edit self) {
+  @line.try_faster()
+  @is_in_step = false
+  @address = none
+}
 
 pub fn Link.forget_address(edit self) { @address = none }
 

@@ -1,4 +1,5 @@
 import ../board { Board, Device }
+import ./pace { Pace }
 
 const devices: List<Device> = [
   Device { name: "ram", kind: :ram, start: 0, size: 64 },
@@ -8,7 +9,7 @@ const devices: List<Device> = [
 
 with Pins = Board.new(devices, block_size: 16, part_number: 7)
 
-fn open_link() -> Link { Link.open(Line.new(50, 16), 1s) }
+fn open_link() -> Link { Link.open(Line.new(Pace.new(10_000_000, 10_000), 16), 1s) }
 
 fn load(address: u32) -> Access { Access { address, width: 4, value: none } }
 

@@ -1,4 +1,6 @@
 import ../board { Board, Device }
+import ../pins { Pins }
+import ../twowire { Probe }
 
 pub const ram: u32 = 0x2000_0000
 pub const ram_size = 254  // Its last word is half missing.
@@ -24,4 +26,17 @@ pub fn test_board() -> Board {
   board.poke(ram, pattern(0, ram_size))
   board.poke(flash, pattern(100, 64))
   board
+}
+
+// Connecting takes longer than most tests' own work, so those with thousands of runs start from
+// copies of this board and its probe.
+pub const connected: (Board, Probe) = connect_to_test_board()
+
+fn connect_to_test_board() -> (Board, Probe) {
+  var board = test_board()
+  probe = with Pins = edit board {
+    Probe.connect() catch _ { panic("a good cable connects") }
+  }
+
+  (board, probe)
 }

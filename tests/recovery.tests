@@ -1,9 +1,9 @@
 import ../board { Board, Device, Mishap }
 import ../pins { Pins }
 import ../twowire { Probe, Request, Stopped }
-import ./helpers { flash, hung, pattern, ram, ram_size, test_board }
+import ./helpers { connected, flash, hung, pattern, ram, ram_size, test_board }
 
-with Pins = test_board()
+with Pins = copy connected.0
 
 // It has each width, both directions, a block's edge, slow memory, and a read of bytes that are
 // overwritten next.
@@ -18,8 +18,7 @@ const mixed_batch: List<Request> = [
 const mixed_batch_pulses = 1300
 
 fn check_mixed_batch(mishaps: [(Mishap, Int)]) {
-  var board = test_board()
-  var probe = with Pins = edit board { Probe.connect_without_table() }
+  var board = copy connected.0, probe = copy connected.1
   for (mishap, pulse) in mishaps { board.schedule(mishap, Size(pulse)) }
   results = with Pins = edit board { probe.run(mixed_batch) }
   expect results == [pattern(13, 7), [], pattern(100, 8), [12, 1, 2, 3]]
@@ -28,7 +27,7 @@ fn check_mixed_batch(mishaps: [(Mishap, Int)]) {
 }
 
 test "the mixed batch is as short as the tests assume" {
-  var probe = Probe.connect_without_table()
+  var probe = copy connected.1
   before = Pins.pulses
   _ = probe.run(mixed_batch)
   expect Pins.pulses - before <= mixed_batch_pulses
@@ -49,7 +48,7 @@ test "three flips in a row, or a loose plug, at any pulse change nothing" {
 test "a fault's address is exact, whichever pulse goes wrong" {
   mishap = each(Mishap.flip, :reset)
   pulse = Size(each(0..900))
-  var probe = Probe.connect_without_table()
+  var probe = copy connected.1
   Pins.schedule(mishap, pulse)
   expect probe.read(ram + 248, 12) fails Stopped {
     reason: :fault,
@@ -61,7 +60,7 @@ test "a fault's address is exact, whichever pulse goes wrong" {
 
 test "a stall's address is exact, whichever pulse is flipped" {
   pulse = Size(each(0..700))
-  var probe = Probe.connect_without_table()
+  var probe = copy connected.1
   Pins.schedule(:flip, pulse)
   expect probe.run([:read(ram, 4), :read(hung, 8)]) fails Stopped {
     reason: :stalled,
@@ -72,7 +71,7 @@ test "a stall's address is exact, whichever pulse is flipped" {
 }
 
 test "an error in a long read costs a few transfers, and not the whole read" {
-  var probe = Probe.connect_without_table()
+  var probe = copy connected.1
   before = Pins.pulses
   Pins.schedule(each(:flip, :reset), 3000)
   expect probe.read(ram, 240) == pattern(0, 240)
@@ -81,7 +80,7 @@ test "an error in a long read costs a few transfers, and not the whole read" {
 
 test "each reset is counted once, even if the flag is hard to clear" {
   pulse = Size(each(0..400))
-  var probe = Probe.connect_without_table()
+  var probe = copy connected.1
   Pins.schedule(:reset)
   Pins.schedule(:flip, pulse)
   expect probe.read(ram, 16) == pattern(0, 16) and probe.stats().resets == 1
@@ -90,7 +89,7 @@ test "each reset is counted once, even if the flag is hard to clear" {
 }
 
 test "a pulled plug stops a read where it got to, and the probe works once it's back" {
-  var probe = Probe.connect_without_table()
+  var probe = copy connected.1
   Pins.schedule(:unplug, 4 * 56)
   expect probe.read(ram, 16) fails Stopped {
     reason: :link_lost,
@@ -103,10 +102,10 @@ test "a pulled plug stops a read where it got to, and the probe works once it's 
   expect probe.read(ram + 8, 8) == pattern(8, 8)
 }
 
-test "connecting survives a mishap" {
-  pulse = Size(each(0..200))
+test "connecting survives a mishap" with Pins = test_board() {
+  pulse = Size(each(0..1200))
   Pins.schedule(each(:flip, :reset), pulse)
-  expect Probe.connect().part_number() == 1
+  expect Probe.connect_without_table().part_number() == 1
 }
 
 test "connecting fails when there's no chip" {
@@ -115,7 +114,7 @@ test "connecting fails when there's no chip" {
 }
 
 test "a probe that's moved to another kind of board refuses to write to it" {
-  var probe = Probe.connect_without_table()
+  var probe = copy connected.1
   var other = Board.new([Device { name: "ram", kind: :ram, start: ram, size: 4 }], part_number: 2)
   with Pins = edit other {
     for _ in 0..2 {

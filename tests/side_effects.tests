@@ -1,22 +1,15 @@
 import ../pins { Pins }
 import ../twowire { Probe, Reason, Stopped }
-import ./helpers { fifo, flash, hung, ram, test_board }
+import ./helpers { connected, fifo, flash, hung, ram }
 
 // Its component table marks the FIFO.
-with Pins = test_board()
+with Pins = copy connected.0
 
 // More pulses than any batch below takes when nothing goes wrong.
 const pulses = 800
 
-// Skipping the table makes the tests with thousands of runs much cheaper.
-fn connect_and_mark() -> Probe {
-  var probe = Probe.connect_without_table()
-  probe.mark_side_effects(fifo, 4)
-  probe
-}
-
 test "a FIFO is read exactly once, whichever pulse is flipped or unplugged" {
-  var probe = Probe.connect()
+  var probe = copy connected.1
   Pins.enqueue(fifo, [11, 22, 33])
   pulse = Size(each(0..pulses))
   Pins.schedule(each(:flip, :unplug), pulse)
@@ -27,7 +20,7 @@ test "a FIFO is read exactly once, whichever pulse is flipped or unplugged" {
 }
 
 test "a FIFO is written exactly once, whichever pulse is flipped or unplugged" {
-  var probe = connect_and_mark()
+  var probe = copy connected.1
   pulse = Size(each(0..pulses))
   Pins.schedule(each(:flip, :unplug), pulse)
   Pins.schedule(:plug_in, pulse + 3)
@@ -36,7 +29,7 @@ test "a FIFO is written exactly once, whichever pulse is flipped or unplugged" {
 }
 
 test "a second mishap, while the probe asks what happened, doesn't repeat an access" {
-  var probe = connect_and_mark()
+  var probe = copy connected.1
   Pins.enqueue(fifo, [11, 22])
 
   // These flip the address, the command and the answer.
@@ -53,7 +46,7 @@ test "a second mishap, while the probe asks what happened, doesn't repeat an acc
 }
 
 test "after a reset at any pulse, a read is done once or reported as uncertain" {
-  var probe = connect_and_mark()
+  var probe = copy connected.1
   Pins.enqueue(fifo, [11, 22, 33])
   if each(true, false) { Pins.schedule(:flip, 66) }
   pulse = Size(each(0..500))
@@ -71,7 +64,7 @@ test "after a reset at any pulse, a read is done once or reported as uncertain" 
 }
 
 test "after a reset at any pulse, a write is done once or reported as uncertain" {
-  var probe = connect_and_mark()
+  var probe = copy connected.1
   if each(true, false) { Pins.schedule(:flip, 66) }
   Pins.schedule(:reset, Size(each(0..500)))
   probe.write_word(fifo, 11) catch Stopped(stopped) {
@@ -83,7 +76,7 @@ test "after a reset at any pulse, a write is done once or reported as uncertain"
 }
 
 test "a lost link is told apart from an access that may have arrived" {
-  var probe = Probe.connect()
+  var probe = copy connected.1
   (pulse, reason) = each((0, Reason.link_lost), (112, Reason.uncertain))
   Pins.schedule(:unplug, Size(pulse))
   expect probe.write_word(fifo, 11) fails Stopped {
@@ -97,7 +90,7 @@ test "a lost link is told apart from an access that may have arrived" {
 }
 
 test "a marked register that faults or hangs is tried once" {
-  var probe = connect_and_mark()
+  var probe = copy connected.1
   (address, reason) = each((flash, Reason.fault), (hung, Reason.stalled))
   probe.mark_side_effects(address, 4)
   if each(true, false) { Pins.schedule(:flip, Size(each(0..250))) }
@@ -105,7 +98,7 @@ test "a marked register that faults or hangs is tried once" {
 }
 
 test "one marked byte protects its whole access, which isn't split at a fault" {
-  var probe = Probe.connect()
+  var probe = copy connected.1
   probe.mark_side_effects(ram + 255, 1)
   Pins.start_log()
   expect probe.read(ram + 252, 4) fails Stopped { reason: :fault, address: 0x2000_00fc, .. }

@@ -1,0 +1,74 @@
+// Decides how fast the clock runs. Each step halves or doubles it.
+
+pub type Hertz = Int where 1 <= it <= 500_000_000
+type HalfPeriod = Int where 1 <= it <= 500_000_000
+
+// An error adds this much strain, and a clean transfer takes away 1. So the clock slows down when
+// more than about one transfer in 16 is bad, but never for one or two stray errors.
+const strain_per_error = 16
+const most_strain = 2 * strain_per_error
+
+// How many clean transfers it takes to earn a trial of a faster clock.
+const first_interval = 128
+const longest_interval = 65_536
+
+pub type Pace {
+  pub readonly fastest_ns: HalfPeriod,
+  pub readonly slowest_ns: HalfPeriod,
+  pub readonly half_period_ns: HalfPeriod,
+  strain: Int = 0,
+  interval: Int = first_interval,
+  until_trial: Int = first_interval,
+}
+  claim @fastest_ns <= @half_period_ns <= @slowest_ns
+
+// If the limits cross, the clock stays at `fastest`, since going too fast is what does harm.
+pub fn Pace.new(fastest: Hertz, slowest: Hertz) -> Pace {
+  // A period takes at least 1/fastest of a second.
+  claim 2 * result.fastest_ns * fastest >= 1_000_000_000
+
+  fastest_ns = 500_000_000.ceil_div(fastest)
+  slowest_ns = max(500_000_000 / slowest, fastest_ns)
+  Pace { fastest_ns, slowest_ns, half_period_ns: fastest_ns }
+}
+
+pub fn Pace.hertz(self) -> Int { 500_000_000 / @half_period_ns }
+
+pub fn Pace.note_clean_transfer(edit self) {
+  if @strain > 0 { @strain -= 1 }
+  if @until_trial > 0 { @until_trial -= 1 }
+}
+
+// Returns true if this error slowed the clock.
+pub fn Pace.note_error(edit self) -> Bool {
+  @strain += strain_per_error
+  if @strain <= most_strain { return false }
+  @strain = 0
+  @slow_down()
+}
+
+// Returns false if the clock is already at its slowest.
+pub fn Pace.slow_down(edit self) -> Bool {
+  claim result == (@half_period_ns > old @half_period_ns)
+
+  if @half_period_ns == @slowest_ns { return false }
+  @half_period_ns = min(2 * @half_period_ns, @slowest_ns)
+  @interval = first_interval
+  @until_trial = first_interval
+  true
+}
+
+pub fn Pace.is_trial_due(self) -> Bool { @until_trial == 0 and @half_period_ns > @fastest_ns }
+
+// The half period that's one step faster.
+pub fn Pace.faster_ns(self) -> HalfPeriod { max(@half_period_ns / 2, @fastest_ns) }
+
+// After a pass, the next trial is due at once. After a failure, it waits twice as long as this one.
+pub fn Pace.note_trial(edit self, has_passed: Bool) {
+  if has_passed {
+    @half_period_ns = @faster_ns()
+  } else {
+    @interval = min(2 * @interval, longest_interval)
+    @until_trial = @interval
+  }
+}

@@ -1,0 +1,36 @@
+fn run_clean(edit pace: Pace, transfers: Int) {
+  for _ in 0..transfers { pace.note_clean_transfer() }
+}
+
+test "three errors close together halve the clock, down to its limit" {
+  var pace = Pace.new(1_000_000, 400_000)
+  for hertz in [500_000, 400_000, 400_000] {
+    for _ in 0..3 { _ = pace.note_error() }
+    expect pace.hertz() == hertz
+  }
+}
+
+test "stray errors never slow the clock" {
+  var pace = Pace.new(1_000_000, 1000)
+  for _ in 0..100 {
+    expect not pace.note_error() and not pace.note_error()
+    run_clean(edit pace, 32)
+  }
+}
+
+test "each failed trial doubles the wait for the next" {
+  var pace = Pace.new(1_000_000, 1000)
+  _ = pace.slow_down()
+  for interval in [128, 256, 512] {
+    run_clean(edit pace, interval - 1)
+    expect not pace.is_trial_due()
+    run_clean(edit pace, 1)
+    expect pace.is_trial_due()
+    pace.note_trial(interval == 512)
+  }
+
+  expect pace.hertz() == 1_000_000 and not pace.is_trial_due()
+}
+
+expect Pace.new(3_000_000, 1).hertz() == 2_994_011
+expect Pace.new(5000, 10_000).slowest_ns == 100_000

@@ -1,0 +1,57 @@
+import ../board { Cable }
+import ../pins { Pins }
+import ../twowire { Options, Probe, Stopped }
+import ./helpers { fifo, pattern, ram, test_board }
+
+with Pins = test_board()
+
+// 1.25 MHz has a half period of 400 ns, and is the fastest of our speeds that this cable can carry.
+fn long_cable(seed: Int) -> Cable { Cable { settle_ns: 350, seed } }
+
+test "a good cable runs at full speed" {
+  var probe = Probe.connect(Options { fastest_hz: 2_000_000 })
+  expect probe.read(ram, 200) == pattern(0, 200)
+  expect probe.clock_hz() == 2_000_000 and probe.stats().wire_errors == 0
+  expect Pins.elapsed() == (Pins.pulses / 2) * 1us
+}
+
+test "connecting finds the fastest speed that a long cable can carry" {
+  Pins.set_cable(long_cable(each(0..20)))
+  probe = Probe.connect()
+  expect probe.clock_hz() == 1_250_000 and probe.stats().wire_errors == 0
+}
+
+test "the clock slows when a cable goes bad, and recovers when it's mended" {
+  var probe = Probe.connect()
+  Pins.set_cable(long_cable(each(0..20)))
+  probe.write(ram + 1, pattern(50, 200))
+  probe.write_word(fifo, 7)
+  expect probe.clock_hz() == 1_250_000
+  expect Pins.peek(ram, 202) == [u8(0)] + pattern(50, 200) + [u8(201)] and Pins.queued(fifo) == [7]
+
+  Pins.set_cable(Cable {})
+  for _ in 0..4 { expect probe.read(ram + 1, 200) == pattern(50, 200) }
+  expect probe.clock_hz() == 10_000_000
+}
+
+test "trials of a faster clock cost little on a cable that stays bad" {
+  Pins.set_cable(long_cable(1))
+  var probe = Probe.connect()
+  before = Pins.pulses
+  for _ in 0..40 { expect probe.read(ram, 240) == pattern(0, 240) }
+  ideal = 40 * (60 + 15 + 1) * 56
+  expect ideal < Pins.pulses - before < ideal * 102 / 100
+}
+
+test "a cable that's bad at every speed is given up on" {
+  var probe = Probe.connect()
+  Pins.set_cable(Cable { noise: each(0.05, 0.5, 1.0), seed: each(0..5) })
+  expect probe.read(ram, 200) fails Stopped { reason: :link_lost, .. }
+  expect probe.clock_hz() == 10_000
+  expect Probe.connect() fails :no_answer
+}
+
+test "the clock never goes below its limit" {
+  Pins.set_cable(long_cable(0))
+  expect Probe.connect(Options { slowest_hz: 5_000_000 }) fails :no_answer
+}
