@@ -139,6 +139,36 @@ fn Bench.compare_cut_short(edit self, requests: [Request], stopped: Stopped) {
   @model.memory[..ram_end].copy_from(memory)
 }
 
+// Four flips can turn one command or word into another, and then nothing shows that it was damaged.
+// So this drops a flip that would be the fourth within a word's length.
+fn without_fourth_flips(mishaps: Mishaps) -> List<(Mishap, Pulse)> {
+  var kept = List<(Mishap, Pulse)>()
+  for (mishap, pulse) in mishaps.sorted_by(((_, pulse)) => pulse) {
+    recent_flips = kept.count(((other, at)) => other == :flip and at > pulse - 40)
+    if mishap != :flip or recent_flips < 3 { kept.push((mishap, pulse)) }
+  }
+
+  kept
+}
+
+test "four flips can forge a command, and any three of them can't" {
+  // Together they turn set_address into read16.
+  spared = each<Int?>(none, 1, 3, 5, 7)
+  var bench = Bench(0, 3, 0)
+  for pulse in [1, 3, 5, 7] {
+    if pulse != spared { bench.target.schedule(:flip, Size(pulse)) }
+  }
+
+  bench.target.start_log()
+  requests: List<Request> = [:read(fifo, 4)]
+  results = with Pins = edit bench.target {
+    bench.probe.run(requests) catch _ { [] }
+  }
+
+  expect bench.target.log().all(access => is_requested(access, requests)) == (spared is not none)
+  if spared is not none { expect results == [[11, 0, 0, 0]] }
+}
+
 test "the probe agrees with the model through flips, resets and loose plugs" (
   batches: Batches,
   mishaps: Mishaps,
@@ -147,7 +177,7 @@ test "the probe agrees with the model through flips, resets and loose plugs" (
   latency: Latency,
 ) {
   var bench = Bench(seed, block_bits, latency)
-  for (mishap, pulse) in mishaps {
+  for (mishap, pulse) in without_fourth_flips(mishaps) {
     bench.target.schedule(mishap, pulse)
     if mishap == :unplug {
       bench.target.schedule(:plug_in, pulse + 1 + bench.rng.below(300))
