@@ -15,6 +15,7 @@ pub type Cable = cable.Cable
 pub type Device = bus.Device
 pub type DeviceKind = bus.DeviceKind
 pub type Mishap = cable.Mishap
+pub type NoDevice = bus.NoDevice
 pub type Probability = cable.Probability
 
 pub type Board {
@@ -47,9 +48,7 @@ pub fn Board.new(
 
   // allow(slow-guard): a board has few devices, and they're only checked here.
   for device in devices + [table_rom] { target.bus.add(device) }
-
-  // allow(slow-guard): as above.
-  target.bus.poke(table_start, rom)
+  target.bus.poke(table_start, rom) catch _ { panic("the table's ROM was just added") }
   target.table_address = first_entry
   Board { target }
 }
@@ -61,37 +60,20 @@ pub fn Board.schedule(edit self, mishap: Mishap, after_pulses: Size = 0) {
   @mishaps.add(@pulses + after_pulses, mishap)
 }
 
-// Whether one RAM or ROM holds all of these bytes.
-pub fn Board.has_memory(self, address: u32, size: Size) -> Bool {
-  @target.bus.has_memory(address, size)
-}
-
-pub fn Board.has_fifo(self, address: u32) -> Bool { @target.bus.has_fifo(address) }
-
-// Reads memory behind the probe's back.
-pub fn Board.peek(self, address: u32, size: Size) -> List<u8> {
-  require @has_memory(address, size)
-
+// Reads memory behind the probe's back. The bytes have to be in one RAM or ROM.
+pub fn Board.peek(self, address: u32, size: Size) -> List<u8> fails NoDevice {
   @target.bus.peek(address, size)
 }
 
-// Writes memory behind the probe's back, even ROM.
-pub fn Board.poke(edit self, address: u32, bytes: [u8]) {
-  require @has_memory(address, bytes.size)
-
+// Writes memory behind the probe's back. The bytes have to be in one RAM or ROM.
+pub fn Board.poke(edit self, address: u32, bytes: [u8]) fails NoDevice {
   @target.bus.poke(address, bytes)
 }
 
 // The values in the FIFO at this address, oldest first.
-pub fn Board.queued(self, address: u32) -> List<u32> {
-  require @has_fifo(address)
+pub fn Board.queued(self, address: u32) -> List<u32> fails NoDevice { @target.bus.queued(address) }
 
-  @target.bus.queued(address)
-}
-
-pub fn Board.enqueue(edit self, address: u32, values: [u32]) {
-  require @has_fifo(address)
-
+pub fn Board.enqueue(edit self, address: u32, values: [u32]) fails NoDevice {
   @target.bus.enqueue(address, values)
 }
 

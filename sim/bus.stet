@@ -68,44 +68,41 @@ pub fn Bus.perform(edit self, access: BusAccess) -> u32? {
   }
 }
 
-// Whether one RAM or ROM holds all of these bytes.
-pub fn Bus.has_memory(self, address: u32, size: Size) -> Bool {
-  @find(address, size) is some(at) and @slots[at].device.kind != :fifo
+// No one device of the right kind holds all the bytes at this address.
+pub data NoDevice { address: u32 }
+
+NoDevice is Shown {
+  fn text(self) -> Text { "the board has no suitable device at 0x{@address.hex(8)}" }
 }
 
-pub fn Bus.has_fifo(self, address: u32) -> Bool {
-  @find(address, 1) is some(at) and @slots[at].device.kind == :fifo
-}
-
-// Returns the position of the device that holds these bytes, and how far into it they are.
-fn Bus.locate(self, address: u32, size: Size) -> (Int, Int) {
-  at = @find(address, size) else panic("the caller has checked that there's a device here")
+// Returns the position of the RAM or ROM that holds these bytes, and how far into it they are.
+fn Bus.find_memory(self, address: u32, size: Size) -> (Int, Int) {
+  at = @find(address, size) else fail NoDevice { address }
+  if @slots[at].device.kind == :fifo { fail NoDevice { address } }
   (at, Int(address) - @slots[at].device.start)
 }
 
 pub fn Bus.peek(self, address: u32, size: Size) -> List<u8> {
-  require @has_memory(address, size)
-
-  (at, offset) = @locate(address, size)
+  (at, offset) = @find_memory(address, size)
   copy @slots[at].memory[offset..offset + size]
 }
 
 pub fn Bus.poke(edit self, address: u32, bytes: [u8]) {
-  require @has_memory(address, bytes.size)
-
-  (at, offset) = @locate(address, bytes.size)
+  (at, offset) = @find_memory(address, bytes.size)
   @slots[at].memory[offset..offset + bytes.size].copy_from(bytes)
 }
 
-pub fn Bus.queued(self, address: u32) -> List<u32> {
-  require @has_fifo(address)
+fn Bus.find_fifo(self, address: u32) -> Int {
+  at = @find(address, 1) else fail NoDevice { address }
+  if @slots[at].device.kind != :fifo { fail NoDevice { address } }
+  at
+}
 
-  @slots[@locate(address, 1).0].queue.map(value => value)
+pub fn Bus.queued(self, address: u32) -> List<u32> {
+  @slots[@find_fifo(address)].queue.map(value => value)
 }
 
 pub fn Bus.enqueue(edit self, address: u32, values: [u32]) {
-  require @has_fifo(address)
-
-  (at, _) = @locate(address, 1)
+  at = @find_fifo(address)
   for value in values { @slots[at].queue.push_back(value) }
 }

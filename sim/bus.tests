@@ -37,3 +37,10 @@ test "a FIFO gives each value once" {
   load = BusAccess { address: 0x200, width: 4 }
   for value in [5, 6, 0] { expect bus.perform(load) == u32(value) }
 }
+
+test "peeking and poking fail outside a device of the right kind" {
+  var bus = small_bus()
+  expect bus.poke(0x108, [1, 2, 3]) fails NoDevice { address: 0x108 }
+  expect bus.peek(0x200, 1) fails NoDevice { address: 0x200 }
+  expect bus.queued(each(0x100, 0x300)) fails NoDevice { .. }
+}

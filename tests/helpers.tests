@@ -34,9 +34,6 @@ pub const connected: (Board, Probe) = connect_to_test_board()
 
 fn connect_to_test_board() -> (Board, Probe) {
   var board = test_board()
-  probe = with Pins = edit board {
-    Probe.connect() catch _ { panic("a good cable connects") }
-  }
-
+  probe = with Pins = edit board { Probe.connect() }
   (board, probe)
 }
