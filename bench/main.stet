@@ -34,10 +34,17 @@ fn measure(name: Str, cable: Cable, bytes: [u8]) -> Bool {
   is_intact
 }
 
+fn size_asked_for() -> Kibibytes? {
+  match Env.args() {
+    [] => 1024
+    [argument] => Kibibytes.of(try argument.to_int())
+    else => none
+  }
+}
+
 fn main() -> u8 {
-  argument = Env.args().first()?.to_int() else 1024
-  size = Kibibytes.of(argument) else {
-    Log.line("the size has to be from 1 KiB to 3 GiB")
+  size = size_asked_for() else {
+    Log.line("the size has to be a number of KiB, from 1 up to 3 GiB")
     return 2
   }
 
