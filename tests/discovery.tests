@@ -62,3 +62,21 @@ test "an entry needs its tag, and has to end within the address space" {
   Pins.poke(last_entry + each<u32>(0, 8), [0xff; 4])
   expect Probe.connect() fails :bad_entry(0x8000)
 }
+
+test "a plug that's pulled during discovery gives a failure, and never half a list" {
+  Pins.schedule(:unplug, Size(each(0..26) * 100 + 50))
+  _ = Probe.connect() catch e {
+    expect e is twowire.ConnectError(:no_answer)
+      | twowire.TableError(:not_located | :unreadable(Stopped { reason: :link_lost, .. }))
+    return
+  }
+
+  panic("it connected")
+}
+
+test "a component's side effects reach to its last byte" {
+  var probe = Probe.connect()
+  Pins.enqueue(0x4000, [1, 2])
+  Pins.schedule(:flip, 66)  // The read's answer is lost.
+  expect probe.read(each<u32>(0x4000, 0x401f), 1) == [1] and Pins.queued(0x4000) == [2]
+}

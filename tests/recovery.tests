@@ -1,7 +1,8 @@
 import ../board { Board, Device, Mishap }
+import ../driver/protocol
 import ../pins { Pins }
-import ../twowire { Probe, Request, Stopped }
-import ./helpers { connected, flash, hung, pattern, ram, ram_size, test_board }
+import ../twowire { ConnectError, Probe, Request, Stopped }
+import ./helpers { connected, fifo, flash, hung, pattern, ram, ram_size, test_board }
 
 with Pins = copy connected.0
 
@@ -123,4 +124,26 @@ test "a probe that's moved to another kind of board refuses to write to it" {
   }
 
   expect other.peek(ram, 1) == [0]
+}
+
+// Answers every command with OK and the same word.
+type Stranger { word: u32, reply: u64 = 0 }
+
+Stranger is Pins {
+  fn drive_data(edit self, _is_high: Bool) { @reply = (protocol.seal(@word) << 7) | 0b000011_1 }
+
+  fn read_data(edit self) -> Bool {
+    is_high = (@reply & 1) == 1
+    @reply >>= 1
+    is_high
+  }
+
+  fn set_clock(self, _is_high: Bool) {}
+  fn release_data(self) {}
+  fn pause(self, _nanoseconds: Size) {}
+}
+
+test "a chip of an unknown family is refused" with Pins = Stranger { word: 0x2ba0_1477 } {
+  expect Probe.connect() fails :unknown_chip(0x2ba0_1477)
+  expect "{ConnectError.unknown_chip(0x2ba0_1477)}".contains("0x2ba01477")
 }

@@ -89,7 +89,7 @@ test "a lost link is told apart from an access that may have arrived" {
   expect Pins.queued(fifo).size == Int(reason == :uncertain)
 }
 
-test "a marked register that faults or hangs is tried once" {
+test "a marked register that faults or hangs is reported, whichever pulse is flipped" {
   var probe = copy connected.1
   (address, reason) = each((flash, Reason.fault), (hung, Reason.stalled))
   probe.mark_side_effects(address, 4)
