@@ -18,3 +18,19 @@
    after it was written.
 5. Waits, parity errors and resets cost time, but never give me a wrong answer or hang the probe.
 6. A bad cable slows the clock down, and a good one wastes no pulses.
+
+Rules 1 to 5 suppose at most three wrong bits in a transfer, since no code can notice every error.
+
+## Other rules
+- A read touches only the bytes asked for, in the widest aligned accesses that fit.
+- Memory that isn't marked, including any that the table doesn't list, may be accessed more than once.
+- One marked byte protects its whole access. A fault there is reported at the access's first byte.
+  Any other access that faults is redone a byte at a time, to find the first bad one.
+- A request that runs past 0xffffffff fails its whole batch with `OutOfRange`, before anything is sent.
+- A table that loops, has a bad entry, or links into a register that it has already marked fails
+  `connect`. A component of an unknown kind is kept.
+- The table is read only when connecting. Another board with the same part number and block size
+  looks like a reset, so connect again after moving the cable.
+- The clock halves when more than about one transfer in 16 is bad, even if slowing doesn't help. A
+  faster one is tried after 128 clean transfers, and half as often after each failed trial.
+- `patience` counts the pauses between polls, and starts again after a wire error.
