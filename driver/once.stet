@@ -58,7 +58,7 @@ fn ask_outcome(edit link: Link, access: Access, was_accepted: Bool) -> Outcome f
 
   if was_accepted { return :done(word) }
   status = link.status()
-  outcome_of_address(status.low_address, access, link.identity.block_size, word)
+  outcome_of_address(status, access, link.identity.block_size, word)
 }
 
 fn outcome_of_refusal(status: Status) -> Outcome {
@@ -74,16 +74,17 @@ fn outcome_of_refusal(status: Status) -> Outcome {
   if status.has_parity_error { :not_reached } else { :uncertain }
 }
 
-// For a chip that's idle with no flags set, whose address register has these low bits.
-fn outcome_of_address(
-  low_address: u16,
-  access: Access,
-  block_size: BlockSize,
-  word: u32,
-) -> Outcome {
-  claim if low_address == u16.wrap(access.address_after(block_size)) { result == :done(word) }
-  claim (result == :not_reached) == (low_address == u16.wrap(access.address))
+// For a chip that's idle, and whose read buffer holds this word.
+fn outcome_of_address(status: Status, access: Access, block_size: BlockSize, word: u32) -> Outcome {
+  claim if not status.was_reset and not status.has_bus_fault {
+    (result == :done(word)) == (status.low_address == u16.wrap(access.address_after(block_size)))
+      and (result == :not_reached) == (status.low_address == u16.wrap(access.address))
+  } else {
+    result == :uncertain
+  }
 
-  if low_address == u16.wrap(access.address) { return :not_reached }
-  if low_address == u16.wrap(access.address_after(block_size)) { :done(word) } else { :uncertain }
+  if status.was_reset or status.has_bus_fault { return :uncertain }
+  if status.low_address == u16.wrap(access.address) { return :not_reached }
+  has_moved_on = status.low_address == u16.wrap(access.address_after(block_size))
+  if has_moved_on { :done(word) } else { :uncertain }
 }

@@ -84,7 +84,11 @@ pub fn Access.address_after(self, block_size: BlockSize) -> u32 {
   u32(if (end & (block_size - 1)) == 0 { end - block_size } else { end })
 }
 
-pub fn Access.end(self) -> Int { Int(@address) + @width }
+pub fn Access.end(self) -> Int {
+  claim result == @address + @width
+
+  Int(@address) + @width
+}
 
 pub fn Access.command(self) -> Command { command_for(@value is not none, @width) }
 
