@@ -95,7 +95,6 @@ pub proof fn three_flips_in_a_word_are_noticed(word: u32, flips: Sealed) {
   prove (parity_bits(u32.wrap(flips)) ^ 0x55) != flips >> 32 by bits
   prove u32.wrap(seal(word) ^ flips) == word ^ u32.wrap(flips) by bits
   prove (seal(word) ^ flips) >> 32 == parity_bits(word) ^ (flips >> 32) by bits
-  prove seal(word ^ u32.wrap(flips)) >> 32 == parity_bits(word ^ u32.wrap(flips)) by bits
   xor_cancels(parity_bits(word), parity_bits(u32.wrap(flips)), flips >> 32)
 }
 
