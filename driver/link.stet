@@ -155,7 +155,7 @@ fn Link.take_status(edit self) -> Status fails Trouble {
 // If this doesn't get through, a later command is refused or stalls, and we clear again then.
 fn Link.clear(edit self) {
   @address = none
-  _ = @transfer(:clear)
+  if @transfer(:clear) is :ok(_) { @is_reset_counted = false }
 }
 
 fn Link.transfer(edit self, command: Command, word: u32 = 0) -> Reply {

@@ -89,6 +89,16 @@ test "each reset is counted once, even if the flag is hard to clear" {
   expect probe.read(ram, 16) == pattern(0, 16) and probe.stats().resets == 2
 }
 
+test "a reset is counted, even if the last one ended a batch" {
+  var probe = copy connected.1
+  Pins.schedule(:reset, 2 * 56)
+  expect probe.read_word(fifo) fails Stopped { reason: :uncertain, .. }
+  expect probe.stats().resets == 1
+  Pins.schedule(:reset)
+  expect probe.read(ram, 4) == pattern(0, 4)
+  expect probe.stats().resets == 2
+}
+
 test "a pulled plug stops a read where it got to, and the probe works once it's back" {
   var probe = copy connected.1
   Pins.schedule(:unplug, 4 * 56)
