@@ -50,7 +50,7 @@ fn attempt(edit link: Link, access: Access) -> Outcome {
 fn ask_outcome(edit link: Link, access: Access, was_accepted: Bool) -> Outcome fails Trouble {
   word = link.finish() catch trouble {
     match trouble {
-      :refused(status) => return outcome_of_refusal(status)
+      :refused(status) => return outcome_of_refusal(status, access, was_accepted)
       :stalled => return :stalled
       :noise | :different_chip => fail trouble
     }
@@ -61,7 +61,7 @@ fn ask_outcome(edit link: Link, access: Access, was_accepted: Bool) -> Outcome f
   outcome_of_address(status, access, link.identity.block_size, word)
 }
 
-fn outcome_of_refusal(status: Status) -> Outcome {
+fn outcome_of_refusal(status: Status, access: Access, was_accepted: Bool) -> Outcome {
   // A reset wipes the evidence, so it must never pass for an access that didn't arrive.
   claim if result == :not_reached {
     status.has_parity_error and not status.was_reset and not status.has_bus_fault
@@ -69,6 +69,9 @@ fn outcome_of_refusal(status: Status) -> Outcome {
 
   if status.was_reset { return :uncertain }
   if status.has_bus_fault { return :fault }
+
+  // The chip had the address, and has moved on from it. So some later transfer set the flag.
+  if was_accepted and status.low_address != u16.wrap(access.address) { return :uncertain }
 
   // The chip threw away the address or the value, and has refused everything since.
   if status.has_parity_error { :not_reached } else { :uncertain }

@@ -1,5 +1,5 @@
 import ../pins { Pins }
-import ../twowire { Probe, Reason, Stopped }
+import ../twowire { Probe, Reason, Request, Stopped }
 import ./helpers { connected, fifo, flash, hung, ram }
 
 // Its component table marks the FIFO.
@@ -43,6 +43,18 @@ test "a second mishap, while the probe asks what happened, doesn't repeat an acc
     probe.write_word(fifo, 33)
     expect Pins.queued(fifo) == [11, 22, 33]
   }
+}
+
+test "a parity flag that a later transfer set doesn't repeat an access that was accepted" {
+  var probe = copy connected.1
+  probe.mark_side_effects(ram, 4)
+  Pins.start_log()
+
+  // These turn the fetch into a set_address, whose word never comes.
+  for bit in [2, 3, 6, 7] { Pins.schedule(:flip, Size(2 * 56 + bit)) }
+  request = each<Request>(:read(ram, 4), :write(ram, [9]))
+  expect probe.run([request]) fails Stopped { reason: :uncertain, .. }
+  expect Pins.log().size == 1
 }
 
 test "after a reset at any pulse, a read is done once or reported as uncertain" {
