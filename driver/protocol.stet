@@ -43,6 +43,11 @@ pub fn parse_identity(word: u32) -> Identity? {
 }
 
 pub fn parse_status(word: u32) -> Status {
+  claim result.has_bus_fault == (word % 2 == 1)
+  claim result.has_parity_error == (word / 2 % 2 == 1)
+  claim result.was_reset == (word / 4 % 2 == 1)
+  claim result.low_address == word / 0x1_0000
+
   Status {
     has_bus_fault: (word & 1) != 0,
     has_parity_error: (word & 2) != 0,
@@ -62,6 +67,8 @@ pub fn seal(word: u32) -> Sealed { u64(word) | (parity_bits(word) << 32) }
 
 // Returns none if the word was damaged.
 pub fn unseal(bits: Sealed) -> u32? {
+  claim every word: u32 { (result == word) == (bits == seal(word)) }
+
   word = u32.wrap(bits)
   if bits == seal(word) { word } else { none }
 }

@@ -1,7 +1,7 @@
 // Toggles the pins to make single transfers. Nothing here retries.
 
 import ../pins { Pins }
-import ./protocol { Command, answer_bits, command_bits, word_bits }
+import ./protocol { Answer, Command, answer_bits, command_bits, word_bits }
 
 // Enough to finish any transfer, put the port to sleep and wake it again.
 const line_reset_ones = 97
@@ -19,6 +19,31 @@ pub fn Wire.new(half_period_ns: Size) -> Wire { Wire { half_period_ns, pulses: 0
 
 // Sends one command, and then the word, if the command takes one and the chip is ready for it.
 pub fn Wire.transfer(edit self, command: Command, word: u32 = 0) -> Reply {
+  // The command goes first. Only its own word follows, and only once the chip has said OK.
+  claim before Wire.send(_, bits, count) {
+    if Wire.send never called {
+      bits == command.bits and count == 8
+    } else {
+      command.word_from == :probe and has_heard(:ok) and bits == protocol.seal(word) and count == 40
+    }
+  }
+
+  claim Wire.send.calls.size == if result is :ok(_) and command.word_from == :probe { 2 } else { 1 }
+
+  // The reply is the answer that was heard, bit for bit.
+  claim (result is :ok(_) | :damaged_word) == has_heard(:ok)
+  claim (result is :wait) == has_heard(:wait)
+  claim (result is :fault) == has_heard(:fault)
+
+  // A word is handed on if it passed its check, and only then.
+  claim if result is :ok(received) and command.word_from == :chip {
+    last Wire.receive(_, 40) returned bits and bits == protocol.seal(received)
+  }
+
+  claim if result is :damaged_word {
+    last Wire.receive(_, 40) returned bits and every sent: u32 { bits != protocol.seal(sent) }
+  }
+
   @send(command.bits, command_bits)
   @turn()
   answer = protocol.parse_answer(@receive(answer_bits)) else return :no_answer
@@ -38,6 +63,10 @@ pub fn Wire.transfer(edit self, command: Command, word: u32 = 0) -> Reply {
   :ok(0)
 }
 
+spec fn has_heard(answer: Answer) -> Bool {
+  any Wire.receive(_, count) returned bits { count == 6 and bits == answer.bits }
+}
+
 // The pull-up supplies the ones, since the chip may still be driving the pin.
 pub fn Wire.reset_line(edit self) {
   Pins.release_data()
@@ -47,6 +76,12 @@ pub fn Wire.reset_line(edit self) {
 
 fn Wire.send(edit self, bits: u64, count: Int) {
   require 0 <= count <= word_bits
+
+  // It drives each bit once, lowest first.
+  claim Pins.drive_data.calls.size == count
+  claim before Pins.drive_data(is_high) {
+    is_high == (((bits >> Pins.drive_data.calls.size) & 1) == 1)
+  }
 
   for bit in 0..count {
     Pins.set_clock(false)
@@ -61,6 +96,10 @@ fn Wire.send(edit self, bits: u64, count: Int) {
 
 fn Wire.receive(edit self, count: Int) -> u64 {
   require 0 <= count <= word_bits
+
+  // It has each level that was read, lowest first, and no other bits.
+  claim Pins.read_data.calls.size == count and result < 1 << count
+  claim every bit, call in Pins.read_data.calls { call.result == (((result >> bit) & 1) == 1) }
 
   var bits: u64 = 0
   for bit in 0..count { bits |= u64(@pulse()) << bit }
