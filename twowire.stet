@@ -44,21 +44,36 @@ pub data Stats {
 }
 
 pub type Probe { chip: Link, side_effects: Marks, pub readonly components: List<Component> }
+  // What the table marks is marked, and nothing that's marked is ever forgotten.
+  claim components.are_marked(@components, @side_effects)
+  claim every method { @side_effects.includes(old @side_effects) }
+
+  // Each batch runs with the marks as they are.
+  claim every method {
+    before batch.run(_, marks, _) { marks == old @side_effects }
+  }
 
 // Wakes the chip and reads its component table, which says where there are side effects.
 pub fn Probe.connect(options: Options = Options {}) -> Probe fails ConnectError | TableError
     uses Pins {
-  var probe = Probe.connect_without_table(options)
-  probe.components = components.discover(edit probe.chip, edit probe.side_effects)
-  probe
+  claim if succeeds {
+    last components.discover returned found and result.components == found
+  }
+
+  var chip = open_link(options), side_effects = Marks.new()
+  found = components.discover(edit chip, edit side_effects)
+  Probe { chip, side_effects, components: found }
 }
 
 // For a board whose table is broken. Nothing is known to have side effects until you mark it.
 pub fn Probe.connect_without_table(options: Options = Options {}) -> Probe fails ConnectError
     uses Pins {
+  Probe { chip: open_link(options), side_effects: Marks.new(), components: [] }
+}
+
+fn open_link(options: Options) -> Link {
   speed = Pace.new(options.fastest_hz, options.slowest_hz)
-  chip = Link.open(Line.new(speed, options.attempts), options.patience)
-  Probe { chip, side_effects: Marks.new(), components: [] }
+  Link.open(Line.new(speed, options.attempts), options.patience)
 }
 
 // Returns the first component that has this name.
@@ -83,6 +98,8 @@ pub fn Probe.stats(self) -> Stats {
 // Says that reading or writing these bytes has side effects. An access that touches any of them is
 // never repeated if it may have arrived, and isn't split up to look for a fault.
 pub fn Probe.mark_side_effects(edit self, address: u32, size: Size) {
+  claim every byte in address..address + size { @side_effects.has(byte) }
+
   @side_effects.add(address, address + size)
 }
 

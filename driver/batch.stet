@@ -64,6 +64,11 @@ type Batch {
 // Returns the bytes that each request read, which for a write are none.
 pub fn run(edit link: Link, marks: Marks, requests: [Request]) -> List<List<u8>>
     fails Stopped | OutOfRange {
+  // No marked byte is ever sent down the pipeline, where it could be redone.
+  claim before Link.start(_, access) {
+    every address in access.address..access.end() { not marks.has(address) }
+  }
+
   if requests.find_where(request => not request.fits()) is some(request) {
     fail OutOfRange { request }
   }

@@ -3,6 +3,7 @@
 import ./batch { Stopped }
 import ./link { Link }
 import ./marks { Marks }
+import ./plan { Request }
 
 pub type ComponentKind = ram | rom | registers | other(u8)
 
@@ -38,10 +39,32 @@ const end_of_table: u32 = 0xffff_ffff
 
 data Entry { component: Component, next: u32 }
 
+// Whether each byte of each component that has side effects is marked.
+pub spec fn are_marked(components: [Component], marks: Marks) -> Bool {
+  every component in components {
+    if component.has_side_effects {
+      every address in component.start..component.start + component.size { marks.has(address) }
+    }
+  }
+}
+
 // Returns the components in the table's order, and marks those that have side effects.
 pub fn discover(edit link: Link, edit marks: Marks) -> List<Component> fails TableError {
+  claim marks.includes(old marks)
+  claim if succeeds { are_marked(result, marks) }
+
+  // It follows the links from the first entry to the table's end, and leaves no entry out.
+  claim before read_entry(_, _, address) { is_linked_to(address) }
+  claim if succeeds { is_linked_to(0xffff_ffff) }
+  claim if succeeds {
+    every read_entry(_, _, _) returned entry { result.has(entry.component) }
+  }
+
   var components = List<Component>(), seen = Set<u32>(), address = locate(edit link)
   while address != end_of_table {
+    invariant marks.includes(old marks), are_marked(components, marks), is_linked_to(address)
+    invariant every read_entry(_, _, _) returned entry { components.has(entry.component) }
+
     if seen.has(address) { fail :loops(address) }
     seen.add(address)
 
@@ -57,6 +80,14 @@ pub fn discover(edit link: Link, edit marks: Marks) -> List<Component> fails Tab
   components
 }
 
+spec fn is_linked_to(address: u32) -> Bool {
+  if read_entry called {
+    last read_entry returned entry and entry.next == address
+  } else {
+    last Link.locate_table returned first and first == address
+  }
+}
+
 fn locate(edit link: Link) -> u32 fails TableError {
   loop {
     return link.locate_table() catch _ {
@@ -67,6 +98,16 @@ fn locate(edit link: Link) -> u32 fails TableError {
 }
 
 fn read_entry(edit link: Link, marks: Marks, address: u32) -> Entry fails TableError {
+  claim before batch.run(_, known, requests) {
+    requests == [Request.read(address, 24)]
+      and known == marks
+      and every byte in address..address + 24 { not marks.has(byte) }
+  }
+
+  claim if succeeds {
+    last batch.run returned results and results.size > 0 and spells(results[0], result)
+  }
+
   // Looking for an entry mustn't set off a register.
   if address % 4 != 0 or marks.touches(address, Int(address) + entry_size) {
     fail :bad_link(address)
@@ -82,8 +123,18 @@ fn read_entry(edit link: Link, marks: Marks, address: u32) -> Entry fails TableE
   parse_entry(results[0]) else fail :bad_entry(address)
 }
 
+// Whether these bytes are this entry, in all that decides what's marked.
+spec fn spells(bytes: [u8], entry: Entry) -> Bool {
+  bytes.size == 24
+    and entry.component.has_side_effects == (bytes[3] % 2 == 1)
+    and entry.component.start == little_endian(bytes[4..8])
+    and entry.component.size == little_endian(bytes[8..12])
+    and entry.next == little_endian(bytes[12..16])
+}
+
 fn parse_entry(bytes: [u8]) -> Entry? {
   claim never panics
+  claim if result is some(entry) { spells(bytes, entry) }
 
   if bytes.size != entry_size or not bytes.starts_with("TW") { return none }
   (start, size) = (bytes.load_le32(4), bytes.load_le32(8))

@@ -12,6 +12,12 @@ pub spec fn Marks.has(self, address: Int) -> Bool {
   any span in @spans { span.start <= address < span.end }
 }
 
+pub spec fn Marks.includes(self, other: Marks) -> Bool {
+  every address: Int {
+    if other.has(address) { @has(address) }
+  }
+}
+
 pub fn Marks.new() -> Marks {
   claim every address: Int { not result.has(address) }
 
@@ -45,6 +51,14 @@ pub fn Marks.touches(self, start: Int, end: Int) -> Bool {
     if @has(address) { result }
   }
 
+  claim if result {
+    any address in start..end { @has(address) }
+  }
+
   first = @spans.partition_point(span => span.end <= start)
+  prove if first < @spans.size and @spans[first].start < end {
+    @has(max(start, @spans[first].start))
+  }
+
   first < @spans.size and @spans[first].start < end
 }
