@@ -75,7 +75,7 @@ pub fn run(edit link: Link, marks: Marks, requests: [Request]) -> List<List<u8>>
 
   // Another probe may have used the port since our last batch.
   link.forget_address()
-  link.line.note_progress()
+  link.note_progress()
 
   var batch = Batch { requests, marks, results: List.filled(requests.size, List<u8>()) }
   loop {
@@ -155,7 +155,7 @@ fn Batch.can_overlap(self, access: Access) -> Bool {
 }
 
 fn Batch.confirm(edit self, edit link: Link, step: Step, word: u32) {
-  link.line.note_progress()
+  link.note_progress()
   if step.access.value is none {
     @results[step.request].extend(word.le_bytes()[..step.access.width])
   }
@@ -178,7 +178,7 @@ fn Batch.recover(edit self, edit link: Link, trouble: Trouble) fails Stopped {
 
   // With nothing pending, a fault or a stall is left over from an access that we'd given up on.
   if trouble is :different_chip { fail @stop(:different_chip) }
-  if not link.line.may_retry() { fail @stop(:link_lost) }
+  if not link.may_retry() { fail @stop(:link_lost) }
 }
 
 fn Batch.stop(edit self, reason: Reason) -> Stopped {

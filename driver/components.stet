@@ -91,7 +91,7 @@ spec fn is_linked_to(address: u32) -> Bool {
 fn locate(edit link: Link) -> u32 fails TableError {
   loop {
     return link.locate_table() catch _ {
-      if not link.line.may_retry() { fail :not_located }
+      if not link.may_retry() { fail :not_located }
       continue
     }
   }

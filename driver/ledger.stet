@@ -4,8 +4,10 @@
 // from PROTOCOL.md, and mustn't call the driver's helpers, or one slip would change both. It may
 // know less than it could, but never more, which ledger.tests checks against the simulated board.
 
+part since
+
 import ./plan { Access, Width }
-import ./protocol { Command }
+import ./protocol { Command, Status }
 import ./wire { Reply }
 
 // A byte that was read or written.
@@ -79,7 +81,11 @@ pub spec fn Ledger.after(self, command: Command, word: u32, reply: Reply) -> Led
   next = match command {
     :identify => if reply is :ok(identity) { Ledger { ..self, identity } } else { self }
     :locate_table => self
-    :status => if reply is :ok(status) { @after_status(status) } else { self }
+    :status => if reply is :ok(status) {
+      @after_status(status)
+    } else {
+      Ledger { ..self, address: none }
+    }
     :clear => Ledger { ..self, address: none, latest: none }
     :set_address => @after_set_address(word, reply)
     :fetch => if reply is :ok(buffer) { @after_fetch(buffer) } else { self }

@@ -1,6 +1,7 @@
 // Keeps score of how well the wire is working. It sets the clock's speed, and decides when to give
 // up.
 
+import ./ledger { Ledger }
 import ./pace { Pace }
 import ./protocol { Command }
 import ./wire { Reply, Wire }
@@ -24,7 +25,13 @@ pub fn Line.new(speed: Pace, attempts: Attempts) -> Line {
   Line { wire: Wire.new(speed.half_period_ns), speed, attempts }
 }
 
+pub spec fn Line.ledger(self) -> Ledger { @wire.ledger }
+
 pub fn Line.transfer(edit self, command: Command, word: u32 = 0) -> Reply {
+  proved require @ledger().allows(command)
+  claim @ledger() == (old @ledger()).after(command, word, result)
+  claim if result is :damaged_word { command.word_from == :chip }
+
   @wire.half_period_ns = @speed.half_period_ns
   reply = @wire.transfer(command, word)
   if reply is :wait { @waits += 1 }
@@ -34,6 +41,9 @@ pub fn Line.transfer(edit self, command: Command, word: u32 = 0) -> Reply {
 
 // Resets the line, and returns the chip's identity word if it answers.
 pub fn Line.wake(edit self) -> u32? {
+  claim @ledger().has_only_woken(old @ledger())
+  claim if result is some(word) { @ledger().is_in_step and @ledger().identity == word }
+
   @wire.half_period_ns = @speed.half_period_ns
   @wire.reset_line()
   if @transfer(:identify) is :ok(word) { word } else { none }
@@ -56,6 +66,8 @@ pub fn Line.may_retry(edit self) -> Bool {
 
 // Slows down until a speed passes its trial, or there's none slower. The chip then needs waking.
 pub fn Line.find_speed(edit self) {
+  claim @ledger().has_only_woken(old @ledger())
+
   while not @passes_trial(@speed.half_period_ns) and @speed.slow_down() {}
 }
 
@@ -65,6 +77,8 @@ pub fn Line.is_trial_due(self) -> Bool { @setbacks == 0 and @speed.is_trial_due(
 
 // Speeds up for as long as the trials pass. The chip then needs waking.
 pub fn Line.try_faster(edit self) {
+  claim @ledger() == old @ledger() or @ledger().has_only_woken(old @ledger())
+
   while @speed.is_trial_due() {
     has_passed = @passes_trial(@speed.faster_ns())
     @speed.note_trial(has_passed)
@@ -73,6 +87,7 @@ pub fn Line.try_faster(edit self) {
 
 fn Line.passes_trial(edit self, half_period_ns: Size) -> Bool {
   claim before Wire.transfer(_, command, _) { command == :identify }
+  claim @ledger().has_only_woken(old @ledger())
 
   @wire.half_period_ns = half_period_ns
   @wire.reset_line()

@@ -2,6 +2,7 @@
 // keeps track of its address register.
 
 import ../pins { Pins }
+import ./ledger { Ledger }
 import ./line { Line }
 import ./plan { Access }
 import ./protocol { Command, Identity, Status }
@@ -32,7 +33,7 @@ const first_pause = 1us
 const longest_pause = 100ms
 
 pub type Link {
-  pub line: Line,
+  pub readonly line: Line,
   pub readonly identity: Identity,
   patience: Duration,
   is_in_step: Bool = true,         // Whether the chip agrees with us on where a transfer starts.
@@ -41,6 +42,27 @@ pub type Link {
   is_reset_counted: Bool = false,  // The flag may take several tries to clear.
   pub readonly resets: Int = 0,
 }
+  // What the link believes about the chip, the transfers so far have shown.
+  claim if @is_in_step { @is_talking() }
+  claim if @address is some(address) { @is_in_step and @ledger().address == address }
+
+pub spec fn Link.ledger(self) -> Ledger { @line.ledger() }
+
+// Whether the line is in step, and the chip has said that it's the one that we connected to.
+pub spec fn Link.is_talking(self) -> Bool {
+  @ledger().is_in_step
+    and @ledger().identity is some(word)
+    and protocol.parse_identity(word) == @identity
+}
+
+pub spec fn Link.is_ready(self) -> Bool { @is_in_step }
+
+// The access that the pipeline's next OK will confirm.
+pub spec fn Link.awaited(self) -> Access? {
+  if @is_in_step { @ledger().awaited() } else { none }
+}
+
+pub spec fn Link.is_aimed_at(self, address: u32) -> Bool { @address == address }
 
 pub fn Link.open(take line: Line, patience: Duration) -> Link {
   line.find_speed()
@@ -66,9 +88,25 @@ pub fn Link.try_faster(edit self) {
   @address = none
 }
 
+pub fn Link.note_progress(edit self) { @line.note_progress() }
+
+// Counts a setback, and says whether to try again.
+pub fn Link.may_retry(edit self) -> Bool { @line.may_retry() }
+
 pub fn Link.forget_address(edit self) { @address = none }
 
 pub fn Link.set_address(edit self, address: u32) {
+  spec before = old @ledger()
+  claim @ledger().has_sent_nothing(before) and @ledger().confirmed == before.confirmed
+  claim if succeeds {
+    @is_aimed_at(address) and if (old self).awaited() is some(access) { @awaited() == access }
+  }
+
+  claim if succeeds and (old self).awaited() is none { @ledger().latest is none }
+  claim if fails { @ledger().address is none }
+  claim if fails :refused(status) { @ledger().accounts_for(status, before) }
+
+  @address = none
   _ = @request(:set_address, address)
   @address = address
 }
@@ -76,7 +114,33 @@ pub fn Link.set_address(edit self, address: u32) {
 // Starts an access, which also shows that the one before it succeeded. For a load, it returns the
 // result of the load before it.
 pub fn Link.start(edit self, access: Access) -> u32 {
+  spec before = old @ledger()
+  spec earlier = (old self).awaited()
+  spec can_confirm = access.value is none or earlier?.value is not none
+
+  // Whatever is sent is this access, at its own address.
+  claim @ledger().has_only_sent(access, before)
+  claim if succeeds { @awaited() == access }
+  claim @ledger().confirmed
+    == before.confirmed
+      + if succeeds and can_confirm and earlier is some(confirmed) {
+        ledger.bytes_moved(confirmed, result)
+      } else {
+        []
+      }
+
+  // A store never goes out unless the access before it is confirmed.
+  claim if fails and earlier is not none and access.value is not none {
+    @ledger().sent == before.sent
+  }
+
+  claim if fails { @ledger().address is none }
+  claim if fails :refused(status) and status.has_bus_fault and earlier is not none {
+    @ledger().faulted == earlier
+  }
+
   if @address != access.address { @set_address(access.address) }
+  @address = none
   previous = @request(access.command(), access.value else 0)
   @address = access.address_after(@identity.block_size)
   previous
@@ -85,22 +149,78 @@ pub fn Link.start(edit self, access: Access) -> u32 {
 // Sends an access's command exactly once, straight after its address. Returns true if the chip was
 // heard to accept it. Otherwise it still may have.
 pub fn Link.send_once(edit self, access: Access) -> Bool {
+  proved require @is_aimed_at(access.address)
   claim Wire.transfer.calls.size == 1
+  claim before Wire.transfer(wire, command, word) {
+    wire.ledger.access_for(command, word) == access
+  }
 
   @address = none
   @transfer(access.command(), access.value else 0) is :ok(_) | :damaged_word
 }
 
 // Waits for the last access to succeed, and returns the result of the last load.
-pub fn Link.finish(edit self) -> u32 { @request(:fetch) }
+pub fn Link.finish(edit self) -> u32 {
+  spec before = old @ledger()
+  claim @ledger().has_sent_nothing(before)
+  claim if succeeds { @is_ready() and @ledger().has_fetched(result, before) }
+  claim if fails {
+    @ledger().address is none and @ledger().confirmed == before.confirmed
+  }
+
+  claim if fails :refused(status) { @ledger().accounts_for(status, before) }
+  claim if fails :noise | :different_chip {
+    @ledger().latest == before.latest and @ledger().missed == before.missed
+  }
+
+  @request(:fetch)
+}
 
 // Sends a command, and sends it again for as long as the chip says WAIT, up to our patience.
 fn Link.request(edit self, command: Command, word: u32 = 0) -> u32 fails Trouble {
+  proved require command is not :identify | :status | :clear
+  proved require @address is none or command is :fetch | :locate_table
+  proved require ledger.width_of(command) is none or (@is_in_step and @ledger().allows(command))
+
+  spec before = old @ledger()
+  spec access = before.access_for(command, word)
+  claim if access is some(made) {
+    @ledger().has_only_sent(made, before)
+  } else {
+    @ledger().has_sent_nothing(before)
+  }
+
+  claim if succeeds {
+    ready = if old @is_in_step { before } else { before.after_waking(@ledger().identity) }
+    @is_in_step
+      and (@ledger() == ready.after(command, word, :ok(result))
+        or @ledger() == ready.after(command, word, :wait).after(command, word, :ok(result)))
+  }
+
+  claim if fails {
+    @ledger().address is none and @ledger().confirmed == before.confirmed
+  }
+
+  claim if fails and before.latest is not none and access is some(Access { value: some(_), .. }) {
+    @ledger().sent == before.sent
+  }
+
+  claim if fails :refused(status) { @ledger().accounts_for(status, before) }
+  claim if command == :fetch and fails :noise | :different_chip {
+    @ledger().latest == before.latest and @ledger().missed == before.missed
+  }
+
   if not @is_in_step { @get_in_step() }
+  spec ready = @ledger()
 
   // Slow memory tends to stay slow, so starting from the last wait saves most of the polls.
   var waited = 0s, pause = max(@last_wait / 2, first_pause)
   loop {
+    invariant @is_in_step, @address is none or command is :fetch | :locate_table
+    invariant @identity == old @identity
+    invariant @ledger() == ready or @ledger() == ready.after(command, word, :wait)
+
+    proof ledger.waiting_again_changes_nothing(ready, command, word)
     match @transfer(command, word) {
       :ok(received) => {
         if waited > 0s { @last_wait = waited }
@@ -125,6 +245,10 @@ fn Link.request(edit self, command: Command, word: u32 = 0) -> u32 fails Trouble
 }
 
 fn Link.get_in_step(edit self) fails Trouble {
+  proved require not @is_in_step
+  claim @ledger().has_only_woken(old @ledger()) and @is_in_step == succeeds
+  claim if fails { fails :noise | :different_chip }
+
   word = @line.wake() else fail :noise
   if protocol.parse_identity(word) != @identity {
     // Ask twice, so that a burst of noise isn't taken for another board.
@@ -135,12 +259,28 @@ fn Link.get_in_step(edit self) fails Trouble {
 }
 
 pub fn Link.status(edit self) -> Status fails Trouble {
+  proved require @is_ready()
+  claim if succeeds { @is_ready() }
+  claim if succeeds { @ledger().has_read_status(result, old @ledger()) }
+  claim if fails {
+    fails :noise and @ledger().address is none and @ledger().has_only_woken(old @ledger())
+  }
+
+  @address = none
   :ok(word) = @transfer(:status) else fail :noise
   protocol.parse_status(word)
 }
 
 // Reads the flags, and then clears them.
 fn Link.take_status(edit self) -> Status fails Trouble {
+  spec before = old @ledger()
+  proved require @is_in_step, before.fetched is none
+  claim @ledger().address is none
+    and @ledger().confirmed == before.confirmed
+    and @ledger().has_sent_nothing(before)
+  claim if succeeds { @ledger().accounts_for(result, before) }
+  claim if fails { fails :noise and @ledger().has_only_woken(before) }
+
   status = @status()
   if status.has_parity_error { @line.note_error() }
   if status.was_reset and not @is_reset_counted {
@@ -154,11 +294,20 @@ fn Link.take_status(edit self) -> Status fails Trouble {
 
 // If this doesn't get through, a later command is refused or stalls, and we clear again then.
 fn Link.clear(edit self) {
+  proved require @is_in_step
+  claim @ledger().has_only_woken(Ledger { ..old @ledger(), latest: none })
+
   @address = none
   if @transfer(:clear) is :ok(_) { @is_reset_counted = false }
 }
 
 fn Link.transfer(edit self, command: Command, word: u32 = 0) -> Reply {
+  proved require @is_in_step, @ledger().allows(command), command != :identify
+  proved require @address is none or command is :fetch | :locate_table
+  claim @ledger() == (old @ledger()).after(command, word, result)
+  claim @is_in_step == (result != :no_answer)
+  claim if result is :damaged_word { command.word_from == :chip }
+
   reply = @line.transfer(command, word)
   if reply is :fault | :damaged_word | :no_answer { @address = none }
   if reply is :no_answer { @is_in_step = false }

@@ -21,7 +21,7 @@ pub fn perform(edit link: Link, access: Access) -> Outcome {
 
   loop {
     outcome = attempt(edit link, access)
-    if outcome != :not_reached or not link.line.may_retry() { return outcome }
+    if outcome != :not_reached or not link.may_retry() { return outcome }
   }
 }
 
@@ -40,7 +40,7 @@ fn attempt(edit link: Link, access: Access) -> Outcome {
   was_accepted = link.send_once(access)
   loop {
     return ask_outcome(edit link, access, was_accepted) catch trouble {
-      if trouble is :different_chip or not link.line.may_retry() { return :uncertain }
+      if trouble is :different_chip or not link.may_retry() { return :uncertain }
       continue
     }
   }

@@ -1,5 +1,6 @@
 // Splits requests into the accesses that the chip can make.
 
+import ./ledger { Ledger }
 import ./protocol { BlockSize, Command }
 
 // Each has an address, and then how many bytes to read, or the bytes to write.
@@ -90,7 +91,12 @@ pub fn Access.end(self) -> Int {
   Int(@address) + @width
 }
 
-pub fn Access.command(self) -> Command { command_for(@value is not none, @width) }
+pub fn Access.command(self) -> Command {
+  // The chip takes it as an access of just this width and direction.
+  claim Ledger { address: @address }.access_for(result, @value else 0) == self
+
+  command_for(@value is not none, @width)
+}
 
 table command_for(is_write: Bool, width: Width) -> Command {
   false | 1 => :read8

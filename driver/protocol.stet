@@ -37,6 +37,8 @@ pub data Status { has_bus_fault: Bool, has_parity_error: Bool, was_reset: Bool, 
 
 // Returns none if this isn't a chip that we know how to drive.
 pub fn parse_identity(word: u32) -> Identity? {
+  claim if result is some(identity) { identity.block_size == 1 << (word / 0x1_0000 % 16) }
+
   if word >> 20 != 0x2d0 { return none }
   block_size = try BlockSize.of(1 << Int((word >> 16) & 15))
   Identity { part_number: u16.wrap(word), block_size }

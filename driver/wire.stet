@@ -1,6 +1,7 @@
 // Toggles the pins to make single transfers. Nothing here retries.
 
 import ../pins { Pins }
+import ./ledger { Ledger }
 import ./protocol { Answer, Command, answer_bits, command_bits, word_bits }
 
 // Enough to finish any transfer, put the port to sleep and wake it again.
@@ -13,12 +14,30 @@ pub type Reply =
   | damaged_word  // The chip accepted the command, but its word failed the parity check.
   | no_answer     // The chip may or may not have accepted it, and the line needs a reset.
 
-pub type Wire { pub half_period_ns: Size, pub readonly pulses: Int }
+pub type Wire {
+  pub half_period_ns: Size,
+  pub readonly pulses: Int,
+  pub readonly ledger: ProofOnly<Ledger> = proof_only(Ledger {}),
+}
+  claim every method except [transfer, reset_line] { @ledger == old @ledger }
 
 pub fn Wire.new(half_period_ns: Size) -> Wire { Wire { half_period_ns, pulses: 0 } }
 
 // Sends one command, and then the word, if the command takes one and the chip is ready for it.
 pub fn Wire.transfer(edit self, command: Command, word: u32 = 0) -> Reply {
+  // The line is in step, and an access is only sent when its address is known.
+  proved require @ledger.allows(command)
+
+  // The ledger is told just what happened.
+  claim Wire.exchange.calls.size == 1 and Wire.exchange(_, command, word) returned result
+  claim @ledger == (old @ledger).after(command, word, result)
+
+  reply = @exchange(command, word)
+  @ledger = proof_only(@ledger.after(command, word, reply))
+  reply
+}
+
+fn Wire.exchange(edit self, command: Command, word: u32) -> Reply {
   // The command goes first. Only its own word follows, and only once the chip has said OK.
   claim before Wire.send(_, bits, count) {
     if Wire.send never called {
@@ -69,9 +88,12 @@ spec fn has_heard(answer: Answer) -> Bool {
 
 // The pull-up supplies the ones, since the chip may still be driving the pin.
 pub fn Wire.reset_line(edit self) {
+  claim @ledger == (old @ledger).after_line_reset()
+
   Pins.release_data()
   for _ in 0..line_reset_ones { _ = @pulse() }
   @send(0, 1)
+  @ledger = proof_only(@ledger.after_line_reset())
 }
 
 fn Wire.send(edit self, bits: u64, count: Int) {

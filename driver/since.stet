@@ -1,0 +1,61 @@
+// Ways in which a ledger can differ from an earlier one. These are steps in the proofs, and the
+// claims in twowire.stet don't depend on what they say.
+
+part of ledger
+
+// All that has happened is that we've reset the line and asked who's there.
+pub spec fn Ledger.has_only_woken(self, before: Ledger) -> Bool {
+  self == Ledger { ..before.after_waking(@identity), is_in_step: @is_in_step }
+}
+
+pub spec fn Ledger.after_waking(self, identity: u32?) -> Ledger {
+  Ledger { ..@after_line_reset(), identity }
+}
+
+pub spec fn Ledger.has_sent_nothing(self, before: Ledger) -> Bool {
+  @sent == before.sent and before.missed.is_prefix_of(@missed)
+}
+
+// A WAIT from an idle chip doesn't count as a no, so one request can list its access twice.
+pub spec fn Ledger.has_only_sent(self, access: Access, before: Ledger) -> Bool {
+  before.missed.is_prefix_of(@missed)
+    and (@sent == before.sent
+      or @sent == before.sent + [access]
+      or @sent == before.sent + [access, access])
+}
+
+// A fetch got OK, and this word.
+pub spec fn Ledger.has_fetched(self, buffer: u32, before: Ledger) -> Bool {
+  @missed == before.missed
+    and @fetched == buffer
+    and if before.latest is some(latest) and latest.stage != :offered {
+      @latest is none and @confirmed == before.confirmed + bytes_moved(latest.access, buffer)
+    } else {
+      @latest == before.latest and @confirmed == before.confirmed
+    }
+}
+
+pub spec fn Ledger.has_read_status(self, status: Status, before: Ledger) -> Bool {
+  any word: u32 {
+    status == protocol.parse_status(word) and self == before.after(:status, 0, :ok(word))
+  }
+}
+
+// A command was refused, and this was the status.
+pub spec fn Ledger.accounts_for(self, status: Status, before: Ledger) -> Bool {
+  latest = before.latest else return true
+  if status.has_bus_fault { return @faulted == latest.access }
+  is_unmoved = latest.stage == :offered
+    or (latest.stage == :accepted and status.low_address == latest.access.address % 0x1_0000)
+  if status.has_parity_error and not status.was_reset and is_unmoved {
+    @missed == before.missed + [latest.access]
+  } else {
+    true
+  }
+}
+
+pub proof fn waiting_again_changes_nothing(ledger: Ledger, command: Command, word: u32) {
+  spec waited = ledger.after(command, word, :wait)
+  claim waited.after(command, word, :wait) == waited
+  claim if ledger.allows(command) and command is not :clear | :status { waited.allows(command) }
+}
