@@ -44,6 +44,9 @@ pub data Stats {
 }
 
 pub type Probe { chip: Link, side_effects: Marks, pub readonly components: List<Component> }
+  // No access is left in the pipeline between calls.
+  claim @chip.awaited() is none
+
   // What the table marks is marked, and nothing that's marked is ever forgotten.
   claim components.are_marked(@components, @side_effects)
   claim every method { @side_effects.includes(old @side_effects) }

@@ -64,6 +64,9 @@ type Batch {
 // Returns the bytes that each request read, which for a write are none.
 pub fn run(edit link: Link, marks: Marks, requests: [Request]) -> List<List<u8>>
     fails Stopped | OutOfRange {
+  proved require link.awaited() is none
+  claim link.awaited() is none
+
   // No marked byte is ever sent down the pipeline, where it could be redone.
   claim before Link.start(_, access) {
     every address in access.address..access.end() { not marks.has(address) }
@@ -79,6 +82,8 @@ pub fn run(edit link: Link, marks: Marks, requests: [Request]) -> List<List<u8>>
 
   var batch = Batch { requests, marks, results: List.filled(requests.size, List<u8>()) }
   loop {
+    invariant link.awaited() == batch.pending?.access
+
     step = batch.next_step()
     if step is none and batch.pending is none { return take batch.results }
     batch.advance(edit link, step) catch Trouble(trouble) { batch.recover(edit link, trouble) }
@@ -103,6 +108,9 @@ fn Batch.is_narrowing(self) -> Bool {
 
 // Either starts the next step, or finishes the pending one.
 fn Batch.advance(edit self, edit link: Link, next: Step?) fails Trouble | Stopped {
+  proved require link.awaited() == @pending?.access
+  claim link.awaited() == if succeeds { @pending?.access } else { none }
+
   // No marked byte is ever sent down the pipeline, where it could be redone.
   claim before Link.start(_, access) {
     every address in access.address..access.end() { not (old @marks).has(address) }
@@ -135,6 +143,8 @@ fn Batch.finish_pending(edit self, edit link: Link) fails Trouble {
 }
 
 fn Batch.perform_once(edit self, edit link: Link, step: Step) fails Stopped {
+  proved require link.awaited() is none
+
   match once.perform(edit link, step.access) {
     :done(word) => @confirm(edit link, step, word)
     :not_reached => fail @stop(:link_lost)

@@ -50,6 +50,8 @@ pub spec fn are_marked(components: [Component], marks: Marks) -> Bool {
 
 // Returns the components in the table's order, and marks those that have side effects.
 pub fn discover(edit link: Link, edit marks: Marks) -> List<Component> fails TableError {
+  proved require link.awaited() is none
+  claim link.awaited() is none
   claim marks.includes(old marks)
   claim if succeeds { are_marked(result, marks) }
 
@@ -62,6 +64,7 @@ pub fn discover(edit link: Link, edit marks: Marks) -> List<Component> fails Tab
 
   var components = List<Component>(), seen = Set<u32>(), address = locate(edit link)
   while address != end_of_table {
+    invariant link.awaited() is none
     invariant marks.includes(old marks), are_marked(components, marks), is_linked_to(address)
     invariant every read_entry(_, _, _) returned entry { components.has(entry.component) }
 
@@ -89,7 +92,12 @@ spec fn is_linked_to(address: u32) -> Bool {
 }
 
 fn locate(edit link: Link) -> u32 fails TableError {
+  proved require link.awaited() is none
+  claim link.awaited() is none
+
   loop {
+    invariant link.awaited() is none
+
     return link.locate_table() catch _ {
       if not link.may_retry() { fail :not_located }
       continue
@@ -98,6 +106,7 @@ fn locate(edit link: Link) -> u32 fails TableError {
 }
 
 fn read_entry(edit link: Link, marks: Marks, address: u32) -> Entry fails TableError {
+  proved require link.awaited() is none
   claim before batch.run(_, known, requests) {
     requests == [Request.read(address, 24)]
       and known == marks

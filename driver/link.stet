@@ -65,6 +65,8 @@ pub spec fn Link.awaited(self) -> Access? {
 pub spec fn Link.is_aimed_at(self, address: u32) -> Bool { @address == address }
 
 pub fn Link.open(take line: Line, patience: Duration) -> Link {
+  claim if succeeds { result.awaited() is none }
+
   line.find_speed()
   loop {
     if line.wake() is some(word) {
@@ -149,7 +151,11 @@ pub fn Link.start(edit self, access: Access) -> u32 {
 // Sends an access's command exactly once, straight after its address. Returns true if the chip was
 // heard to accept it. Otherwise it still may have.
 pub fn Link.send_once(edit self, access: Access) -> Bool {
-  proved require @is_aimed_at(access.address)
+  spec before = old @ledger()
+  proved require @is_aimed_at(access.address), before.latest is none
+  claim @ledger().sent == before.sent + [access]
+  claim @ledger().missed == before.missed and @ledger().confirmed == before.confirmed
+  claim @ledger().is_asking_about(access, result)
   claim Wire.transfer.calls.size == 1
   claim before Wire.transfer(wire, command, word) {
     wire.ledger.access_for(command, word) == access

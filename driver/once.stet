@@ -3,6 +3,7 @@
 // It runs alone, outside the pipeline. If its answer is lost, the chip's flags and address register
 // say whether it arrived, and a load's result can be fetched as often as it takes.
 
+import ./ledger { Ledger }
 import ./link { Link, Trouble }
 import ./plan { Access }
 import ./protocol { BlockSize, Status }
@@ -15,17 +16,46 @@ pub type Outcome =
   | stalled
   | uncertain
 
-// The link must have no access pending.
+// Whether the transfers since `before` bear this outcome out.
+spec fn is_shown(outcome: Outcome, access: Access, now: Ledger, before: Ledger) -> Bool {
+  moved = if outcome is :done(word) { ledger.bytes_moved(access, word) } else { [] }
+  now.confirmed == before.confirmed + moved
+    and (outcome != :fault or now.faulted == access)
+    and now.awaited() is none
+}
+
 pub fn perform(edit link: Link, access: Access) -> Outcome {
+  spec before = old link.ledger()
+  proved require link.awaited() is none
+
+  // The register is reached once at most, and not at all if that's what the caller is told.
+  claim link.ledger().has_reached_at_most(
+    if result is :not_reached | :different_chip { none } else { access },
+    before,
+  )
+  claim link.ledger().has_only_repeated(access, before)
+  claim is_shown(result, access, link.ledger(), before)
   claim before attempt(_, _) { attempt never called or last attempt returned :not_reached }
 
   loop {
+    invariant link.awaited() is none, link.ledger().confirmed == before.confirmed
+    invariant link.ledger().has_reached_at_most(none, before)
+    invariant link.ledger().has_only_repeated(access, before)
+
     outcome = attempt(edit link, access)
     if outcome != :not_reached or not link.may_retry() { return outcome }
   }
 }
 
 fn attempt(edit link: Link, access: Access) -> Outcome {
+  spec before = old link.ledger()
+  proved require link.awaited() is none
+  claim link.ledger().has_reached_at_most(
+    if result is :not_reached | :different_chip { none } else { access },
+    before,
+  )
+  claim link.ledger().has_only_repeated(access, before)
+  claim is_shown(result, access, link.ledger(), before)
   claim Link.send_once.calls.size <= 1
   claim if result is :not_reached | :different_chip {
     Link.send_once never called or last ask_outcome returned :not_reached
@@ -34,11 +64,18 @@ fn attempt(edit link: Link, access: Access) -> Outcome {
   // The address is always sent afresh. Its OK shows that no earlier access, flag or reset is left
   // to be mistaken for this one's.
   link.set_address(access.address) catch trouble {
+    proof ledger.misses_only_lower_arrivals(link.ledger(), before)
     return if trouble is :different_chip { :different_chip } else { :not_reached }
   }
 
   was_accepted = link.send_once(access)
+  spec sent = link.ledger()
+  proof ledger.misses_only_lower_arrivals(sent, before)
   loop {
+    invariant link.ledger().is_asking_about(access, was_accepted)
+    invariant link.ledger().sent == sent.sent and link.ledger().missed == sent.missed
+    invariant link.ledger().confirmed == before.confirmed
+
     return ask_outcome(edit link, access, was_accepted) catch trouble {
       if trouble is :different_chip or not link.may_retry() { return :uncertain }
       continue
@@ -48,6 +85,23 @@ fn attempt(edit link: Link, access: Access) -> Outcome {
 
 // This is safe to repeat after a failure, since the flags are cleared only once there's an outcome.
 fn ask_outcome(edit link: Link, access: Access, was_accepted: Bool) -> Outcome fails Trouble {
+  spec before = old link.ledger()
+  proved require before.is_asking_about(access, was_accepted)
+
+  // Only the chip's own word counts as showing that the access didn't arrive.
+  claim if succeeds and result == :not_reached { link.ledger().missed == before.missed + [access] }
+  claim if succeeds {
+    result != :different_chip and is_shown(result, access, link.ledger(), before)
+  }
+
+  claim link.ledger().has_sent_nothing(before)
+  claim if fails {
+    link.ledger().latest == before.latest
+      and link.ledger().address is none
+      and link.ledger().missed == before.missed
+      and link.ledger().confirmed == before.confirmed
+  }
+
   word = link.finish() catch trouble {
     match trouble {
       :refused(status) => return outcome_of_refusal(status, access, was_accepted)
@@ -57,7 +111,12 @@ fn ask_outcome(edit link: Link, access: Access, was_accepted: Bool) -> Outcome f
   }
 
   if was_accepted { return :done(word) }
+  spec fetched = link.ledger()
   status = link.status()
+
+  // This step keeps the proof short.
+  prove fetched.address_past(access) == access.address_after(link.identity.block_size)
+  proof ledger.the_address_decides(status, access, word, link.ledger(), fetched)
   outcome_of_address(status, access, link.identity.block_size, word)
 }
 

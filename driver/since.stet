@@ -59,3 +59,52 @@ pub proof fn waiting_again_changes_nothing(ledger: Ledger, command: Command, wor
   claim waited.after(command, word, :wait) == waited
   claim if ledger.allows(command) and command is not :clear | :status { waited.allows(command) }
 }
+
+pub spec fn Ledger.is_asking_about(self, access: Access, was_accepted: Bool) -> Bool {
+  @latest == Latest { access, stage: if was_accepted { :accepted } else { :offered } }
+}
+
+// Whether no byte can have been reached since then, apart from this access's, once at most.
+pub spec fn Ledger.has_reached_at_most(self, access: Access?, before: Ledger) -> Bool {
+  every address: Int {
+    is_covered = access is some(made) and covers(made, address)
+    @arrivals(address) <= before.arrivals(address) + if is_covered { 1 } else { 0 }
+  }
+}
+
+pub spec fn Ledger.has_only_repeated(self, access: Access, before: Ledger) -> Bool {
+  before.sent.is_prefix_of(@sent) and every i in before.sent.size..@sent.size { @sent[i] == access }
+}
+
+pub proof fn misses_only_lower_arrivals(now: Ledger, before: Ledger) {
+  require before.missed.is_prefix_of(now.missed)
+  claim every address: Int {
+    now.missed.count(access => covers(access, address))
+      >= before.missed.count(access => covers(access, address))
+  }
+}
+
+// What a status shows straight after a fetch, when the access wasn't heard to be accepted.
+pub proof fn the_address_decides(
+  status: Status,
+  access: Access,
+  buffer: u32,
+  now: Ledger,
+  before: Ledger,
+) {
+  require now.has_read_status(status, before)
+  require before.is_asking_about(access, false), before.fetched == buffer
+
+  spec is_calm = not status.was_reset and not status.has_bus_fault
+  spec is_unmoved = status.low_address == access.address % 0x1_0000
+  spec has_moved_on =
+    before.address_past(access) is some(past) and status.low_address == past % 0x1_0000
+  claim now.latest is none and now.sent == before.sent
+  claim now.missed == if is_calm and is_unmoved { before.missed + [access] } else { before.missed }
+  claim now.confirmed
+    == if is_calm and not is_unmoved and has_moved_on {
+      before.confirmed + bytes_moved(access, buffer)
+    } else {
+      before.confirmed
+    }
+}
