@@ -9,7 +9,33 @@ import ./driver/link { Link }
 import ./driver/marks { Marks }
 import ./driver/pace { Pace }
 import ./driver/plan
+import ./driver/rules
 import ./pins { Pins }
+import ./driver/ledger
+import ./driver/protocol
+import ./driver/wire
+
+pub type Reply = wire.Reply
+
+pub type Status = protocol.Status
+
+pub type Byte = ledger.Byte
+
+pub type Stage = ledger.Stage
+
+pub type Sender = protocol.Sender
+
+pub type Command = protocol.Command
+
+pub type BlockSize = protocol.BlockSize
+
+pub type Width = plan.Width
+
+pub type Access = plan.Access
+
+pub type Latest = ledger.Latest
+
+pub type Ledger = ledger.Ledger
 
 pub type Attempts = line.Attempts
 pub type Component = components.Component
@@ -110,6 +136,15 @@ pub fn Probe.mark_side_effects(edit self, address: u32, size: Size) {
 // and an empty list for each write.
 pub fn Probe.run(edit self, requests: [Request]) -> List<List<u8>> fails OutOfRange | Stopped
     uses Pins {
+  // driver/rules.stet defines these, and driver/ledger.stet what the transfers show.
+  spec before = old @chip.ledger()
+  claim if succeeds {
+    rules.sends_only(requests, rules.end_of(requests), @chip.ledger(), before)
+  }
+
+  claim if fails Stopped(stopped) { stopped.keeps_rules(requests, @chip.ledger(), before) }
+  claim if fails OutOfRange(_) { @chip.ledger() == before }
+
   batch.run(edit @chip, @side_effects, requests)
 }
 
