@@ -9,7 +9,7 @@ import ./driver/link { Link }
 import ./driver/marks { Marks }
 import ./driver/pace { Pace }
 import ./driver/plan
-import ./driver/rules
+import ./driver/rules { Job }
 import ./pins { Pins }
 import ./driver/ledger
 import ./driver/protocol
@@ -137,15 +137,16 @@ pub fn Probe.mark_side_effects(edit self, address: u32, size: Size) {
 pub fn Probe.run(edit self, requests: [Request]) -> List<List<u8>> fails OutOfRange | Stopped
     uses Pins {
   // driver/rules.stet defines these, and driver/ledger.stet what the transfers show.
-  spec before = old @chip.ledger()
-  claim if succeeds {
-    rules.sends_only(requests, rules.end_of(requests), @chip.ledger(), before)
-  }
-
-  claim if fails Stopped(stopped) { stopped.keeps_rules(requests, @chip.ledger(), before) }
-  claim if fails OutOfRange(_) { @chip.ledger() == before }
+  spec job = old @job(requests)
+  claim if succeeds { job.is_done(result, @chip.ledger()) }
+  claim if fails Stopped(stopped) { job.has_stopped(stopped, @chip.ledger()) }
+  claim if fails OutOfRange(_) { not job.is_in_range() and @chip.ledger() == job.before }
 
   batch.run(edit @chip, @side_effects, requests)
+}
+
+spec fn Probe.job(self, requests: [Request]) -> Job {
+  Job { requests, marks: @side_effects, before: @chip.ledger() }
 }
 
 pub fn Probe.read(edit self, address: u32, size: Size) -> List<u8> fails OutOfRange | Stopped

@@ -11,7 +11,7 @@ import ./link { Link, Trouble }
 import ./marks { Marks }
 import ./once
 import ./plan { Access, Request }
-import ./rules { Place }
+import ./rules { Job, Place }
 
 pub type Reason =
   | fault      // The board refused the access, which changed nothing.
@@ -27,13 +27,6 @@ pub data Stopped {
   address: u32,
   finished: List<List<u8>>,  // The results of the requests before the one that stopped.
   partial: List<u8>,         // The bytes that it read before it stopped.
-}
-
-// Whether the rules were kept up to the address, which is in the request that isn't finished.
-pub spec fn Stopped.keeps_rules(self, requests: [Request], now: Ledger, before: Ledger) -> Bool {
-  request = requests.get(@finished.size) else return false
-  place = Place { request: @finished.size, offset: @address - rules.start_of(request) }
-  place.is_inside(requests) and rules.sends_only(requests, place, now, before)
 }
 
 Stopped is Shown {
@@ -79,15 +72,11 @@ pub fn run(edit link: Link, marks: Marks, requests: [Request]) -> List<List<u8>>
   proved require link.awaited() is none
   claim link.awaited() is none
 
-  spec before = old link.ledger()
-  claim if succeeds {
-    rules.sends_only(requests, rules.end_of(requests), link.ledger(), before)
-  }
-
-  claim if fails Stopped(stopped) { stopped.keeps_rules(requests, link.ledger(), before) }
-  claim (fails OutOfRange(_))
-    == any request in requests { rules.start_of(request) + rules.size_of(request) > 1 << 32 }
-  claim if fails OutOfRange(_) { link.ledger() == before }
+  spec job = Job { requests, marks, before: old link.ledger() }
+  claim if succeeds { job.is_done(result, link.ledger()) }
+  claim if fails Stopped(stopped) { job.has_stopped(stopped, link.ledger()) }
+  claim (fails OutOfRange(_)) == not job.is_in_range()
+  claim if fails OutOfRange(_) { link.ledger() == job.before }
 
   // No marked byte is ever sent down the pipeline, where it could be redone.
   claim before Link.start(_, access) {
@@ -110,12 +99,11 @@ pub fn run(edit link: Link, marks: Marks, requests: [Request]) -> List<List<u8>>
   }
 
   loop {
-    invariant batch.requests == requests and batch.marks == marks and batch.before == before
-    invariant link.awaited() == batch.pending?.access, batch.keeps_rules(link.ledger())
+    invariant batch.job() == job and batch.is_running(link)
 
-    spec frontier = batch.frontier()
+    spec earlier = batch
     step = batch.next_step()
-    proof rules.going_on_allows_more(requests, frontier, batch.frontier(), link.ledger(), before)
+    proof skipping_keeps_the_rules(earlier, batch, link)
     if step is none and batch.pending is none { return take batch.results }
     batch.advance(edit link, step) catch Trouble(trouble) { batch.recover(edit link, trouble) }
   }
@@ -124,12 +112,12 @@ pub fn run(edit link: Link, marks: Marks, requests: [Request]) -> List<List<u8>>
 // Moves past any requests that are all sent, and returns the next access, if there is one.
 fn Batch.next_step(edit self) -> Step? {
   proved require @is_in_order()
-  claim @is_in_order() and (old self).cursor().leads_to(@cursor(), @requests)
+  claim @is_in_order() and @job().leads((old self).cursor(), @cursor())
   claim self == Batch { ..old self, request: @request, offset: @offset }
-  claim if result is some(step) { @is_at(step) } else { @cursor() == rules.end_of(@requests) }
+  claim if result is some(step) { @is_at(step) } else { @cursor() == @job().end() }
 
   while @offset == (try @requests.get(@request)).size() {
-    invariant @is_in_order() and (old self).cursor().leads_to(@cursor(), @requests)
+    invariant @is_in_order() and @job().leads((old self).cursor(), @cursor())
 
     @request += 1
     @offset = 0
@@ -146,17 +134,13 @@ fn Batch.is_narrowing(self) -> Bool {
 
 // Either starts the next step, or finishes the pending one.
 fn Batch.advance(edit self, edit link: Link, next: Step?) fails Trouble | Stopped {
-  proved require link.awaited() == @pending?.access, @keeps_rules(link.ledger())
-  proved require if next is some(step) { @is_at(step) }
-  claim link.awaited() == if succeeds { @pending?.access } else { none }
-  claim @has_the_job_of(old self)
+  proved require @is_running(link), if next is some(step) { @is_at(step) }
+  claim @job() == (old self).job()
+  claim if succeeds { @is_running(link) }
+  claim if fails Trouble(trouble) { @can_recover(link, trouble) }
   claim if fails Stopped(stopped) {
-    @explains(stopped, link.ledger())
-  } else {
-    @keeps_rules(link.ledger())
+    @job().has_stopped(stopped, link.ledger()) and link.awaited() is none
   }
-
-  claim if fails Trouble(_) { @frontier().is_inside(@requests) }
 
   // No marked byte is ever sent down the pipeline, where it could be redone.
   claim before Link.start(_, access) {
@@ -180,85 +164,50 @@ fn Batch.advance(edit self, edit link: Link, next: Step?) fails Trouble | Stoppe
 }
 
 fn Batch.start(edit self, edit link: Link, step: Step) fails Trouble {
-  proved require link.awaited() == @pending?.access, @keeps_rules(link.ledger())
-  proved require @is_at(step), is_unmarked(step.access, @marks), @can_overlap(step.access)
-  claim link.awaited() == if succeeds { @pending?.access } else { none }
-  claim @has_the_job_of(old self) and @keeps_rules(link.ledger())
-  claim if fails { self == old self }
-
-  spec (earlier_ledger, frontier, cursor) = (link.ledger(), @frontier(), @cursor())
-  previous = link.start(step.access) catch trouble {
-    proof rules.sending_keeps_to_the_requests(
-      @requests,
-      frontier,
-      step.access,
-      cursor,
-      link.ledger(),
-      earlier_ledger,
-      @before,
-    )
-    fail trouble
+  proved require @is_running(link), @is_at(step)
+  proved require @job().is_unmarked(step.access), @can_overlap(step.access)
+  claim @job() == (old self).job()
+  claim if fails trouble { @can_recover(link, trouble) } else { @is_running(link) } by {
+    sending_is_safe(old self, step, old link, link)
   }
 
-  proof rules.going_on_allows_more(@requests, frontier, cursor, earlier_ledger, @before)
-  proof rules.sending_keeps_to_the_requests(
-    @requests,
-    cursor,
-    step.access,
-    cursor,
-    link.ledger(),
-    earlier_ledger,
-    @before,
-  )
+  previous = link.start(step.access)
   if @pending is some(earlier) { @confirm(edit link, earlier, previous) }
   @pending = step
   @offset += step.access.width
 }
 
 fn Batch.finish_pending(edit self, edit link: Link) fails Trouble {
-  proved require link.awaited() == @pending?.access, @keeps_rules(link.ledger())
-  claim link.awaited() is none and @keeps_rules(link.ledger())
-  claim if succeeds {
-    self == Batch { ..old self, results: @results, pending: none }
+  proved require @is_running(link)
+  claim self == Batch { ..old self, results: @results, pending: @pending }
+  claim if fails trouble {
+    @can_recover(link, trouble)
   } else {
-    self == old self and @pending is not none
+    @is_running(link) and @pending is none
   }
 
   step = @pending else return
   word = link.finish()
-  proof rules.going_on_allows_more(@requests, @frontier(), @cursor(), link.ledger(), @before)
+  proof rules.going_on_allows_more(@job(), @frontier(), @cursor(), link.ledger())
   @confirm(edit link, step, word)
   @pending = none
 }
 
 fn Batch.perform_once(edit self, edit link: Link, step: Step) fails Stopped {
-  proved require link.awaited() is none, @pending is none, @keeps_rules(link.ledger()), @is_at(step)
-  claim link.awaited() is none and @pending is none and @has_the_job_of(old self)
-  claim if fails Stopped(stopped) {
-    @explains(stopped, link.ledger())
+  proved require @is_running(link),
+    @pending is none,
+    @is_at(step),
+    not @job().is_unmarked(step.access)
+  claim @job() == (old self).job() and link.awaited() is none
+  claim if fails stopped {
+    @job().has_stopped(stopped, link.ledger())
   } else {
-    @keeps_rules(link.ledger())
+    @is_running(link)
+  } by {
+    sending_is_safe(old self, step, old link, link)
   }
 
-  spec (earlier_ledger, cursor) = (link.ledger(), @cursor())
-  outcome = once.perform(edit link, step.access)
-  proof rules.sending_keeps_to_the_requests(
-    @requests,
-    cursor,
-    step.access,
-    cursor,
-    link.ledger(),
-    earlier_ledger,
-    @before,
-  )
-  proof rules.going_on_allows_more(
-    @requests,
-    cursor,
-    cursor.plus(step.access.width),
-    link.ledger(),
-    @before,
-  )
-  match outcome {
+  match once.perform(edit link, step.access) {
     :done(word) => @confirm(edit link, step, word)
     :not_reached => fail @stop(:link_lost)
     :different_chip => fail @stop(:different_chip)
@@ -278,22 +227,33 @@ fn Batch.can_overlap(self, access: Access) -> Bool {
 }
 
 fn Batch.confirm(edit self, edit link: Link, step: Step, word: u32) {
+  spec job = (old self).job()
+  spec place = (old self).place_of(step)
+  spec later = if old @pending is none { place.past(step.access) } else { (old self).cursor() }
+  proved require @is_in_order(), @pending == step or (@pending is none and @is_at(step))
+  proved require job.are_sized_for(place, @results)
+  claim link.ledger() == old link.ledger() and link.awaited() == (old link).awaited()
+  claim self == Batch { ..old self, results: @results } and @results.size == old @results.size
+
+  // The word is filed under the access that asked for it.
+  claim job.are_sized_for(later, @results)
+  claim job.bytes_up_to(later, @results)
+    == job.bytes_up_to(place, old @results) + ledger.bytes_moved(step.access, word)
+
   link.note_progress()
   if step.access.value is none {
     @results[step.request].extend(word.le_bytes()[..step.access.width])
   }
+
+  proof rules.filing_a_word_moves_its_bytes(job, place, step.access, word, old @results, @results)
+  proof rules.skipping_moves_nothing(job, place.past(step.access), later, @results)
 }
 
 // Goes back to the first access that isn't confirmed, or stops the batch there.
 fn Batch.recover(edit self, edit link: Link, trouble: Trouble) fails Stopped {
-  proved require @keeps_rules(link.ledger()), @frontier().is_inside(@requests)
-  claim link.ledger() == old link.ledger() and link.awaited() == (old link).awaited()
-  claim @has_the_job_of(old self) and @pending is none
-  claim if fails Stopped(stopped) {
-    @explains(stopped, link.ledger())
-  } else {
-    @keeps_rules(link.ledger())
-  }
+  proved require @can_recover(link, trouble)
+  claim @job() == (old self).job() and link.awaited() is none
+  claim if fails stopped { @job().has_stopped(stopped, link.ledger()) } else { @is_running(link) }
 
   if @pending.take() is some(step) {
     @request = step.request
@@ -314,6 +274,18 @@ fn Batch.recover(edit self, edit link: Link, trouble: Trouble) fails Stopped {
 }
 
 fn Batch.stop(edit self, reason: Reason) -> Stopped {
+  spec job = (old self).job()
+  spec place = (old self).cursor()
+  proved require @is_in_order(), job.has_byte_at(place), job.are_sized_for(place, @results)
+  claim @job() == job and result.reason == reason and result.finished.size == place.request
+  claim result.address == rules.start_of(job.requests[place.request]) + place.offset
+
+  spec kept = result.finished + [result.partial]
+  claim job.are_sized_for(place, kept)
+  claim job.bytes_up_to(place, kept) == job.bytes_up_to(place, old @results) by {
+    rules.later_results_dont_matter(job, place.request, kept, old @results)
+  }
+
   var finished = replace(edit @results, [])
   finished.truncate(@request + 1)
   partial = finished.pop() else panic("a batch only stops inside a request")

@@ -2,6 +2,8 @@
 
 part of batch
 
+spec fn Batch.job(self) -> Job { Job { requests: @requests, marks: @marks, before: @before } }
+
 spec fn Batch.cursor(self) -> Place { Place { request: @request, offset: @offset } }
 
 spec fn Batch.place_of(self, step: Step) -> Place {
@@ -15,35 +17,77 @@ spec fn Batch.frontier(self) -> Place {
 }
 
 spec fn Batch.is_at(self, step: Step) -> Bool {
-  @place_of(step) == @cursor() and @cursor().starts(step.access, @requests)
+  @place_of(step) == @cursor() and @job().has_access_at(@cursor(), step.access)
 }
 
 // The pending access is just behind the cursor, and has no marked byte.
 spec fn Batch.is_in_order(self) -> Bool {
-  @results.size == @requests.size
-    and (every request in @requests { rules.start_of(request) + rules.size_of(request) <= 1 << 32 })
-    and @cursor().is_within(@requests)
-    and if @pending is some(step) {
-      @place_of(step).starts(step.access, @requests)
-        and @place_of(step).plus(step.access.width).leads_to(@cursor(), @requests)
-        and is_unmarked(step.access, @marks)
-    } else {
-      true
-    }
+  job = @job()
+  is_cursor_good =
+    @results.size == @requests.size and job.is_in_range() and job.has_place(@cursor())
+  step = @pending else return is_cursor_good
+  is_cursor_good
+    and job.has_access_at(@place_of(step), step.access)
+    and job.leads(@place_of(step).past(step.access), @cursor())
+    and job.is_unmarked(step.access)
 }
 
-spec fn is_unmarked(access: Access, marks: Marks) -> Bool {
-  every address in access.address..access.address + access.width { not marks.has(address) }
+spec fn Batch.keeps_rules(self, link: Link) -> Bool {
+  @is_in_order() and @job().has_got_to(@frontier(), @results, link.ledger())
 }
 
-spec fn Batch.keeps_rules(self, now: Ledger) -> Bool {
-  @is_in_order() and rules.sends_only(@requests, @frontier(), now, @before)
+// It keeps the rules, and the access that it takes to be pending is the one that the chip has.
+spec fn Batch.is_running(self, link: Link) -> Bool {
+  @keeps_rules(link) and link.awaited() == @pending?.access
 }
 
-spec fn Batch.has_the_job_of(self, other: Batch) -> Bool {
-  @requests == other.requests and @marks == other.marks and @before == other.before
+// It keeps the rules, and can go back to its frontier, or stop there.
+spec fn Batch.can_recover(self, link: Link, trouble: Trouble) -> Bool {
+  is_bus_fault = trouble is :refused(status) and status.has_bus_fault
+  @keeps_rules(link)
+    and link.awaited() is none
+    and @job().has_byte_at(@frontier())
+    and (not is_bus_fault or @pending is none or link.ledger().faulted == @pending?.access)
 }
 
-spec fn Batch.explains(self, stopped: Stopped, now: Ledger) -> Bool {
-  stopped.keeps_rules(@requests, now, @before)
+proof fn skipping_keeps_the_rules(earlier: Batch, now: Batch, link: Link) {
+  require earlier.keeps_rules(link),
+    now.is_in_order(),
+    earlier.job().leads(earlier.cursor(), now.cursor())
+  require now == Batch { ..earlier, request: now.request, offset: now.offset }
+  claim now.keeps_rules(link)
+
+  if now.pending is none {
+    rules.going_on_allows_more(now.job(), earlier.cursor(), now.cursor(), link.ledger())
+    rules.skipping_moves_nothing(now.job(), earlier.cursor(), now.cursor(), now.results)
+  }
+}
+
+// Whether or not it goes through, sending a step keeps to the requests.
+proof fn sending_is_safe(batch: Batch, step: Step, earlier: Link, link: Link) {
+  spec job = batch.job()
+  spec before = earlier.ledger()
+  spec now = link.ledger()
+
+  require batch.keeps_rules(earlier), batch.is_at(step), now.has_only_repeated(step.access, before)
+
+  claim job.sends_only(batch.cursor(), now)
+    and job.sends_only(batch.cursor().past(step.access), now)
+  claim if batch.pending is none or step.access.value is none or now.sent == before.sent {
+    job.sends_only(batch.frontier(), now)
+  }
+
+  rules.going_on_allows_more(job, batch.frontier(), batch.cursor(), before)
+  rules.sending_keeps_to_the_requests(job, batch.cursor(), batch.cursor(), step.access, before, now)
+  rules.going_on_allows_more(job, batch.cursor(), batch.cursor().past(step.access), now)
+  if step.access.value is none or now.sent == before.sent {
+    rules.sending_keeps_to_the_requests(
+      job,
+      batch.frontier(),
+      batch.cursor(),
+      step.access,
+      before,
+      now,
+    )
+  }
 }

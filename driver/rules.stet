@@ -3,36 +3,43 @@
 
 part rules_proof
 
-import ./ledger { Ledger }
+import ./batch { Stopped }
+import ./ledger { Byte, Ledger }
+import ./marks { Marks }
 import ./plan { Access, Request }
+
+// What a batch was given, and the ledger as it began.
+pub spec data Job { requests: [Request], marks: Marks, before: Ledger }
 
 // How far a batch has got: all the requests before this one, and this many of its bytes.
 pub spec data Place { request: Int, offset: Int }
 
-pub spec fn end_of(requests: [Request]) -> Place { Place { request: requests.size, offset: 0 } }
-
-pub spec fn start_of(request: Request) -> Int {
-  match request {
-    :read(start, _) | :write(start, _) => start
-  }
+pub spec fn Job.is_done(self, results: [List<u8>], now: Ledger) -> Bool {
+  results.size == @requests.size and @has_got_to(@end(), results, now)
 }
 
-pub spec fn size_of(request: Request) -> Int {
-  match request {
-    :read(_, size) => size
-    :write(_, bytes) => bytes.size
-  }
+pub spec fn Job.has_stopped(self, stopped: Stopped, now: Ledger) -> Bool {
+  request = @requests.get(stopped.finished.size) else return false
+  place = Place { request: stopped.finished.size, offset: stopped.address - start_of(request) }
+  @has_byte_at(place)
+    and @sends_only(place, now)
+    and @has_moved(place, stopped.finished + [stopped.partial], now)
+    and (stopped.reason != :fault or @is_refused(stopped.address, now))
+}
+
+pub spec fn Job.has_got_to(self, place: Place, results: [List<u8>], now: Ledger) -> Bool {
+  @sends_only(place, now) and @has_moved(place, results, now)
 }
 
 // Rules 1 and 4. Each access that may have reached the bus is part of a request, and no store
 // starts beyond this place.
-pub spec fn sends_only(requests: [Request], place: Place, now: Ledger, before: Ledger) -> Bool {
-  before.sent.is_prefix_of(now.sent)
-    and every i in before.sent.size..now.sent.size { is_asked_for(now.sent[i], requests, place) }
+pub spec fn Job.sends_only(self, place: Place, now: Ledger) -> Bool {
+  @before.sent.is_prefix_of(now.sent)
+    and every i in @before.sent.size..now.sent.size { @asks_for(now.sent[i], place) }
 }
 
-spec fn is_asked_for(access: Access, requests: [Request], place: Place) -> Bool {
-  any at, request in requests {
+spec fn Job.asks_for(self, access: Access, place: Place) -> Bool {
+  any at, request in @requests {
     is_part_of(access, request)
       and (access.value is none
         or at < place.request
@@ -49,7 +56,72 @@ pub spec fn is_part_of(access: Access, request: Request) -> Bool {
   }
 }
 
-// Whether this is the place of one of the requests' bytes.
-pub spec fn Place.is_inside(self, requests: [Request]) -> Bool {
-  0 <= @request < requests.size and 0 <= @offset < size_of(requests[@request])
+// Rules 2 and 4. The chip confirmed just the requests' bytes up to this place, in order, and the
+// results are the ones that it read.
+pub spec fn Job.has_moved(self, place: Place, results: [List<u8>], now: Ledger) -> Bool {
+  @are_sized_for(place, results)
+    and now.confirmed == @before.confirmed + @bytes_up_to(place, results)
+}
+
+pub spec fn Job.are_sized_for(self, place: Place, results: [List<u8>]) -> Bool {
+  every at, bytes in results {
+    bytes.size == match @requests.get(at) {
+      some(:read(_, size)) if at < place.request => size
+      some(:read(_, _)) if at == place.request => place.offset
+      else => 0
+    }
+  }
+}
+
+pub spec fn Job.bytes_up_to(self, place: Place, results: [List<u8>]) -> [Byte] {
+  @bytes_of_first(place.request, results) + @bytes_of(place.request, place.offset, results)
+}
+
+spec fn Job.bytes_of_first(self, count: Int, results: [List<u8>]) -> [Byte] {
+  request = @requests.get(count - 1) else return []
+  @bytes_of_first(count - 1, results) + @bytes_of(count - 1, size_of(request), results)
+}
+
+// The first bytes of one request.
+spec fn Job.bytes_of(self, at: Int, count: Int, results: [List<u8>]) -> [Byte] {
+  match (@requests.get(at), results.get(at)) {
+    (some(:read(start, _)), some(bytes)) => ledger.run_of(start, bytes, false)
+    (some(:write(start, bytes)), _) if 0 <= count <= bytes.size =>
+      ledger.run_of(start, bytes[..count], true)
+    else => []
+  }
+}
+
+// Rule 4. The chip blamed an access at this address, which was one byte or couldn't be split.
+pub spec fn Job.is_refused(self, address: u32, now: Ledger) -> Bool {
+  now.faulted is some(access)
+    and access.address == address
+    and (access.width == 1 or not @is_unmarked(access))
+}
+
+pub spec fn Job.is_unmarked(self, access: Access) -> Bool {
+  every address in access.address..access.address + access.width { not @marks.has(address) }
+}
+
+pub spec fn Job.is_in_range(self) -> Bool {
+  every request in @requests { start_of(request) + size_of(request) <= 1 << 32 }
+}
+
+pub spec fn Job.has_byte_at(self, place: Place) -> Bool {
+  @requests.get(place.request) is some(request) and 0 <= place.offset < size_of(request)
+}
+
+pub spec fn Job.end(self) -> Place { Place { request: @requests.size, offset: 0 } }
+
+pub spec fn start_of(request: Request) -> Int {
+  match request {
+    :read(start, _) | :write(start, _) => start
+  }
+}
+
+pub spec fn size_of(request: Request) -> Int {
+  match request {
+    :read(_, size) => size
+    :write(_, bytes) => bytes.size
+  }
 }

@@ -2,54 +2,127 @@
 
 part of rules
 
-pub spec fn Place.is_within(self, requests: [Request]) -> Bool {
-  self == end_of(requests)
-    or (0 <= @request < requests.size and 0 <= @offset <= size_of(requests[@request]))
+pub spec fn Job.has_place(self, place: Place) -> Bool {
+  place == @end()
+    or (@requests.get(place.request) is some(request) and 0 <= place.offset <= size_of(request))
 }
 
-pub spec fn Place.plus(self, bytes: Int) -> Place { Place { ..self, offset: @offset + bytes } }
+pub spec fn Place.past(self, access: Access) -> Place {
+  Place { ..self, offset: @offset + access.width }
+}
 
 // Whether there are no bytes between here and there.
-pub spec fn Place.leads_to(self, later: Place, requests: [Request]) -> Bool {
-  @is_within(requests)
-    and later.is_within(requests)
-    and (self == later
-      or (@request < later.request
-        and @offset == size_of(requests[@request])
-        and later.offset == 0
-        and every at in @request + 1..later.request { size_of(requests[at]) == 0 }))
+pub spec fn Job.leads(self, here: Place, there: Place) -> Bool {
+  @has_place(here)
+    and @has_place(there)
+    and (here == there
+      or (here.request < there.request
+        and here.offset == size_of(@requests[here.request])
+        and there.offset == 0
+        and every at in here.request + 1..there.request { size_of(@requests[at]) == 0 }))
 }
 
-pub spec fn Place.starts(self, access: Access, requests: [Request]) -> Bool {
-  @is_inside(requests)
-    and access.address == start_of(requests[@request]) + @offset
-    and is_part_of(access, requests[@request])
+pub spec fn Job.has_access_at(self, place: Place, access: Access) -> Bool {
+  @has_byte_at(place)
+    and access.address == start_of(@requests[place.request]) + place.offset
+    and is_part_of(access, @requests[place.request])
 }
 
 pub proof fn sending_keeps_to_the_requests(
-  requests: [Request],
+  job: Job,
   place: Place,
-  access: Access,
   from: Place,
-  now: Ledger,
+  access: Access,
   earlier: Ledger,
-  before: Ledger,
+  now: Ledger,
 ) {
-  require sends_only(requests, place, earlier, before), now.has_only_repeated(access, earlier)
-  require from.starts(access, requests)
+  require job.sends_only(place, earlier), now.has_only_repeated(access, earlier)
+  require job.has_access_at(from, access)
   require from == place or access.value is none or now.sent == earlier.sent
-  claim sends_only(requests, place, now, before)
+  claim job.sends_only(place, now)
 }
 
-pub proof fn going_on_allows_more(
-  requests: [Request],
+pub proof fn going_on_allows_more(job: Job, here: Place, there: Place, now: Ledger) {
+  require job.sends_only(here, now)
+  require here.request < there.request
+    or (here.request == there.request and here.offset <= there.offset)
+  claim job.sends_only(there, now)
+}
+
+pub proof fn skipping_moves_nothing(job: Job, here: Place, there: Place, results: [List<u8>]) {
+  require job.leads(here, there),
+    job.are_sized_for(here, results),
+    results.size == job.requests.size
+  claim job.are_sized_for(there, results)
+  claim job.bytes_up_to(there, results) == job.bytes_up_to(here, results)
+
+  if here != there {
+    empty_requests_add_nothing(job, here.request + 1, there.request, results)
+    prove job.bytes_of(there.request, 0, results) == []
+    prove job.bytes_of_first(here.request + 1, results) == job.bytes_up_to(here, results)
+  }
+}
+
+proof fn empty_requests_add_nothing(job: Job, from: Int, to: Int, results: [List<u8>]) {
+  require 0 <= from <= to <= job.requests.size, results.size == job.requests.size
+  require every at in from..to { size_of(job.requests[at]) == 0 and results[at].size == 0 }
+  decreases to
+  claim job.bytes_of_first(to, results) == job.bytes_of_first(from, results)
+
+  if from < to {
+    empty_requests_add_nothing(job, from, to - 1, results)
+    prove job.bytes_of(to - 1, 0, results) == []
+  }
+}
+
+pub proof fn later_results_dont_matter(job: Job, count: Int, a: [List<u8>], b: [List<u8>]) {
+  require 0 <= count <= a.size, count <= b.size
+  require every at in 0..count { a[at] == b[at] }
+  decreases count
+  claim job.bytes_of_first(count, a) == job.bytes_of_first(count, b)
+
+  if count > 0 { later_results_dont_matter(job, count - 1, a, b) }
+}
+
+pub proof fn filing_a_word_moves_its_bytes(
+  job: Job,
   place: Place,
-  later: Place,
-  now: Ledger,
-  before: Ledger,
+  access: Access,
+  word: u32,
+  earlier: [List<u8>],
+  now: [List<u8>],
 ) {
-  require sends_only(requests, place, now, before)
-  require place.request < later.request
-    or (place.request == later.request and place.offset <= later.offset)
-  claim sends_only(requests, later, now, before)
+  spec at = place.request
+
+  require job.has_access_at(place, access), job.are_sized_for(place, earlier)
+  require earlier.size == job.requests.size, now.size == earlier.size
+  require every other in 0..now.size { other == at or now[other] == earlier[other] }
+  require now[at]
+    == if access.value is none {
+      earlier[at] + word.le_bytes()[..access.width]
+    } else {
+      earlier[at]
+    }
+
+  claim job.are_sized_for(place.past(access), now)
+  claim job.bytes_up_to(place.past(access), now)
+    == job.bytes_up_to(place, earlier) + ledger.bytes_moved(access, word)
+
+  later_results_dont_matter(job, at, earlier, now)
+  match job.requests[at] {
+    :read(start, _) => runs_join(start, earlier[at], word.le_bytes()[..access.width], false)
+    :write(start, bytes) => {
+      spec values = (access.value else 0).le_bytes()[..access.width]
+      prove bytes[..place.offset + access.width] == bytes[..place.offset] + values
+      runs_join(start, bytes[..place.offset], values, true)
+    }
+  }
+
+  prove job.bytes_of(at, place.offset + access.width, now)
+    == job.bytes_of(at, place.offset, earlier) + ledger.bytes_moved(access, word)
+}
+
+proof fn runs_join(start: Int, a: [u8], b: [u8], is_write: Bool) {
+  claim ledger.run_of(start, a + b, is_write)
+    == ledger.run_of(start, a, is_write) + ledger.run_of(start + a.size, b, is_write)
 }
