@@ -169,6 +169,7 @@ fn Batch.start(edit self, edit link: Link, step: Step) fails Trouble {
   claim @job() == (old self).job()
   claim if fails trouble { @can_recover(link, trouble) } else { @is_running(link) } by {
     sending_is_safe(old self, step, old link, link)
+    the_pipeline_repeats_nothing(old self, step, old link, link)
   }
 
   previous = link.start(step.access)
@@ -184,6 +185,8 @@ fn Batch.finish_pending(edit self, edit link: Link) fails Trouble {
     @can_recover(link, trouble)
   } else {
     @is_running(link) and @pending is none
+  } by {
+    if old @pending is some(step) { the_pipeline_repeats_nothing(old self, step, old link, link) }
   }
 
   step = @pending else return
@@ -205,6 +208,7 @@ fn Batch.perform_once(edit self, edit link: Link, step: Step) fails Stopped {
     @is_running(link)
   } by {
     sending_is_safe(old self, step, old link, link)
+    one_access_repeats_nothing(old self, step, old link, link)
   }
 
   match once.perform(edit link, step.access) {
@@ -255,6 +259,13 @@ fn Batch.recover(edit self, edit link: Link, trouble: Trouble) fails Stopped {
   claim @job() == (old self).job() and link.awaited() is none
   claim if fails stopped { @job().has_stopped(stopped, link.ledger()) } else { @is_running(link) }
 
+  spec place = @frontier()
+  proof rules.going_on_asks_for_more(
+    @job(),
+    place,
+    Place { ..place, offset: place.offset + 4 },
+    link.ledger(),
+  )
   if @pending.take() is some(step) {
     @request = step.request
     @offset = Size(Int(step.access.address) - @requests[step.request].address())

@@ -59,6 +59,7 @@ proof fn skipping_keeps_the_rules(earlier: Batch, now: Batch, link: Link) {
 
   if now.pending is none {
     rules.going_on_allows_more(now.job(), earlier.cursor(), now.cursor(), link.ledger())
+    rules.going_on_asks_for_more(now.job(), earlier.cursor(), now.cursor(), link.ledger())
     rules.skipping_moves_nothing(now.job(), earlier.cursor(), now.cursor(), now.results)
   }
 }
@@ -90,4 +91,47 @@ proof fn sending_is_safe(batch: Batch, step: Step, earlier: Link, link: Link) {
       now,
     )
   }
+}
+
+proof fn the_pipeline_repeats_nothing(batch: Batch, step: Step, earlier: Link, link: Link) {
+  spec job = batch.job()
+
+  require batch.keeps_rules(earlier),
+    job.is_unmarked(step.access),
+    link.ledger().has_only_sent(step.access, earlier.ledger())
+
+  claim job.never_repeats(batch.frontier(), link.ledger())
+    and job.never_repeats(batch.cursor(), link.ledger())
+
+  rules.unmarked_bytes_may_be_repeated(
+    job,
+    batch.frontier(),
+    step.access,
+    earlier.ledger(),
+    link.ledger(),
+  )
+  rules.going_on_asks_for_more(job, batch.frontier(), batch.cursor(), link.ledger())
+}
+
+proof fn one_access_repeats_nothing(batch: Batch, step: Step, earlier: Link, link: Link) {
+  spec job = batch.job()
+  spec place = batch.cursor()
+  spec now = link.ledger()
+
+  require batch.keeps_rules(earlier),
+    batch.pending is none,
+    batch.is_at(step),
+    now.has_reached_at_most(step.access, earlier.ledger())
+
+  claim job.never_repeats(place.past(step.access), now)
+  claim job.never_repeats(Place { ..place, offset: place.offset + 4 }, now)
+  claim if now.has_reached_at_most(none, earlier.ledger()) { job.never_repeats(place, now) }
+
+  rules.reaching_once_is_no_repeat(job, place, step.access, earlier.ledger(), now)
+  rules.going_on_asks_for_more(
+    job,
+    place.past(step.access),
+    Place { ..place, offset: place.offset + 4 },
+    now,
+  )
 }

@@ -21,14 +21,18 @@ pub spec fn Job.is_done(self, results: [List<u8>], now: Ledger) -> Bool {
 pub spec fn Job.has_stopped(self, stopped: Stopped, now: Ledger) -> Bool {
   request = @requests.get(stopped.finished.size) else return false
   place = Place { request: stopped.finished.size, offset: stopped.address - start_of(request) }
+
+  // The access at the address may have arrived, unless the caller is told otherwise.
+  doubtful_bytes = if stopped.reason is :link_lost | :different_chip { 0 } else { 4 }
   @has_byte_at(place)
     and @sends_only(place, now)
+    and @never_repeats(Place { ..place, offset: place.offset + doubtful_bytes }, now)
     and @has_moved(place, stopped.finished + [stopped.partial], now)
     and (stopped.reason != :fault or @is_refused(stopped.address, now))
 }
 
 pub spec fn Job.has_got_to(self, place: Place, results: [List<u8>], now: Ledger) -> Bool {
-  @sends_only(place, now) and @has_moved(place, results, now)
+  @sends_only(place, now) and @never_repeats(place, now) and @has_moved(place, results, now)
 }
 
 // Rules 1 and 4. Each access that may have reached the bus is part of a request, and no store
@@ -90,6 +94,26 @@ spec fn Job.bytes_of(self, at: Int, count: Int, results: [List<u8>]) -> [Byte] {
       ledger.run_of(start, bytes[..count], true)
     else => []
   }
+}
+
+// Rule 3. No marked byte can have been reached more often than it was asked for, up to this place.
+pub spec fn Job.never_repeats(self, place: Place, now: Ledger) -> Bool {
+  every address: Int {
+    if @marks.has(address) {
+      now.arrivals(address) - @before.arrivals(address) <= @times_asked(address, place)
+    }
+  }
+}
+
+spec fn Job.times_asked(self, address: Int, place: Place) -> Int {
+  range_list(0, @requests.size).count(at => @has_asked(at, address, place))
+}
+
+spec fn Job.has_asked(self, at: Int, address: Int, place: Place) -> Bool {
+  request = @requests.get(at) else return false
+  offset = address - start_of(request)
+  0 <= offset < size_of(request)
+    and (at < place.request or (at == place.request and offset < place.offset))
 }
 
 // Rule 4. The chip blamed an access at this address, which was one byte or couldn't be split.

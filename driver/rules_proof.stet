@@ -49,6 +49,73 @@ pub proof fn going_on_allows_more(job: Job, here: Place, there: Place, now: Ledg
   claim job.sends_only(there, now)
 }
 
+pub proof fn going_on_asks_for_more(job: Job, here: Place, there: Place, now: Ledger) {
+  require job.never_repeats(here, now)
+  require here.request < there.request
+    or (here.request == there.request and here.offset <= there.offset)
+  claim job.never_repeats(there, now)
+
+  prove every address: Int {
+    job.times_asked(address, here) <= job.times_asked(address, there)
+  }
+}
+
+pub proof fn reaching_once_is_no_repeat(
+  job: Job,
+  place: Place,
+  access: Access,
+  earlier: Ledger,
+  now: Ledger,
+) {
+  require job.never_repeats(place, earlier),
+    job.has_access_at(place, access),
+    now.has_reached_at_most(access, earlier)
+  claim job.never_repeats(place.past(access), now)
+
+  prove every address: Int {
+    job.times_asked(address, place) <= job.times_asked(address, place.past(access))
+  }
+
+  prove every address: Int {
+    if ledger.covers(access, address) {
+      job.times_asked(address, place) < job.times_asked(address, place.past(access))
+    }
+  } by {
+    one_more_has_asked(job, address, place, place.past(access), job.requests.size)
+  }
+}
+
+proof fn one_more_has_asked(job: Job, address: Int, here: Place, there: Place, count: Int) {
+  require 0 <= here.request < count, here.request == there.request, here.offset <= there.offset
+  require not job.has_asked(here.request, address, here),
+    job.has_asked(here.request, address, there)
+  decreases count
+  claim range_list(0, count).count(at => job.has_asked(at, address, here))
+    < range_list(0, count).count(at => job.has_asked(at, address, there))
+
+  if count - 1 > here.request {
+    one_more_has_asked(job, address, here, there, count - 1)
+  } else {
+    prove range_list(0, count - 1).count(at => job.has_asked(at, address, here))
+      <= range_list(0, count - 1).count(at => job.has_asked(at, address, there))
+  }
+}
+
+pub proof fn unmarked_bytes_may_be_repeated(
+  job: Job,
+  place: Place,
+  access: Access,
+  earlier: Ledger,
+  now: Ledger,
+) {
+  require job.never_repeats(place, earlier),
+    job.is_unmarked(access),
+    now.has_only_sent(access, earlier)
+  claim job.never_repeats(place, now)
+
+  ledger.misses_only_lower_arrivals(now, earlier)
+}
+
 pub proof fn skipping_moves_nothing(job: Job, here: Place, there: Place, results: [List<u8>]) {
   require job.leads(here, there),
     job.are_sized_for(here, results),
