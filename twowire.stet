@@ -89,6 +89,8 @@ pub fn Probe.connect(options: Options = Options {}) -> Probe fails ConnectError 
     last components.discover returned found and result.components == found
   }
 
+  claim never uses Pins except [Link.open, Link.locate_table, batch.run]
+
   var chip = open_link(options), side_effects = Marks.new()
   found = components.discover(edit chip, edit side_effects)
   Probe { chip, side_effects, components: found }
@@ -97,6 +99,8 @@ pub fn Probe.connect(options: Options = Options {}) -> Probe fails ConnectError 
 // For a board whose table is broken. Nothing is known to have side effects until you mark it.
 pub fn Probe.connect_without_table(options: Options = Options {}) -> Probe fails ConnectError
     uses Pins {
+  claim never uses Pins except [Link.open]
+
   Probe { chip: open_link(options), side_effects: Marks.new(), components: [] }
 }
 
@@ -142,6 +146,8 @@ pub fn Probe.run(edit self, requests: [Request]) -> List<List<u8>> fails OutOfRa
   claim if fails Stopped(stopped) { job.has_stopped(stopped, @chip.ledger()) }
   claim if fails OutOfRange(_) { not job.is_in_range() and @chip.ledger() == job.before }
 
+  claim never uses Pins except [batch.run]
+
   batch.run(edit @chip, @side_effects, requests)
 }
 
@@ -151,20 +157,36 @@ spec fn Probe.job(self, requests: [Request]) -> Job {
 
 pub fn Probe.read(edit self, address: u32, size: Size) -> List<u8> fails OutOfRange | Stopped
     uses Pins {
+  spec job = old @job([:read(address, size)])
+  claim if succeeds { job.is_done([result], @chip.ledger()) }
+  claim if fails Stopped(stopped) { job.has_stopped(stopped, @chip.ledger()) }
+
   var results = @run([:read(address, size)])
   results.remove(0)
 }
 
 pub fn Probe.write(edit self, address: u32, bytes: [u8]) fails OutOfRange | Stopped uses Pins {
+  spec job = old @job([:write(address, bytes)])
+  claim if succeeds { job.is_done([[]], @chip.ledger()) }
+  claim if fails Stopped(stopped) { job.has_stopped(stopped, @chip.ledger()) }
+
   _ = @run([:write(address, bytes)])
 }
 
 // Reads a little-endian word, in one access if the address is a multiple of 4.
 pub fn Probe.read_word(edit self, address: u32) -> u32 fails OutOfRange | Stopped uses Pins {
+  spec job = old @job([:read(address, 4)])
+  claim if succeeds { job.is_done([result.le_bytes()], @chip.ledger()) }
+  claim if fails Stopped(stopped) { job.has_stopped(stopped, @chip.ledger()) }
+
   @read(address, 4).load_le32(0)
 }
 
 // Writes a little-endian word, in one access if the address is a multiple of 4.
 pub fn Probe.write_word(edit self, address: u32, word: u32) fails OutOfRange | Stopped uses Pins {
+  spec job = old @job([:write(address, word.le_bytes())])
+  claim if succeeds { job.is_done([[]], @chip.ledger()) }
+  claim if fails Stopped(stopped) { job.has_stopped(stopped, @chip.ledger()) }
+
   @write(address, word.le_bytes())
 }

@@ -6,12 +6,14 @@
 
 part batch_proof
 
+import ../pins { Pins }
 import ./ledger { Ledger }
 import ./link { Link, Trouble }
 import ./marks { Marks }
 import ./once
 import ./plan { Access, Request }
 import ./rules { Job, Place }
+import ./wire { Wire }
 
 pub type Reason =
   | fault      // The board refused the access, which changed nothing.
@@ -77,6 +79,9 @@ pub fn run(edit link: Link, marks: Marks, requests: [Request]) -> List<List<u8>>
   claim if fails Stopped(stopped) { job.has_stopped(stopped, link.ledger()) }
   claim (fails OutOfRange(_)) == not job.is_in_range()
   claim if fails OutOfRange(_) { link.ledger() == job.before }
+
+  // The pins move only in ways that the ledger is told of.
+  claim never uses Pins except [Wire.transfer, Wire.reset_line, Pins.pause]
 
   // No marked byte is ever sent down the pipeline, where it could be redone.
   claim before Link.start(_, access) {

@@ -66,6 +66,7 @@ pub spec fn Link.is_aimed_at(self, address: u32) -> Bool { @address == address }
 
 pub fn Link.open(take line: Line, patience: Duration) -> Link {
   claim if succeeds { result.awaited() is none }
+  claim before Wire.transfer(_, command, _) { command is :identify | :clear }
 
   line.find_speed()
   loop {
@@ -81,7 +82,11 @@ pub fn Link.open(take line: Line, patience: Duration) -> Link {
   }
 }
 
-pub fn Link.locate_table(edit self) -> u32 { @request(:locate_table) }
+pub fn Link.locate_table(edit self) -> u32 {
+  claim @ledger().has_sent_nothing(old @ledger())
+
+  @request(:locate_table)
+}
 
 // No access may be pending.
 pub fn Link.try_faster(edit self) {

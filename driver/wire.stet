@@ -32,12 +32,21 @@ pub fn Wire.transfer(edit self, command: Command, word: u32 = 0) -> Reply {
   claim Wire.exchange.calls.size == 1 and Wire.exchange(_, command, word) returned result
   claim @ledger == (old @ledger).after(command, word, result)
 
+  claim never uses Pins except [Wire.exchange]
+
   reply = @exchange(command, word)
   @ledger = proof_only(@ledger.after(command, word, reply))
   reply
 }
 
 fn Wire.exchange(edit self, command: Command, word: u32) -> Reply {
+  // The pulse counts are PROTOCOL.md's.
+  claim @pulses - old @pulses == match result {
+    :no_answer => 15
+    :wait | :fault => 16
+    :ok(_) | :damaged_word => if command == :clear { 16 } else { 56 }
+  }
+
   // The command goes first. Only its own word follows, and only once the chip has said OK.
   claim before Wire.send(_, bits, count) {
     if Wire.send never called {
@@ -89,6 +98,7 @@ spec fn has_heard(answer: Answer) -> Bool {
 // The pull-up supplies the ones, since the chip may still be driving the pin.
 pub fn Wire.reset_line(edit self) {
   claim @ledger == (old @ledger).after_line_reset()
+  claim @pulses == old @pulses + 98 and Wire.send(_, 0, 1) called and Wire.send.calls.size == 1
 
   Pins.release_data()
   for _ in 0..line_reset_ones { _ = @pulse() }
