@@ -90,6 +90,7 @@ pub fn Probe.connect(options: Options = Options {}) -> Probe fails ConnectError 
   }
 
   claim never uses Pins except [Link.open, Link.locate_table, batch.run]
+  claim terminates
 
   var chip = open_link(options), side_effects = Marks.new()
   found = components.discover(edit chip, edit side_effects)
@@ -100,6 +101,7 @@ pub fn Probe.connect(options: Options = Options {}) -> Probe fails ConnectError 
 pub fn Probe.connect_without_table(options: Options = Options {}) -> Probe fails ConnectError
     uses Pins {
   claim never uses Pins except [Link.open]
+  claim terminates
 
   Probe { chip: open_link(options), side_effects: Marks.new(), components: [] }
 }
@@ -147,6 +149,7 @@ pub fn Probe.run(edit self, requests: [Request]) -> List<List<u8>> fails OutOfRa
   claim if fails OutOfRange(_) { not job.is_in_range() and @chip.ledger() == job.before }
 
   claim never uses Pins except [batch.run]
+  claim terminates
 
   batch.run(edit @chip, @side_effects, requests)
 }

@@ -105,6 +105,14 @@ pub fn run(edit link: Link, marks: Marks, requests: [Request]) -> List<List<u8>>
 
   loop {
     invariant batch.job() == job and batch.is_running(link)
+    decreases (
+      batch.requests_left(),
+      batch.bytes_left(),
+      batch.phase(link),
+      link.tries().slower_ns,
+      link.tries().at_this_speed,
+      Int(batch.pending is none),
+    )
 
     spec earlier = batch
     step = batch.next_step()
@@ -119,7 +127,11 @@ fn Batch.next_step(edit self) -> Step? {
   proved require @is_in_order()
   claim @is_in_order() and @job().leads((old self).cursor(), @cursor())
   claim self == Batch { ..old self, request: @request, offset: @offset }
-  claim if result is some(step) { @is_at(step) } else { @cursor() == @job().end() }
+  claim if result is some(step) {
+    @is_at(step) and @is_narrow_enough(step)
+  } else {
+    @cursor() == @job().end()
+  }
 
   while @offset == (try @requests.get(@request)).size() {
     invariant @is_in_order() and @job().leads((old self).cursor(), @cursor())
@@ -139,7 +151,29 @@ fn Batch.is_narrowing(self) -> Bool {
 
 // Either starts the next step, or finishes the pending one.
 fn Batch.advance(edit self, edit link: Link, next: Step?) fails Trouble | Stopped {
-  proved require @is_running(link), if next is some(step) { @is_at(step) }
+  proved require @is_running(link)
+  proved require if next is some(step) {
+    @is_at(step) and @is_narrow_enough(step)
+  } else {
+    @pending is not none
+  }
+
+  claim if succeeds {
+    @is_past(old self)
+      or ((old @pending) is none
+        and @pending is not none
+        and @frontier() == (old self).frontier()
+        and link.tries().is_fresh == old link.tries().is_fresh
+        and (link.tries().is_fresh or link.tries() == old link.tries()))
+  }
+
+  claim if fails Trouble(_) {
+    @is_past(old self)
+      or (self == old self
+        and (old link.tries().is_fresh or link.tries().are_within(old link.tries())))
+  }
+
+  claim @faulted == old @faulted
   claim @job() == (old self).job()
   claim if succeeds { @is_running(link) }
   claim if fails Trouble(trouble) { @can_recover(link, trouble) }
@@ -155,7 +189,9 @@ fn Batch.advance(edit self, edit link: Link, next: Step?) fails Trouble | Stoppe
   step = next else return @finish_pending(edit link)
   if link.line.is_trial_due() {
     @finish_pending(edit link)
+    spec earlier = link
     link.try_faster()
+    proof a_trial_keeps_the_rules(self, earlier, link)
   }
 
   if @marks.touches(step.access.address, step.access.end()) {
@@ -170,7 +206,15 @@ fn Batch.advance(edit self, edit link: Link, next: Step?) fails Trouble | Stoppe
 
 fn Batch.start(edit self, edit link: Link, step: Step) fails Trouble {
   proved require @is_running(link), @is_at(step)
-  proved require @job().is_unmarked(step.access), @can_overlap(step.access)
+  proved require @job().is_unmarked(step.access), @can_overlap(step.access), @is_narrow_enough(step)
+  claim if succeeds {
+    @pending == step and link.tries() == old link.tries() or old @pending is not none
+  } else {
+    self == old self and link.tries().are_within(old link.tries())
+  }
+
+  claim if succeeds { @frontier() == (old self).cursor() }
+  claim @faulted == old @faulted
   claim @job() == (old self).job()
   claim if fails trouble { @can_recover(link, trouble) } else { @is_running(link) } by {
     sending_is_safe(old self, step, old link, link)
@@ -186,6 +230,11 @@ fn Batch.start(edit self, edit link: Link, step: Step) fails Trouble {
 fn Batch.finish_pending(edit self, edit link: Link) fails Trouble {
   proved require @is_running(link)
   claim self == Batch { ..old self, results: @results, pending: @pending }
+  claim if fails or old @pending is none {
+    self == old self and link.tries().are_within(old link.tries())
+  }
+
+  claim if old @pending is none { succeeds and link == old link }
   claim if fails trouble {
     @can_recover(link, trouble)
   } else {
@@ -215,6 +264,9 @@ fn Batch.perform_once(edit self, edit link: Link, step: Step) fails Stopped {
     sending_is_safe(old self, step, old link, link)
     one_access_repeats_nothing(old self, step, old link, link)
   }
+
+  claim if succeeds { @is_past(old self) }
+  claim @faulted == old @faulted
 
   match once.perform(edit link, step.access) {
     :done(word) => @confirm(edit link, step, word)
@@ -261,6 +313,16 @@ fn Batch.confirm(edit self, edit link: Link, step: Step, word: u32) {
 // Goes back to the first access that isn't confirmed, or stops the batch there.
 fn Batch.recover(edit self, edit link: Link, trouble: Trouble) fails Stopped {
   proved require @can_recover(link, trouble)
+  claim if succeeds {
+    @frontier() == (old self).frontier()
+      and @pending is none
+      and if @faulted == old @faulted and link.tries().are_fewer(old link.tries()) {
+        not link.tries().is_fresh
+      } else {
+        @is_narrow_at(@frontier()) and not (old self).is_narrow_at(@frontier())
+      }
+  }
+
   claim @job() == (old self).job() and link.awaited() is none
   claim if fails stopped { @job().has_stopped(stopped, link.ledger()) } else { @is_running(link) }
 

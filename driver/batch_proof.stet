@@ -30,6 +30,32 @@ spec fn Batch.is_in_order(self) -> Bool {
     and job.has_access_at(@place_of(step), step.access)
     and job.leads(@place_of(step).past(step.access), @cursor())
     and job.is_unmarked(step.access)
+    and @is_narrow_enough(step)
+}
+
+// Whether this place is in the wide access that faulted.
+spec fn Batch.is_narrow_at(self, place: Place) -> Bool {
+  faulted = @faulted else return false
+  place.request == faulted.request and place.offset < @place_of(faulted).past(faulted.access).offset
+}
+
+spec fn Batch.is_narrow_enough(self, step: Step) -> Bool {
+  step.access.width == 1 or not @is_narrow_at(@place_of(step))
+}
+
+spec fn Batch.is_past(self, earlier: Batch) -> Bool {
+  (here, there) = (earlier.frontier(), @frontier())
+  here.request < there.request or (here.request == there.request and here.offset < there.offset)
+}
+
+spec fn Batch.requests_left(self) -> Int { @requests.size - @frontier().request }
+
+spec fn Batch.bytes_left(self) -> Int { (1 << 32) - @frontier().offset }
+
+// At each place, a batch can narrow its access once, and speed up only before its first setback.
+spec fn Batch.phase(self, link: Link) -> Int {
+  chances_to_speed_up = if not link.tries().is_fresh { 0 } else if @pending is none { 2 } else { 1 }
+  chances_to_speed_up + if @is_narrow_at(@frontier()) { 0 } else { 3 }
 }
 
 spec fn Batch.keeps_rules(self, link: Link) -> Bool {
@@ -134,4 +160,10 @@ proof fn one_access_repeats_nothing(batch: Batch, step: Step, earlier: Link, lin
     Place { ..place, offset: place.offset + 4 },
     now,
   )
+}
+
+proof fn a_trial_keeps_the_rules(batch: Batch, earlier: Link, link: Link) {
+  require batch.is_running(earlier), batch.pending is none
+  require link.ledger().has_same_lists(earlier.ledger()), link.awaited() is none
+  claim batch.is_running(link)
 }

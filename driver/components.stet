@@ -67,6 +67,7 @@ pub fn discover(edit link: Link, edit marks: Marks) -> List<Component> fails Tab
     invariant link.awaited() is none
     invariant marks.includes(old marks), are_marked(components, marks), is_linked_to(address)
     invariant every read_entry(_, _, _) returned entry { components.has(entry.component) }
+    decreases (1 << 32) - seen.size
 
     if seen.has(address) { fail :loops(address) }
     seen.add(address)
@@ -97,6 +98,7 @@ fn locate(edit link: Link) -> u32 fails TableError {
 
   loop {
     invariant link.awaited() is none
+    decreases (link.tries().slower_ns, link.tries().at_this_speed)
 
     return link.locate_table() catch _ {
       if not link.may_retry() { fail :not_located }

@@ -20,6 +20,27 @@ pub type Line {
   pub readonly waits: Int = 0,
   pub readonly errors: Int = 0,
 }
+  claim 0 <= @setbacks < @attempts
+
+// How far a line is from giving up. Without progress, this only runs down.
+pub spec data Tries { slower_ns: Int, at_this_speed: Int, is_fresh: Bool }
+
+pub spec fn Line.tries(self) -> Tries {
+  claim result.slower_ns >= 0 and result.at_this_speed >= 1
+
+  Tries {
+    slower_ns: @speed.slowest_ns - @speed.half_period_ns,
+    at_this_speed: @attempts - @setbacks,
+    is_fresh: @setbacks == 0,
+  }
+}
+
+pub spec fn Tries.are_within(self, before: Tries) -> Bool { self == before or @are_fewer(before) }
+
+pub spec fn Tries.are_fewer(self, before: Tries) -> Bool {
+  @slower_ns < before.slower_ns
+    or (@slower_ns == before.slower_ns and @at_this_speed < before.at_this_speed)
+}
 
 pub fn Line.new(speed: Pace, attempts: Attempts) -> Line {
   Line { wire: Wire.new(speed.half_period_ns), speed, attempts }
@@ -31,6 +52,8 @@ pub fn Line.transfer(edit self, command: Command, word: u32 = 0) -> Reply {
   proved require @ledger().allows(command)
   claim @ledger() == (old @ledger()).after(command, word, result)
   claim if result is :damaged_word { command.word_from == :chip }
+  claim @tries().are_within(old @tries())
+  claim result is :damaged_word | :no_answer or @tries() == old @tries()
 
   @wire.half_period_ns = @speed.half_period_ns
   reply = @wire.transfer(command, word)
@@ -41,6 +64,7 @@ pub fn Line.transfer(edit self, command: Command, word: u32 = 0) -> Reply {
 
 // Resets the line, and returns the chip's identity word if it answers.
 pub fn Line.wake(edit self) -> u32? {
+  claim @tries().are_within(old @tries()) and (result is none or @tries() == old @tries())
   claim @ledger().has_only_woken(old @ledger())
   claim if result is some(word) { @ledger().is_in_step and @ledger().identity == word }
 
@@ -58,6 +82,8 @@ pub fn Line.note_progress(edit self) { @setbacks = 0 }
 
 // Counts a setback, and says whether to try again. After a no, the count starts afresh.
 pub fn Line.may_retry(edit self) -> Bool {
+  claim if result { @tries().are_fewer(old @tries()) and not @tries().is_fresh }
+
   @setbacks += 1
   if @setbacks < @attempts { return true }
   @setbacks = 0
@@ -68,7 +94,9 @@ pub fn Line.may_retry(edit self) -> Bool {
 pub fn Line.find_speed(edit self) {
   claim @ledger().has_only_woken(old @ledger())
 
-  while not @passes_trial(@speed.half_period_ns) and @speed.slow_down() {}
+  while not @passes_trial(@speed.half_period_ns) and @speed.slow_down() {
+    decreases @tries().slower_ns
+  }
 }
 
 // Only progress earns a trial. Otherwise the clock could go up and down forever, and since slowing
@@ -77,9 +105,12 @@ pub fn Line.is_trial_due(self) -> Bool { @setbacks == 0 and @speed.is_trial_due(
 
 // Speeds up for as long as the trials pass. The chip then needs waking.
 pub fn Line.try_faster(edit self) {
+  claim @tries().is_fresh == old @tries().is_fresh
   claim @ledger() == old @ledger() or @ledger().has_only_woken(old @ledger())
 
   while @speed.is_trial_due() {
+    decreases if @speed.is_trial_due() { @speed.half_period_ns } else { 0 }
+
     has_passed = @passes_trial(@speed.faster_ns())
     @speed.note_trial(has_passed)
   }

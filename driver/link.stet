@@ -3,7 +3,7 @@
 
 import ../pins { Pins }
 import ./ledger { Ledger }
-import ./line { Line }
+import ./line { Line, Tries }
 import ./plan { Access }
 import ./protocol { Command, Identity, Status }
 import ./wire { Reply, Wire }
@@ -46,6 +46,13 @@ pub type Link {
   claim if @is_in_step { @is_talking() }
   claim if @address is some(address) { @is_in_step and @ledger().address == address }
 
+  // Only progress, or giving up, restores its tries.
+  claim every method except [note_progress, may_retry, try_faster] {
+    @tries().are_within(old @tries())
+  }
+
+pub spec fn Link.tries(self) -> Tries { @line.tries() }
+
 pub spec fn Link.ledger(self) -> Ledger { @line.ledger() }
 
 // Whether the line is in step, and the chip has said that it's the one that we connected to.
@@ -70,6 +77,8 @@ pub fn Link.open(take line: Line, patience: Duration) -> Link {
 
   line.find_speed()
   loop {
+    decreases (line.tries().slower_ns, line.tries().at_this_speed)
+
     if line.wake() is some(word) {
       identity = protocol.parse_identity(word) else fail ConnectError.unknown_chip(word)
       if line.transfer(:clear) is :ok(_) {
@@ -90,6 +99,9 @@ pub fn Link.locate_table(edit self) -> u32 {
 
 // No access may be pending.
 pub fn Link.try_faster(edit self) {
+  claim @ledger().has_same_lists(old @ledger()) and @awaited() is none
+  claim @tries().is_fresh == old @tries().is_fresh
+
   @line.try_faster()
   @is_in_step = false
   @address = none
@@ -109,6 +121,7 @@ pub fn Link.set_address(edit self, address: u32) {
     @is_aimed_at(address) and if (old self).awaited() is some(access) { @awaited() == access }
   }
 
+  claim if succeeds { @tries() == old @tries() }
   claim if succeeds and (old self).awaited() is none { @ledger().latest is none }
   claim if fails { @ledger().address is none }
   claim if fails :refused(status) { @ledger().accounts_for(status, before) }
@@ -127,7 +140,7 @@ pub fn Link.start(edit self, access: Access) -> u32 {
 
   // Whatever is sent is this access, at its own address.
   claim @ledger().has_only_sent(access, before)
-  claim if succeeds { @awaited() == access }
+  claim if succeeds { @awaited() == access and @tries() == old @tries() }
   claim @ledger().confirmed
     == before.confirmed
       + if succeeds and can_confirm and earlier is some(confirmed) {
@@ -195,6 +208,7 @@ fn Link.request(edit self, command: Command, word: u32 = 0) -> u32 fails Trouble
 
   spec before = old @ledger()
   spec access = before.access_for(command, word)
+  claim if succeeds { @tries() == old @tries() }
   claim if access is some(made) {
     @ledger().has_only_sent(made, before)
   } else {
@@ -228,7 +242,9 @@ fn Link.request(edit self, command: Command, word: u32 = 0) -> u32 fails Trouble
   var waited = 0s, pause = max(@last_wait / 2, first_pause)
   loop {
     invariant @is_in_step, @address is none or command is :fetch | :locate_table
-    invariant @identity == old @identity
+    invariant @identity == old @identity and @patience == old @patience
+    invariant @tries() == old @tries() and pause >= first_pause and waited >= 0s
+    decreases max(@patience.micros() - waited.micros(), 0)
     invariant @ledger() == ready or @ledger() == ready.after(command, word, :wait)
 
     proof ledger.waiting_again_changes_nothing(ready, command, word)
@@ -258,7 +274,7 @@ fn Link.request(edit self, command: Command, word: u32 = 0) -> u32 fails Trouble
 fn Link.get_in_step(edit self) fails Trouble {
   proved require not @is_in_step
   claim @ledger().has_only_woken(old @ledger()) and @is_in_step == succeeds
-  claim if fails { fails :noise | :different_chip }
+  claim if fails { fails :noise | :different_chip } else { @tries() == old @tries() }
 
   word = @line.wake() else fail :noise
   if protocol.parse_identity(word) != @identity {
@@ -317,6 +333,7 @@ fn Link.transfer(edit self, command: Command, word: u32 = 0) -> Reply {
   proved require @address is none or command is :fetch | :locate_table
   claim @ledger() == (old @ledger()).after(command, word, result)
   claim @is_in_step == (result != :no_answer)
+  claim result is :damaged_word | :no_answer or @tries() == old @tries()
   claim if result is :damaged_word { command.word_from == :chip }
 
   reply = @line.transfer(command, word)

@@ -41,6 +41,7 @@ pub fn perform(edit link: Link, access: Access) -> Outcome {
     invariant link.awaited() is none, link.ledger().confirmed == before.confirmed
     invariant link.ledger().has_reached_at_most(none, before)
     invariant link.ledger().has_only_repeated(access, before)
+    decreases (link.tries().slower_ns, link.tries().at_this_speed)
 
     outcome = attempt(edit link, access)
     if outcome != :not_reached or not link.may_retry() { return outcome }
@@ -56,6 +57,7 @@ fn attempt(edit link: Link, access: Access) -> Outcome {
   )
   claim link.ledger().has_only_repeated(access, before)
   claim is_shown(result, access, link.ledger(), before)
+  claim if result == :not_reached { link.tries().are_within(old link.tries()) }
   claim Link.send_once.calls.size <= 1
   claim if result is :not_reached | :different_chip {
     Link.send_once never called or last ask_outcome returned :not_reached
@@ -75,6 +77,8 @@ fn attempt(edit link: Link, access: Access) -> Outcome {
     invariant link.ledger().is_asking_about(access, was_accepted)
     invariant link.ledger().sent == sent.sent and link.ledger().missed == sent.missed
     invariant link.ledger().confirmed == before.confirmed
+    invariant link.tries().are_within(old link.tries())
+    decreases (link.tries().slower_ns, link.tries().at_this_speed)
 
     return ask_outcome(edit link, access, was_accepted) catch trouble {
       if trouble is :different_chip or not link.may_retry() { return :uncertain }
@@ -94,7 +98,7 @@ fn ask_outcome(edit link: Link, access: Access, was_accepted: Bool) -> Outcome f
     result != :different_chip and is_shown(result, access, link.ledger(), before)
   }
 
-  claim link.ledger().has_sent_nothing(before)
+  claim link.ledger().has_sent_nothing(before) and link.tries().are_within(old link.tries())
   claim if fails {
     link.ledger().latest == before.latest
       and link.ledger().address is none

@@ -21,6 +21,7 @@ pub type Pace {
   until_trial: Int = first_interval,
 }
   claim @fastest_ns <= @half_period_ns <= @slowest_ns
+  claim @interval > 0
 
 // If the limits cross, the clock stays at `fastest`, since going too fast is what does harm.
 pub fn Pace.new(fastest: Hertz, slowest: Hertz) -> Pace {

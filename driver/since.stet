@@ -108,3 +108,7 @@ pub proof fn the_address_decides(
       before.confirmed
     }
 }
+
+pub spec fn Ledger.has_same_lists(self, before: Ledger) -> Bool {
+  @sent == before.sent and @missed == before.missed and @confirmed == before.confirmed
+}
