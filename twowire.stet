@@ -2,6 +2,9 @@
 
 pub module
 
+// No reply from a chip, and no table, can put an index or a sum out of range.
+must only panic explicitly
+
 import ./driver/batch
 import ./driver/components
 import ./driver/line { Line }

@@ -145,6 +145,8 @@ fn Batch.next_step(edit self) -> Step? {
 }
 
 fn Batch.is_narrowing(self) -> Bool {
+  require 0 <= @request < @requests.size
+
   faulted = @faulted else return false
   faulted.request == @request and @requests[@request].address() + @offset < faulted.access.end()
 }

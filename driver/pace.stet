@@ -21,7 +21,7 @@ pub type Pace {
   until_trial: Int = first_interval,
 }
   claim @fastest_ns <= @half_period_ns <= @slowest_ns
-  claim @interval > 0
+  claim 0 < @interval <= longest_interval and 0 <= @strain <= most_strain
 
 // If the limits cross, the clock stays at `fastest`, since going too fast is what does harm.
 pub fn Pace.new(fastest: Hertz, slowest: Hertz) -> Pace {

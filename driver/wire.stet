@@ -121,9 +121,8 @@ fn Wire.send(edit self, bits: u64, count: Int) {
     Pins.pause(@half_period_ns)
     Pins.set_clock(true)
     Pins.pause(@half_period_ns)
+    @pulses += 1
   }
-
-  @pulses += count
 }
 
 fn Wire.receive(edit self, count: Int) -> u64 {
