@@ -22,6 +22,9 @@ pub type Line {
 }
   claim 0 <= @setbacks < @attempts
 
+  // The wire stays within the clock's limits, even during a trial.
+  claim @speed.fastest_ns <= @wire.half_period_ns <= @speed.slowest_ns
+
 // How far a line is from giving up. Without progress, this only runs down.
 pub spec data Tries { slower_ns: Int, at_this_speed: Int, is_fresh: Bool }
 
@@ -117,6 +120,7 @@ pub fn Line.try_faster(edit self) {
 }
 
 fn Line.passes_trial(edit self, half_period_ns: Size) -> Bool {
+  proved require @speed.fastest_ns <= half_period_ns <= @speed.slowest_ns
   claim before Wire.transfer(_, command, _) { command == :identify }
   claim @ledger().has_only_woken(old @ledger())
 

@@ -22,11 +22,17 @@ pub type Pace {
 }
   claim @fastest_ns <= @half_period_ns <= @slowest_ns
   claim 0 < @interval <= longest_interval and 0 <= @strain <= most_strain
+  claim every method {
+    @fastest_ns == old @fastest_ns and @slowest_ns == old @slowest_ns
+  }
 
 // If the limits cross, the clock stays at `fastest`, since going too fast is what does harm.
 pub fn Pace.new(fastest: Hertz, slowest: Hertz) -> Pace {
   // A period takes at least 1/fastest of a second.
   claim 2 * result.fastest_ns * fastest >= 1_000_000_000
+  claim if slowest <= fastest and result.slowest_ns > result.fastest_ns {
+    2 * result.slowest_ns * slowest <= 1_000_000_000
+  }
 
   fastest_ns = 500_000_000.ceil_div(fastest)
   slowest_ns = max(500_000_000 / slowest, fastest_ns)
@@ -51,6 +57,7 @@ pub fn Pace.note_error(edit self) -> Bool {
 // Returns false if the clock is already at its slowest.
 pub fn Pace.slow_down(edit self) -> Bool {
   claim result == (@half_period_ns > old @half_period_ns)
+  claim result == (old @half_period_ns < @slowest_ns)
 
   if @half_period_ns == @slowest_ns { return false }
   @half_period_ns = min(2 * @half_period_ns, @slowest_ns)

@@ -34,6 +34,11 @@ pub fn Wire.transfer(edit self, command: Command, word: u32 = 0) -> Reply {
 
   claim never uses Pins except [Wire.exchange]
 
+  // The clock stays at each level for half a period.
+  claim @half_period_ns == old @half_period_ns
+  claim before Pins.pause(nanoseconds) { nanoseconds == old @half_period_ns }
+  claim before Pins.set_clock(_) { Pins.pause.calls.size == Pins.set_clock.calls.size }
+
   reply = @exchange(command, word)
   @ledger = proof_only(@ledger.after(command, word, reply))
   reply
@@ -99,6 +104,9 @@ spec fn has_heard(answer: Answer) -> Bool {
 pub fn Wire.reset_line(edit self) {
   claim @ledger == (old @ledger).after_line_reset()
   claim @pulses == old @pulses + 98 and Wire.send(_, 0, 1) called and Wire.send.calls.size == 1
+  claim @half_period_ns == old @half_period_ns
+  claim before Pins.pause(nanoseconds) { nanoseconds == old @half_period_ns }
+  claim before Pins.set_clock(_) { Pins.pause.calls.size == Pins.set_clock.calls.size }
 
   Pins.release_data()
   for _ in 0..line_reset_ones { _ = @pulse() }
