@@ -34,3 +34,25 @@ test "each failed trial doubles the wait for the next" {
 
 expect Pace.new(3_000_000, 1).hertz() == 2_994_011
 expect Pace.new(5000, 10_000).slowest_ns == 100_000
+
+// Returns how many clean transfers it took to earn a trial.
+fn earn_trial(edit pace: Pace) -> Int {
+  var transfers = 0
+  while not pace.is_trial_due() {
+    pace.note_clean_transfer()
+    transfers += 1
+  }
+
+  transfers
+}
+
+test "the wait for a trial has a limit, and starts afresh when the clock slows" {
+  var pace = Pace.new(1_000_000, 1000)
+  _ = pace.slow_down()
+  for _ in 0..12 { pace.note_trial(false) }
+  expect earn_trial(edit pace) == 65_536
+  _ = pace.slow_down()
+  expect earn_trial(edit pace) == 128
+  pace.note_trial(false)
+  expect earn_trial(edit pace) == 256
+}

@@ -191,6 +191,49 @@ test "the probe agrees with the model through flips, resets and loose plugs" (
   }
 }
 
+fn times_covered(address: Int, spans: [(Int, Int)]) -> Int {
+  spans.count(((start, size)) => start <= address < start + size)
+}
+
+test "a byte that the caller marks is reached as often as it's asked for, and never more" (
+  seed: Int,
+  block_bits: BlockBits,
+  latency: Latency,
+) {
+  var bench = Bench(seed, block_bits, latency)
+  marked = List.filled_by(6, _ => (bench.rng.below(60), 1 + bench.rng.below(6)))
+  for (start, size) in marked { bench.probe.mark_side_effects(u32(start), Size(size)) }
+  asked = List.filled_by(5, _ => (bench.rng.below(50), bench.rng.below(20)))
+  requests = asked.map(((start, size)) => {
+    if bench.rng.chance(0.5) {
+      Request.read(u32(start), Size(size))
+    } else {
+      :write(u32(start), bench.rng.bytes(Size(size)))
+    }
+  })
+
+  for nth in 0..12 {
+    pulse = Size(nth * 300 + bench.rng.below(240))
+    bench.target.schedule([Mishap.flip, :flip, :unplug, :unplug, :reset][bench.rng.below(5)], pulse)
+    bench.target.schedule(:plug_in, pulse + 3)
+  }
+
+  bench.target.start_log()
+  is_finished = with Pins = edit bench.target {
+    bench.probe.run(requests).size == requests.size
+  } catch Stopped(stopped) {
+    expect stopped.reason == :uncertain
+    false
+  }
+
+  made = bench.target.log().map(access => (Int(access.address), access.width))
+  for address in 0..ram_end {
+    if times_covered(address, marked) == 0 { continue }
+    (reached, wanted) = (times_covered(address, made), times_covered(address, asked))
+    expect if is_finished { reached == wanted } else { reached <= wanted }
+  }
+}
+
 fn random_action(edit rng: random.Rng) -> Action {
   (address, size) = (u32(rng.below(80)), rng.below(20))
   match rng.below(6) {

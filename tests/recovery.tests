@@ -136,6 +136,20 @@ test "a probe that's moved to another kind of board refuses to write to it" {
   expect other.peek(ram, 1) == [0]
 }
 
+test "a burst of noise that forges the identity once isn't taken for another board" {
+  var probe = copy connected.1
+  Pins.schedule(:flip, 3)
+
+  // The unanswered command, a line reset and the start of `identify` come before its word.
+  flips = protocol.seal(0) ^ protocol.seal(1)
+  for bit in 0..40 {
+    if ((flips >> bit) & 1) == 1 { Pins.schedule(:flip, Size(15 + 98 + 15 + bit)) }
+  }
+
+  expect probe.read(ram, 4) == pattern(0, 4)
+  expect probe.stats().wire_errors == 1  // The forged word passed its check.
+}
+
 // Answers every command with OK and the same word.
 type Stranger { word: u32, reply: u64 = 0 }
 

@@ -1,3 +1,4 @@
+import ../board { Board, Device }
 import ../pins { Pins }
 import ../twowire { Probe, Reason, Request, Stopped }
 import ./helpers { connected, fifo, flash, hung, ram }
@@ -99,6 +100,55 @@ test "a lost link is told apart from an access that may have arrived" {
   }
 
   expect Pins.queued(fifo).size == Int(reason == :uncertain)
+}
+
+// A cable that's moved from the board in `Pins` to another, after this many pulses.
+type MovedCable { other: Board, pulses_left: Int }
+
+MovedCable is Pins {
+  fn set_clock(edit self, is_high: Bool) {
+    if not is_high { @pulses_left -= 1 }
+    if @pulses_left >= 0 { return Pins.set_clock(is_high) }
+    with Pins = edit @other { Pins.set_clock(is_high) }
+  }
+
+  fn drive_data(edit self, is_high: Bool) {
+    Pins.drive_data(is_high)
+    with Pins = edit @other { Pins.drive_data(is_high) }
+  }
+
+  fn release_data(edit self) {
+    Pins.release_data()
+    with Pins = edit @other { Pins.release_data() }
+  }
+
+  fn read_data(edit self) -> Bool {
+    if @pulses_left >= 0 { return Pins.read_data() }
+    with Pins = edit @other { Pins.read_data() }
+  }
+
+  forward pause
+}
+
+test "a move to another board never passes a write on to it, or hides one that arrived" {
+  var probe = copy connected.1
+  device = Device { name: "fifo", kind: :fifo, start: fifo, size: 4 }
+  pulse = each(0..130)
+  var cable = MovedCable { other: Board.new([device], part_number: 2), pulses_left: pulse }
+
+  // The chip's OK to the address ends with its 15th pulse, and the write's word with its 112th.
+  reason = if pulse < 15 { Reason.different_chip } else { Reason.uncertain }
+  with Pins = edit cable {
+    expect probe.write_word(fifo, 11) fails Stopped {
+      reason,
+      address: fifo,
+      finished: [],
+      partial: [],
+    }
+  }
+
+  with Pins = edit cable.other { Pins.pause(1000) }
+  expect cable.other.queued(fifo) == [] and Pins.queued(fifo).size == Int(pulse >= 112)
 }
 
 test "a marked register that faults or hangs is reported, whichever pulse is flipped" {
