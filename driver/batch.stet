@@ -134,8 +134,6 @@ fn Batch.next_step(edit self) -> Step? {
   }
 
   while @offset == (try @requests.get(@request)).size() {
-    invariant @is_in_order() and @job().leads((old self).cursor(), @cursor())
-
     @request += 1
     @offset = 0
   }
@@ -362,9 +360,7 @@ fn Batch.stop(edit self, reason: Reason) -> Stopped {
 
   spec kept = result.finished + [result.partial]
   claim job.are_sized_for(place, kept)
-  claim job.bytes_up_to(place, kept) == job.bytes_up_to(place, old @results) by {
-    rules.later_results_dont_matter(job, place.request, kept, old @results)
-  }
+  claim job.bytes_up_to(place, kept) == job.bytes_up_to(place, old @results)
 
   var finished = replace(edit @results, [])
   finished.truncate(@request + 1)

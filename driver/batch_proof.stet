@@ -84,7 +84,6 @@ proof fn skipping_keeps_the_rules(earlier: Batch, now: Batch, link: Link) {
   claim now.keeps_rules(link)
 
   if now.pending is none {
-    rules.going_on_allows_more(now.job(), earlier.cursor(), now.cursor(), link.ledger())
     rules.going_on_asks_for_more(now.job(), earlier.cursor(), now.cursor(), link.ledger())
     rules.skipping_moves_nothing(now.job(), earlier.cursor(), now.cursor(), now.results)
   }
@@ -102,20 +101,6 @@ proof fn sending_is_safe(batch: Batch, step: Step, earlier: Link, link: Link) {
     and job.sends_only(batch.cursor().past(step.access), now)
   claim if batch.pending is none or step.access.value is none or now.sent == before.sent {
     job.sends_only(batch.frontier(), now)
-  }
-
-  rules.going_on_allows_more(job, batch.frontier(), batch.cursor(), before)
-  rules.sending_keeps_to_the_requests(job, batch.cursor(), batch.cursor(), step.access, before, now)
-  rules.going_on_allows_more(job, batch.cursor(), batch.cursor().past(step.access), now)
-  if step.access.value is none or now.sent == before.sent {
-    rules.sending_keeps_to_the_requests(
-      job,
-      batch.frontier(),
-      batch.cursor(),
-      step.access,
-      before,
-      now,
-    )
   }
 }
 
@@ -136,7 +121,6 @@ proof fn the_pipeline_repeats_nothing(batch: Batch, step: Step, earlier: Link, l
     earlier.ledger(),
     link.ledger(),
   )
-  rules.going_on_asks_for_more(job, batch.frontier(), batch.cursor(), link.ledger())
 }
 
 proof fn one_access_repeats_nothing(batch: Batch, step: Step, earlier: Link, link: Link) {
@@ -154,12 +138,6 @@ proof fn one_access_repeats_nothing(batch: Batch, step: Step, earlier: Link, lin
   claim if now.has_reached_at_most(none, earlier.ledger()) { job.never_repeats(place, now) }
 
   rules.reaching_once_is_no_repeat(job, place, step.access, earlier.ledger(), now)
-  rules.going_on_asks_for_more(
-    job,
-    place.past(step.access),
-    Place { ..place, offset: place.offset + 4 },
-    now,
-  )
 }
 
 proof fn a_trial_keeps_the_rules(batch: Batch, earlier: Link, link: Link) {

@@ -64,9 +64,7 @@ pub fn discover(edit link: Link, edit marks: Marks) -> List<Component> fails Tab
 
   var components = List<Component>(), seen = Set<u32>(), address = locate(edit link)
   while address != end_of_table {
-    invariant link.awaited() is none
     invariant marks.includes(old marks), are_marked(components, marks), is_linked_to(address)
-    invariant every read_entry(_, _, _) returned entry { components.has(entry.component) }
     decreases (1 << 32) - seen.size
 
     if seen.has(address) { fail :loops(address) }
@@ -97,7 +95,6 @@ fn locate(edit link: Link) -> u32 fails TableError {
   claim link.awaited() is none
 
   loop {
-    invariant link.awaited() is none
     decreases (link.tries().slower_ns, link.tries().at_this_speed)
 
     return link.locate_table() catch _ {

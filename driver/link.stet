@@ -241,8 +241,7 @@ fn Link.request(edit self, command: Command, word: u32 = 0) -> u32 fails Trouble
   // Slow memory tends to stay slow, so starting from the last wait saves most of the polls.
   var waited = 0s, pause = max(@last_wait / 2, first_pause)
   loop {
-    invariant @is_in_step, @address is none or command is :fetch | :locate_table
-    invariant @identity == old @identity and @patience == old @patience
+    // Only a WAIT goes round again, and each one uses up some patience.
     invariant @tries() == old @tries() and pause >= first_pause and waited >= 0s
     decreases max(@patience.micros() - waited.micros(), 0)
     invariant @ledger() == ready or @ledger() == ready.after(command, word, :wait)

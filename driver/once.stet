@@ -40,7 +40,6 @@ pub fn perform(edit link: Link, access: Access) -> Outcome {
   loop {
     invariant link.awaited() is none, link.ledger().confirmed == before.confirmed
     invariant link.ledger().has_reached_at_most(none, before)
-    invariant link.ledger().has_only_repeated(access, before)
     decreases (link.tries().slower_ns, link.tries().at_this_speed)
 
     outcome = attempt(edit link, access)
@@ -74,10 +73,9 @@ fn attempt(edit link: Link, access: Access) -> Outcome {
   spec sent = link.ledger()
   proof ledger.misses_only_lower_arrivals(sent, before)
   loop {
+    // A question that fails leaves the evidence as it was, so it can be asked again.
     invariant link.ledger().is_asking_about(access, was_accepted)
     invariant link.ledger().sent == sent.sent and link.ledger().missed == sent.missed
-    invariant link.ledger().confirmed == before.confirmed
-    invariant link.tries().are_within(old link.tries())
     decreases (link.tries().slower_ns, link.tries().at_this_speed)
 
     return ask_outcome(edit link, access, was_accepted) catch trouble {
@@ -118,8 +116,10 @@ fn ask_outcome(edit link: Link, access: Access, was_accepted: Bool) -> Outcome f
   spec fetched = link.ledger()
   status = link.status()
 
-  // This step keeps the proof short.
+  // The driver expects the same wrap as the ledger does,
   prove fetched.address_past(access) == access.address_after(link.identity.block_size)
+
+  // and so draws the same conclusion from the address register.
   proof ledger.the_address_decides(status, access, word, link.ledger(), fetched)
   outcome_of_address(status, access, link.identity.block_size, word)
 }

@@ -28,20 +28,6 @@ pub spec fn Job.has_access_at(self, place: Place, access: Access) -> Bool {
     and is_part_of(access, @requests[place.request])
 }
 
-pub proof fn sending_keeps_to_the_requests(
-  job: Job,
-  place: Place,
-  from: Place,
-  access: Access,
-  earlier: Ledger,
-  now: Ledger,
-) {
-  require job.sends_only(place, earlier), now.has_only_repeated(access, earlier)
-  require job.has_access_at(from, access)
-  require from == place or access.value is none or now.sent == earlier.sent
-  claim job.sends_only(place, now)
-}
-
 pub proof fn going_on_allows_more(job: Job, here: Place, there: Place, now: Ledger) {
   require job.sends_only(here, now)
   require here.request < there.request
@@ -54,10 +40,6 @@ pub proof fn going_on_asks_for_more(job: Job, here: Place, there: Place, now: Le
   require here.request < there.request
     or (here.request == there.request and here.offset <= there.offset)
   claim job.never_repeats(there, now)
-
-  prove every address: Int {
-    job.times_asked(address, here) <= job.times_asked(address, there)
-  }
 }
 
 pub proof fn reaching_once_is_no_repeat(
@@ -71,10 +53,6 @@ pub proof fn reaching_once_is_no_repeat(
     job.has_access_at(place, access),
     now.has_reached_at_most(access, earlier)
   claim job.never_repeats(place.past(access), now)
-
-  prove every address: Int {
-    job.times_asked(address, place) <= job.times_asked(address, place.past(access))
-  }
 
   prove every address: Int {
     if ledger.covers(access, address) {
@@ -93,12 +71,7 @@ proof fn one_more_has_asked(job: Job, address: Int, here: Place, there: Place, c
   claim range_list(0, count).count(at => job.has_asked(at, address, here))
     < range_list(0, count).count(at => job.has_asked(at, address, there))
 
-  if count - 1 > here.request {
-    one_more_has_asked(job, address, here, there, count - 1)
-  } else {
-    prove range_list(0, count - 1).count(at => job.has_asked(at, address, here))
-      <= range_list(0, count - 1).count(at => job.has_asked(at, address, there))
-  }
+  if count - 1 > here.request { one_more_has_asked(job, address, here, there, count - 1) }
 }
 
 pub proof fn unmarked_bytes_may_be_repeated(
@@ -125,8 +98,6 @@ pub proof fn skipping_moves_nothing(job: Job, here: Place, there: Place, results
 
   if here != there {
     empty_requests_add_nothing(job, here.request + 1, there.request, results)
-    prove job.bytes_of(there.request, 0, results) == []
-    prove job.bytes_of_first(here.request + 1, results) == job.bytes_up_to(here, results)
   }
 }
 
@@ -136,10 +107,7 @@ proof fn empty_requests_add_nothing(job: Job, from: Int, to: Int, results: [List
   decreases to
   claim job.bytes_of_first(to, results) == job.bytes_of_first(from, results)
 
-  if from < to {
-    empty_requests_add_nothing(job, from, to - 1, results)
-    prove job.bytes_of(to - 1, 0, results) == []
-  }
+  if from < to { empty_requests_add_nothing(job, from, to - 1, results) }
 }
 
 pub proof fn later_results_dont_matter(job: Job, count: Int, a: [List<u8>], b: [List<u8>]) {
@@ -184,9 +152,6 @@ pub proof fn filing_a_word_moves_its_bytes(
       runs_join(start, bytes[..place.offset], values, true)
     }
   }
-
-  prove job.bytes_of(at, place.offset + access.width, now)
-    == job.bytes_of(at, place.offset, earlier) + ledger.bytes_moved(access, word)
 }
 
 proof fn runs_join(start: Int, a: [u8], b: [u8], is_write: Bool) {

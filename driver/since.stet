@@ -1,5 +1,5 @@
-// Ways in which a ledger can differ from an earlier one. These are steps in the proofs, and the
-// claims in twowire.stet don't depend on what they say.
+// Ways in which a ledger can differ from an earlier one. These are only steps in the proofs, and
+// the rules in rules.stet don't use them.
 
 part of ledger
 
