@@ -60,7 +60,7 @@ data Step { request: Int, access: Access }
 type Batch {
   requests: [Request],
   marks: read Marks,
-  before: ProofOnly<Ledger>,
+  before: ProofOnly<Ledger>,  // As it was when the batch began.
   results: List<List<u8>>,
   request: Int = 0,  // The next access is in this request,
   offset: Size = 0,  // and this many bytes into it.
@@ -105,6 +105,8 @@ pub fn run(edit link: Link, marks: Marks, requests: [Request]) -> List<List<u8>>
 
   loop {
     invariant batch.job() == job and batch.is_running(link)
+
+    // Each round confirms some bytes, uses up a chance or a try, or starts an access.
     decreases (
       batch.requests_left(),
       batch.bytes_left(),
@@ -158,6 +160,14 @@ fn Batch.advance(edit self, edit link: Link, next: Step?) fails Trouble | Stoppe
     @pending is not none
   }
 
+  claim @job() == (old self).job()
+  claim if succeeds { @is_running(link) }
+  claim if fails Trouble(trouble) { @can_recover(link, trouble) }
+  claim if fails Stopped(stopped) {
+    @job().has_stopped(stopped, link.ledger()) and link.awaited() is none
+  }
+
+  // It gets somewhere, or it starts an access, or it leaves `recover` to use up a try.
   claim if succeeds {
     @is_past(old self)
       or ((old @pending) is none
@@ -174,12 +184,6 @@ fn Batch.advance(edit self, edit link: Link, next: Step?) fails Trouble | Stoppe
   }
 
   claim @faulted == old @faulted
-  claim @job() == (old self).job()
-  claim if succeeds { @is_running(link) }
-  claim if fails Trouble(trouble) { @can_recover(link, trouble) }
-  claim if fails Stopped(stopped) {
-    @job().has_stopped(stopped, link.ledger()) and link.awaited() is none
-  }
 
   // No marked byte is ever sent down the pipeline, where it could be redone.
   claim before Link.start(_, access) {
@@ -207,18 +211,19 @@ fn Batch.advance(edit self, edit link: Link, next: Step?) fails Trouble | Stoppe
 fn Batch.start(edit self, edit link: Link, step: Step) fails Trouble {
   proved require @is_running(link), @is_at(step)
   proved require @job().is_unmarked(step.access), @can_overlap(step.access), @is_narrow_enough(step)
-  claim if succeeds {
-    @pending == step and link.tries() == old link.tries() or old @pending is not none
-  } else {
-    self == old self and link.tries().are_within(old link.tries())
-  }
-
-  claim if succeeds { @frontier() == (old self).cursor() }
-  claim @faulted == old @faulted
   claim @job() == (old self).job()
   claim if fails trouble { @can_recover(link, trouble) } else { @is_running(link) } by {
     sending_is_safe(old self, step, old link, link)
     the_pipeline_repeats_nothing(old self, step, old link, link)
+  }
+
+  // These are for the proof that a batch ends.
+  claim @faulted == old @faulted
+  claim if succeeds {
+    @frontier() == (old self).cursor()
+      and (old @pending is not none or (@pending == step and link.tries() == old link.tries()))
+  } else {
+    self == old self and link.tries().are_within(old link.tries())
   }
 
   previous = link.start(step.access)
@@ -265,8 +270,7 @@ fn Batch.perform_once(edit self, edit link: Link, step: Step) fails Stopped {
     one_access_repeats_nothing(old self, step, old link, link)
   }
 
-  claim if succeeds { @is_past(old self) }
-  claim @faulted == old @faulted
+  claim @faulted == old @faulted and (fails or @is_past(old self))
 
   match once.perform(edit link, step.access) {
     :done(word) => @confirm(edit link, step, word)
@@ -313,6 +317,10 @@ fn Batch.confirm(edit self, edit link: Link, step: Step, word: u32) {
 // Goes back to the first access that isn't confirmed, or stops the batch there.
 fn Batch.recover(edit self, edit link: Link, trouble: Trouble) fails Stopped {
   proved require @can_recover(link, trouble)
+  claim @job() == (old self).job() and link.awaited() is none
+  claim if fails stopped { @job().has_stopped(stopped, link.ledger()) } else { @is_running(link) }
+
+  // Going back either uses up a try, or narrows the access, so it can't go on forever.
   claim if succeeds {
     @frontier() == (old self).frontier()
       and @pending is none
@@ -322,9 +330,6 @@ fn Batch.recover(edit self, edit link: Link, trouble: Trouble) fails Stopped {
         @is_narrow_at(@frontier()) and not (old self).is_narrow_at(@frontier())
       }
   }
-
-  claim @job() == (old self).job() and link.awaited() is none
-  claim if fails stopped { @job().has_stopped(stopped, link.ledger()) } else { @is_running(link) }
 
   spec place = @frontier()
   proof rules.going_on_asks_for_more(

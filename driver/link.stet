@@ -215,6 +215,7 @@ fn Link.request(edit self, command: Command, word: u32 = 0) -> u32 fails Trouble
     @ledger().has_sent_nothing(before)
   }
 
+  // However many WAITs came first, a success amounts to one transfer that got OK.
   claim if succeeds {
     ready = if old @is_in_step { before } else { before.after_waking(@ledger().identity) }
     @is_in_step
@@ -222,6 +223,7 @@ fn Link.request(edit self, command: Command, word: u32 = 0) -> u32 fails Trouble
         or @ledger() == ready.after(command, word, :wait).after(command, word, :ok(result)))
   }
 
+  // Trouble confirms nothing, and a fetch that's lost destroys no evidence.
   claim if fails {
     @ledger().address is none and @ledger().confirmed == before.confirmed
   }
