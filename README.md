@@ -53,7 +53,7 @@ before it. Everything before that address was done, and nothing after its access
 |-|-|
 | `fault` | was refused by the board, and changed nothing. |
 | `stalled` | didn't finish in time. It may have happened. |
-| `uncertain` | has side effects, and may have happened. A reset or a lost link hid the answer. |
+| `uncertain` | has side effects, and may have happened. A reset, a lost link or heavy noise hid the answer. |
 | `link_lost`, `different_chip` | didn't happen if it has side effects. A plain write may have. |
 
 A `Board` has RAM, ROM and FIFOs of any latency. `set_cable` adds noise or a slow edge, and
@@ -72,21 +72,46 @@ bench/main.stet measured these, on 24 MiB each way with blocks of 1 KiB:
 | 1 bit in 1,000 wrong at any speed | 17.64 | 1 |
 
 ## What's proved, and what's tested
-Proved, for all inputs:
-- One, two or three flipped bits never turn a command, an answer or a word into another.
-- Each planned access is aligned and lies inside its request, and a planned write carries just that
-  request's bytes for its addresses. The driver expects the address to wrap exactly at block edges.
-- A marked address stays marked, and the pipeline, which may repeat an access, never starts one that
-  touches a marked byte.
-- Outside the pipeline, an access is sent again only after the driver has concluded that the last
-  one didn't arrive. It never concludes that from a status that shows a reset or a bus fault. That
-  its conclusion matches what the chip did is only tested.
+A proof can't see the chip, only the pins. So the proofs use a *ledger*, in
+[driver/ledger.stet](driver/ledger.stet), of what PROTOCOL.md says that the transfers so far show:
+which accesses may have reached the bus, which the chip showed to have missed it, and which bytes it
+confirmed. The ledger isn't compiled in. [driver/rules.stet](driver/rules.stet) has the exact rules.
 
-Only tested, against the simulated board: that bytes end up in the right place, fault addresses,
-recovery, discovery, the clock's speed and the pulse counts. The tests put a flip, a reset or a
-pulled plug at every pulse of sample batches, and compare generated batches with a plain model.
-Nothing has run on real hardware, and missed or extra clock edges aren't simulated.
+Proved for `run`, `read`, `write` and their word forms, for any requests and whatever the pins read:
+- An access is only sent when the chip's address register is known to hold its address. It lies
+  inside a request, and a write carries just that request's bytes for its addresses.
+- The bytes that the chip confirms are exactly the requests' bytes, in order. Each byte that's
+  returned is the one that the chip confirmed for its address.
+- When a batch stops, all before the address is confirmed, and no write that starts after it was
+  sent. For a `fault`, the chip blamed an access there, which was a single byte or was marked.
+- No marked byte can have been reached more often than it was asked for. After `link_lost` or
+  `different_chip`, that's counting only what was asked for before the address.
+- A batch that's `OutOfRange` makes no transfer.
 
-Four or more wrong bits in one transfer can get through, and then none of this holds. That includes
-a word that a reset cuts short, if noise flips its stop bit too. So the driver tries out a faster
-clock before it trusts it with memory, and gives up on a cable that's very bad at every speed.
+Also proved:
+- What `mark_side_effects` marks is marked for every later batch. So is each byte of each component
+  that the table says has side effects, and `connect` follows the table's links to its end.
+- A transfer drives its command's bits, and drives its word only after an OK. It hands on a word
+  only if that passed its check. One, two or three flipped bits never turn a command, an answer or
+  a word into another.
+- Connecting and every batch come to an end, provided that the `Pins` operations do. That doesn't
+  say how soon.
+- The half period stays within the clock's limits, and the driver pauses for that long between edges.
+- No index or sum in the driver goes out of range, unless a 64-bit counter in `stats()` overflows.
+
+**The proofs stop at the ledger.** That a chip does what the ledger concludes is only tested, by
+random transfers and mishaps on the simulated board. So are the order of the clock's edges and the
+data, the line reset, and that the driver's parity bits are the chip's.
+
+**A probe that always gave up would meet those rules too.** So it's only tested that requests do
+finish through waits, flips and resets, that `stalled` and `uncertain` are given only when they
+should be, and that a read sees the writes before it and no later ones. So are components' names and
+kinds, the refusal of a bad table, `stats()`, when the clock changes speed, and a batch's pulse count.
+The tests put a flip, a reset or a pulled plug at every pulse of sample batches, and compare generated
+batches with a plain model. Nothing has run on real hardware, and missed or extra clock edges aren't
+simulated.
+
+Four or more wrong bits in one transfer can get through, and then the ledger may be wrong, and the
+rules with it. That includes a word that a reset cuts short, if noise flips its stop bit too. So the
+driver tries out a faster clock before it trusts it with memory, and gives up on a cable that's very
+bad at every speed.

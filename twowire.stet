@@ -110,6 +110,10 @@ pub fn Probe.connect_without_table(options: Options = Options {}) -> Probe fails
 }
 
 fn open_link(options: Options) -> Link {
+  claim before Pace.new(fastest, slowest) {
+    fastest == options.fastest_hz and slowest == options.slowest_hz
+  }
+
   speed = Pace.new(options.fastest_hz, options.slowest_hz)
   Link.open(Line.new(speed, options.attempts), options.patience)
 }

@@ -24,6 +24,9 @@ pub type Line {
 
   // The wire stays within the clock's limits, even during a trial.
   claim @speed.fastest_ns <= @wire.half_period_ns <= @speed.slowest_ns
+  claim every method {
+    @speed.fastest_ns == old @speed.fastest_ns and @speed.slowest_ns == old @speed.slowest_ns
+  }
 
 // How far a line is from giving up. Without progress, this only runs down.
 pub spec data Tries { slower_ns: Int, at_this_speed: Int, is_fresh: Bool }
