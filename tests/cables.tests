@@ -1,4 +1,4 @@
-import ../board { Cable }
+import ../board { Board, Cable, Device }
 import ../pins { Pins }
 import ../twowire { Options, Probe, Stopped }
 import ./helpers { fifo, pattern, ram, test_board }
@@ -41,6 +41,35 @@ test "trials of a faster clock cost little on a cable that stays bad" {
   for _ in 0..40 { expect probe.read(ram, 240) == pattern(0, 240) }
   ideal = 40 * (60 + 15 + 1) * 56
   expect ideal < Pins.pulses - before < ideal * 102 / 100
+}
+
+// Reading its status leaves the chip's address register on its FIFO.
+fn uart_board(cable: Cable) -> Board {
+  var board = Board.new([
+    Device { name: "status", kind: :ram, start: 0x1000, size: 4 },
+    Device { name: "uart", kind: :fifo, start: 0x1004, size: 4 },
+  ])
+
+  board.enqueue(0x1004, [1, 2, 3])
+  board.set_cable(cable)
+  board
+}
+
+test "polling over a long cable takes nothing from the FIFO next door"
+    with Pins = uart_board(long_cable(6628)) {
+  var probe = Probe.connect()
+  for _ in 0..330 { _ = probe.read_word(0x1000) }
+  expect probe.stats().wire_errors == 0
+  expect Pins.queued(0x1004) == [1, 2, 3]
+}
+
+test "connecting again over a long cable takes nothing from a FIFO"
+    with Pins = uart_board(long_cable(251)) {
+  var probe = Probe.connect()
+  for _ in 0..330 { _ = probe.read_word(0x1000) }
+  expect Pins.queued(0x1004) == [1, 2, 3]
+  _ = Probe.connect()
+  expect Pins.queued(0x1004) == [1, 2, 3]
 }
 
 test "a cable that's bad at every speed is given up on" {
