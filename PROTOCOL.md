@@ -63,7 +63,8 @@ probe, it sets the parity error flag, so that a word is never lost without a tra
 
 A 0 after at least 48 ones wakes it, and the first command must then be `identify`, or it goes back
 to sleep. Since 0xff isn't a command, a *line reset* of 97 ones and a 0 works from any state: up to
-41 pulses finish a transfer, 8 put the port to sleep, and 48 wake it.
+41 pulses finish a transfer, 8 put the port to sleep, and 48 wake it. Between
+transfers, the first 41 can be left out.
 
 ## The component table
 Each entry has 24 bytes, and starts at a multiple of 4. Numbers are little-endian.

@@ -53,7 +53,8 @@ pub type TableError = components.TableError
 
 pub data Options {
   // The clock runs as fast as the cable allows, between these limits. If they cross, it stays at
-  // fastest_hz.
+  // fastest_hz. Connecting trusts the cable with slowest_hz, and spends 100 to 200 pulses at that
+  // speed for each speed that it tries.
   fastest_hz: Hertz = 10_000_000,
   slowest_hz: Hertz = 10_000,
 

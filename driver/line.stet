@@ -8,9 +8,8 @@ import ./wire { Reply, Wire }
 
 pub type Attempts = Int where it >= 1
 
-// A speed is tried out by asking for the chip's identity this many times, so that a speed that
-// doesn't work is found out with no memory at stake.
-const trial_transfers = 16
+// A speed is tried out by waking the chip and asking for its identity this many times.
+const trial_rounds = 8
 
 pub type Line {
   pub readonly wire: Wire,
@@ -100,7 +99,7 @@ pub fn Line.may_retry(edit self) -> Bool {
 pub fn Line.find_speed(edit self) {
   claim @ledger().has_only_woken(old @ledger())
 
-  while not @passes_trial(@speed.half_period_ns) and @speed.slow_down() {
+  while not @passes_trial(@speed.half_period_ns, @speed.slowest_ns) and @speed.slow_down() {
     decreases @tries().slower_ns
   }
 }
@@ -117,19 +116,23 @@ pub fn Line.try_faster(edit self) {
   while @speed.is_trial_due() {
     decreases if @speed.is_trial_due() { @speed.half_period_ns } else { 0 }
 
-    has_passed = @passes_trial(@speed.faster_ns())
+    has_passed = @passes_trial(@speed.faster_ns(), @speed.half_period_ns)
     @speed.note_trial(has_passed)
   }
 }
 
-fn Line.passes_trial(edit self, half_period_ns: Size) -> Bool {
-  proved require @speed.fastest_ns <= half_period_ns <= @speed.slowest_ns
+// A clock that's too fast can turn any bits into a read. So the chip is only open to an access at
+// the trusted speed. At the other, it's asleep, or answering, or will take nothing but `identify`.
+fn Line.passes_trial(edit self, trial_ns: Size, trusted_ns: Size) -> Bool {
+  proved require @speed.fastest_ns <= trial_ns <= trusted_ns <= @speed.slowest_ns
   claim before Wire.transfer(_, command, _) { command == :identify }
   claim @ledger().has_only_woken(old @ledger())
 
-  @wire.half_period_ns = half_period_ns
+  @wire.half_period_ns = trusted_ns
   @wire.reset_line()
-  for _ in 0..trial_transfers {
+  @wire.half_period_ns = trial_ns
+  for _ in 0..trial_rounds {
+    @wire.restart(trusted_ns)
     if @wire.transfer(:identify) is not :ok(_) { return false }
   }
 

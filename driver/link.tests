@@ -43,9 +43,10 @@ test "a fault is reported once, and then the link works again" {
 
 test "an access that never ends is abandoned when our patience runs out" {
   var link = open_link()
+  started = Pins.elapsed()
   _ = link.start(load(0x200))
   expect link.finish() fails :stalled
-  expect 1s <= Pins.elapsed() < 1.001s and link.line.waits < 30
+  expect 1s <= Pins.elapsed() - started < 1.001s and link.line.waits < 30
   _ = link.start(load(0))
   expect link.finish() == 0
 }

@@ -4,8 +4,10 @@ import ../pins { Pins }
 import ./ledger { Ledger }
 import ./protocol { Answer, Command, answer_bits, command_bits, word_bits }
 
-// Enough to finish any transfer, put the port to sleep and wake it again.
-const line_reset_ones = 97
+// A line reset's ones finish any transfer, put the port to sleep and wake it again.
+const ones_to_finish = 41
+const ones_to_sleep = 8
+const ones_to_wake = 48
 
 pub type Reply =
   | ok(u32)  // The word that the chip sent, or 0 if the command doesn't have one.
@@ -19,7 +21,7 @@ pub type Wire {
   pub readonly pulses: Int,
   pub readonly ledger: ProofOnly<Ledger> = proof_only(Ledger {}),
 }
-  claim every method except [transfer, reset_line] { @ledger == old @ledger }
+  claim every method except [transfer, reset_line, restart] { @ledger == old @ledger }
 
 pub fn Wire.new(half_period_ns: Size) -> Wire { Wire { half_period_ns, pulses: 0 } }
 
@@ -100,7 +102,6 @@ spec fn has_heard(answer: Answer) -> Bool {
   any Wire.receive(_, count) returned bits { count == 6 and bits == answer.bits }
 }
 
-// The pull-up supplies the ones, since the chip may still be driving the pin.
 pub fn Wire.reset_line(edit self) {
   claim @ledger == (old @ledger).after_line_reset()
   claim @pulses == old @pulses + 98 and Wire.send(_, 0, 1) called and Wire.send.calls.size == 1
@@ -108,10 +109,36 @@ pub fn Wire.reset_line(edit self) {
   claim before Pins.pause(nanoseconds) { nanoseconds == old @half_period_ns }
   claim before Pins.set_clock(_) { Pins.pause.calls.size == Pins.set_clock.calls.size }
 
-  Pins.release_data()
-  for _ in 0..line_reset_ones { _ = @pulse() }
+  @idle(ones_to_finish + ones_to_sleep + ones_to_wake)
   @send(0, 1)
   @ledger = proof_only(@ledger.after_line_reset())
+}
+
+// Resets a line that has no transfer to finish. The chip reads the first ones as a command, so
+// those have a half period of their own.
+pub fn Wire.restart(edit self, command_ns: Size) {
+  proved require @ledger.is_in_step
+  claim @ledger == (old @ledger).after_line_reset()
+  claim @pulses == old @pulses + 57 and Wire.send(_, 0, 1) called and Wire.send.calls.size == 1
+  claim @half_period_ns == old @half_period_ns
+  claim before Pins.pause(nanoseconds) {
+    nanoseconds == if Wire.idle returned _ { old @half_period_ns } else { command_ns }
+  }
+
+  claim before Pins.set_clock(_) { Pins.pause.calls.size == Pins.set_clock.calls.size }
+
+  usual_ns = replace(edit @half_period_ns, command_ns)
+  @idle(ones_to_sleep)
+  @half_period_ns = usual_ns
+  @idle(ones_to_wake)
+  @send(0, 1)
+  @ledger = proof_only(@ledger.after_line_reset())
+}
+
+// The pull-up supplies the ones, since the chip may still be driving the pin.
+fn Wire.idle(edit self, ones: Size) {
+  Pins.release_data()
+  for _ in 0..ones { _ = @pulse() }
 }
 
 fn Wire.send(edit self, bits: u64, count: Int) {

@@ -83,6 +83,14 @@ test "a line reset works from the middle of any transfer, and writes nothing" {
   expect Pins.peek(0, 16) == [0; 16] and Pins.clashes == 0
 }
 
+test "a restart leaves the port taking nothing but identify" {
+  var wire = awake_wire()
+  (command, reply) =
+    each((Command.identify, Reply.ok(0x2d0a_0001)), (Command.fetch, Reply.no_answer))
+  wire.restart(400)
+  expect wire.transfer(command) == reply and Pins.clashes == 0
+}
+
 test "the driver's masks agree with the chip's shift register" (word: u32) {
   expect protocol.seal(word) == serial.with_parity(word)
   for bit in 0..32 {

@@ -12,7 +12,10 @@ test "a good cable runs at full speed" {
   var probe = Probe.connect(Options { fastest_hz: 2_000_000 })
   expect probe.read(ram, 200) == pattern(0, 200)
   expect probe.clock_hz() == 2_000_000 and probe.stats().wire_errors == 0
-  expect Pins.elapsed() == (Pins.pulses / 2) * 1us
+
+  // The trial's line reset, and the start of each of its rounds, are at the slowest speed.
+  slow_pulses = 98 + 8 * 8
+  expect Pins.elapsed() == slow_pulses * 100us + ((Pins.pulses - slow_pulses) / 2) * 1us
 }
 
 test "connecting finds the fastest speed that a long cable can carry" {
