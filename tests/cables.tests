@@ -75,6 +75,19 @@ test "connecting again over a long cable takes nothing from a FIFO"
   expect Pins.queued(0x1004) == [1, 2, 3]
 }
 
+fn slow_board(latency: Duration, cable: Cable) -> Board {
+  var board = Board.new([Device { name: "slow", kind: :ram, start: 0, size: 4, latency }])
+  board.set_cable(cable)
+  board
+}
+
+test "a long write finishes on a cable that's only just too slow"
+    with Pins = slow_board(30s, Cable { settle_ns: 201, seed: each(0..20) }) {
+  var probe = Probe.connect(Options { patience: 1m })
+  probe.write(0, [1, 2, 3, 4])
+  expect Pins.peek(0, 4) == [1, 2, 3, 4]
+}
+
 test "a cable that's bad at every speed is given up on" {
   var probe = Probe.connect()
   Pins.set_cable(Cable { noise: each(0.05, 0.5, 1.0), seed: each(0..5) })
