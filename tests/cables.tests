@@ -1,6 +1,6 @@
 import ../board { Board, Cable, Device }
 import ../pins { Pins }
-import ../twowire { Options, Probe, Stopped }
+import ../twowire { Options, Probe, Reason, Request, Stopped }
 import ./helpers { fifo, pattern, ram, test_board }
 
 with Pins = test_board()
@@ -86,6 +86,24 @@ test "a long write finishes on a cable that's only just too slow"
   var probe = Probe.connect(Options { patience: 1m })
   probe.write(0, [1, 2, 3, 4])
   expect Pins.peek(0, 4) == [1, 2, 3, 4]
+}
+
+test "on a cable that some speed suits, only an access's own time decides how it ends" {
+  // At this half period, from about 1 bit in 5,000 to 1 in 300 is wrong.
+  half_period_ns = each(400, 3200, 25_600)
+  settle_ns = Size(half_period_ns + (half_period_ns * each(1, 3, 6, 15)).ceil_div(1000))
+  latency = each(1ms, 900ms, 50s, 1h)
+  request = each<Request>(:read(0, 4), :write(0, [1, 2, 3, 4]))
+  var board = slow_board(latency, Cable { settle_ns, seed: settle_ns })
+  var probe = with Pins = edit board { Probe.connect(Options { patience: 1m }) }
+  if each(true, false) { probe.mark_side_effects(0, 4) }
+
+  var reason: Reason? = none
+  with Pins = edit board { _ = probe.run([request]) } catch Stopped(stopped) {
+    reason = stopped.reason
+  }
+
+  expect reason == if latency > 1m { some(Reason.stalled) } else { none }
 }
 
 test "a cable that's bad at every speed is given up on" {
