@@ -32,7 +32,8 @@ Rules 1 to 5 suppose at most three wrong bits in a transfer, since no code can n
 - The table is read only when connecting. Another board with the same part number and block size
   looks like a reset, so connect again after moving the cable.
 - The clock halves when more than about one transfer in 16 is bad, even if slowing doesn't help. A
-  faster one is tried after 128 clean transfers, and half as often after each failed trial.
+  faster one is tried after 128 clean transfers, and half as often after each failed trial. A WAIT
+  doesn't count as a transfer in either.
 - A trial never leaves the chip open to an access at the speed that's being tried. For that,
   connecting trusts the cable with `slowest_hz`, and so takes 16 ms or more at the default.
 - Resets count as one if the probe wasn't heard to clear the chip's flag between them.

@@ -62,8 +62,13 @@ pub fn Line.transfer(edit self, command: Command, word: u32 = 0) -> Reply {
 
   @wire.half_period_ns = @speed.half_period_ns
   reply = @wire.transfer(command, word)
-  if reply is :wait { @waits += 1 }
-  if reply is :damaged_word | :no_answer { @note_error() } else { @speed.note_clean_transfer() }
+  match reply {
+    :ok(_) | :fault => @speed.note_clean_transfer()
+    :damaged_word | :no_answer => @note_error()
+    // Polls get nowhere, so they mustn't make up for errors, or we'd give up before slowing down.
+    :wait => @waits += 1
+  }
+
   reply
 }
 
