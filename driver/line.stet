@@ -1,6 +1,7 @@
 // Keeps score of how well the wire is working. It sets the clock's speed, and decides when to give
 // up.
 
+import ../pins { Pins }
 import ./ledger { Ledger }
 import ./pace { Pace }
 import ./protocol { Command }
@@ -23,6 +24,12 @@ pub type Line {
 
   // The wire stays within the clock's limits, even during a trial.
   claim @speed.fastest_ns <= @wire.half_period_ns <= @speed.slowest_ns
+  claim every method {
+    before Pins.pause(nanoseconds) {
+      old @speed.fastest_ns <= nanoseconds <= old @speed.slowest_ns
+    }
+  }
+
   claim every method {
     @speed.fastest_ns == old @speed.fastest_ns and @speed.slowest_ns == old @speed.slowest_ns
   }

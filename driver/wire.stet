@@ -40,6 +40,7 @@ pub fn Wire.transfer(edit self, command: Command, word: u32 = 0) -> Reply {
   claim @half_period_ns == old @half_period_ns
   claim before Pins.pause(nanoseconds) { nanoseconds == old @half_period_ns }
   claim before Pins.set_clock(_) { Pins.pause.calls.size == Pins.set_clock.calls.size }
+  claim Pins.pause.calls.size == Pins.set_clock.calls.size
 
   reply = @exchange(command, word)
   @ledger = proof_only(@ledger.after(command, word, reply))
@@ -108,6 +109,7 @@ pub fn Wire.reset_line(edit self) {
   claim @half_period_ns == old @half_period_ns
   claim before Pins.pause(nanoseconds) { nanoseconds == old @half_period_ns }
   claim before Pins.set_clock(_) { Pins.pause.calls.size == Pins.set_clock.calls.size }
+  claim Pins.pause.calls.size == Pins.set_clock.calls.size
 
   @idle(ones_to_finish + ones_to_sleep + ones_to_wake)
   @send(0, 1)
@@ -126,6 +128,7 @@ pub fn Wire.restart(edit self, command_ns: Size) {
   }
 
   claim before Pins.set_clock(_) { Pins.pause.calls.size == Pins.set_clock.calls.size }
+  claim Pins.pause.calls.size == Pins.set_clock.calls.size
 
   usual_ns = replace(edit @half_period_ns, command_ns)
   @idle(ones_to_sleep)
