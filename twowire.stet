@@ -154,7 +154,7 @@ pub fn Probe.run(edit self, requests: [Request]) -> List<List<u8>> fails OutOfRa
   spec job = old @job(requests)
   claim if succeeds { job.is_done(result, @chip.ledger()) }
   claim if fails Stopped(stopped) { job.has_stopped(stopped, @chip.ledger()) }
-  claim if fails OutOfRange(_) { not job.is_in_range() and @chip.ledger() == job.before }
+  claim if fails OutOfRange(_) { @has_refused(job) }
 
   claim never uses Pins except [batch.run]
   claim terminates
@@ -166,11 +166,17 @@ spec fn Probe.job(self, requests: [Request]) -> Job {
   Job { requests, marks: @side_effects, before: @chip.ledger() }
 }
 
+// A request is out of range, and the clock hasn't moved.
+spec fn Probe.has_refused(self, job: Job) -> Bool {
+  not job.is_in_range() and @chip.ledger() == job.before and Pins.set_clock never called
+}
+
 pub fn Probe.read(edit self, address: u32, size: Size) -> List<u8> fails OutOfRange | Stopped
     uses Pins {
   spec job = old @job([:read(address, size)])
   claim if succeeds { job.is_done([result], @chip.ledger()) }
   claim if fails Stopped(stopped) { job.has_stopped(stopped, @chip.ledger()) }
+  claim if fails OutOfRange(_) { @has_refused(job) }
 
   var results = @run([:read(address, size)])
   results.remove(0)
@@ -180,6 +186,7 @@ pub fn Probe.write(edit self, address: u32, bytes: [u8]) fails OutOfRange | Stop
   spec job = old @job([:write(address, bytes)])
   claim if succeeds { job.is_done([[]], @chip.ledger()) }
   claim if fails Stopped(stopped) { job.has_stopped(stopped, @chip.ledger()) }
+  claim if fails OutOfRange(_) { @has_refused(job) }
 
   _ = @run([:write(address, bytes)])
 }
@@ -189,6 +196,7 @@ pub fn Probe.read_word(edit self, address: u32) -> u32 fails OutOfRange | Stoppe
   spec job = old @job([:read(address, 4)])
   claim if succeeds { job.is_done([result.le_bytes()], @chip.ledger()) }
   claim if fails Stopped(stopped) { job.has_stopped(stopped, @chip.ledger()) }
+  claim if fails OutOfRange(_) { @has_refused(job) }
 
   @read(address, 4).load_le32(0)
 }
@@ -198,6 +206,7 @@ pub fn Probe.write_word(edit self, address: u32, word: u32) fails OutOfRange | S
   spec job = old @job([:write(address, word.le_bytes())])
   claim if succeeds { job.is_done([[]], @chip.ledger()) }
   claim if fails Stopped(stopped) { job.has_stopped(stopped, @chip.ledger()) }
+  claim if fails OutOfRange(_) { @has_refused(job) }
 
   @write(address, word.le_bytes())
 }

@@ -78,7 +78,7 @@ pub fn run(edit link: Link, marks: Marks, requests: [Request]) -> List<List<u8>>
   claim if succeeds { job.is_done(result, link.ledger()) }
   claim if fails Stopped(stopped) { job.has_stopped(stopped, link.ledger()) }
   claim (fails OutOfRange(_)) == not job.is_in_range()
-  claim if fails OutOfRange(_) { link.ledger() == job.before }
+  claim if fails OutOfRange(_) { link.ledger() == job.before and Pins.set_clock never called }
 
   // The pins move only in ways that the ledger is told of.
   claim never uses Pins except [Wire.transfer, Wire.reset_line, Wire.restart, Pins.pause]
