@@ -86,6 +86,9 @@ pub type Probe { chip: Link, side_effects: Marks, pub readonly components: List<
     before batch.run(_, marks, _) { marks == old @side_effects }
   }
 
+  // Every pulse is one that the ledger was told of.
+  claim every method { @chip.has_counted_pulses(old @chip) }
+
 // Wakes the chip and reads its component table, which says where there are side effects.
 pub fn Probe.connect(options: Options = Options {}) -> Probe fails ConnectError | TableError
     uses Pins {

@@ -82,6 +82,7 @@ pub fn run(edit link: Link, marks: Marks, requests: [Request]) -> List<List<u8>>
 
   // The pins move only in ways that the ledger is told of.
   claim never uses Pins except [Wire.transfer, Wire.reset_line, Wire.restart, Pins.pause]
+  claim link.has_counted_pulses(old link)
 
   // No marked byte is ever sent down the pipeline, where it could be redone.
   claim before Link.start(_, access) {

@@ -34,6 +34,8 @@ pub type Line {
     @speed.fastest_ns == old @speed.fastest_ns and @speed.slowest_ns == old @speed.slowest_ns
   }
 
+  claim every method { wire.are_all_counted(@wire.pulses - old @wire.pulses) }
+
 // How far a line is from giving up. Without progress, this only runs down.
 pub spec data Tries { slower_ns: Int, at_this_speed: Int, is_fresh: Bool }
 

@@ -51,9 +51,15 @@ pub type Link {
     @tries().are_within(old @tries())
   }
 
+  claim every method { @has_counted_pulses(old self) }
+
 pub spec fn Link.tries(self) -> Tries { @line.tries() }
 
 pub spec fn Link.ledger(self) -> Ledger { @line.ledger() }
+
+pub spec fn Link.has_counted_pulses(self, before: Link) -> Bool {
+  wire.are_all_counted(@line.wire.pulses - before.line.wire.pulses)
+}
 
 // Whether the line is in step, and the chip has said that it's the one that we connected to.
 pub spec fn Link.is_talking(self) -> Bool {

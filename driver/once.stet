@@ -35,11 +35,13 @@ pub fn perform(edit link: Link, access: Access) -> Outcome {
   )
   claim link.ledger().has_only_repeated(access, before)
   claim is_shown(result, access, link.ledger(), before)
+  claim link.has_counted_pulses(old link)
   claim before attempt(_, _) { attempt never called or last attempt returned :not_reached }
 
   loop {
     invariant link.awaited() is none, link.ledger().confirmed == before.confirmed
     invariant link.ledger().has_reached_at_most(none, before)
+    invariant link.has_counted_pulses(old link)
     decreases (link.tries().slower_ns, link.tries().at_this_speed)
 
     outcome = attempt(edit link, access)
@@ -56,6 +58,7 @@ fn attempt(edit link: Link, access: Access) -> Outcome {
   )
   claim link.ledger().has_only_repeated(access, before)
   claim is_shown(result, access, link.ledger(), before)
+  claim link.has_counted_pulses(old link)
   claim if result == :not_reached { link.tries().are_within(old link.tries()) }
   claim Link.send_once.calls.size <= 1
   claim if result is :not_reached | :different_chip {
@@ -76,6 +79,7 @@ fn attempt(edit link: Link, access: Access) -> Outcome {
     // A question that fails leaves the evidence as it was, so it can be asked again.
     invariant link.ledger().is_asking_about(access, was_accepted)
     invariant link.ledger().sent == sent.sent and link.ledger().missed == sent.missed
+    invariant link.has_counted_pulses(old link)
     decreases (link.tries().slower_ns, link.tries().at_this_speed)
 
     return ask_outcome(edit link, access, was_accepted) catch trouble {

@@ -22,6 +22,11 @@ pub type Wire {
   pub readonly ledger: ProofOnly<Ledger> = proof_only(Ledger {}),
 }
   claim every method except [transfer, reset_line, restart] { @ledger == old @ledger }
+  claim every method { are_all_counted(@pulses - old @pulses) }
+
+// Whether this call made just this many pulses. One on a copy of a wire would miss its count, and
+// its ledger.
+pub spec fn are_all_counted(pulses: Int) -> Bool { Pins.set_clock.calls.size == 2 * pulses }
 
 pub fn Wire.new(half_period_ns: Size) -> Wire { Wire { half_period_ns, pulses: 0 } }
 
@@ -54,6 +59,8 @@ fn Wire.exchange(edit self, command: Command, word: u32) -> Reply {
     :wait | :fault => 16
     :ok(_) | :damaged_word => if command == :clear { 16 } else { 56 }
   }
+
+  claim Pins.pause.calls.size == Pins.set_clock.calls.size
 
   // The command goes first. Only its own word follows, and only once the chip has said OK.
   claim before Wire.send(_, bits, count) {
@@ -147,6 +154,8 @@ fn Wire.idle(edit self, ones: Size) {
 fn Wire.send(edit self, bits: u64, count: Int) {
   require 0 <= count <= word_bits
 
+  claim Pins.pause.calls.size == Pins.set_clock.calls.size
+
   // It drives each bit once, lowest first.
   claim Pins.drive_data.calls.size == count
   claim before Pins.drive_data(is_high) {
@@ -165,6 +174,8 @@ fn Wire.send(edit self, bits: u64, count: Int) {
 
 fn Wire.receive(edit self, count: Int) -> u64 {
   require 0 <= count <= word_bits
+
+  claim Pins.pause.calls.size == Pins.set_clock.calls.size
 
   // It has each level that was read, lowest first, and no other bits.
   claim Pins.read_data.calls.size == count and result < 1 << count
