@@ -8,6 +8,20 @@
   access is sent again only when the chip itself shows that the first one never arrived.
 - **Does memory survive a reset?** We assume so. The probe carries on from where it was, and counts
   the reset, so that a caller whose board clears its memory can tell.
+- **Should words be checked more strongly?** README.md lists the damage that gets through. A longer
+  check, or reading back, would catch more, and cost pulses on every cable.
+- **Should a reset make the probe read the table again?** It doesn't. So if the cable is moved to
+  another board with the same chip, writes go to that board, under the first one's marks.
+- **Should a slow access outlive a wire error?** An unmarked one is redone, and `patience` starts
+  again. So where 1 bit in 1,000 is wrong at any speed, a 30 s write mostly ends as `link_lost`.
+- **Should the clock go back up when slowing doesn't help?** It only does after a clean stretch, so
+  that same cable moves 1 KiB/s.
+- **May a marked access be split to find its fault?** We read "never retried" as no. So two one-byte
+  registers that are read together can give a `fault`, though each can be read alone.
+- **Should a caller be able to mark registers before connecting?** They can't. So a broken table that
+  links into a register which it hasn't yet marked reads 24 bytes of it.
+- **Can the pins stand both sides driving for a few pulses?** We assume so. Three flips near the end
+  of a line reset can make the chip answer early. A longer line reset could avoid that.
 
 ## Rules that must always hold
 1. A write never changes a byte that I didn't ask to change, however it's aligned.
@@ -20,6 +34,7 @@
 6. A bad cable slows the clock down, and a good one wastes no pulses.
 
 Rules 1 to 5 suppose at most three wrong bits in a transfer, since no code can notice every error.
+Bits that a reset cuts off count as wrong, and so do those that a missed clock edge shifts.
 
 ## Other rules
 - A read touches only the bytes asked for, in the widest aligned accesses that fit.

@@ -52,7 +52,7 @@ before it. Everything before that address was done, and nothing after its access
 | Its reason | The access at that address |
 |-|-|
 | `fault` | was refused by the board, and changed nothing. |
-| `stalled` | didn't finish in time. It may have happened. |
+| `stalled` | didn't finish in time. It may have happened, or may yet if the order to abandon it was lost. |
 | `uncertain` | has side effects, and may have happened. A reset, a lost link or heavy noise hid the answer. |
 | `link_lost`, `different_chip` | didn't happen if it has side effects. A plain write may have. |
 
@@ -62,6 +62,7 @@ A `Board` has RAM, ROM and FIFOs of any latency. `set_cable` adds noise or a slo
 ## What it costs
 A transfer is 56 pulses. A batch takes one for each access, one for each jump or block edge, and one
 to finish, as does a read that a write follows. An access with side effects takes three.
+Connecting takes 16 ms or more, since it spends some pulses at `slowest_hz`.
 bench/main.stet measured these, on 24 MiB each way with blocks of 1 KiB:
 
 | Cable | Pulses a byte | KiB/s on the wire |
@@ -69,7 +70,7 @@ bench/main.stet measured these, on 24 MiB each way with blocks of 1 KiB:
 | Good, at 10 MHz | 14.05 | 695 |
 | Long, which works at 1.25 MHz | 14.06 | 87 |
 | 1 bit in 10,000 wrong at any speed | 14.37 | 674 |
-| 1 bit in 1,000 wrong at any speed | 17.64 | 1 |
+| 1 bit in 1,000 wrong at any speed | 17.82 | 1 |
 
 ## What's proved, and what's tested
 A proof can't see the chip, only the pins. So the proofs use a *ledger*, in
@@ -86,7 +87,7 @@ Proved for `run`, `read`, `write` and their word forms, for any requests and wha
   sent. For a `fault`, the chip blamed an access there, which was a single byte or was marked.
 - No marked byte can have been reached more often than it was asked for. After `link_lost` or
   `different_chip`, that's counting only what was asked for before the address.
-- A batch that's `OutOfRange` makes no transfer.
+- `OutOfRange` is only given for a request that is, and then the clock hasn't moved.
 
 Also proved:
 - What `mark_side_effects` marks is marked for every later batch. So is each byte of each component
@@ -96,22 +97,23 @@ Also proved:
   a word into another.
 - Connecting and every batch come to an end, provided that the `Pins` operations do. That doesn't
   say how soon.
-- The half period stays within the clock's limits, and the driver pauses for that long between edges.
+- The driver pauses after each edge of the clock, for a half period that's within the clock's limits.
 - No index or sum in the driver goes out of range, unless a 64-bit counter in `stats()` overflows.
 
 **The proofs stop at the ledger.** That a chip does what the ledger concludes is only tested, by
 random transfers and mishaps on the simulated board. So are the order of the clock's edges and the
-data, the line reset, and that the driver's parity bits are the chip's.
+data, the line reset, that the driver's parity bits are the chip's, and that trying a clock that's too
+fast can't set off an access.
 
 **A probe that always gave up would meet those rules too.** So it's only tested that requests do
-finish through waits, flips and resets, that `stalled` and `uncertain` are given only when they
-should be, and that a read sees the writes before it and no later ones. So are components' names and
-kinds, the refusal of a bad table, `stats()`, when the clock changes speed, and a batch's pulse count.
-The tests put a flip, a reset or a pulled plug at every pulse of sample batches, and compare generated
-batches with a plain model. Nothing has run on real hardware, and missed or extra clock edges aren't
-simulated.
+finish through waits, flips and resets, that a reason other than `fault` is given only when it should
+be, and that a read sees the writes before it and no later ones. So are components' names and kinds,
+the refusal of a bad table, `stats()`, when the clock changes speed, and a batch's pulse count. The
+tests put a flip, a reset or a pulled plug at every pulse of sample batches, and compare generated
+batches with a plain model. Nothing has run on real hardware.
 
-Four or more wrong bits in one transfer can get through, and then the ledger may be wrong, and the
-rules with it. That includes a word that a reset cuts short, if noise flips its stop bit too. So the
-driver tries out a faster clock before it trusts it with memory, and gives up on a cable that's very
-bad at every speed.
+**Some damage can't be noticed.** The ledger may then be wrong, and the rules with it, with no warning:
+- Four or more wrong bits in one transfer. The probe carries on when 3 to 5 bits in 1,000 are wrong
+  at every speed, and about one word in a million is then wrong. It gives up on a worse cable.
+- A reset or a pulled plug during a word, if noise also flips the word's stop bit.
+- A clock edge that the chip misses. The tests don't simulate that.
