@@ -78,6 +78,8 @@ fn attempt(edit link: Link, access: Access) -> Outcome {
   loop {
     // A question that fails leaves the evidence as it was, so it can be asked again.
     invariant link.ledger().is_asking_about(access, was_accepted)
+
+    // Nor does it send the access again, or show that it was missed.
     invariant link.ledger().sent == sent.sent and link.ledger().missed == sent.missed
     invariant link.has_counted_pulses(old link)
     decreases (link.tries().slower_ns, link.tries().at_this_speed)
