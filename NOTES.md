@@ -32,6 +32,7 @@
    after it was written.
 5. Waits, parity errors and resets cost time, but never give me a wrong answer or hang the probe.
 6. A bad cable slows the clock down, and a good one wastes no pulses.
+7. Where one listed component ends and the next begins, good addresses never give me a fault.
 
 Rules 1 to 5 suppose at most three wrong bits in a transfer, since no code can notice every error.
 Bits that a reset cuts off count as wrong, and so do those that a missed clock edge shifts.

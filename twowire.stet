@@ -86,6 +86,11 @@ pub type Probe { chip: Link, side_effects: Marks, pub readonly components: List<
     before batch.run(_, marks, _) { marks == old @side_effects }
   }
 
+  // Nothing is sent that the table shows to lie across a component's edge.
+  claim every method {
+    rules.keeps_to_edges(@components, old @chip.ledger(), @chip.ledger())
+  }
+
   // Every pulse is one that the ledger was told of.
   claim every method { @chip.has_counted_pulses(old @chip) }
 

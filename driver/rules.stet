@@ -4,6 +4,7 @@
 part rules_proof
 
 import ./batch { Stopped }
+import ./components { Component }
 import ./ledger { Byte, Ledger }
 import ./marks { Marks }
 import ./plan { Access, Request }
@@ -125,6 +126,25 @@ pub spec fn Job.is_refused(self, address: u32, now: Ledger) -> Bool {
 
 pub spec fn Job.is_unmarked(self, access: Access) -> Bool {
   every address in access.address..access.address + access.width { not @marks.has(address) }
+}
+
+// Rule 7. No access that may have reached the bus since `before` straddles a component's edge.
+pub spec fn keeps_to_edges(components: [Component], before: Ledger, now: Ledger) -> Bool {
+  every i in before.sent.size..now.sent.size {
+    not straddles(components, now.sent[i].address, now.sent[i].width)
+  }
+}
+
+// Whether a component holds some of these bytes, and none holds them all.
+pub spec fn straddles(components: [Component], address: Int, width: Int) -> Bool {
+  (any byte in address..address + width { one_holds(components, byte, 1) })
+    and not one_holds(components, address, width)
+}
+
+pub spec fn one_holds(components: [Component], address: Int, width: Int) -> Bool {
+  any component in components {
+    component.start <= address and address + width <= component.start + component.size
+  }
 }
 
 pub spec fn Job.is_in_range(self) -> Bool {

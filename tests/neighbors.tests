@@ -1,8 +1,9 @@
 // Components that begin or end in the middle of a word.
 
-import ../board { Board, BusAccess, Device }
+import random
+import ../board { Board, BusAccess, Device, DeviceKind }
 import ../pins { Pins }
-import ../twowire { Probe, Stopped }
+import ../twowire { Probe, Request, Stopped }
 
 fn fifo_at(start: u32, size: u32) -> Device { Device { name: "fifo", kind: :fifo, start, size } }
 
@@ -100,5 +101,103 @@ test "neither register loses more than one value to a reset or a pulled plug at 
       expect bytes == [0x11, 0x21]
       expect Pins.queued(0x1000) == [0x12] and Pins.queued(0x1001) == [0x22]
     }
+  }
+}
+
+// Each is a start and a size.
+fn draw_spans(edit rng: random.Rng, most: Int) -> List<(Size, Size)> {
+  List.filled_by(rng.below(most + 1), _ => (Size(rng.below(16)), Size(rng.below(8))))
+}
+
+fn request_for(is_write: Bool, start: Size, size: Size) -> Request {
+  if is_write { :write(u32(start), List.filled(size, u8(1))) } else { :read(u32(start), size) }
+}
+
+// Fills the first 16 bytes with small devices, and leaves some gaps.
+fn draw_devices(edit rng: random.Rng) -> List<Device> {
+  var devices = List<Device>(), start: u32 = 0
+  while start < 16 {
+    size = u32(1 + rng.below(6))
+    kind = [DeviceKind.ram, :rom, :fifo, :fifo][rng.below(4)]
+    if rng.below(6) > 0 { devices.push(Device { name: "part", kind, start, size }) }
+    start += size
+  }
+
+  devices
+}
+
+test "however devices are packed, each good byte is reached once, up to the first bad one" (
+  seed: Int,
+) {
+  var rng = random.new(seed)
+  devices = draw_devices(edit rng)
+  var board = Board.new(devices, block_size: 8)
+  var probe = with Pins = edit board { Probe.connect() }
+  for (start, size) in draw_spans(edit rng, 8) {
+    is_write = rng.chance(0.5)
+    var good = List<Int>()
+    for address in start..start + size {
+      holder = devices.first_where(device => 0 <= address - device.start < device.size) else break
+      if is_write and holder.kind == :rom { break }
+      good.push(address)
+    }
+
+    board.start_log()
+    var end = start + size
+    with Pins = edit board {
+      _ = probe.run([request_for(is_write, start, size)])
+    } catch Stopped(stopped) {
+      expect stopped.reason == :fault
+      end = stopped.address
+    }
+
+    reached = board.log().flat_map(made => List.filled_by(made.width, i => made.address + i))
+    expect end == start + good.size and reached == good
+  }
+}
+
+// The widths that the rule gives for a request, with these entries in the table.
+fn widths_for(entries: [(Size, Size)], start: Size, size: Size) -> List<Int> {
+  var widths = List<Int>(), address: Int = start
+  while address < start + size {
+    width = [4, 2, 1].first_where(width => {
+      held = entries.map(((first, count)) => {
+        min(address + width, first + count) - max(address, first)
+      })
+
+      is_flawed = held.any(count => count > 0) and not held.has(width)
+      address % width == 0 and address + width <= start + size and not is_flawed
+    }) else panic("a single byte always fits")
+
+    widths.push(width)
+    address += width
+  }
+
+  widths
+}
+
+test "accesses are as wide as the table allows, however its entries overlap and whatever is marked" (
+  seed: Int,
+) {
+  // One RAM takes any access. Its entry is emptied, and the spares' are rewritten to lie inside it.
+  var rng = random.new(seed)
+  entries = draw_spans(edit rng, 5)
+  spares = List.filled_by(entries.size, i => fifo_at(u32(0x1000 + i), 1))
+  var board = Board.new(spares + [Device { name: "ram", kind: :ram, start: 0, size: 32 }])
+  for nth, (start, size) in [(Size(0), Size(0))] + entries {
+    board.poke(last_entry + u32(32 * nth) + 3, concat([
+      [u8(rng.below(2))],
+      u32(start).le_bytes(),
+      u32(size).le_bytes(),
+    ]))
+  }
+
+  var probe = with Pins = edit board { Probe.connect() }
+  for (start, size) in draw_spans(edit rng, 2) { probe.mark_side_effects(u32(start), size) }
+  for (start, size) in draw_spans(edit rng, 8) + [(Size(0), Size(24))] {
+    board.start_log()
+    request = request_for(rng.chance(0.5), start, size)
+    _ = with Pins = edit board { probe.run([request]) }
+    expect board.log().map(made => made.width) == widths_for(entries, start, size)
   }
 }
