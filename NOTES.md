@@ -16,8 +16,9 @@
   again. So where 1 bit in 1,000 is wrong at any speed, a 30 s write mostly ends as `link_lost`.
 - **Should the clock go back up when slowing doesn't help?** It only does after a clean stretch, so
   that same cable moves 1 KiB/s.
-- **May a marked access be split to find its fault?** We read "never retried" as no. So two one-byte
-  registers that are read together can give a `fault`, though each can be read alone.
+- **What if one entry covers several registers?** An access that any entry holds whole isn't split.
+  So if the table lists a block as well as the one-byte registers in it, and the bus treats those as
+  separate devices, reading two together gives a `fault`, in spite of rule 7.
 - **Should a caller be able to mark registers before connecting?** They can't. So a broken table that
   links into a register which it hasn't yet marked reads 24 bytes of it.
 - **Can the pins stand both sides driving for a few pulses?** We assume so. Three flips near the end
@@ -39,9 +40,13 @@ Bits that a reset cuts off count as wrong, and so do those that a missed clock e
 
 ## Other rules
 - A read touches only the bytes asked for, in the widest aligned accesses that fit.
+- An access isn't sent if a listed component holds part of it and none holds all of it. Its bytes go
+  in the widest aligned accesses without that flaw. My own marks never split an access. While the
+  table is being read, only the entries so far count as listed.
 - Memory that isn't marked, including any that the table doesn't list, may be accessed more than once.
-- One marked byte protects its whole access. A fault there is reported at the access's first byte.
-  Any other access that faults is redone a byte at a time, to find the first bad one.
+- One marked byte protects its whole access. A fault there is reported at the access's first byte,
+  and it isn't split or retried. Any other access that faults is redone a byte at a time, to find
+  the first bad one.
 - A request that runs past 0xffffffff fails its whole batch with `OutOfRange`, before anything is sent.
 - A table that loops, has a bad entry, or links into a register that it has already marked fails
   `connect`. A component of an unknown kind is kept.

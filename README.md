@@ -40,8 +40,8 @@ For a longer tour, with a bad cable and a reset, build the demo and run it:
 | Call | What it does |
 |-|-|
 | `Probe.connect(options)` | Finds a clock speed, and reads the component table. `Options` has the clock's limits, and how long to keep trying. |
-| `Probe.connect_without_table(options)` | The same, for a board whose table is broken. Nothing is marked until you mark it. |
-| `read`, `write`, `read_word`, `write_word` | Move bytes, at any alignment. |
+| `Probe.connect_without_table(options)` | The same, for a board whose table is broken. Nothing is marked until you mark it, and no edges are known. |
+| `read`, `write`, `read_word`, `write_word` | Move bytes, at any alignment. An access is split where a listed component begins or ends, unless one component holds all of it. |
 | `run([:read(address, size), :write(address, bytes), …])` | Runs requests in order as one pipeline, and returns each one's bytes. |
 | `mark_side_effects(address, size)` | Marks registers, beyond those that the table marks. |
 | `components`, `component(name)`, `clock_hz()`, `stats()` | Say what the probe has found and met. |
@@ -55,6 +55,10 @@ before it. Everything before that address was done, and nothing after its access
 | `stalled` | didn't finish in time. It may have happened, or may yet if the order to abandon it was lost. |
 | `uncertain` | has side effects, and may have happened. A reset, a lost link or heavy noise hid the answer. |
 | `link_lost`, `different_chip` | didn't happen if it has side effects. A plain write may have. |
+
+Without a table the probe can't know where one register ends and the next begins, and your marks
+don't tell it. A marked access that spans two devices then gives `fault` at its first byte, so ask
+for each register in a request of its own. Do the same if one entry in the table covers both.
 
 A `Board` has RAM, ROM and FIFOs of any latency. `set_cable` adds noise or a slow edge, and
 `schedule` flips a bit, resets the chip or pulls the plug at the pulse that you choose.
@@ -81,6 +85,8 @@ confirmed. The ledger isn't compiled in. [driver/rules.stet](driver/rules.stet) 
 Proved for `run`, `read`, `write` and their word forms, for any requests and whatever the pins read:
 - An access is only sent when the chip's address register is known to hold its address. It lies
   inside a request, and a write carries just that request's bytes for its addresses.
+- No access is sent, or blamed for a `fault`, if a listed component holds part of it and none holds
+  all of it. That accesses are otherwise as wide as they can be is only tested.
 - The bytes that the chip confirms are exactly the requests' bytes, in order. Each byte that's
   returned is the one that the chip confirmed for its address.
 - When a batch stops, all before the address is confirmed, and no write that starts after it was

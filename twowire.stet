@@ -7,6 +7,7 @@ must only panic explicitly
 
 import ./driver/batch
 import ./driver/components
+import ./driver/layout { Layout }
 import ./driver/line { Line }
 import ./driver/link { Link }
 import ./driver/marks { Marks }
@@ -73,7 +74,12 @@ pub data Stats {
   resets: Int,       // Times that the chip was found to have been reset.
 }
 
-pub type Probe { chip: Link, side_effects: Marks, pub readonly components: List<Component> }
+pub type Probe {
+  chip: Link,
+  side_effects: Marks,
+  layout: Layout,
+  pub readonly components: List<Component>,
+}
   // No access is left in the pipeline between calls.
   claim @chip.awaited() is none
 
@@ -83,10 +89,11 @@ pub type Probe { chip: Link, side_effects: Marks, pub readonly components: List<
 
   // Each batch runs with the marks as they are.
   claim every method {
-    before batch.run(_, marks, _) { marks == old @side_effects }
+    before batch.run(_, marks, _, _) { marks == old @side_effects }
   }
 
   // Nothing is sent that the table shows to lie across a component's edge.
+  claim @layout.listed == @components
   claim every method {
     rules.keeps_to_edges(@components, old @chip.ledger(), @chip.ledger())
   }
@@ -94,7 +101,8 @@ pub type Probe { chip: Link, side_effects: Marks, pub readonly components: List<
   // Every pulse is one that the ledger was told of.
   claim every method { @chip.has_counted_pulses(old @chip) }
 
-// Wakes the chip and reads its component table, which says where there are side effects.
+// Wakes the chip and reads its component table, which says where there are side effects and
+// where one component ends and the next begins.
 pub fn Probe.connect(options: Options = Options {}) -> Probe fails ConnectError | TableError
     uses Pins {
   claim if succeeds {
@@ -104,18 +112,24 @@ pub fn Probe.connect(options: Options = Options {}) -> Probe fails ConnectError 
   claim never uses Pins except [Link.open, Link.locate_table, batch.run]
   claim terminates
 
-  var chip = open_link(options), side_effects = Marks.new()
-  found = components.discover(edit chip, edit side_effects)
-  Probe { chip, side_effects, components: found }
+  var chip = open_link(options), side_effects = Marks.new(), layout = Layout.new()
+  found = components.discover(edit chip, edit side_effects, edit layout)
+  Probe { chip, side_effects, layout, components: found }
 }
 
-// For a board whose table is broken. Nothing is known to have side effects until you mark it.
+// For a board whose table is broken. Nothing is known to have side effects until you mark it,
+// and no component's edges are known.
 pub fn Probe.connect_without_table(options: Options = Options {}) -> Probe fails ConnectError
     uses Pins {
   claim never uses Pins except [Link.open]
   claim terminates
 
-  Probe { chip: open_link(options), side_effects: Marks.new(), components: [] }
+  Probe {
+    chip: open_link(options),
+    side_effects: Marks.new(),
+    layout: Layout.new(),
+    components: [],
+  }
 }
 
 fn open_link(options: Options) -> Link {
@@ -167,11 +181,11 @@ pub fn Probe.run(edit self, requests: [Request]) -> List<List<u8>> fails OutOfRa
   claim never uses Pins except [batch.run]
   claim terminates
 
-  batch.run(edit @chip, @side_effects, requests)
+  batch.run(edit @chip, @side_effects, @layout, requests)
 }
 
 spec fn Probe.job(self, requests: [Request]) -> Job {
-  Job { requests, marks: @side_effects, before: @chip.ledger() }
+  Job { requests, marks: @side_effects, components: @components, before: @chip.ledger() }
 }
 
 // A request is out of range, and the clock hasn't moved.
@@ -199,7 +213,8 @@ pub fn Probe.write(edit self, address: u32, bytes: [u8]) fails OutOfRange | Stop
   _ = @run([:write(address, bytes)])
 }
 
-// Reads a little-endian word, in one access if the address is a multiple of 4.
+// Reads a little-endian word, in one access if the address is a multiple of 4 and the word
+// doesn't straddle a component's edge.
 pub fn Probe.read_word(edit self, address: u32) -> u32 fails OutOfRange | Stopped uses Pins {
   spec job = old @job([:read(address, 4)])
   claim if succeeds { job.is_done([result.le_bytes()], @chip.ledger()) }
@@ -209,7 +224,8 @@ pub fn Probe.read_word(edit self, address: u32) -> u32 fails OutOfRange | Stoppe
   @read(address, 4).load_le32(0)
 }
 
-// Writes a little-endian word, in one access if the address is a multiple of 4.
+// Writes a little-endian word, in one access if the address is a multiple of 4 and the word
+// doesn't straddle a component's edge.
 pub fn Probe.write_word(edit self, address: u32, word: u32) fails OutOfRange | Stopped uses Pins {
   spec job = old @job([:write(address, word.le_bytes())])
   claim if succeeds { job.is_done([[]], @chip.ledger()) }

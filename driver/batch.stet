@@ -7,6 +7,7 @@
 part batch_proof
 
 import ../pins { Pins }
+import ./layout { Layout }
 import ./ledger { Ledger }
 import ./link { Link, Trouble }
 import ./marks { Marks }
@@ -60,6 +61,7 @@ data Step { request: Int, access: Access }
 type Batch {
   requests: [Request],
   marks: read Marks,
+  layout: read Layout,
   before: ProofOnly<Ledger>,  // As it was when the batch began.
   results: List<List<u8>>,
   request: Int = 0,  // The next access is in this request,
@@ -69,12 +71,12 @@ type Batch {
 }
 
 // Returns the bytes that each request read, which for a write are none.
-pub fn run(edit link: Link, marks: Marks, requests: [Request]) -> List<List<u8>>
+pub fn run(edit link: Link, marks: Marks, layout: Layout, requests: [Request]) -> List<List<u8>>
     fails Stopped | OutOfRange {
   proved require link.awaited() is none
   claim link.awaited() is none
 
-  spec job = Job { requests, marks, before: old link.ledger() }
+  spec job = Job { requests, marks, components: layout.listed, before: old link.ledger() }
   claim if succeeds { job.is_done(result, link.ledger()) }
   claim if fails Stopped(stopped) { job.has_stopped(stopped, link.ledger()) }
   claim (fails OutOfRange(_)) == not job.is_in_range()
@@ -100,6 +102,7 @@ pub fn run(edit link: Link, marks: Marks, requests: [Request]) -> List<List<u8>>
   var batch = Batch {
     requests,
     marks,
+    layout,
     before: proof_only(link.ledger()),
     results: List.filled(requests.size, List<u8>()),
   }
@@ -142,7 +145,7 @@ fn Batch.next_step(edit self) -> Step? {
   }
 
   widest = if @is_narrowing() { 1 } else { 4 }
-  Step { request: @request, access: @requests[@request].access_at(@offset, widest) }
+  Step { request: @request, access: @requests[@request].access_at(@offset, widest, @layout) }
 }
 
 fn Batch.is_narrowing(self) -> Bool {

@@ -2,7 +2,9 @@
 
 part of batch
 
-spec fn Batch.job(self) -> Job { Job { requests: @requests, marks: @marks, before: @before } }
+spec fn Batch.job(self) -> Job {
+  Job { requests: @requests, marks: @marks, components: @layout.listed, before: @before }
+}
 
 spec fn Batch.cursor(self) -> Place { Place { request: @request, offset: @offset } }
 

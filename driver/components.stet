@@ -1,6 +1,7 @@
 // Follows the chip's linked table of components. Nothing in the table is trusted.
 
 import ./batch { Stopped }
+import ./layout { Layout }
 import ./link { Link }
 import ./marks { Marks }
 import ./plan { Request }
@@ -48,33 +49,39 @@ pub spec fn are_marked(components: [Component], marks: Marks) -> Bool {
   }
 }
 
-// Returns the components in the table's order, and marks those that have side effects.
-pub fn discover(edit link: Link, edit marks: Marks) -> List<Component> fails TableError {
+// Returns the components in the table's order, adds them to the layout, and marks those that have
+// side effects.
+pub fn discover(edit link: Link, edit marks: Marks, edit layout: Layout) -> List<Component>
+    fails TableError {
   proved require link.awaited() is none
   claim link.awaited() is none
   claim marks.includes(old marks)
-  claim if succeeds { are_marked(result, marks) }
+  claim if succeeds {
+    are_marked(result, marks) and layout.listed == old layout.listed + result
+  }
 
   // It follows the links from the first entry to the table's end, and leaves no entry out.
-  claim before read_entry(_, _, address) { is_linked_to(address) }
+  claim before read_entry(_, _, _, address) { is_linked_to(address) }
   claim if succeeds { is_linked_to(0xffff_ffff) }
   claim if succeeds {
-    every read_entry(_, _, _) returned entry { result.has(entry.component) }
+    every read_entry(_, _, _, _) returned entry { result.has(entry.component) }
   }
 
   var components = List<Component>(), seen = Set<u32>(), address = locate(edit link)
   while address != end_of_table {
     invariant marks.includes(old marks), are_marked(components, marks), is_linked_to(address)
+    invariant layout.listed == old layout.listed + components
     decreases (1 << 32) - seen.size
 
     if seen.has(address) { fail :loops(address) }
     seen.add(address)
 
-    Entry { component, next } = read_entry(edit link, marks, address)
+    Entry { component, next } = read_entry(edit link, marks, layout, address)
     if component.has_side_effects {
       marks.add(component.start, Int(component.start) + component.size)
     }
 
+    layout.add(component)
     components.push(component)
     address = next
   }
@@ -104,9 +111,10 @@ fn locate(edit link: Link) -> u32 fails TableError {
   }
 }
 
-fn read_entry(edit link: Link, marks: Marks, address: u32) -> Entry fails TableError {
+fn read_entry(edit link: Link, marks: Marks, layout: Layout, address: u32) -> Entry
+    fails TableError {
   proved require link.awaited() is none
-  claim before batch.run(_, known, requests) {
+  claim before batch.run(_, known, _, requests) {
     requests == [Request.read(address, 24)]
       and known == marks
       and every byte in address..address + 24 { not marks.has(byte) }
@@ -121,7 +129,7 @@ fn read_entry(edit link: Link, marks: Marks, address: u32) -> Entry fails TableE
     fail :bad_link(address)
   }
 
-  results = batch.run(edit link, marks, [:read(address, entry_size)]) catch e {
+  results = batch.run(edit link, marks, layout, [:read(address, entry_size)]) catch e {
     match e {
       Stopped(stopped) => fail :unreadable(stopped)
       batch.OutOfRange(_) => fail :bad_link(address)

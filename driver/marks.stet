@@ -1,4 +1,4 @@
-// The addresses that have side effects.
+// A set of addresses, such as those that have side effects.
 
 data Span { start: Int, end: Int } where start < end
 

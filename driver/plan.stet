@@ -1,7 +1,9 @@
 // Splits requests into the accesses that the chip can make.
 
+import ./layout { Layout }
 import ./ledger { Ledger }
 import ./protocol { BlockSize, Command }
+import ./rules
 
 // Each has an address, and then how many bytes to read, or the bytes to write.
 pub type Request = read(u32, Size) | write(u32, List<u8>)
@@ -29,19 +31,20 @@ internal fn Request.fits(self) -> Bool { @size() <= (1 << 32) - Int(@address()) 
 
 // Returns the access that starts this far into the request. It's never widened to a whole word,
 // even for a read, since the bytes next door may fault or have side effects.
-internal fn Request.access_at(self, offset: Size, widest: Width) -> Access {
+internal fn Request.access_at(self, offset: Size, widest: Width, layout: Layout) -> Access {
   require @fits(), offset < @size()
 
   claim never panics
   claim result.address == @address() + offset and offset + result.width <= @size()
   claim result.width <= widest
+  claim not rules.straddles(layout.listed, result.address, result.width)
   claim (result.value is none) == (self is :read(_, _))
   claim if self is :write(_, bytes) and result.value is some(value) {
     every i in 0..result.width { value.le_bytes()[i] == bytes[offset + i] }
   }
 
   address = u32(Int(@address()) + offset)
-  width = width_at(address, min(@size() - offset, widest))
+  width = width_at(address, min(@size() - offset, widest), layout)
   value = match self {
     :read(_, _) => none
     :write(_, bytes) => some(pack(bytes[offset..offset + width]))
@@ -50,15 +53,19 @@ internal fn Request.access_at(self, offset: Size, widest: Width) -> Access {
   Access { address, width, value }
 }
 
-// The widest access that's aligned at this address, and has no more than `room` bytes.
-fn width_at(address: u32, room: Int) -> Width {
+// The widest access that's aligned at this address, has no more than `room` bytes, and doesn't
+// straddle a component's edge.
+fn width_at(address: u32, room: Int, layout: Layout) -> Width {
   require room >= 1
 
   claim every width: Width {
-    if width <= room and Int(address) % width == 0 { width <= result }
+    if width <= room and Int(address) % width == 0 {
+      width <= result or rules.straddles(layout.listed, address, width)
+    }
   }
 
-  if room >= 4 and address % 4 == 0 { 4 } else if room >= 2 and address % 2 == 0 { 2 } else { 1 }
+  if room >= 4 and address % 4 == 0 and not layout.straddles(address, 4) { return 4 }
+  if room >= 2 and address % 2 == 0 and not layout.straddles(address, 2) { 2 } else { 1 }
 }
 
 fn pack(bytes: [u8]) -> u32 {

@@ -1,7 +1,7 @@
 fn widths(request: Request) -> List<Int> {
   var widths = List<Int>(), offset = 0
   while offset < request.size() {
-    width = request.access_at(offset, 4).width
+    width = request.access_at(offset, 4, Layout.new()).width
     widths.push(width)
     offset += width
   }
@@ -19,8 +19,8 @@ test widths {
 
 test "a store carries its own bytes" {
   request = Request.write(0x101, [1, 2, 3, 4])
-  expect request.access_at(1, 4) == Access { address: 0x102, width: 2, value: 0x0302 }
-  expect request.access_at(1, 1) == Access { address: 0x102, width: 1, value: 2 }
+  expect request.access_at(1, 4, Layout.new()) == Access { address: 0x102, width: 2, value: 0x0302 }
+  expect request.access_at(1, 1, Layout.new()) == Access { address: 0x102, width: 1, value: 2 }
 }
 
 expect Request.read(0xffff_ffff, 1).fits()

@@ -10,7 +10,7 @@ import ./marks { Marks }
 import ./plan { Access, Request }
 
 // What a batch was given, and the ledger as it began.
-pub spec data Job { requests: [Request], marks: Marks, before: Ledger }
+pub spec data Job { requests: [Request], marks: Marks, components: [Component], before: Ledger }
 
 // How far a batch has got: all the requests before this one, and this many of its bytes.
 pub spec data Place { request: Int, offset: Int }
@@ -36,15 +36,15 @@ pub spec fn Job.has_got_to(self, place: Place, results: [List<u8>], now: Ledger)
   @sends_only(place, now) and @never_repeats(place, now) and @has_moved(place, results, now)
 }
 
-// Rules 1 and 4. Each access that may have reached the bus is part of a request, and no store
-// starts beyond this place.
+// Rules 1, 4 and 7. Each access that may have reached the bus is part of a request and straddles no
+// edge, and no store starts beyond this place.
 pub spec fn Job.sends_only(self, place: Place, now: Ledger) -> Bool {
   @before.sent.is_prefix_of(now.sent)
     and every i in @before.sent.size..now.sent.size { @asks_for(now.sent[i], place) }
 }
 
 spec fn Job.asks_for(self, access: Access, place: Place) -> Bool {
-  any at, request in @requests {
+  not straddles(@components, access.address, access.width) and any at, request in @requests {
     is_part_of(access, request)
       and (access.value is none
         or at < place.request
@@ -117,11 +117,13 @@ spec fn Job.has_asked(self, at: Int, address: Int, place: Place) -> Bool {
     and (at < place.request or (at == place.request and offset < place.offset))
 }
 
-// Rule 4. The chip blamed an access at this address, which was one byte or couldn't be split.
+// Rules 4 and 7. The chip blamed an access at this address, which was one byte or couldn't be
+// split, and which straddled no edge.
 pub spec fn Job.is_refused(self, address: u32, now: Ledger) -> Bool {
   now.faulted is some(access)
     and access.address == address
     and (access.width == 1 or not @is_unmarked(access))
+    and not straddles(@components, access.address, access.width)
 }
 
 pub spec fn Job.is_unmarked(self, access: Access) -> Bool {

@@ -160,11 +160,25 @@ test "a marked register that faults or hangs is reported, whichever pulse is fli
 }
 
 test "one marked byte protects its whole access, which isn't split at a fault" {
-  var probe = copy connected.1
+  // The probe doesn't know where the RAM ends: it has no table, or the RAM's entry is too long.
+  ram_entry: u32 = 0xe000_0080
+  Pins.poke(ram_entry + 8, u32(256).le_bytes())
+  var probe = if each(true, false) { Probe.connect() } else { Probe.connect_without_table() }
   probe.mark_side_effects(ram + 255, 1)
   Pins.start_log()
   expect probe.read(ram + 252, 4) fails Stopped { reason: :fault, address: 0x2000_00fc, .. }
   expect Pins.log() == []
+}
+
+test "a marked byte past a component's end doesn't hide the good bytes in its word" {
+  var probe = copy connected.1
+  probe.mark_side_effects(ram + 255, 1)
+  expect probe.read(ram + 252, 4) fails Stopped {
+    reason: :fault,
+    address: 0x2000_00fe,
+    finished: [],
+    partial: [252, 253],
+  }
 }
 
 // This shows that the tests above would notice a repeat.
