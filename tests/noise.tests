@@ -3,7 +3,7 @@
 import random
 import ../board { Board, Cable, Device }
 import ../pins { Pins }
-import ../twowire { Probe }
+import ../twowire { Options, Probe, Stopped }
 
 const ram_size = 65_536
 
@@ -50,4 +50,16 @@ test "a good cable wastes no pulses" {
   var probe = Probe.connect()
   cost = run_job(edit probe)
   expect cost.pulses == 1_842_232 and cost.time < 184_225us and probe.clock_hz() == 10_000_000
+}
+
+test "however much noise came first, the slowest clock is tried before the link counts as lost" {
+  attempts = twowire.Attempts(each(4, 5, 8, 16, 40))
+  var probe = Probe.connect(Options { attempts })
+  Pins.set_cable(Cable { noise: 0.0005, seed: attempts })
+  _ = probe.read(0, Size(each(0..16) * 200))
+
+  Pins.schedule(:unplug)
+  errors = probe.stats().wire_errors
+  expect probe.read(0, 4) fails Stopped { reason: :link_lost, .. }
+  expect probe.clock_hz() == 10_000 and probe.stats().wire_errors - errors >= attempts
 }
