@@ -14,8 +14,9 @@
   another board with the same chip, writes go to that board, under the first one's marks.
 - **Should a slow access outlive a wire error?** An unmarked one is redone, and `patience` starts
   again. So where 1 bit in 1,000 is wrong at any speed, a 30 s write mostly ends as `link_lost`.
-- **Should the clock go back up when slowing doesn't help?** It only does after a clean stretch, so
-  that same cable moves 1 KiB/s.
+- **Should rule 6 reach beyond 1 bit in 500?** It doesn't. At 4 bits in 1,000 a speed seldom passes
+  its trial, so the clock stays slow for nothing. An easier trial would also pass speeds that the
+  cable can't carry, and on such a cable wrong words already get through.
 - **What if one entry covers several registers?** An access that any entry holds whole isn't split.
   So if the table lists a block as well as the one-byte registers in it, and the bus treats those as
   separate devices, reading two together gives a `fault`, in spite of rule 7.
@@ -32,11 +33,12 @@
 4. When a request stops, I'm told the exact address. Everything before it was done, and nothing
    after it was written.
 5. Waits, parity errors and resets cost time, but never give me a wrong answer or hang the probe.
-6. A bad cable slows the clock down, and a good one wastes no pulses.
+6. A bad cable slows the clock only as far as that helps, and a good one wastes no pulses.
 7. Where one listed component ends and the next begins, good addresses never give me a fault.
 
 Rules 1 to 5 suppose at most three wrong bits in a transfer, since no code can notice every error.
 Bits that a reset cuts off count as wrong, and so do those that a missed clock edge shifts.
+Rule 6 supposes that at most 1 bit in 500 is wrong at the cable's best speed.
 
 ## Other rules
 - A read touches only the bytes asked for, in the widest aligned accesses that fit.
@@ -52,10 +54,17 @@ Bits that a reset cuts off count as wrong, and so do those that a missed clock e
   `connect`. A component of an unknown kind is kept.
 - The table is read only when connecting. Another board with the same part number and block size
   looks like a reset, so connect again after moving the cable.
-- The clock halves when more than about one transfer in 16 is bad, even if slowing doesn't help. A
-  faster one is tried after 128 clean transfers, and half as often after each failed trial. A WAIT
-  doesn't count as a transfer in either.
+- The clock halves when more than about one transfer in 16 is bad. A faster one is tried after 128
+  clean transfers, and half as often after each failed trial. A WAIT doesn't count as a transfer.
+- Errors that go on at the slower speed are noise. The more there were, the more chances the trial
+  gets, and the longer the faster speed then puts up with about one bad transfer in 5. After that,
+  which is at most about 4,000 transfers, the probe checks again whether slowing helps.
+- With the default options and up to 1 bit in 500 wrong at every speed, writing 64 KiB and reading
+  it back takes at most five times as long as at the best fixed speed. That leaves out connecting,
+  and the climb back from `slowest_hz` after a lost link.
+- Putting up with noise never uses up the attempts. Once half are gone, the clock slows anyway.
 - A trial never leaves the chip open to an access at the speed that's being tried. For that,
-  connecting trusts the cable with `slowest_hz`, and so takes 16 ms or more at the default.
+  connecting trusts the cable with `slowest_hz`, and so takes 16 ms or more at the default. Once a
+  speed has nearly worked, each slower one gets 16 chances, so a very noisy cable can take seconds.
 - Resets count as one if the probe wasn't heard to clear the chip's flag between them.
 - `patience` counts the pauses between polls, and starts again after a wire error.

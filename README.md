@@ -2,7 +2,7 @@
 
 A bit-banged driver for a two-wire debug port, and a simulated board to run it against. It finds a
 chip's components, and reads and writes its memory in pipelined batches. It finds its place again
-after waits, parity errors and resets, and slows the clock on a bad cable.
+after waits, parity errors and resets, and slows the clock on a bad cable as far as that helps.
 
 The chip and its [protocol](PROTOCOL.md) are invented. It's like Arm's SWD, but isn't compatible.
 
@@ -74,7 +74,10 @@ bench/main.stet measured these, on 24 MiB each way with blocks of 1 KiB:
 | Good, at 10 MHz | 14.05 | 695 |
 | Long, which works at 1.25 MHz | 14.06 | 87 |
 | 1 bit in 10,000 wrong at any speed | 14.37 | 674 |
-| 1 bit in 1,000 wrong at any speed | 17.82 | 1 |
+| 1 bit in 1,000 wrong at any speed | 17.99 | 475 |
+
+With up to 1 bit in 500 wrong at every speed, the clock stays near the best speed for the cable. From
+about 4 in 1,000 it sinks, though that cures nothing, so mend such a cable.
 
 ## What's proved, and what's tested
 A proof can't see the chip, only the pins. So the proofs use a *ledger*, in
@@ -104,6 +107,7 @@ Also proved:
 - Connecting and every batch come to an end, provided that the `Pins` operations do. That doesn't
   say how soon.
 - The driver pauses after each edge of the clock, for a half period that's within the clock's limits.
+- A trial only takes up a faster clock straight after eight clean rounds in a row.
 - No index or sum in the driver goes out of range, unless a 64-bit counter in `stats()` overflows.
 
 **The proofs stop at the ledger.** That a chip does what the ledger concludes is only tested, by
@@ -114,7 +118,7 @@ fast can't set off an access.
 **A probe that always gave up would meet those rules too.** So it's only tested that requests do
 finish through waits, flips and resets, that a reason other than `fault` is given only when it should
 be, and that a read sees the writes before it and no later ones. So are components' names and kinds,
-the refusal of a bad table, `stats()`, when the clock changes speed, and a batch's pulse count. The
+the refusal of a bad table, `stats()`, when the clock changes speed, how long a noisy job takes, and a batch's pulse count. The
 tests put a flip, a reset or a pulled plug at every pulse of sample batches, and compare generated
 batches with a plain model. Nothing has run on real hardware.
 

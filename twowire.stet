@@ -55,7 +55,7 @@ pub type TableError = components.TableError
 pub data Options {
   // The clock runs as fast as the cable allows, between these limits. If they cross, it stays at
   // fastest_hz. Connecting trusts the cable with slowest_hz, and spends 100 to 200 pulses at that
-  // speed for each speed that it tries.
+  // speed for each speed that it tries, or more on a noisy cable.
   fastest_hz: Hertz = 10_000_000,
   slowest_hz: Hertz = 10_000,
 

@@ -12,6 +12,9 @@ pub type Attempts = Int where it >= 1
 // A speed is tried out by waking the chip and asking for its identity this many times.
 const trial_rounds = 8
 
+// Where 1 bit in 500 is wrong, a good speed passes with about one chance in six.
+const chances_to_connect_through_noise = 16
+
 pub type Line {
   pub readonly wire: Wire,
   pub readonly speed: Pace,
@@ -94,7 +97,7 @@ pub fn Line.wake(edit self) -> u32? {
 
 pub fn Line.note_error(edit self) {
   @errors += 1
-  if @speed.note_error() { @setbacks = 0 }
+  if @speed.note_error(is_stuck: @setbacks >= @attempts / 2) { @setbacks = 0 }
 }
 
 pub fn Line.note_progress(edit self) { @setbacks = 0 }
@@ -113,8 +116,15 @@ pub fn Line.may_retry(edit self) -> Bool {
 pub fn Line.find_speed(edit self) {
   claim @ledger().has_only_woken(old @ledger())
 
-  while not @passes_trial(@speed.half_period_ns, @speed.slowest_ns) and @speed.slow_down() {
+  var chances = 1
+  loop {
     decreases @tries().slower_ns
+
+    rounds = @trial(@speed.half_period_ns, @speed.slowest_ns, chances)
+    if rounds == trial_rounds or not @speed.slow_down() { return }
+
+    // That speed nearly worked, so if a slower one fails too, it's likely to be from noise.
+    if rounds > 0 { chances = chances_to_connect_through_noise }
   }
 }
 
@@ -127,17 +137,36 @@ pub fn Line.try_faster(edit self) {
   claim @tries().is_fresh == old @tries().is_fresh
   claim @ledger() == old @ledger() or @ledger().has_only_woken(old @ledger())
 
+  // However many chances it had, a speed is only taken up straight after eight clean rounds.
+  claim before Pace.note_trial(_, has_passed) {
+    if has_passed { last Line.clean_rounds returned 8 }
+  }
+
   while @speed.is_trial_due() {
     decreases if @speed.is_trial_due() { @speed.half_period_ns } else { 0 }
 
-    has_passed = @passes_trial(@speed.faster_ns(), @speed.half_period_ns)
-    @speed.note_trial(has_passed)
+    rounds = @trial(@speed.faster_ns(), @speed.half_period_ns, @speed.chances())
+    @speed.note_trial(rounds == trial_rounds)
   }
+}
+
+// Returns the most clean rounds in a row from any of its chances. It passes if that's all of them.
+fn Line.trial(edit self, trial_ns: Size, trusted_ns: Size, chances: Int) -> Int {
+  proved require @speed.fastest_ns <= trial_ns <= trusted_ns <= @speed.slowest_ns
+  claim @ledger().has_only_woken(old @ledger())
+
+  var most = @clean_rounds(trial_ns, trusted_ns)
+  for _ in 1..chances {
+    if most == trial_rounds { break }
+    most = max(most, @clean_rounds(trial_ns, trusted_ns))
+  }
+
+  most
 }
 
 // A clock that's too fast can turn any bits into a read. So the chip is only open to an access at
 // the trusted speed. At the other, it's asleep, or answering, or will take nothing but `identify`.
-fn Line.passes_trial(edit self, trial_ns: Size, trusted_ns: Size) -> Bool {
+fn Line.clean_rounds(edit self, trial_ns: Size, trusted_ns: Size) -> Int {
   proved require @speed.fastest_ns <= trial_ns <= trusted_ns <= @speed.slowest_ns
   claim before Wire.transfer(_, command, _) { command == :identify }
   claim @ledger().has_only_woken(old @ledger())
@@ -145,10 +174,10 @@ fn Line.passes_trial(edit self, trial_ns: Size, trusted_ns: Size) -> Bool {
   @wire.half_period_ns = trusted_ns
   @wire.reset_line()
   @wire.half_period_ns = trial_ns
-  for _ in 0..trial_rounds {
+  for round in 0..trial_rounds {
     @wire.restart(trusted_ns)
-    if @wire.transfer(:identify) is not :ok(_) { return false }
+    if @wire.transfer(:identify) is not :ok(_) { return round }
   }
 
-  true
+  trial_rounds
 }

@@ -82,3 +82,24 @@ test "no trial reaches the bus, wherever a clock that's too fast spells a read"
   expect Pins.log() == []
   expect 0 < cable.fast_pulses <= trial_pulses
 }
+
+test "nor does a trial's second chance, whatever spoiled its first"
+    with Pins = Board.new([Device { name: "fifo", kind: :fifo, start: 0, size: 4 }]) {
+  // Three bursts of errors earn five chances. The flip spoils one, and the cable two at most.
+  var speed = Pace.new(10_000_000, 5_000_000)
+  _ = speed.slow_down()
+  for _ in 0..3 {
+    _ = speed.note_error()
+    for _ in 0..43 { speed.note_clean_transfer() }
+  }
+
+  var line = Line.new(speed, 16)
+  expect line.wake() is not none and line.transfer(:clear) is :ok(_)
+  Pins.start_log()
+
+  // The flip is in the first round's ones, its command, its answer or its word.
+  Pins.schedule(:flip, Size(98 + each(30, 60, 68, 90)))
+  var cable = Forger { settle_ns: 100, command: :read8, start: each(0..250) }
+  with Pins = edit cable { line.try_faster() }
+  expect Pins.log() == [] and line.speed.hertz() == 10_000_000
+}

@@ -1,4 +1,8 @@
 // Decides how fast the clock runs. Each step halves or doubles it.
+//
+// Errors slow the clock, and the slower speed then shows whether that helped. Errors that go on
+// there are noise, which no speed cures. They make it easier to go back up, and to stay there for a
+// while.
 
 pub type Hertz = Int where 1 <= it <= 500_000_000
 type HalfPeriod = Int where 1 <= it <= 500_000_000
@@ -8,9 +12,19 @@ type HalfPeriod = Int where 1 <= it <= 500_000_000
 const strain_per_error = 16
 const most_strain = 2 * strain_per_error
 
+// During a grace, an error adds less, so it takes about one bad transfer in 5.
+const strain_per_excused_error = 4
+
+// This many errors with nothing between them are a speed that doesn't work, and not noise.
+const dead_run = 3
+
 // How many clean transfers it takes to earn a trial of a faster clock.
 const first_interval = 128
 const longest_interval = 65_536
+
+// Noise is measured by counting bursts of errors, over the 128 clean transfers before a trial. More
+// than this many would make a trial too easy for a speed that the cable can't carry.
+const most_bursts = 32
 
 pub type Pace {
   pub readonly fastest_ns: HalfPeriod,
@@ -19,6 +33,9 @@ pub type Pace {
   strain: Int = 0,
   interval: Int = first_interval,
   until_trial: Int = first_interval,
+  errors_in_a_row: Int where 0 <= it <= dead_run = 0,
+  bursts: Int where 0 <= it <= most_bursts = 0,
+  grace: Int = 0,  // For this many more clean transfers, errors are put down to noise.
 }
   claim @fastest_ns <= @half_period_ns <= @slowest_ns
   claim 0 < @interval <= longest_interval and 0 <= @strain <= most_strain
@@ -44,14 +61,26 @@ pub fn Pace.hertz(self) -> Int { 500_000_000 / @half_period_ns }
 pub fn Pace.note_clean_transfer(edit self) {
   if @strain > 0 { @strain -= 1 }
   if @until_trial > 0 { @until_trial -= 1 }
+  if @grace > 0 { @grace -= 1 }
+  @errors_in_a_row = 0
 }
 
-// Returns true if this error slowed the clock.
-pub fn Pace.note_error(edit self) -> Bool {
-  @strain += strain_per_error
-  if @strain <= most_strain { return false }
+// Returns true if this error slowed the clock. A grace doesn't hold up a line that's stuck, which
+// would give up without having tried a slower clock.
+pub fn Pace.note_error(edit self, is_stuck: Bool = false) -> Bool {
+  if @errors_in_a_row == 0 and @until_trial <= first_interval {
+    @bursts = min(@bursts + 1, most_bursts)
+  }
+
+  @errors_in_a_row = min(@errors_in_a_row + 1, dead_run)
+  @strain += if @grace > 0 { strain_per_excused_error } else { strain_per_error }
+  if @strain <= most_strain and not (is_stuck and @grace > 0) { return false }
   @strain = 0
-  @slow_down()
+  if not @slow_down() { return false }
+
+  // Scattered errors may be noise, so the new speed is kept for long enough to measure that.
+  if @errors_in_a_row < dead_run { @grace = first_interval }
+  true
 }
 
 // Returns false if the clock is already at its slowest.
@@ -63,6 +92,8 @@ pub fn Pace.slow_down(edit self) -> Bool {
   @half_period_ns = min(2 * @half_period_ns, @slowest_ns)
   @interval = first_interval
   @until_trial = first_interval
+  @bursts = 0
+  @grace = 0
   true
 }
 
@@ -71,12 +102,20 @@ pub fn Pace.is_trial_due(self) -> Bool { @until_trial == 0 and @half_period_ns >
 // The half period that's one step faster.
 pub fn Pace.faster_ns(self) -> HalfPeriod { max(@half_period_ns / 2, @fastest_ns) }
 
+// How many chances the next trial gets. Noise spoils most of them, even at a speed that's good.
+pub fn Pace.chances(self) -> Int { 1 + 2 * @noise() }
+
+// One burst proves nothing, since the chip may report an error after it has slowed the clock.
+fn Pace.noise(self) -> Int { max(@bursts - 1, 0) }
+
 // After a pass, the next trial is due at once. After a failure, it waits twice as long as this one.
 pub fn Pace.note_trial(edit self, has_passed: Bool) {
   if has_passed {
     @half_period_ns = @faster_ns()
+    @grace = @noise() * first_interval
   } else {
     @interval = min(2 * @interval, longest_interval)
     @until_trial = @interval
+    @bursts = 0
   }
 }

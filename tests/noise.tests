@@ -63,3 +63,8 @@ test "however much noise came first, the slowest clock is tried before the link 
   expect probe.read(0, 4) fails Stopped { reason: :link_lost, .. }
   expect probe.clock_hz() == 10_000 and probe.stats().wire_errors - errors >= attempts
 }
+
+test "connecting isn't driven down to a slow clock by noise" {
+  Pins.set_cable(Cable { noise: 0.002, seed: each(1..=100) })
+  expect Probe.connect_without_table().clock_hz() >= 312_500
+}
