@@ -169,6 +169,13 @@ test "four flips can forge a command, and any three of them can't" {
   if spared is not none { expect results == [[11, 0, 0, 0]] }
 }
 
+test "three flips near the end of a line reset can make the chip answer early, and do no harm" {
+  // The first flip costs an answer, and the line reset after that ends with pulse 112.
+  var bench = Bench(0, 3, 0)
+  for pulse in [3, 107, 109, 115] { bench.target.schedule(:flip, Size(pulse)) }
+  expect bench.compare([:pop]) is none and bench.target.clashes == 4
+}
+
 test "the probe agrees with the model through flips, resets and loose plugs" (
   batches: Batches,
   mishaps: Mishaps,
