@@ -18,6 +18,9 @@ pub type Mishap = cable.Mishap
 pub type NoDevice = bus.NoDevice
 pub type Probability = cable.Probability
 
+// The pulses of a command, a turn, and an answer with its word.
+const first_reply_pulses = 8 + 1 + 6 + 40
+
 pub type Board {
   target: Chip,
   serial: Serial = Serial.asleep(),
@@ -28,8 +31,12 @@ pub type Board {
   is_clock_high: Bool = true,
   clock_fell_ns: Int = 0,
   probe_output: Bool? = none,
+  early_reply_ends: Int = 0,  // The last pulse of the chip's first reply, if noise woke it.
   pub readonly pulses: Int = 0,
   pub readonly clashes: Int = 0,  // Pulses in which both sides drove the data pin.
+
+  // Those of them in which the chip answered early, because noise in a line reset had woken it.
+  pub readonly early_clashes: Int = 0,
 }
 
 // Automatic addressing wraps at each multiple of the block size. The board also gets a ROM at
@@ -127,7 +134,15 @@ fn Board.falling_edge(edit self) {
 fn Board.rising_edge(edit self) {
   @pulses += 1
   if not @is_plugged_in { return }
-  if @probe_output is not none and @serial.output() is not none { @clashes += 1 }
+  if @probe_output is not none and @serial.output() is not none {
+    @clashes += 1
+    if @pulses <= @early_reply_ends { @early_clashes += 1 }
+  }
+
+  was_asleep = @serial.is_asleep()
   level = @sample()
   @serial.rising_edge(edit @target, level)
+  if was_asleep and not @serial.is_asleep() and @probe_output != false {
+    @early_reply_ends = @pulses + first_reply_pulses
+  }
 }

@@ -83,6 +83,21 @@ test "a line reset works from the middle of any transfer, and writes nothing" {
   expect Pins.peek(0, 16) == [0; 16] and Pins.clashes == 0
 }
 
+test "driving over the chip's answer isn't put down to noise, even after noise has woken it" {
+  var wire = Wire.new(50)
+  if each(true, false) {
+    for pulse in [92, 94, 100] { Pins.schedule(:flip, Size(pulse)) }
+    wire.reset_line()
+    expect wire.transfer(:identify) == :no_answer and Pins.early_clashes == 4
+  }
+
+  wire.reset_line()
+  wire.send(Command.identify.bits, command_bits)
+  wire.turn()
+  wire.send(0, answer_bits)
+  expect Pins.clashes == Pins.early_clashes + answer_bits
+}
+
 test "a restart leaves the port taking nothing but identify" {
   var wire = awake_wire()
   (command, reply) =

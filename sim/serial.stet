@@ -16,6 +16,8 @@ pub type Serial {
 
 pub fn Serial.asleep() -> Serial { Serial {} }
 
+pub fn Serial.is_asleep(self) -> Bool { @phase == :asleep }
+
 // The level that the chip is driving the data pin to, if any.
 pub fn Serial.output(self) -> Bool? {
   if @phase == :sending { (@bits & 1) == 1 } else { none }

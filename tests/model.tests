@@ -98,7 +98,8 @@ fn Bench.compare(edit self, actions: [Action]) -> Reason? {
     }
   }
 
-  expect @target.log().all(access => is_requested(access, requests)) and @target.clashes == 0
+  expect @target.log().all(access => is_requested(access, requests))
+  expect @target.clashes == @target.early_clashes
   if stop is some(stopped) and stopped.reason != :fault {
     @compare_cut_short(requests, stopped)
     return stopped.reason

@@ -46,6 +46,18 @@ test "three flips in a row, or a loose plug, at any pulse change nothing" {
   }
 }
 
+test "any three flips around the end of a line reset cause at most a short clash" {
+  // The first flip costs an answer. The line reset then ends with pulse 112, and identify follows.
+  first = each(100..119)
+  second = each(first + 1..120)
+  third = each(second + 1..121)
+  var probe = copy connected.1
+  for pulse in [3, first, second, third] { Pins.schedule(:flip, Size(pulse)) }
+  expect probe.read(ram, 4) == pattern(0, 4)
+  clashes = if [first, second, third] == [107, 109, 115] { 4 } else { 0 }
+  expect Pins.clashes == clashes and Pins.early_clashes == clashes
+}
+
 test "a fault's address is exact, whichever pulse goes wrong" {
   mishap = each(Mishap.flip, :reset)
   pulse = Size(each(0..900))
