@@ -1,29 +1,12 @@
 # Notes
 
 ## Open questions about the spec
-- **Which wire protocol?** The spec names none, and its chip is invented, so the protocol is too.
-  It has the shape of Arm's SWD, but doesn't work with a real SWD chip. One parity bit misses any
-  two flipped bits, which would break rules 1 to 3 on a bad cable, so a word here has seven.
-- **Does "never retried" allow a second attempt that is known to be safe?** We read it as yes. An
-  access is sent again only when the chip itself shows that the first one never arrived.
-- **Does memory survive a reset?** We assume so. The probe carries on from where it was, and counts
-  the reset, so that a caller whose board clears its memory can tell.
-- **Should words be checked more strongly?** README.md lists the damage that gets through. A longer
-  check, or reading back, would catch more, and cost pulses on every cable.
-- **Should a reset make the probe read the table again?** It doesn't. So if the cable is moved to
-  another board with the same chip, writes go to that board, under the first one's marks.
-- **Should a slow access outlive a wire error?** An unmarked one is redone, and `patience` starts
-  again. So where 1 bit in 1,000 is wrong at any speed, a 30 s write mostly ends as `link_lost`.
 - **Should rule 6 reach beyond 1 bit in 500?** It doesn't. At 4 bits in 1,000 a speed seldom passes
   its trial, so the clock stays slow for nothing. An easier trial would also pass speeds that the
   cable can't carry, and on such a cable wrong words already get through.
 - **What if one entry covers several registers?** An access that any entry holds whole isn't split.
   So if the table lists a block as well as the one-byte registers in it, and the bus treats those as
   separate devices, reading two together gives a `fault`, in spite of rule 7.
-- **Should a caller be able to mark registers before connecting?** They can't. So a broken table that
-  links into a register which it hasn't yet marked reads 24 bytes of it.
-- **Can the pins stand both sides driving for a few pulses?** We assume so. Three flips near the end
-  of a line reset can make the chip answer early. A longer line reset could avoid that.
 
 ## Rules that must always hold
 1. A write never changes a byte that I didn't ask to change, however it's aligned.
@@ -41,6 +24,9 @@ Bits that a reset cuts off count as wrong, and so do those that a missed clock e
 Rule 6 supposes that at most 1 bit in 500 is wrong at the cable's best speed.
 
 ## Other rules
+- The protocol is invented. A word has seven check bits, and isn't read back.
+- A marked access is sent again only when the chip itself shows that the first never arrived.
+- Memory is taken to survive a reset. The probe carries on from where it was, and counts the reset.
 - A read touches only the bytes asked for, in the widest aligned accesses that fit.
 - An access isn't sent if a listed component holds part of it and none holds all of it. Its bytes go
   in the widest aligned accesses without that flaw. My own marks never split an access. While the
@@ -52,8 +38,11 @@ Rule 6 supposes that at most 1 bit in 500 is wrong at the cable's best speed.
 - A request that runs past 0xffffffff fails its whole batch with `OutOfRange`, before anything is sent.
 - A table that loops, has a bad entry, or links into a register that it has already marked fails
   `connect`. A component of an unknown kind is kept.
+- Nothing can be marked before connecting. So a broken table that links into a register which it
+  hasn't yet marked reads 24 bytes of it.
 - The table is read only when connecting. Another board with the same part number and block size
-  looks like a reset, so connect again after moving the cable.
+  looks like a reset, and gets the writes, under the first board's marks and edges.
+- Without a table the probe knows no edges, so rule 7 says nothing.
 - The clock halves when more than about one transfer in 16 is bad. A faster one is tried after 128
   clean transfers, and half as often after each failed trial. A WAIT doesn't count as a transfer.
 - Errors that go on at the slower speed are noise. The more there were, the more chances the trial
@@ -68,3 +57,7 @@ Rule 6 supposes that at most 1 bit in 500 is wrong at the cable's best speed.
   speed has nearly worked, each slower one gets 16 chances, so a very noisy cable can take seconds.
 - Resets count as one if the probe wasn't heard to clear the chip's flag between them.
 - `patience` counts the pauses between polls, and starts again after a wire error.
+- An unmarked access is redone after a wire error, however long it had run. So where 1 bit in 1,000
+  is wrong at every speed, an unmarked 30 s write mostly ends as `link_lost`.
+- After noise in a line reset, the chip may answer early, and both sides then drive the data pin for
+  a few pulses. They never do otherwise.

@@ -56,12 +56,26 @@ before it. Everything before that address was done, and nothing after its access
 | `uncertain` | has side effects, and may have happened. A reset, a lost link or heavy noise hid the answer. |
 | `link_lost`, `different_chip` | didn't happen if it has side effects. A plain write may have. |
 
-Without a table the probe can't know where one register ends and the next begins, and your marks
-don't tell it. A marked access that spans two devices then gives `fault` at its first byte, so ask
-for each register in a request of its own. Do the same if one entry in the table covers both.
-
 A `Board` has RAM, ROM and FIFOs of any latency. `set_cable` adds noise or a slow edge, and
 `schedule` flips a bit, resets the chip or pulls the plug at the pulse that you choose.
+
+## Limits, and what to do about them
+- **Put a series resistor on a real data pin.** After noise in a line reset, both sides may drive it
+  for a few pulses. A `Board` counts those as `early_clashes`, among its `clashes`.
+- **Connect again after moving the cable.** The table is read only when connecting, and another board
+  with the same chip looks like a reset.
+- **If a reset clears your board's memory, watch `stats().resets`.** The probe takes memory to survive
+  one, and carries on.
+- **If you distrust a table, use `connect_without_table`.** Nothing can be marked before connecting,
+  so a bad link could lead the probe to read a register.
+- **Without a table, ask for each register in a request of its own.** The probe then knows no edges,
+  and your marks don't make any. So a marked access that spans two devices gives `fault` at its first
+  byte. The same goes for two devices that one entry in the table covers.
+- **Mark memory whose accesses take many seconds, if the cable is noisy.** An unmarked access is redone
+  after a wire error, and may never finish. A marked one is waited for, and is only sent again when
+  the chip shows that it never arrived.
+- **Read back what matters if the cable is very noisy.** Some damage gets past a word's check, as the
+  end of this page says. With 1 bit in 500 wrong, that's about one word in 30 million.
 
 ## What it costs
 A transfer is 56 pulses. A batch takes one for each access, one for each jump or block edge, and one
