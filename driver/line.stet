@@ -138,8 +138,8 @@ pub fn Line.try_faster(edit self) {
   claim @ledger() == old @ledger() or @ledger().has_only_woken(old @ledger())
 
   // However many chances it had, a speed is only taken up straight after eight clean rounds.
-  claim before Pace.note_trial(_, has_passed) {
-    if has_passed { last Line.clean_rounds returned 8 }
+  claim before Pace.note_trial(pace, has_passed) {
+    if has_passed { last Line.clean_rounds(_, pace.faster_ns(), _) returned 8 }
   }
 
   while @speed.is_trial_due() {
@@ -168,7 +168,15 @@ fn Line.trial(edit self, trial_ns: Size, trusted_ns: Size, chances: Int) -> Int 
 // the trusted speed. At the other, it's asleep, or answering, or will take nothing but `identify`.
 fn Line.clean_rounds(edit self, trial_ns: Size, trusted_ns: Size) -> Int {
   proved require @speed.fastest_ns <= trial_ns <= trusted_ns <= @speed.slowest_ns
-  claim before Wire.transfer(_, command, _) { command == :identify }
+  claim before Wire.transfer(wire, command, _) {
+    command == :identify and wire.half_period_ns == trial_ns
+  }
+
+  claim if result == 8 {
+    Wire.transfer.calls.size == 8
+      and every Wire.transfer(_, _, _) returned reply { reply is :ok(_) }
+  }
+
   claim @ledger().has_only_woken(old @ledger())
 
   @wire.half_period_ns = trusted_ns
