@@ -60,4 +60,4 @@ Rule 6 supposes that at most 1 bit in 500 is wrong at the cable's best speed.
 - An unmarked access is redone after a wire error, however long it had run. So where 1 bit in 1,000
   is wrong at every speed, an unmarked 30 s write mostly ends as `link_lost`.
 - After noise in a line reset, the chip may answer early, and both sides then drive the data pin for
-  a few pulses. They never do otherwise.
+  a few pulses.
