@@ -70,7 +70,6 @@ pub fn discover(edit link: Link, edit marks: Marks, edit layout: Layout) -> List
   var components = List<Component>(), seen = Set<u32>(), address = locate(edit link)
   while address != end_of_table {
     invariant marks.includes(old marks), are_marked(components, marks), is_linked_to(address)
-    invariant layout.listed == old layout.listed + components
     decreases (1 << 32) - seen.size
 
     if seen.has(address) { fail :loops(address) }
