@@ -1,12 +1,8 @@
 # Notes
 
 ## Open questions about the spec
-- **Should rule 6 reach beyond 1 bit in 500?** It doesn't. At 4 bits in 1,000 a speed seldom passes
-  its trial, so the clock stays slow for nothing. An easier trial would also pass speeds that the
-  cable can't carry, and on such a cable wrong words already get through.
-- **What if one entry covers several registers?** An access that any entry holds whole isn't split.
-  So if the table lists a block as well as the one-byte registers in it, and the bus treats those as
-  separate devices, reading two together gives a `fault`, in spite of rule 7.
+- **Does "whatever the mishap" in rule 8 reach beyond three wrong bits in a transfer?** It can't.
+  Four can turn any command into a read or a write, so rules 8 to 10 have the same limit as 1 to 5.
 
 ## Rules that must always hold
 1. A write never changes a byte that I didn't ask to change, however it's aligned.
@@ -17,11 +13,17 @@
    after it was written.
 5. Waits, parity errors and resets cost time, but never give me a wrong answer or hang the probe.
 6. A bad cable slows the clock only as far as that helps, and a good one wastes no pulses.
-7. Where one listed component ends and the next begins, good addresses never give me a fault.
+7. Where one listed component ends and the next begins, good addresses never give me a fault. But
+   two registers that one table entry covers may fault when they're read together, even if each also
+   has an entry of its own.
+8. A snapshot never writes and never reaches a marked byte, whatever the range, the table or the
+   mishap.
+9. A snapshot accounts for each address exactly once, and each byte in it came from its address.
+10. An address is called refused only when the board refused that byte alone.
 
-Rules 1 to 5 suppose at most three wrong bits in a transfer, since no code can notice every error.
-Bits that a reset cuts off count as wrong, and so do those that a missed clock edge shifts.
-Rule 6 supposes that at most 1 bit in 500 is wrong at the cable's best speed.
+Rules 1 to 5 and 8 to 10 suppose at most three wrong bits in a transfer, since no code can notice
+every error. Bits that a reset cuts off count as wrong, and so do those that a missed clock edge shifts.
+Rule 6 is only promised where at most 1 bit in 500 is wrong at the cable's best speed.
 
 ## Other rules
 - The protocol is invented. A word has seven check bits, and isn't read back.
@@ -61,3 +63,22 @@ Rule 6 supposes that at most 1 bit in 500 is wrong at the cable's best speed.
   is wrong at every speed, an unmarked 30 s write mostly ends as `link_lost`.
 - After noise in a line reset, the chip may answer early, and both sides then drive the data pin for
   a few pulses.
+- A snapshot's spans are in address order and cover just its range. None is empty, and neighbors
+  differ in kind. An address is the first that applies of skipped, unlisted, stalled, refused and data.
+- A snapshot skips each byte that a read of its whole aligned word would fetch in one access with a
+  marked byte, even if that byte is outside the range.
+- Skipped and unlisted addresses are never accessed, and their number costs no pulses, time or memory.
+- A snapshot reads in the same accesses as a read. So once a wide access is refused, all its bytes
+  are tried one at a time, even two that could have gone together.
+- A stall covers its whole access, and goes on past skipped bytes to the first edge of a listed
+  component at or after that access's end. In unlisted memory it ends with the block, if that's
+  sooner. An entry of size 0 has no edges.
+- On a good cable, a snapshot with no refusal or stall takes no more pulses than one batch that reads
+  its data spans. A long hole takes at most 256 pulses a byte.
+- A lost link or a different chip stops a snapshot at the first address that it had to read and
+  couldn't. So one that has nothing to read succeeds with no chip there.
+- A comparison lists the longest runs that changed, were lost or were gained, in address order. It
+  only asks whether there's data, so a refused byte that's now skipped isn't listed.
+- Intel HEX has only the data, in capitals, with a line feed after each record. A data record ends
+  with its span or at a multiple of 16. An extended linear address comes before the first, and
+  whenever the upper 16 bits change.
