@@ -14,6 +14,9 @@ import ./driver/marks { Marks }
 import ./driver/pace { Pace }
 import ./driver/plan
 import ./driver/rules { Job }
+import ./driver/scope { Scope }
+import ./driver/snapshot
+import ./driver/survey
 import ./pins { Pins }
 import ./driver/ledger
 import ./driver/protocol
@@ -45,10 +48,14 @@ pub type Attempts = line.Attempts
 pub type Component = components.Component
 pub type ComponentKind = components.ComponentKind
 pub type ConnectError = link.ConnectError
+pub type CutShort = survey.CutShort
 pub type Hertz = pace.Hertz
 pub type OutOfRange = batch.OutOfRange
 pub type Reason = batch.Reason
 pub type Request = plan.Request
+pub type Snapshot = snapshot.Snapshot
+pub type Span = snapshot.Span
+pub type SpanKind = snapshot.SpanKind
 pub type Stopped = batch.Stopped
 pub type TableError = components.TableError
 
@@ -233,4 +240,10 @@ pub fn Probe.write_word(edit self, address: u32, word: u32) fails OutOfRange | S
   claim if fails OutOfRange(_) { @has_refused(job) }
 
   @write(address, word.le_bytes())
+}
+
+// Reads all that it safely can of this range, and says of each other address why it has no data.
+pub fn Probe.snapshot(edit self, address: u32, size: Size) -> Snapshot fails OutOfRange | CutShort
+    uses Pins {
+  survey.run(edit @chip, Scope { marks: @side_effects, layout: @layout }, address, size)
 }

@@ -33,16 +33,16 @@ pub data Stopped {
 }
 
 Stopped is Shown {
-  fn text(self) -> Text {
-    what = match @reason {
-      :fault => "bus fault"
-      :stalled => "the access never finished"
-      :uncertain => "can't tell whether the register was accessed"
-      :link_lost => "lost contact with the chip"
-      :different_chip => "a different chip answered"
-    }
+  fn text(self) -> Text { "{@reason.description()} at 0x{@address.hex(8)}" }
+}
 
-    "{what} at 0x{@address.hex(8)}"
+internal fn Reason.description(self) -> Str {
+  match self {
+    :fault => "bus fault"
+    :stalled => "the access never finished"
+    :uncertain => "can't tell whether the register was accessed"
+    :link_lost => "lost contact with the chip"
+    :different_chip => "a different chip answered"
   }
 }
 

@@ -9,7 +9,7 @@ import ./rules
 // the wider sets don't follow from the narrowest.
 pub type Layout {
   pub readonly listed: ProofOnly<List<Component>>,
-  ones: Marks,
+  pub readonly ones: Marks,
   twos: Marks,
   fours: Marks,
 }

@@ -62,3 +62,9 @@ pub fn Marks.touches(self, start: Int, end: Int) -> Bool {
 
   first < @spans.size and @spans[first].start < end
 }
+
+// The first address after this one that differs from it in being marked, or else the limit.
+pub fn Marks.next_change(self, address: Int, limit: Int) -> Int {
+  span = @spans.get(@spans.partition_point(span => span.end <= address)) else return limit
+  min(if span.start <= address { span.end } else { span.start }, limit)
+}

@@ -11,5 +11,8 @@ test "marks agree with a flag for each address" (spans: List<(Address, Address)>
     for end in start + 1..=min(start + 4, 24) {
       expect marks.touches(start, end) == flags[start..end].has(true)
     }
+
+    change = flags[start..].find(not flags[start]) else (24 - start)
+    expect marks.next_change(start, 24) == start + change
   }
 }

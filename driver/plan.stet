@@ -53,6 +53,19 @@ internal fn Request.access_at(self, offset: Size, widest: Width, layout: Layout)
   Access { address, width, value }
 }
 
+// Returns the access in which the request first tries this address. None crosses a word's edge, so
+// the search can begin at one.
+internal fn Request.access_over(self, address: u32, layout: Layout) -> Access {
+  require @fits(), @address() <= address < Int(@address()) + @size()
+
+  var at = Int(max(@address(), address - address % 4))
+  loop {
+    access = @access_at(Size(at - @address()), 4, layout)
+    if address < access.end() { return access }
+    at = access.end()
+  }
+}
+
 // The widest access that's aligned at this address, has no more than `room` bytes, and doesn't
 // straddle a component's edge.
 fn width_at(address: u32, room: Int, layout: Layout) -> Width {

@@ -1,6 +1,6 @@
 import ../board { Board, Device }
 import ../pins { Pins }
-import ../twowire { Probe }
+import ../twowire { Probe, Span }
 
 pub const ram: u32 = 0x2000_0000
 pub const ram_size = 254  // Its last word is half missing.
@@ -36,4 +36,22 @@ fn connect_to_test_board() -> (Board, Probe) {
   var board = test_board()
   probe = with Pins = edit board { Probe.connect() }
   (board, probe)
+}
+
+// Its RAM shares a word with its FIFO, and there's a hole before its ROM.
+pub fn small_board() -> Board {
+  var board = Board.new([
+    Device { name: "ram", kind: :ram, start: 0x2000, size: 6 },
+    Device { name: "fifo", kind: :fifo, start: 0x2006, size: 2 },
+    Device { name: "rom", kind: :rom, start: 0x200c, size: 4 },
+  ])
+
+  board.poke(0x2000, [1, 2, 3, 4, 5, 6])
+  board.enqueue(0x2006, [0x1234, 7])
+  board.poke(0x200c, [0xaa, 0xbb, 0xcc, 0xdd])
+  board
+}
+
+pub fn data_at(address: u32, bytes: [u8]) -> Span {
+  Span { address, size: bytes.size, kind: :data, bytes }
 }

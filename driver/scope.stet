@@ -1,0 +1,47 @@
+// Works out which addresses a snapshot reads, without visiting each one.
+
+import ./layout { Layout }
+import ./marks { Marks }
+import ./plan { Request }
+import ./snapshot { SpanKind }
+
+pub data Scope { marks: read Marks, layout: read Layout }
+
+// Addresses that are all skipped, all unlisted, or all to be read for their data.
+pub data Stretch { start: Int, end: Int, kind: SpanKind }
+  where 0 <= start < end <= 1 << 32 and kind is :skipped | :unlisted | :data
+
+// Each stretch is as long as it can be, so that its accesses are as wide as they can be.
+pub fn Scope.stretches(self, start: u32, end: Int) -> List<Stretch> {
+  var stretches = List<Stretch>(), at = Int(start)
+  while at < end {
+    var stretch = Stretch { start: at, end: @next_change(at, end), kind: @kind_at(u32(at)) }
+    if stretches.last() is some(last) and last.kind == stretch.kind {
+      stretch.start = last.start
+      _ = stretches.pop()
+    }
+
+    stretches.push(stretch)
+    at = stretch.end
+  }
+
+  stretches
+}
+
+fn Scope.kind_at(self, address: u32) -> SpanKind {
+  access = Request.read(address - address % 4, 4).access_over(address, @layout)
+  if @marks.touches(access.address, access.end()) { return :skipped }
+  if @layout.ones.touches(address, Int(address) + 1) { :data } else { :unlisted }
+}
+
+// The next address that may be of another kind, or the limit if that's sooner. A word that's only
+// partly marked goes a byte at a time.
+fn Scope.next_change(self, address: Int, limit: Int) -> Int {
+  marks_change = @marks.next_change(address - address % 4, 1 << 32)
+  @layout.ones.next_change(address, min(max(marks_change - marks_change % 4, address + 1), limit))
+}
+
+// A stretch that isn't to be read asks for no bytes, which costs no pulses.
+pub fn Stretch.request(self) -> Request {
+  :read(u32(@start), if @kind == :data { Size(@end - @start) } else { 0 })
+}

@@ -1,0 +1,40 @@
+// What a range of addresses held. It's a plain value, which needs no probe.
+
+// An address has the first of these that applies.
+pub type SpanKind =
+  | skipped   // A read of its whole word would fetch it in one access with a marked byte.
+  | unlisted  // No listed component holds it, and the snapshot wasn't exploring.
+  | stalled   // Its access didn't finish in time, or one before it in the same device didn't.
+  | refused   // The board refused a read of this byte alone.
+  | data
+
+// Only a span of data has bytes.
+pub data Span { address: u32, size: Size, kind: SpanKind, bytes: List<u8> = [] }
+  where 1 <= size <= (1 << 32) - Int(address) and bytes.size == if kind == :data { size } else { 0 }
+
+pub fn Span.end(self) -> Int { Int(@address) + @size }
+
+// The spans are in order, and cover the addresses from `address` up to but not including `end`.
+// Neighbors differ in kind.
+pub type Snapshot {
+  pub readonly address: u32,
+  pub readonly end: Int,
+  pub readonly spans: List<Span>,
+}
+
+Snapshot is Equal
+
+internal fn Snapshot.new(address: u32) -> Snapshot { Snapshot { address, end: address, spans: [] } }
+
+// Adds the addresses from the snapshot's end up to this one.
+internal fn Snapshot.add(edit self, kind: SpanKind, end: Int, bytes: [u8] = []) {
+  if end == @end { return }
+  span = if @spans.last()?.kind == kind and @spans.pop() is some(last) {
+    Span { address: last.address, size: Size(end - last.address), kind, bytes: last.bytes + bytes }
+  } else {
+    Span { address: u32(@end), size: Size(end - @end), kind, bytes }
+  }
+
+  @spans.push(span)
+  @end = end
+}

@@ -1,0 +1,103 @@
+import ../board { Board, BusAccess, Device }
+import ../pins { Pins }
+import ../twowire { CutShort, OutOfRange, Probe, Span, SpanKind }
+import ./helpers { data_at, small_board }
+
+with Pins = small_board()
+
+fn gap(kind: SpanKind, address: u32, size: Size) -> Span { Span { address, size, kind } }
+
+// The small board's 20 bytes at 0x1ffe, with this kind of span where it has no device.
+fn small_spans(hole: SpanKind) -> List<Span> {
+  [
+    gap(hole, 0x1ffe, 2),
+    data_at(0x2000, [1, 2, 3, 4, 5, 6]),
+    gap(:skipped, 0x2006, 2),
+    gap(hole, 0x2008, 4),
+    data_at(0x200c, [0xaa, 0xbb, 0xcc, 0xdd]),
+    gap(hole, 0x2010, 2),
+  ]
+}
+
+test "a snapshot reads listed memory as one batch, and leaves the FIFO alone" {
+  var probe = Probe.connect()
+  before = Pins.pulses
+  Pins.start_log()
+  expect probe.snapshot(0x1ffe, 20).spans == small_spans(:unlisted)
+  expect Pins.pulses - before <= 336 and Pins.queued(0x2006) == [0x1234, 7]
+  expect Pins.log() == [
+    BusAccess { address: 0x2000, width: 4 },
+    BusAccess { address: 0x2004, width: 2 },
+    BusAccess { address: 0x200c, width: 4 },
+  ]
+}
+
+test "without a table, one mark skips its word, and the rest is unlisted for no pulses" {
+  var probe = Probe.connect_without_table()
+  probe.mark_side_effects(0x2007, 1)
+  before = Pins.pulses
+  expect probe.snapshot(0x1ffe, 20).spans
+    == [gap(:unlisted, 0x1ffe, 6), gap(:skipped, 0x2004, 4), gap(:unlisted, 0x2008, 10)]
+  expect Pins.pulses == before
+}
+
+test "one mark protects a wide register, wherever the range begins or ends" {
+  var probe = Probe.connect()
+  probe.mark_side_effects(u32(each(0x200c..0x2010)), 1)
+  start = each(0x200c..0x2010)
+  size = Size(each(1..=0x2010 - start))
+  expect probe.snapshot(u32(start), size).spans == [gap(:skipped, u32(start), size)]
+}
+
+fn big_board() -> Board {
+  Board.new([
+    Device { name: "ram", kind: :ram, start: 0x2000_0000, size: 0x1_0000 },
+    Device { name: "fifo", kind: :fifo, start: 0x4000_0000, size: 4 },
+  ])
+}
+
+test "the whole address space costs only the pulses of its data" with Pins = big_board() {
+  bytes = List.filled_by(0x1_0000, i => u8(i % 251))
+  Pins.poke(0x2000_0000, bytes)
+  var probe = Probe.connect()
+  before = Pins.pulses
+  expect probe.snapshot(0, 1 << 32).spans == [
+    gap(:unlisted, 0, 0x2000_0000),
+    data_at(0x2000_0000, bytes),
+    gap(:unlisted, 0x2001_0000, 0x1fff_0000),
+    gap(:skipped, 0x4000_0000, 4),
+    gap(:unlisted, 0x4000_0004, 0xbfff_fffc),
+  ]
+
+  expect Pins.pulses - before <= 921_144
+}
+
+test "a mark may cover the whole address space, and run past its end" {
+  var probe = Probe.connect()
+  probe.mark_side_effects(1, 1 << 56)
+  expect probe.snapshot(0, 1 << 32).spans == [gap(:skipped, 0, 1 << 32)]
+}
+
+test "a range past the last address is refused, and an empty one has no spans, for no pulses"
+    with Pins = big_board() {
+  var probe = Probe.connect()
+  before = Pins.pulses
+  expect probe.snapshot(1, 1 << 32) fails OutOfRange { request: 0 }
+  expect probe.snapshot(0xffff_ffff, each(2, 1 << 56)) fails OutOfRange { request: 0 }
+  expect probe.snapshot(each(0, 0x2000_0000, 0xffff_ffff), 0).spans == []
+  expect Pins.pulses == before
+}
+
+test "a different chip stops a snapshot at the first address that had to be read" {
+  var probe = Probe.connect()
+  var other =
+    Board.new([Device { name: "ram", kind: :ram, start: 0x2000, size: 8 }], part_number: 2)
+  other.start_log()
+  _ = with Pins = edit other { probe.snapshot(0x1ffe, 20) } catch CutShort(cut) {
+    expect cut.reason == :different_chip and cut.snapshot.spans == [gap(:unlisted, 0x1ffe, 2)]
+    expect "{cut}" == "a different chip answered at 0x00002000" and other.log() == []
+    return
+  }
+
+  panic("the snapshot went on")
+}
