@@ -243,7 +243,9 @@ pub fn Probe.write_word(edit self, address: u32, word: u32) fails OutOfRange | S
 }
 
 // Reads all that it safely can of this range, and says of each other address why it has no data.
-pub fn Probe.snapshot(edit self, address: u32, size: Size) -> Snapshot fails OutOfRange | CutShort
-    uses Pins {
-  survey.run(edit @chip, Scope { marks: @side_effects, layout: @layout }, address, size)
+// Exploring reads unlisted memory too, and so can set off a register that nobody has marked.
+pub fn Probe.snapshot(edit self, address: u32, size: Size, explore: Bool = false) -> Snapshot
+    fails OutOfRange | CutShort uses Pins {
+  scope = Scope { marks: @side_effects, layout: @layout, is_exploring: explore }
+  survey.run(edit @chip, scope, address, size)
 }

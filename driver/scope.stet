@@ -5,7 +5,7 @@ import ./marks { Marks }
 import ./plan { Request }
 import ./snapshot { SpanKind }
 
-pub data Scope { marks: read Marks, layout: read Layout }
+pub data Scope { marks: read Marks, layout: read Layout, is_exploring: Bool }
 
 // Addresses that are all skipped, all unlisted, or all to be read for their data.
 pub data Stretch { start: Int, end: Int, kind: SpanKind }
@@ -31,8 +31,10 @@ pub fn Scope.stretches(self, start: u32, end: Int) -> List<Stretch> {
 fn Scope.kind_at(self, address: u32) -> SpanKind {
   access = Request.read(address - address % 4, 4).access_over(address, @layout)
   if @marks.touches(access.address, access.end()) { return :skipped }
-  if @layout.ones.touches(address, Int(address) + 1) { :data } else { :unlisted }
+  if @is_exploring or @is_listed(address) { :data } else { :unlisted }
 }
+
+fn Scope.is_listed(self, address: u32) -> Bool { @layout.ones.touches(address, Int(address) + 1) }
 
 // The next address that may be of another kind, or the limit if that's sooner. A word that's only
 // partly marked goes a byte at a time.

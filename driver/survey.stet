@@ -13,15 +13,35 @@ CutShort is Shown {
   fn text(self) -> Text { "{@reason.description()} at 0x{@address.hex(8)}" }
 }
 
-type Survey { scope: Scope, snapshot: Snapshot }
+type Survey {
+  scope: Scope,
+  snapshot: Snapshot,
+  narrow_until: Int = 0,  // The end of the last wide access that was refused.
+}
 
 pub fn run(edit link: Link, scope: Scope, address: u32, size: Size) -> Snapshot
     fails OutOfRange | CutShort {
   if not Request.read(address, size).fits() { fail OutOfRange { request: 0 } }
 
   var survey = Survey { scope, snapshot: Snapshot.new(address) }
-  survey.read(edit link, scope.stretches(address, Int(address) + size))
+  stretches = scope.stretches(address, Int(address) + size)
+  survey.read(edit link, stretches)
+
+  // If that batch stopped, the rest go one at a time. Otherwise each refused byte would cost as
+  // much work as there are stretches left.
+  for stretch in stretches {
+    while survey.snapshot.end < stretch.end { survey.resume(edit link, stretch) }
+  }
+
   take survey.snapshot
+}
+
+// Adds some more of a stretch.
+fn Survey.resume(edit self, edit link: Link, stretch: Stretch) fails CutShort {
+  // Trying the rest of a refused word two bytes at a time would make a hole cost a fifth more.
+  start = @snapshot.end
+  end = if start < @narrow_until { start + 1 } else { stretch.end }
+  @read(edit link, [Stretch { start, end, kind: stretch.kind }])
 }
 
 // Reads these stretches as one batch, and adds as much of them as that gets through.
@@ -31,6 +51,10 @@ fn Survey.read(edit self, edit link: Link, stretches: [Stretch]) fails CutShort 
     Stopped(stopped) = e else panic("every stretch is in range")
     @file(stretches, stopped.finished)
     @snapshot.add(:data, stopped.address, stopped.partial)
+    if stopped.reason == :fault {
+      return @refuse(stopped.address, requests[stopped.finished.size])
+    }
+
     fail CutShort { reason: stopped.reason, address: stopped.address, snapshot: @snapshot }
   }
 
@@ -39,4 +63,10 @@ fn Survey.read(edit self, edit link: Link, stretches: [Stretch]) fails CutShort 
 
 fn Survey.file(edit self, stretches: [Stretch], results: [List<u8>]) {
   for at, bytes in results { @snapshot.add(stretches[at].kind, stretches[at].end, bytes) }
+}
+
+// The batch has already narrowed the fault down to this byte.
+fn Survey.refuse(edit self, address: u32, request: Request) {
+  @snapshot.add(:refused, Int(address) + 1)
+  @narrow_until = max(@narrow_until, request.access_over(address, @scope.layout).end())
 }

@@ -32,6 +32,29 @@ test "a snapshot reads listed memory as one batch, and leaves the FIFO alone" {
   ]
 }
 
+test "exploring finds the holes refused, and still leaves the FIFO alone" {
+  var probe = Probe.connect()
+  Pins.start_log()
+  expect probe.snapshot(0x1ffe, 20, explore: true).spans == small_spans(:refused)
+  expect Pins.queued(0x2006) == [0x1234, 7] and Pins.log().map(access => access.width) == [4, 2, 4]
+}
+
+test "exploring without a table skips a marked word, even if the mark is outside the range" {
+  var probe = Probe.connect_without_table()
+  probe.mark_side_effects(0x2007, 1)
+  expect probe.snapshot(0x1ffe, 20, explore: true).spans == [
+    gap(:refused, 0x1ffe, 2),
+    data_at(0x2000, [1, 2, 3, 4]),
+    gap(:skipped, 0x2004, 4),
+    gap(:refused, 0x2008, 4),
+    data_at(0x200c, [0xaa, 0xbb, 0xcc, 0xdd]),
+    gap(:refused, 0x2010, 2),
+  ]
+
+  expect probe.snapshot(0x2006, 1, explore: true).spans == [gap(:skipped, 0x2006, 1)]
+  expect Pins.queued(0x2006) == [0x1234, 7]
+}
+
 test "without a table, one mark skips its word, and the rest is unlisted for no pulses" {
   var probe = Probe.connect_without_table()
   probe.mark_side_effects(0x2007, 1)
@@ -46,7 +69,8 @@ test "one mark protects a wide register, wherever the range begins or ends" {
   probe.mark_side_effects(u32(each(0x200c..0x2010)), 1)
   start = each(0x200c..0x2010)
   size = Size(each(1..=0x2010 - start))
-  expect probe.snapshot(u32(start), size).spans == [gap(:skipped, u32(start), size)]
+  expect probe.snapshot(u32(start), size, each(true, false)).spans
+    == [gap(:skipped, u32(start), size)]
 }
 
 fn big_board() -> Board {
@@ -100,4 +124,63 @@ test "a different chip stops a snapshot at the first address that had to be read
   }
 
   panic("the snapshot went on")
+}
+
+test "one readable byte is found in a long hole, at 256 pulses a byte"
+    with Pins = Board.new([Device { name: "ram", kind: :ram, start: 0x8801, size: 1 }]) {
+  Pins.poke(0x8801, [0x5a])
+  var probe = Probe.connect_without_table()
+  before = Pins.pulses
+  expect probe.snapshot(0x8000, 4096, explore: true).spans
+    == [gap(:refused, 0x8000, 2049), data_at(0x8801, [0x5a]), gap(:refused, 0x8802, 2046)]
+  expect Pins.pulses - before <= 1_048_576
+}
+
+test "a hole may end at the last address" {
+  var probe = Probe.connect()
+  expect probe.snapshot(0xffff_fff9, 7, explore: true).spans == [gap(:refused, 0xffff_fff9, 7)]
+}
+
+// Exploring the small board takes fewer pulses than this, so the tests below try each one.
+const pulses = 2800
+
+const connected: (Board, Probe) = connect_to_small_board()
+
+fn connect_to_small_board() -> (Board, Probe) {
+  var board = small_board()
+  probe = with Pins = edit board { Probe.connect() }
+  (board, probe)
+}
+
+test "exploring the small board is as short as the tests assume" with Pins = copy connected.0 {
+  var probe = copy connected.1
+  _ = probe.snapshot(0x1ffe, 20, explore: true)
+  expect Pins.pulses - connected.0.pulses <= pulses
+}
+
+test "a flip or a reset at any pulse gives the same spans" with Pins = copy connected.0 {
+  var probe = copy connected.1
+  Pins.schedule(each(:flip, :reset), Size(each(0..pulses)))
+  expect probe.snapshot(0x1ffe, 20, explore: true).spans == small_spans(:refused)
+  expect Pins.queued(0x2006) == [0x1234, 7]
+}
+
+fn cut_off(spans: [Span], end: Int) -> List<Span> {
+  spans.filter(span => span.address < end).map(span => {
+    size = Size(min(span.end(), end) - span.address)
+    Span { ..span, size, bytes: span.bytes.first_items(size) }
+  })
+}
+
+test "a plug pulled at any pulse gives the same spans, as far as the address where it stops"
+    with Pins = copy connected.0 {
+  var probe = copy connected.1
+  Pins.schedule(:unplug, Size(each(0..pulses)))
+  (snapshot, end) = (probe.snapshot(0x1ffe, 20, explore: true), 0x2012) catch CutShort(cut) {
+    expect cut.reason == :link_lost
+    (cut.snapshot, Int(cut.address))
+  }
+
+  expect snapshot.spans == cut_off(small_spans(:refused), end) and snapshot.end == end
+  expect Pins.queued(0x2006) == [0x1234, 7]
 }
