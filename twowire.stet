@@ -246,6 +246,12 @@ pub fn Probe.write_word(edit self, address: u32, word: u32) fails OutOfRange | S
 // Exploring reads unlisted memory too, and so can set off a register that nobody has marked.
 pub fn Probe.snapshot(edit self, address: u32, size: Size, explore: Bool = false) -> Snapshot
     fails OutOfRange | CutShort uses Pins {
-  scope = Scope { marks: @side_effects, layout: @layout, is_exploring: explore }
+  scope = Scope {
+    marks: @side_effects,
+    layout: @layout,
+    components: @components,
+    is_exploring: explore,
+  }
+
   survey.run(edit @chip, scope, address, size)
 }

@@ -4,7 +4,7 @@
 import ../pins { Pins }
 import ./ledger { Ledger }
 import ./line { Line, Tries }
-import ./plan { Access }
+import ./plan { Access, Width }
 import ./protocol { Command, Identity, Status }
 import ./wire { Reply, Wire }
 
@@ -41,6 +41,7 @@ pub type Link {
   last_wait: Duration = 0s,        // How long we paused for the last time that the chip was busy.
   is_reset_counted: Bool = false,  // The flag may take several tries to clear.
   pub readonly resets: Int = 0,
+  pub readonly last_width: Width = 1,  // Of the last access that was started down the pipeline.
 }
   // What the link believes about the chip, the transfers so far have shown.
   claim if @is_in_step { @is_talking() }
@@ -169,6 +170,7 @@ pub fn Link.start(edit self, access: Access) -> u32 {
   @address = none
   previous = @request(access.command(), access.value else 0)
   @address = access.address_after(@identity.block_size)
+  @last_width = access.width
   previous
 }
 

@@ -1,11 +1,18 @@
 // Works out which addresses a snapshot reads, without visiting each one.
 
+import ./components { Component }
 import ./layout { Layout }
 import ./marks { Marks }
-import ./plan { Request }
+import ./plan { Request, Width }
+import ./protocol { BlockSize }
 import ./snapshot { SpanKind }
 
-pub data Scope { marks: read Marks, layout: read Layout, is_exploring: Bool }
+pub data Scope {
+  marks: read Marks,
+  layout: read Layout,
+  components: [Component],
+  is_exploring: Bool,
+}
 
 // Addresses that are all skipped, all unlisted, or all to be read for their data.
 pub data Stretch { start: Int, end: Int, kind: SpanKind }
@@ -41,6 +48,21 @@ fn Scope.is_listed(self, address: u32) -> Bool { @layout.ones.touches(address, I
 fn Scope.next_change(self, address: Int, limit: Int) -> Int {
   marks_change = @marks.next_change(address - address % 4, 1 << 32)
   @layout.ones.next_change(address, min(max(marks_change - marks_change % 4, address + 1), limit))
+}
+
+// Where to try again after this access has stalled. Entries may overlap, so an edge may lie inside
+// the access, and that one can't be the hung device's.
+pub fn Scope.end_of_stall(self, address: u32, width: Width, block_size: BlockSize) -> Int {
+  after = Int(address) + width
+  var end = if @is_listed(address) { 1 << 32 } else { after.round_up(block_size) }
+  for component in @components {
+    if component.size == 0 { continue }
+    for edge in [Int(component.start), Int(component.start) + component.size] {
+      if edge >= after { end = min(end, edge) }
+    }
+  }
+
+  end
 }
 
 // A stretch that isn't to be read asks for no bytes, which costs no pulses.

@@ -8,6 +8,7 @@ import ./snapshot { Snapshot }
 
 // The snapshot has everything before the address.
 pub data CutShort { reason: Reason, address: u32, snapshot: Snapshot }
+  where reason is :link_lost | :different_chip
 
 CutShort is Shown {
   fn text(self) -> Text { "{@reason.description()} at 0x{@address.hex(8)}" }
@@ -17,6 +18,7 @@ type Survey {
   scope: Scope,
   snapshot: Snapshot,
   narrow_until: Int = 0,  // The end of the last wide access that was refused.
+  stalled_until: Int = 0,
 }
 
 pub fn run(edit link: Link, scope: Scope, address: u32, size: Size) -> Snapshot
@@ -38,8 +40,12 @@ pub fn run(edit link: Link, scope: Scope, address: u32, size: Size) -> Snapshot
 
 // Adds some more of a stretch.
 fn Survey.resume(edit self, edit link: Link, stretch: Stretch) fails CutShort {
-  // Trying the rest of a refused word two bytes at a time would make a hole cost a fifth more.
   start = @snapshot.end
+  if stretch.kind == :data and start < @stalled_until {
+    return @snapshot.add(:stalled, min(@stalled_until, stretch.end))
+  }
+
+  // Trying the rest of a refused word two bytes at a time would make a hole cost a fifth more.
   end = if start < @narrow_until { start + 1 } else { stretch.end }
   @read(edit link, [Stretch { start, end, kind: stretch.kind }])
 }
@@ -51,11 +57,7 @@ fn Survey.read(edit self, edit link: Link, stretches: [Stretch]) fails CutShort 
     Stopped(stopped) = e else panic("every stretch is in range")
     @file(stretches, stopped.finished)
     @snapshot.add(:data, stopped.address, stopped.partial)
-    if stopped.reason == :fault {
-      return @refuse(stopped.address, requests[stopped.finished.size])
-    }
-
-    fail CutShort { reason: stopped.reason, address: stopped.address, snapshot: @snapshot }
+    return @go_past(link, requests[stopped.finished.size], stopped.reason)
   }
 
   @file(stretches, results)
@@ -65,8 +67,20 @@ fn Survey.file(edit self, stretches: [Stretch], results: [List<u8>]) {
   for at, bytes in results { @snapshot.add(stretches[at].kind, stretches[at].end, bytes) }
 }
 
-// The batch has already narrowed the fault down to this byte.
-fn Survey.refuse(edit self, address: u32, request: Request) {
-  @snapshot.add(:refused, Int(address) + 1)
-  @narrow_until = max(@narrow_until, request.access_over(address, @scope.layout).end())
+// Accounts for the address at which this request has just stopped, or gives up there.
+fn Survey.go_past(edit self, link: Link, request: Request, reason: Reason) fails CutShort {
+  address = u32(@snapshot.end)
+  match reason {
+    // The batch has already narrowed the fault down to this byte.
+    :fault => {
+      @snapshot.add(:refused, Int(address) + 1)
+      @narrow_until = max(@narrow_until, request.access_over(address, @scope.layout).end())
+    }
+    :stalled => {
+      @snapshot.add(:stalled, Int(address) + 1)
+      @stalled_until = @scope.end_of_stall(address, link.last_width, link.identity.block_size)
+    }
+    :link_lost | :different_chip => fail CutShort { reason, address, snapshot: @snapshot }
+    :uncertain => panic("a snapshot makes no access that has side effects")
+  }
 }

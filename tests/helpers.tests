@@ -1,6 +1,6 @@
 import ../board { Board, Device }
 import ../pins { Pins }
-import ../twowire { Probe, Span }
+import ../twowire { Probe, Span, SpanKind }
 
 pub const ram: u32 = 0x2000_0000
 pub const ram_size = 254  // Its last word is half missing.
@@ -55,3 +55,5 @@ pub fn small_board() -> Board {
 pub fn data_at(address: u32, bytes: [u8]) -> Span {
   Span { address, size: bytes.size, kind: :data, bytes }
 }
+
+pub fn gap(kind: SpanKind, address: u32, size: Size) -> Span { Span { address, size, kind } }

@@ -1,11 +1,9 @@
 import ../board { Board, BusAccess, Device }
 import ../pins { Pins }
 import ../twowire { CutShort, OutOfRange, Probe, Span, SpanKind }
-import ./helpers { data_at, small_board }
+import ./helpers { data_at, gap, small_board }
 
 with Pins = small_board()
-
-fn gap(kind: SpanKind, address: u32, size: Size) -> Span { Span { address, size, kind } }
 
 // The small board's 20 bytes at 0x1ffe, with this kind of span where it has no device.
 fn small_spans(hole: SpanKind) -> List<Span> {
