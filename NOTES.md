@@ -69,7 +69,7 @@ Rule 6 is only promised where at most 1 bit in 500 is wrong at the cable's best 
   marked byte, even if that byte is outside the range.
 - Skipped and unlisted addresses are never accessed, and their number costs no pulses, time or memory.
 - A snapshot reads in the same accesses as a read. So once a wide access is refused, all its bytes
-  are tried one at a time, even two that could have gone together.
+  are tried one at a time, even two that could have gone together, unless one stalls first.
 - A stall covers its whole access, and goes on past skipped bytes to the first edge of a listed
   component at or after that access's end. In unlisted memory it ends with the block, if that's
   sooner. An entry of size 0 has no edges.

@@ -17,7 +17,7 @@ CutShort is Shown {
 type Survey {
   scope: Scope,
   snapshot: Snapshot,
-  narrow_until: Int = 0,  // The end of the last wide access that was refused.
+  narrow_until: Int = 0,  // The end of the last wide access that was refused, since any stall.
   stalled_until: Int = 0,
 }
 
@@ -78,6 +78,7 @@ fn Survey.go_past(edit self, link: Link, request: Request, reason: Reason) fails
     }
     :stalled => {
       @snapshot.add(:stalled, Int(address) + 1)
+      @narrow_until = 0
       @stalled_until = @scope.end_of_stall(address, link.last_width, link.identity.block_size)
     }
     :link_lost | :different_chip => fail CutShort { reason, address, snapshot: @snapshot }

@@ -1,6 +1,6 @@
 // Snapshots of devices that hang.
 
-import ../board { Board, Device }
+import ../board { Board, BusAccess, Device }
 import ../pins { Pins }
 import ../twowire { Probe }
 import ./helpers { data_at, gap }
@@ -60,6 +60,16 @@ test "a byte that stalls after its word was refused doesn't hide the next compon
   Pins.poke(0x3001, [1, 2, 3])
   var probe = Probe.connect()
   expect probe.snapshot(0x3000, 4).spans == [gap(:stalled, 0x3000, 1), data_at(0x3001, [1, 2, 3])]
+}
+
+test "after a stall, the next component is read as wide as it can be, even in a refused word"
+    with Pins = Board.new([hung_at(0x3001, 1), ram_at(0x3002, 2), ram_at(0x5000, 4)]) {
+  Pins.poke(last_entry + 4, u32(0x3000).le_bytes())
+  var probe = Probe.connect()
+  Pins.start_log()
+  expect probe.snapshot(0x3000, 4).spans
+    == [gap(:refused, 0x3000, 1), gap(:stalled, 0x3001, 1), data_at(0x3002, [0, 0])]
+  expect Pins.log() == [BusAccess { address: 0x3002, width: 2 }]
 }
 
 test "a stall is at its own address, whichever pulse goes wrong"
