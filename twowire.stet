@@ -49,6 +49,8 @@ pub type Component = components.Component
 pub type ComponentKind = components.ComponentKind
 pub type ConnectError = link.ConnectError
 pub type CutShort = survey.CutShort
+pub type Difference = snapshot.Difference
+pub type DifferenceKind = snapshot.DifferenceKind
 pub type Hertz = pace.Hertz
 pub type OutOfRange = batch.OutOfRange
 pub type Reason = batch.Reason

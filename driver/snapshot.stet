@@ -1,5 +1,7 @@
 // What a range of addresses held. It's a plain value, which needs no probe.
 
+part compare
+
 // An address has the first of these that applies.
 pub type SpanKind =
   | skipped   // A read of its whole word would fetch it in one access with a marked byte.

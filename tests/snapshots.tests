@@ -1,6 +1,6 @@
 import ../board { Board, BusAccess, Device }
 import ../pins { Pins }
-import ../twowire { CutShort, OutOfRange, Probe, Span, SpanKind }
+import ../twowire { CutShort, Difference, OutOfRange, Probe, Span, SpanKind }
 import ./helpers { data_at, gap, small_board }
 
 with Pins = small_board()
@@ -181,4 +181,28 @@ test "a plug pulled at any pulse gives the same spans, as far as the address whe
 
   expect snapshot.spans == cut_off(small_spans(:refused), end) and snapshot.end == end
   expect Pins.queued(0x2006) == [0x1234, 7]
+}
+
+test "a comparison says what changed, was lost and was gained" {
+  var probe = Probe.connect()
+  first = probe.snapshot(0x1ffe, 20)
+  probe.write(0x2001, [0x22, 0x33])
+  probe.write(0x2005, [0x66])
+  probe.mark_side_effects(0x200d, 1)
+  second = probe.snapshot(0x2001, 15)
+  expect first.compare(second) == [
+    Difference { kind: :lost, address: 0x2000, old_bytes: [1] },
+    Difference { kind: :changed, address: 0x2001, old_bytes: [2, 3], new_bytes: [0x22, 0x33] },
+    Difference { kind: :changed, address: 0x2005, old_bytes: [6], new_bytes: [0x66] },
+    Difference { kind: :lost, address: 0x200c, old_bytes: [0xaa, 0xbb, 0xcc, 0xdd] },
+  ]
+
+  expect second.compare(first) == [
+    Difference { kind: :gained, address: 0x2000, new_bytes: [1] },
+    Difference { kind: :changed, address: 0x2001, old_bytes: [0x22, 0x33], new_bytes: [2, 3] },
+    Difference { kind: :changed, address: 0x2005, old_bytes: [0x66], new_bytes: [6] },
+    Difference { kind: :gained, address: 0x200c, new_bytes: [0xaa, 0xbb, 0xcc, 0xdd] },
+  ]
+
+  expect first.compare(first) == []
 }
