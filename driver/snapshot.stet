@@ -1,6 +1,8 @@
 // What a range of addresses held. It's a plain value, which needs no probe.
 
-part compare
+part compare, intel_hex
+
+import codec
 
 // An address has the first of these that applies.
 pub type SpanKind =

@@ -1,4 +1,4 @@
-// Compares generated snapshots, and checks the answer one address at a time.
+// Compares and saves generated snapshots, and checks the answers one address at a time.
 
 // A snapshot has up to 8 pieces, of up to 5 addresses, and starts up to 8 after its base.
 type Length = Int where 1 <= it <= 5
@@ -64,4 +64,42 @@ test "the first address and the last are compared, with nothing between them" {
     Difference { kind: :lost, address: 0, old_bytes: [1] },
     Difference { kind: :lost, address: 0xffff_ffff, old_bytes: [9] },
   ]
+}
+
+test "Intel HEX reads back as just the data, in records that are as long as they may be" (
+  offset: Offset,
+  pieces: Pieces,
+) {
+  base = each(0, 0x1_0000 - 16, 0x8000_0000 - 16, (1 << 32) - room)
+  snapshot = build(base + offset, pieces)
+  text = snapshot.intel_hex()
+  lines = text.lines()
+  expect text == text.upper_ascii() and text == lines.join("\n") + "\n"
+  expect lines.last() == ":00000001FF"
+
+  var loaded = List<(Int, u8)>(), upper: Int? = none, is_upper_used = true
+  for line in lines[..lines.size - 1] {
+    bytes = codec.from_hex(line.strip_prefix(":") else panic("no colon")) else panic("not hex")
+    expect bytes.sum(byte => Int(byte)) % 256 == 0 and bytes.size == 5 + bytes[0]
+    if bytes[3] == 4 {
+      expect bytes[..3] == [2, 0, 0] and upper != Int(bytes.load_be16(4)) and is_upper_used
+      upper = Int(bytes.load_be16(4))
+      is_upper_used = false
+      continue
+    }
+
+    start = ((upper else panic("data came first")) << 16) + bytes.load_be16(1)
+    end = start + bytes[0]
+    expect bytes[3] == 0 and start < end and start / 16 == (end - 1) / 16
+    expect end % 16 == 0 or look_up(snapshot, end) is none
+    for address in start..end { loaded.push((address, bytes[4 + address - start])) }
+    is_upper_used = true
+  }
+
+  var expected = List<(Int, u8)>()
+  for address in base..base + room {
+    if look_up(snapshot, address) is some(byte) { expected.push((address, byte)) }
+  }
+
+  expect loaded == expected and is_upper_used
 }

@@ -206,3 +206,31 @@ test "a comparison says what changed, was lost and was gained" {
 
   expect first.compare(first) == []
 }
+
+test "Intel HEX has the data, and leaves the other spans out" {
+  var probe = Probe.connect()
+  expect probe.snapshot(0x1ffe, 20).intel_hex() == """
+    :020000040000FA
+    :06200000010203040506C5
+    :04200C00AABBCCDDC2
+    :00000001FF
+
+    """
+
+  expect probe.snapshot(0x2006, each(0, 6)).intel_hex() == ":00000001FF\n"
+}
+
+test "Intel HEX gives the upper 16 bits again when they change"
+    with Pins = Board.new([Device { name: "ram", kind: :ram, start: 0x2000_fffe, size: 20 }]) {
+  Pins.poke(0x2000_fffe, List.filled_by(20, i => u8(i)))
+  var probe = Probe.connect()
+  expect probe.snapshot(0x2000_fffe, 20).intel_hex() == """
+    :020000042000DA
+    :02FFFE00000100
+    :020000042001D9
+    :1000000002030405060708090A0B0C0D0E0F101158
+    :020010001213C9
+    :00000001FF
+
+    """
+}
