@@ -16,6 +16,7 @@ import ./driver/plan
 import ./driver/rules { Job }
 import ./driver/scope { Scope }
 import ./driver/snapshot
+import ./driver/snapshot_rules { Order, has_true_refusals }
 import ./driver/survey
 import ./pins { Pins }
 import ./driver/ledger
@@ -248,6 +249,27 @@ pub fn Probe.write_word(edit self, address: u32, word: u32) fails OutOfRange | S
 // Exploring reads unlisted memory too, and so can set off a register that nobody has marked.
 pub fn Probe.snapshot(edit self, address: u32, size: Size, explore: Bool = false) -> Snapshot
     fails OutOfRange | CutShort uses Pins {
+  // driver/snapshot_rules.stet defines these.
+  spec order = Order {
+    start: address,
+    end: address + size,
+    is_exploring: explore,
+    marks: old @side_effects,
+    components: old @components,
+    before: old @chip.ledger(),
+  }
+
+  claim if succeeds {
+    order.has_got_to(address + size, result, @chip.ledger()) and has_true_refusals(result)
+  }
+
+  claim if fails CutShort(cut) { order.has_stopped(cut, @chip.ledger()) }
+  claim (fails OutOfRange(_)) == (address + size > 1 << 32)
+  claim if fails OutOfRange(_) { Pins.set_clock never called }
+
+  claim never uses Pins except [batch.run]
+  claim terminates
+
   scope = Scope {
     marks: @side_effects,
     layout: @layout,

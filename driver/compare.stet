@@ -18,9 +18,14 @@ pub fn Difference.size(self) -> Size { max(@old_bytes.size, @new_bytes.size) }
 
 // Returns the longest runs that differ, in address order. The two ranges needn't be the same.
 pub fn Snapshot.compare(self, later: Snapshot) -> List<Difference> {
+  claim terminates
+
   var differences = List<Difference>(), address = 0
   var first = Reader { spans: @spans }, second = Reader { spans: later.spans }
   loop {
+    invariant address <= 1 << 32
+    decreases (1 << 32) - address
+
     address = min(first.find_data(address), second.find_data(address))
     at = u32.of(address) else return differences
     note_difference(edit differences, at, first.byte_at(at), second.byte_at(at))

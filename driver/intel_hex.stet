@@ -13,6 +13,8 @@ const record_size = 16
 
 // Spans that have no data are left out.
 pub fn Snapshot.intel_hex(self) -> Text {
+  claim terminates
+
   var text = "", upper_half: u16? = none
   for span in @spans {
     var offset = 0

@@ -65,6 +65,9 @@ pub fn Marks.touches(self, start: Int, end: Int) -> Bool {
 
 // The first address after this one that differs from it in being marked, or else the limit.
 pub fn Marks.next_change(self, address: Int, limit: Int) -> Int {
+  claim result <= limit and (address < result or limit <= address)
+  claim every other in address..result { @has(other) == @has(address) }
+
   span = @spans.get(@spans.partition_point(span => span.end <= address)) else return limit
   min(if span.start <= address { span.end } else { span.start }, limit)
 }

@@ -4,6 +4,7 @@ import ./layout { Layout }
 import ./ledger { Ledger }
 import ./protocol { BlockSize, Command }
 import ./rules
+import ./snapshot_rules
 
 // Each has an address, and then how many bytes to read, or the bytes to write.
 pub type Request = read(u32, Size) | write(u32, List<u8>)
@@ -58,8 +59,20 @@ internal fn Request.access_at(self, offset: Size, widest: Width, layout: Layout)
 internal fn Request.access_over(self, address: u32, layout: Layout) -> Access {
   require @fits(), @address() <= address < Int(@address()) + @size()
 
+  claim result.address <= address < result.end()
+  claim if @address() % 4 == 0 and @size() == 4 {
+    (Int(result.address), result.end()) == snapshot_rules.access_in_word(layout.listed, address)
+  }
+
   var at = Int(max(@address(), address - address % 4))
   loop {
+    invariant @address() <= at <= address
+    invariant if @address() % 4 == 0 and @size() == 4 {
+      snapshot_rules.access_in_word(layout.listed, at).0 == at
+    }
+
+    decreases address - at
+
     access = @access_at(Size(at - @address()), 4, layout)
     if address < access.end() { return access }
     at = access.end()

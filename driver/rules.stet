@@ -82,7 +82,7 @@ pub spec fn Job.bytes_up_to(self, place: Place, results: [List<u8>]) -> [Byte] {
   @bytes_of_first(place.request, results) + @bytes_of(place.request, place.offset, results)
 }
 
-spec fn Job.bytes_of_first(self, count: Int, results: [List<u8>]) -> [Byte] {
+pub spec fn Job.bytes_of_first(self, count: Int, results: [List<u8>]) -> [Byte] {
   request = @requests.get(count - 1) else return []
   @bytes_of_first(count - 1, results) + @bytes_of(count - 1, size_of(request), results)
 }

@@ -157,7 +157,7 @@ pub proof fn filing_a_word_moves_its_bytes(
   }
 }
 
-proof fn runs_join(start: Int, a: [u8], b: [u8], is_write: Bool) {
+pub proof fn runs_join(start: Int, a: [u8], b: [u8], is_write: Bool) {
   claim ledger.run_of(start, a + b, is_write)
     == ledger.run_of(start, a, is_write) + ledger.run_of(start + a.size, b, is_write)
 }

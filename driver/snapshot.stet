@@ -3,6 +3,9 @@
 part compare, intel_hex
 
 import codec
+import ./ledger
+import ./rules
+import ./snapshot_rules { bytes_in, says }
 
 // An address has the first of these that applies.
 pub type SpanKind =
@@ -18,13 +21,23 @@ pub data Span { address: u32, size: Size, kind: SpanKind, bytes: List<u8> = [] }
 
 pub fn Span.end(self) -> Int { Int(@address) + @size }
 
-// The spans are in order, and cover the addresses from `address` up to but not including `end`.
-// Neighbors differ in kind.
+// It covers the addresses from `address` up to but not including `end`.
 pub type Snapshot {
   pub readonly address: u32,
   pub readonly end: Int,
   pub readonly spans: List<Span>,
 }
+  // Each address is in just one span. They're in order, and neighbors differ in kind.
+  claim @address <= @end <= 1 << 32
+  claim if @spans.size == 0 {
+    @end == @address
+  } else {
+    @spans[0].address == @address and @spans[@spans.size - 1].end() == @end
+  }
+
+  claim every i in 1..@spans.size {
+    @spans[i].address == @spans[i - 1].end() and @spans[i].kind != @spans[i - 1].kind
+  }
 
 Snapshot is Equal
 
@@ -32,8 +45,20 @@ internal fn Snapshot.new(address: u32) -> Snapshot { Snapshot { address, end: ad
 
 // Adds the addresses from the snapshot's end up to this one.
 internal fn Snapshot.add(edit self, kind: SpanKind, end: Int, bytes: [u8] = []) {
+  proved require @end <= end <= 1 << 32, bytes.size == if kind == :data { end - @end } else { 0 }
+  claim @address == old @address and @end == end
+  claim bytes_in(@spans) == bytes_in(old @spans) + ledger.run_of(old @end, bytes, false)
+  claim every address: Int {
+    every other: SpanKind {
+      if says(self, address, other) {
+        says(old self, address, other) or (other == kind and old @end <= address < end)
+      }
+    }
+  }
+
   if end == @end { return }
   span = if @spans.last()?.kind == kind and @spans.pop() is some(last) {
+    proof rules.runs_join(last.address, last.bytes, bytes, false)
     Span { address: last.address, size: Size(end - last.address), kind, bytes: last.bytes + bytes }
   } else {
     Span { address: u32(@end), size: Size(end - @end), kind, bytes }

@@ -1,10 +1,16 @@
 // Takes a snapshot, by batches of reads.
 
+part survey_proof
+
+import ../pins { Pins }
 import ./batch { OutOfRange, Reason, Stopped }
+import ./ledger { Byte, Ledger }
 import ./link { Link }
 import ./plan { Request }
-import ./scope { Scope, Stretch }
+import ./rules { Job, Place }
+import ./scope { Scope, Stretch, end_of }
 import ./snapshot { Snapshot }
+import ./snapshot_rules { Order, bytes_in, has_true_refusals, says }
 
 // The snapshot has everything before the address.
 pub data CutShort { reason: Reason, address: u32, snapshot: Snapshot }
@@ -16,6 +22,8 @@ CutShort is Shown {
 
 type Survey {
   scope: Scope,
+  limit: ProofOnly<Int>,      // The end of the range.
+  before: ProofOnly<Ledger>,  // As it was when the survey began.
   snapshot: Snapshot,
   narrow_until: Int = 0,  // The end of the last wide access that was refused, since any stall.
   stalled_until: Int = 0,
@@ -23,16 +31,47 @@ type Survey {
 
 pub fn run(edit link: Link, scope: Scope, address: u32, size: Size) -> Snapshot
     fails OutOfRange | CutShort {
+  proved require link.awaited() is none
+  claim link.awaited() is none and link.has_counted_pulses(old link)
+  claim before batch.run(_, marks, _, _) { marks == scope.marks }
+
+  spec order = scope.order(address, address + size, old link.ledger())
+  claim order.sends_only(link.ledger())
+  claim if succeeds {
+    order.has_got_to(order.end, result, link.ledger()) and has_true_refusals(result)
+  }
+
+  claim if fails CutShort(cut) { order.has_stopped(cut, link.ledger()) }
+  claim (fails OutOfRange(_)) == (order.end > 1 << 32)
+  claim if fails OutOfRange(_) { Pins.set_clock never called }
+
   if not Request.read(address, size).fits() { fail OutOfRange { request: 0 } }
 
-  var survey = Survey { scope, snapshot: Snapshot.new(address) }
+  var survey = Survey {
+    scope,
+    limit: proof_only(order.end),
+    before: proof_only(link.ledger()),
+    snapshot: Snapshot.new(address),
+  }
+
   stretches = scope.stretches(address, Int(address) + size)
   survey.read(edit link, stretches)
 
   // If that batch stopped, the rest go one at a time. Otherwise each refused byte would cost as
   // much work as there are stretches left.
-  for stretch in stretches {
-    while survey.snapshot.end < stretch.end { survey.resume(edit link, stretch) }
+  for at, stretch in stretches {
+    invariant survey.scope == scope and survey.order() == order and survey.keeps_rules(link)
+    invariant has_true_refusals(survey.snapshot) and link.has_counted_pulses(old link)
+    invariant survey.snapshot.end >= end_of(stretches, at, address)
+
+    while survey.snapshot.end < stretch.end {
+      invariant survey.scope == scope and survey.order() == order and survey.keeps_rules(link)
+      invariant has_true_refusals(survey.snapshot) and link.has_counted_pulses(old link)
+      invariant survey.snapshot.end >= stretch.start
+      decreases (1 << 32) - survey.snapshot.end
+
+      survey.resume(edit link, stretch)
+    }
   }
 
   take survey.snapshot
@@ -40,6 +79,13 @@ pub fn run(edit link: Link, scope: Scope, address: u32, size: Size) -> Snapshot
 
 // Adds some more of a stretch.
 fn Survey.resume(edit self, edit link: Link, stretch: Stretch) fails CutShort {
+  proved require @keeps_rules(link), @scope.is_true_of(stretch)
+  proved require stretch.start <= @snapshot.end < stretch.end <= @limit
+  claim @scope == old @scope and @order() == (old self).order()
+  claim @keeps_rules(link) and @adds_true_refusals(old self) and link.has_counted_pulses(old link)
+  claim if fails cut { @may_give(cut) } else { @snapshot.end > old @snapshot.end }
+  claim before batch.run(_, marks, _, _) { marks == old @scope.marks }
+
   start = @snapshot.end
   if stretch.kind == :data and start < @stalled_until {
     return @snapshot.add(:stalled, min(@stalled_until, stretch.end))
@@ -52,23 +98,73 @@ fn Survey.resume(edit self, edit link: Link, stretch: Stretch) fails CutShort {
 
 // Reads these stretches as one batch, and adds as much of them as that gets through.
 fn Survey.read(edit self, edit link: Link, stretches: [Stretch]) fails CutShort {
+  proved require @keeps_rules(link), @is_at(stretches)
+  claim @scope == old @scope and @order() == (old self).order()
+  claim @keeps_rules(link) and @adds_true_refusals(old self) and link.has_counted_pulses(old link)
+  claim if fails cut {
+    @may_give(cut)
+  } else {
+    stretches.size == 0 or @snapshot.end > old @snapshot.end
+  }
+
+  claim before batch.run(_, marks, _, _) { marks == old @scope.marks }
+
   requests = stretches.map(stretch => stretch.request())
+  spec job = Job {
+    requests,
+    marks: @scope.marks,
+    components: @scope.layout.listed,
+    before: link.ledger(),
+  }
+
+  prove asks_for(job, stretches)
   results = batch.run(edit link, @scope.marks, @scope.layout, requests) catch e {
     Stopped(stopped) = e else panic("every stretch is in range")
+    spec done = stopped.finished.size
+    spec place = Place { request: done, offset: stopped.address - stretches[done].start }
+    proof reading_is_safe(self, job, stretches, place, link.ledger())
+    proof filing_keeps_the_bytes(
+      job,
+      stretches,
+      stopped.finished,
+      stopped.finished + [stopped.partial],
+      done,
+    )
     @file(stretches, stopped.finished)
     @snapshot.add(:data, stopped.address, stopped.partial)
     return @go_past(link, requests[stopped.finished.size], stopped.reason)
   }
 
+  proof reading_is_safe(self, job, stretches, job.end(), link.ledger())
+  proof filing_keeps_the_bytes(job, stretches, results, results, results.size)
   @file(stretches, results)
 }
 
 fn Survey.file(edit self, stretches: [Stretch], results: [List<u8>]) {
-  for at, bytes in results { @snapshot.add(stretches[at].kind, stretches[at].end, bytes) }
+  proved require @is_at(stretches), results.size <= stretches.size, @order().has_kinds(@snapshot)
+  proved require every at, bytes in results { bytes.size == stretches[at].wanted() }
+  claim @has_filed(stretches, results, results.size, old self)
+
+  for at, bytes in results {
+    invariant @has_filed(stretches, results, at, old self)
+
+    @snapshot.add(stretches[at].kind, stretches[at].end, bytes)
+  }
 }
 
 // Accounts for the address at which this request has just stopped, or gives up there.
 fn Survey.go_past(edit self, link: Link, request: Request, reason: Reason) fails CutShort {
+  spec at = old @snapshot.end
+  proved require @keeps_rules(link), at < @limit, @scope.planned(at) == :data
+  proved require request.fits(), request.address() <= at < request.address() + request.size()
+  claim @scope == old @scope and @order() == (old self).order() and @keeps_rules(link)
+  claim if fails cut { @may_give(cut) } else { @snapshot.end > at }
+  claim every byte: Int {
+    if says(@snapshot, byte, :refused) {
+      says(old @snapshot, byte, :refused) or (reason == :fault and byte == at)
+    }
+  }
+
   address = u32(@snapshot.end)
   match reason {
     // The batch has already narrowed the fault down to this byte.
