@@ -23,7 +23,6 @@ pub fn Snapshot.compare(self, later: Snapshot) -> List<Difference> {
   var differences = List<Difference>(), address = 0
   var first = Reader { spans: @spans }, second = Reader { spans: later.spans }
   loop {
-    invariant address <= 1 << 32
     decreases (1 << 32) - address
 
     address = min(first.find_data(address), second.find_data(address))

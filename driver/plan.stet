@@ -66,7 +66,6 @@ internal fn Request.access_over(self, address: u32, layout: Layout) -> Access {
 
   var at = Int(max(@address(), address - address % 4))
   loop {
-    invariant @address() <= at <= address
     invariant if @address() % 4 == 0 and @size() == 4 {
       snapshot_rules.access_in_word(layout.listed, at).0 == at
     }

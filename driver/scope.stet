@@ -61,7 +61,6 @@ pub fn Scope.stretches(self, start: u32, end: Int) -> List<Stretch> {
 
   var stretches = List<Stretch>(), at = Int(start)
   while at < end {
-    invariant @are_laid_out(stretches, start, end) and start <= at <= end
     invariant at == end_of(stretches, stretches.size, start)
     decreases end - at
 

@@ -60,14 +60,12 @@ pub fn run(edit link: Link, scope: Scope, address: u32, size: Size) -> Snapshot
   // If that batch stopped, the rest go one at a time. Otherwise each refused byte would cost as
   // much work as there are stretches left.
   for at, stretch in stretches {
-    invariant survey.scope == scope and survey.order() == order and survey.keeps_rules(link)
-    invariant has_true_refusals(survey.snapshot) and link.has_counted_pulses(old link)
     invariant survey.snapshot.end >= end_of(stretches, at, address)
 
     while survey.snapshot.end < stretch.end {
+      // The rules hold between batches, which is why the snapshot can be cut short at any of them.
       invariant survey.scope == scope and survey.order() == order and survey.keeps_rules(link)
       invariant has_true_refusals(survey.snapshot) and link.has_counted_pulses(old link)
-      invariant survey.snapshot.end >= stretch.start
       decreases (1 << 32) - survey.snapshot.end
 
       survey.resume(edit link, stretch)
