@@ -2,7 +2,8 @@
 
 A bit-banged driver for a two-wire debug port, and a simulated board to run it against. It finds a
 chip's components, and reads and writes its memory in pipelined batches. It finds its place again
-after waits, parity errors and resets, and slows the clock on a bad cable as far as that helps.
+after waits, parity errors and resets, and slows the clock on a bad cable as far as that helps. It can
+also take a [snapshot](#snapshots) of a whole board, without touching its marked registers.
 
 The chip and its [protocol](PROTOCOL.md) are invented. It's like Arm's SWD, but isn't compatible.
 
@@ -43,6 +44,7 @@ For a longer tour, with a bad cable and a reset, build the demo and run it:
 | `Probe.connect_without_table(options)` | The same, for a board whose table is broken. Nothing is marked until you mark it, and no edges are known. |
 | `read`, `write`, `read_word`, `write_word` | Move bytes, at any alignment. An access is split where a listed component begins or ends, unless one component holds all of it. |
 | `run([:read(address, size), :write(address, bytes), …])` | Runs requests in order as one pipeline, and returns each one's bytes. |
+| `snapshot(address, size, explore: false)` | Reads all that it safely can of a range, and says why the rest has no data. |
 | `mark_side_effects(address, size)` | Marks registers, beyond those that the table marks. |
 | `components`, `component(name)`, `clock_hz()`, `stats()` | Say what the probe has found and met. |
 
@@ -59,6 +61,66 @@ before it. Everything before that address was done, and nothing after its access
 A `Board` has RAM, ROM and FIFOs of any latency. `set_cable` adds noise or a slow edge, and
 `schedule` flips a bit, resets the chip or pulls the plug at the pulse that you choose.
 
+## Snapshots
+A snapshot goes on past holes and hung devices, and leaves marked registers alone.
+
+```stet
+import codec
+import probes/twowire { Probe }
+import probes/twowire/board { Board, Device }
+import probes/twowire/pins { Pins }
+
+fn main() {
+  var board = Board.new([
+    Device { name: "sram", kind: :ram, start: 0x2000, size: 6 },
+    Device { name: "uart", kind: :fifo, start: 0x2006, size: 2 },
+  ])
+
+  with Pins = edit board {
+    var probe = Probe.connect()
+    first = probe.snapshot(0, 1 << 32)
+    for span in first.spans { Console.print("0x{span.address.hex(8)} {span.size} {span.kind.name}") }
+    // 0x00000000 8192 unlisted
+    // 0x00002000 6 data
+    // 0x00002006 2 skipped
+    // 0x00002008 4294959096 unlisted
+
+    probe.write(0x2001, [7, 8])
+    for run in first.compare(probe.snapshot(0, 1 << 32)) {
+      (was, now) = (codec.hex(run.old_bytes), codec.hex(run.new_bytes))
+      Console.print("0x{run.address.hex(8)} {run.kind.name}: {was} to {now}")
+    }
+    // 0x00002001 changed: 0000 to 0708
+
+    Console.print(first.intel_hex())
+    // :020000040000FA
+    // :06200000000000000000DA
+    // :00000001FF
+  }
+}
+```
+
+**Exploring can set off a register that nobody has marked.** With `explore: true`, a snapshot also
+reads the addresses that the table doesn't list. That can pop a FIFO or clear a flag, perhaps more
+than once. So first mark each register that you know of, with a byte in each of its words.
+
+The spans are in address order, and cover just the range. An address has the first kind that applies:
+
+| Kind | Meaning |
+|-|-|
+| `skipped` | A read of its whole aligned word would fetch it in one access with a marked byte. |
+| `unlisted` | No listed component holds it, and you aren't exploring. |
+| `stalled` | Its access outlasted `patience`, or it comes after one that did, and wasn't tried. That goes on to the next edge of a listed component, or in unlisted memory to the block's end if that's sooner. |
+| `refused` | The board refused a read of that byte alone. |
+| `data` | The span has its `bytes`. |
+
+A lost link or a different chip fails with `CutShort`, which has the `reason`, the `address` and the
+`snapshot` of everything before it. A range past 0xffffffff fails with `OutOfRange`.
+
+Comparing and saving need no probe. `first.compare(second)` gives the longest runs that `changed`, or
+that only the first has data for (`lost`) or only the second (`gained`). `intel_hex()` gives the data
+as Intel HEX, and leaves the other spans out.
+
 ## Limits, and what to do about them
 - **Put a series resistor on a real data pin.** After noise in a line reset, both sides may drive it
   for a few pulses. A `Board` counts those as `early_clashes`, among its `clashes`.
@@ -70,7 +132,9 @@ A `Board` has RAM, ROM and FIFOs of any latency. `set_cable` adds noise or a slo
   so a bad link could lead the probe to read a register.
 - **Without a table, ask for each register in a request of its own.** The probe then knows no edges,
   and your marks don't make any. So a marked access that spans two devices gives `fault` at its first
-  byte. The same goes for two devices that one entry in the table covers.
+  byte.
+- **Do the same for registers that one entry in the table covers.** Two of them may fault when
+  they're read together, even if each also has an entry of its own.
 - **Mark memory whose accesses take many seconds, if the cable is noisy.** An unmarked access is redone
   after a wire error, and may never finish. A marked one is waited for, and is only sent again when
   the chip shows that it never arrived.
@@ -81,7 +145,12 @@ A `Board` has RAM, ROM and FIFOs of any latency. `set_cable` adds noise or a slo
 A transfer is 56 pulses. A batch takes one for each access, one for each jump or block edge, and one
 to finish, as does a read that a write follows. An access with side effects takes three.
 Connecting takes 16 ms or more, since it spends some pulses at `slowest_hz`.
-bench/main.stet measured these, on 24 MiB each way with blocks of 1 KiB:
+
+A snapshot is one batch, and skipped or unlisted addresses cost nothing. After its first refusal or
+stall, each span takes a batch of its own. A hole takes 250 pulses a byte, which is 26 s a mebibyte at
+10 MHz, so explore a small range at a time.
+
+bench/main.stet measured these reads and writes, on 24 MiB each way with blocks of 1 KiB:
 
 | Cable | Pulses a byte | KiB/s on the wire |
 |-|-|-|
@@ -90,8 +159,9 @@ bench/main.stet measured these, on 24 MiB each way with blocks of 1 KiB:
 | 1 bit in 10,000 wrong at any speed | 14.37 | 674 |
 | 1 bit in 1,000 wrong at any speed | 17.99 | 475 |
 
-With up to 1 bit in 500 wrong at every speed, the clock stays near the best speed for the cable. From
-about 4 in 1,000 it sinks, though that cures nothing, so mend such a cable.
+With up to 1 bit in 500 wrong at every speed, the clock stays near the best speed for the cable. Its
+speed isn't promised beyond that. From about 4 in 1,000 it sinks, though that cures nothing, so
+mend such a cable.
 
 ## What's proved, and what's tested
 A proof can't see the chip, only the pins. So the proofs use a *ledger*, in
@@ -112,14 +182,27 @@ Proved for `run`, `read`, `write` and their word forms, for any requests and wha
   `different_chip`, that's counting only what was asked for before the address.
 - `OutOfRange` is only given for a request that is, and then the clock hasn't moved.
 
+Proved for `snapshot`, for any range, table and marks, and whatever the pins read. The exact rules are
+in [driver/snapshot_rules.stet](driver/snapshot_rules.stet).
+- It sends only reads, inside its range, and none covers a marked, skipped or unlisted byte.
+- Its spans cover the range once, in order. None is empty, and neighbors differ in kind. One that's
+  cut short covers just the addresses before the one that it gives.
+- An address is skipped or unlisted just when the table of kinds above says so.
+- Its data is exactly the bytes that the chip confirmed, each at its own address.
+- An address is only called refused if the chip blamed an access of that byte alone.
+- `OutOfRange` is given just when the range is, and then the clock hasn't moved.
+
+Which addresses are called stalled is only tested, and so are the accesses' widths, the pulse counts,
+comparing and Intel HEX. The tests check snapshots of random boards and tables against a plain model.
+
 Also proved:
 - What `mark_side_effects` marks is marked for every later batch. So is each byte of each component
   that the table says has side effects, and `connect` follows the table's links to its end.
 - A transfer drives its command's bits, and drives its word only after an OK. It hands on a word
   only if that passed its check. One, two or three flipped bits never turn a command, an answer or
   a word into another.
-- Connecting and every batch come to an end, provided that the `Pins` operations do. That doesn't
-  say how soon.
+- Connecting and every batch or snapshot come to an end, provided that the `Pins` operations do.
+  That doesn't say how soon.
 - The driver pauses after each edge of the clock, for a half period that's within the clock's limits.
 - A trial only takes up a faster clock straight after eight clean rounds in a row.
 - No index or sum in the driver goes out of range, unless a 64-bit counter in `stats()` overflows.
@@ -129,8 +212,8 @@ random transfers and mishaps on the simulated board. So are the order of the clo
 data, the line reset, that the driver's parity bits are the chip's, and that trying a clock that's too
 fast can't set off an access.
 
-**A probe that always gave up would meet those rules too.** So it's only tested that requests do
-finish through waits, flips and resets, that a reason other than `fault` is given only when it should
+**A probe that always gave up would meet those rules too.** So it's only tested that requests and
+snapshots do finish through waits, flips and resets, that a reason other than `fault` is given only when it should
 be, and that a read sees the writes before it and no later ones. So are components' names and kinds,
 the refusal of a bad table, `stats()`, when the clock changes speed, how long a noisy job takes, and a batch's pulse count. The
 tests put a flip, a reset or a pulled plug at every pulse of sample batches, and compare generated
