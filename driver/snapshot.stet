@@ -45,7 +45,7 @@ internal fn Snapshot.new(address: u32) -> Snapshot { Snapshot { address, end: ad
 
 // Adds the addresses from the snapshot's end up to this one.
 internal fn Snapshot.add(edit self, kind: SpanKind, end: Int, bytes: [u8] = []) {
-  proved require @end <= end <= 1 << 32, bytes.size == if kind == :data { end - @end } else { 0 }
+  require @end <= end <= 1 << 32, bytes.size == if kind == :data { end - @end } else { 0 }
   claim @address == old @address and @end == end
   claim bytes_in(@spans) == bytes_in(old @spans) + ledger.run_of(old @end, bytes, false)
   claim every address: Int {
