@@ -1,8 +1,12 @@
 # Notes
 
 ## Open questions about the spec
-- **Does "whatever the mishap" in rule 8 reach beyond three wrong bits in a transfer?** It can't.
-  Four can turn any command into a read or a write, so rules 8 to 10 have the same limit as 1 to 5.
+- **Should a checked write read back a register that has side effects?** Its ticket makes no
+  exception, but rule 3 forbids a second access, and reading a FIFO back would pop it. So what was
+  written in one access with a marked byte is left unchecked, and the bytes after it are still checked.
+- **Should a mark protect the rest of its word from that read, as it does from a snapshot?** For now
+  it protects only its own access, as in an ordinary read or write. So a checked write to the unmarked
+  part of a register does read that part back.
 
 ## Rules that must always hold
 1. A write never changes a byte that I didn't ask to change, however it's aligned.
@@ -20,8 +24,12 @@
    mishap.
 9. A snapshot accounts for each address exactly once, and each byte in it came from its address.
 10. An address is called refused only when the board refused that byte alone.
+11. A checked write calls a byte good only if it was read back from its address, after the write, as
+    I wrote it.
+12. A checked write accounts for each of its bytes exactly once, and fails only if the write itself
+    does.
 
-Rules 1 to 5 and 8 to 10 suppose at most three wrong bits in a transfer, since no code can notice
+Rules 1 to 5 and 8 to 11 suppose at most three wrong bits in a transfer, since no code can notice
 every error. Bits that a reset cuts off count as wrong, and so do those that a missed clock edge shifts.
 Rule 6 is only promised where at most 1 bit in 500 is wrong at the cable's best speed.
 
@@ -74,7 +82,8 @@ Rule 6 is only promised where at most 1 bit in 500 is wrong at the cable's best 
   component at or after that access's end. In unlisted memory it ends with the block, if that's
   sooner. An entry of size 0 has no edges.
 - On a good cable, a snapshot with no refusal or stall takes no more pulses than one batch that reads
-  its data spans. A long hole takes at most 256 pulses a byte.
+  its data spans. A long hole takes at most 256 pulses a byte, or 300 if the table lists it as many
+  two-byte components.
 - A lost link or a different chip stops a snapshot at the first address that it had to read and
   couldn't. So one that has nothing to read succeeds with no chip there.
 - A comparison lists the longest runs that changed, were lost or were gained, in address order. It
@@ -82,3 +91,11 @@ Rule 6 is only promised where at most 1 bit in 500 is wrong at the cable's best 
 - Intel HEX has only the data, in capitals, with a line feed after each record. A data record ends
   with its span or at a multiple of 16. An extended linear address comes before the first, and
   whenever the upper 16 bits change.
+- A checked write first writes as an ordinary write does. If that fails, nothing is read back.
+- Its runs are good, wrong or unchecked, in address order, and each is as long as it can be. Wrong
+  bytes aren't written again. All of it is good if every run is, and so if there are none.
+- If reading back stops, even for a fault or a stall, all the rest is unchecked, and the answer has
+  the reason. Bytes that are left unchecked for their side effects give no reason.
+- On a good cable, a checked write takes no more pulses than a write and then a read of its bytes.
+- A simulated board's stuck byte ignores the probe's writes, which still succeed and are logged. It
+  stays stuck through a reset, and `poke` still changes it.
