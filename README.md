@@ -60,6 +60,7 @@ before it. Everything before that address was done, and nothing after its access
 
 A `Board` has RAM, ROM and FIFOs of any latency. `set_cable` adds noise or a slow edge, and
 `schedule` flips a bit, resets the chip or pulls the plug at the pulse that you choose.
+`make_stuck(address, size)` has bytes of RAM keep their values, though writes to them succeed.
 
 ## Snapshots
 A snapshot goes on past holes and hung devices, and leaves marked registers alone.

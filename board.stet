@@ -77,6 +77,12 @@ pub fn Board.poke(edit self, address: u32, bytes: [u8]) fails NoDevice {
   @target.bus.poke(address, bytes)
 }
 
+// From now on, a write to these bytes succeeds but leaves them as they are. They have to be in one
+// RAM. `poke` still changes them, so that you can choose what they're stuck at.
+pub fn Board.make_stuck(edit self, address: u32, size: Size) fails NoDevice {
+  @target.bus.make_stuck(address, size)
+}
+
 // The values in the FIFO at this address, oldest first.
 pub fn Board.queued(self, address: u32) -> List<u32> fails NoDevice { @target.bus.queued(address) }
 

@@ -15,7 +15,12 @@ pub data Device {
 // One load or store. A load has no value.
 pub data BusAccess { address: u32, width: Int, value: u32? = none } where width is 1 | 2 | 4
 
-type Slot { device: Device, memory: List<u8>, queue: Deque<u32> = Deque() }
+type Slot {
+  device: Device,
+  memory: List<u8>,
+  is_stuck: List<Bool> = [],  // For each byte of memory, as far as the last one that is.
+  queue: Deque<u32> = Deque(),
+}
 
 pub type Bus { slots: List<Slot> }
 
@@ -61,7 +66,10 @@ pub fn Bus.perform(edit self, access: BusAccess) -> u32? {
     }
     (:ram | :rom, none) => u32(slot.memory[offset..offset + access.width].load_le64_padded())
     (:ram, some(value)) => {
-      slot.memory[offset..offset + access.width].copy_from(value.le_bytes()[..access.width])
+      for i, byte in value.le_bytes()[..access.width] {
+        if slot.is_stuck.get(offset + i) != true { slot.memory[offset + i] = byte }
+      }
+
       value
     }
     (:rom, some(_)) => none
@@ -90,6 +98,14 @@ pub fn Bus.peek(self, address: u32, size: Size) -> List<u8> {
 pub fn Bus.poke(edit self, address: u32, bytes: [u8]) {
   (at, offset) = @find_memory(address, bytes.size)
   @slots[at].memory[offset..offset + bytes.size].copy_from(bytes)
+}
+
+pub fn Bus.make_stuck(edit self, address: u32, size: Size) {
+  (at, offset) = @find_memory(address, size)
+  edit slot = @slots[at]
+  if slot.device.kind != :ram { fail NoDevice { address } }
+  slot.is_stuck.grow_to(offset + size, false)
+  slot.is_stuck[offset..offset + size].fill(true)
 }
 
 fn Bus.find_fifo(self, address: u32) -> Int {

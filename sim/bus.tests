@@ -44,3 +44,30 @@ test "peeking and poking fail outside a device of the right kind" {
   expect bus.peek(0x200, 1) fails NoDevice { address: 0x200 }
   expect bus.queued(each(0x100, 0x300)) fails NoDevice { .. }
 }
+
+test "a store to a stuck byte succeeds, and changes only the bytes beside it" {
+  var bus = small_bus()
+  bus.poke(0x101, [7])
+  bus.make_stuck(0x105, 2)
+  bus.make_stuck(0x101, 1)
+  for address in [0x100, 0x104] {
+    store = BusAccess { address: u32(address), width: 4, value: 0x4433_2211 }
+    expect bus.perform(store) is not none
+  }
+
+  expect bus.peek(0x100, 8) == [0x11, 7, 0x33, 0x44, 0x11, 0, 0, 0x44]
+}
+
+test "poking a stuck byte changes what it's stuck at" {
+  var bus = small_bus()
+  bus.make_stuck(0x109, 1)
+  bus.poke(0x109, [7])
+  _ = bus.perform(BusAccess { address: 0x109, width: 1, value: 8 })
+  expect bus.peek(0x109, 1) == [7]
+}
+
+test "only bytes in one RAM can be made stuck" {
+  var bus = small_bus()
+  address: u32 = each(0, 0x109, 0x200, 0x300)
+  expect bus.make_stuck(address, 2) fails NoDevice { address }
+}
