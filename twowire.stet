@@ -6,6 +6,7 @@ pub module
 must only panic explicitly
 
 import ./driver/batch
+import ./driver/checked
 import ./driver/components
 import ./driver/layout { Layout }
 import ./driver/line { Line }
@@ -13,6 +14,7 @@ import ./driver/link { Link }
 import ./driver/marks { Marks }
 import ./driver/pace { Pace }
 import ./driver/plan
+import ./driver/read_back
 import ./driver/rules { Job }
 import ./driver/scope { Scope }
 import ./driver/snapshot
@@ -46,6 +48,7 @@ pub type Latest = ledger.Latest
 pub type Ledger = ledger.Ledger
 
 pub type Attempts = line.Attempts
+pub type CheckedWrite = checked.CheckedWrite
 pub type Component = components.Component
 pub type ComponentKind = components.ComponentKind
 pub type ConnectError = link.ConnectError
@@ -56,6 +59,8 @@ pub type Hertz = pace.Hertz
 pub type OutOfRange = batch.OutOfRange
 pub type Reason = batch.Reason
 pub type Request = plan.Request
+pub type Run = checked.Run
+pub type RunKind = checked.RunKind
 pub type Snapshot = snapshot.Snapshot
 pub type Span = snapshot.Span
 pub type SpanKind = snapshot.SpanKind
@@ -243,6 +248,15 @@ pub fn Probe.write_word(edit self, address: u32, word: u32) fails OutOfRange | S
   claim if fails OutOfRange(_) { @has_refused(job) }
 
   @write(address, word.le_bytes())
+}
+
+// Writes as `write` does, and then reads the bytes back to see which of them took. It fails only if
+// the write does. What was written in one access with a marked byte isn't read back.
+pub fn Probe.checked_write(edit self, address: u32, bytes: [u8]) -> CheckedWrite
+    fails OutOfRange | Stopped uses Pins {
+  claim never uses Pins except [batch.run]
+
+  read_back.run(edit @chip, @side_effects, @layout, address, bytes)
 }
 
 // Reads all that it safely can of this range, and says of each other address why it has no data.

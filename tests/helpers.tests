@@ -1,6 +1,6 @@
 import ../board { Board, Device }
 import ../pins { Pins }
-import ../twowire { Probe, Span, SpanKind }
+import ../twowire { Probe, Run, Span, SpanKind }
 
 pub const ram: u32 = 0x2000_0000
 pub const ram_size = 254  // Its last word is half missing.
@@ -57,3 +57,11 @@ pub fn data_at(address: u32, bytes: [u8]) -> Span {
 }
 
 pub fn gap(kind: SpanKind, address: u32, size: Size) -> Span { Span { address, size, kind } }
+
+pub fn good(address: u32, size: Size) -> Run { Run { address, size, kind: :good } }
+
+pub fn wrong(address: u32, bytes: [u8]) -> Run {
+  Run { address, size: bytes.size, kind: :wrong, bytes }
+}
+
+pub fn unchecked(address: u32, size: Size) -> Run { Run { address, size, kind: :unchecked } }
