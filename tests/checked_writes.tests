@@ -1,7 +1,7 @@
 import ../board { Board, BusAccess, Device }
 import ../pins { Pins }
-import ../twowire { OutOfRange, Probe, Run, Stopped }
-import ./helpers { good, small_board, unchecked, wrong }
+import ../twowire { OutOfRange, Probe, Reason, Run, Stopped }
+import ./helpers { MovedCable, good, small_board, unchecked, wrong }
 
 with Pins = plain_board()
 
@@ -120,4 +120,108 @@ test "a mark in the same word, but not the same access, leaves nothing unchecked
   var probe = Probe.connect()
   probe.mark_side_effects(0x2003, 1)
   expect probe.checked_write(0x2000, [1, 2, 3]).runs == [good(0x2000, 3)]
+}
+
+// Writing the patch takes 4 transfers, and so does reading it back.
+const write_pulses = 4 * 56
+const pulses = 2 * write_pulses
+
+const connected: (Board, Probe) = connect_to(worn_board())
+
+fn connect_to(take board: Board) -> (Board, Probe) {
+  probe = with Pins = edit board { Probe.connect() }
+  (board, probe)
+}
+
+test "checking the patch is as short as the tests assume" with Pins = copy connected.0 {
+  var probe = copy connected.1
+  _ = probe.checked_write(0x2000, patch)
+  expect Pins.pulses - connected.0.pulses == pulses
+}
+
+test "a flip or a reset at any pulse gives the same runs" with Pins = copy connected.0 {
+  var probe = copy connected.1
+  Pins.schedule(each(:flip, :reset), Size(each(0..pulses)))
+  answer = probe.checked_write(0x2000, patch)
+  expect answer.runs == patch_runs and answer.reason is none and Pins.peek(0x2000, 6) == patch_kept
+}
+
+fn cut_off(runs: [Run], end: Int) -> List<Run> {
+  runs.filter(run => run.address < end).map(run => {
+    size = Size(min(run.end(), end) - run.address)
+    Run { ..run, size, bytes: run.bytes.first_items(size) }
+  })
+}
+
+test "a plug pulled at any pulse stops the write as usual, or leaves the rest unchecked" {
+  var (board, probe) = copy connected
+  board.schedule(:unplug, Size(each(0..pulses)))
+  var twin_board = copy board, twin = copy probe
+  with Pins = edit twin_board { twin.write(0x2000, patch) } catch Stopped(stopped) {
+    with Pins = edit board {
+      expect probe.checked_write(0x2000, patch) fails Stopped {
+        reason: :link_lost,
+        address: stopped.address,
+        finished: [],
+        partial: [],
+      }
+    }
+
+    expect stopped.reason == :link_lost and board.pulses == twin_board.pulses
+    return
+  }
+
+  answer = with Pins = edit board { probe.checked_write(0x2000, patch) }
+  expect board.peek(0x2000, 6) == patch_kept and not answer.is_all_good()
+  if answer.reason is none {
+    expect answer.runs == patch_runs
+    return
+  }
+
+  cut = answer.runs[answer.runs.size - 1].address
+  expect answer.runs == cut_off(patch_runs, cut) + [unchecked(cut, 0x2006 - cut)]
+  expect answer.reason == :link_lost
+}
+
+test "a fault, a stall or a different chip while reading back leaves the rest unchecked"
+    with Pins = copy connected.0 {
+  var probe = copy connected.1
+  (latency, part_number, reason, runs) = each<(Duration, u16, Reason, List<Run>)>(
+    (0s, 1, :fault, [wrong(0x2000, [0, 0, 0]), unchecked(0x2003, 3)]),
+    (1h, 1, :stalled, [unchecked(0x2000, 6)]),
+    (0s, 2, :different_chip, [unchecked(0x2000, 6)]),
+  )
+
+  // No one board takes a write and refuses its read, so the cable moves between the two.
+  device = Device { name: "ram", kind: :ram, start: 0x2000, size: 3, latency }
+  other = Board.new([device], part_number: part_number)
+  answer = with Pins = MovedCable { other, pulses_left: write_pulses } {
+    probe.checked_write(0x2000, patch)
+  }
+
+  expect answer.reason == reason and Pins.peek(0x2000, 6) == patch_kept
+  expect answer.runs == runs
+}
+
+test "a stop just after a marked register makes one unchecked run with it"
+    with Pins = copy connected.0 {
+  var probe = copy connected.1
+  probe.mark_side_effects(0x2000, 1)
+
+  // The marked word takes 3 transfers to write, and so does the rest.
+  Pins.schedule(:unplug, 6 * 56)
+  answer = probe.checked_write(0x2000, patch)
+  expect answer.runs == [unchecked(0x2000, 6)] and answer.reason == :link_lost
+}
+
+const connected_small: (Board, Probe) = connect_to(small_board())
+
+test "a FIFO gets one value and loses none, whichever pulse is flipped or unplugged"
+    with Pins = copy connected_small.0 {
+  var probe = copy connected_small.1
+  pulse = Size(each(0..600))
+  Pins.schedule(each(:flip, :unplug), pulse)
+  Pins.schedule(:plug_in, pulse + 3)
+  expect probe.checked_write(0x2004, [7, 8, 9, 0]).runs == [good(0x2004, 2), unchecked(0x2006, 2)]
+  expect Pins.queued(0x2006) == [0x1234, 7, 9]
 }

@@ -65,3 +65,34 @@ pub fn wrong(address: u32, bytes: [u8]) -> Run {
 }
 
 pub fn unchecked(address: u32, size: Size) -> Run { Run { address, size, kind: :unchecked } }
+
+// A cable that's moved from the board in `Pins` to another, after this many pulses.
+pub data MovedCable { other: Board, pulses_left: Int }
+
+pub MovedCable is Pins {
+  fn set_clock(edit self, is_high: Bool) {
+    if not is_high { @pulses_left -= 1 }
+    if @pulses_left >= 0 { return Pins.set_clock(is_high) }
+    with Pins = edit @other { Pins.set_clock(is_high) }
+  }
+
+  fn drive_data(edit self, is_high: Bool) {
+    Pins.drive_data(is_high)
+    with Pins = edit @other { Pins.drive_data(is_high) }
+  }
+
+  fn release_data(edit self) {
+    Pins.release_data()
+    with Pins = edit @other { Pins.release_data() }
+  }
+
+  fn read_data(edit self) -> Bool {
+    if @pulses_left >= 0 { return Pins.read_data() }
+    with Pins = edit @other { Pins.read_data() }
+  }
+
+  fn pause(edit self, nanoseconds: Size) {
+    Pins.pause(nanoseconds)
+    with Pins = edit @other { Pins.pause(nanoseconds) }
+  }
+}

@@ -1,7 +1,7 @@
 import ../board { Board, Device }
 import ../pins { Pins }
 import ../twowire { Probe, Reason, Request, Stopped }
-import ./helpers { connected, fifo, flash, hung, ram }
+import ./helpers { MovedCable, connected, fifo, flash, hung, ram }
 
 // Its component table marks the FIFO.
 with Pins = copy connected.0
@@ -100,34 +100,6 @@ test "a lost link is told apart from an access that may have arrived" {
   }
 
   expect Pins.queued(fifo).size == Int(reason == :uncertain)
-}
-
-// A cable that's moved from the board in `Pins` to another, after this many pulses.
-type MovedCable { other: Board, pulses_left: Int }
-
-MovedCable is Pins {
-  fn set_clock(edit self, is_high: Bool) {
-    if not is_high { @pulses_left -= 1 }
-    if @pulses_left >= 0 { return Pins.set_clock(is_high) }
-    with Pins = edit @other { Pins.set_clock(is_high) }
-  }
-
-  fn drive_data(edit self, is_high: Bool) {
-    Pins.drive_data(is_high)
-    with Pins = edit @other { Pins.drive_data(is_high) }
-  }
-
-  fn release_data(edit self) {
-    Pins.release_data()
-    with Pins = edit @other { Pins.release_data() }
-  }
-
-  fn read_data(edit self) -> Bool {
-    if @pulses_left >= 0 { return Pins.read_data() }
-    with Pins = edit @other { Pins.read_data() }
-  }
-
-  forward pause
 }
 
 test "a move to another board never passes a write on to it, or hides one that arrived" {
