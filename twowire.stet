@@ -7,6 +7,7 @@ must only panic explicitly
 
 import ./driver/batch
 import ./driver/checked
+import ./driver/checked_rules { Patch }
 import ./driver/components
 import ./driver/layout { Layout }
 import ./driver/line { Line }
@@ -254,7 +255,24 @@ pub fn Probe.write_word(edit self, address: u32, word: u32) fails OutOfRange | S
 // the write does. What was written in one access with a marked byte isn't read back.
 pub fn Probe.checked_write(edit self, address: u32, bytes: [u8]) -> CheckedWrite
     fails OutOfRange | Stopped uses Pins {
+  // driver/checked_rules.stet defines these.
+  spec patch = Patch {
+    start: address,
+    bytes,
+    marks: old @side_effects,
+    components: old @components,
+    before: old @chip.ledger(),
+  }
+
+  claim if succeeds { patch.is_done(result, @chip.ledger()) }
+
+  // It fails just as `write` does, so with some of the write unconfirmed and nothing read.
+  spec job = old @job([:write(address, bytes)])
+  claim if fails Stopped(stopped) { job.has_stopped(stopped, @chip.ledger()) }
+  claim if fails OutOfRange(_) { @has_refused(job) }
+
   claim never uses Pins except [batch.run]
+  claim terminates
 
   read_back.run(edit @chip, @side_effects, @layout, address, bytes)
 }

@@ -1,6 +1,9 @@
 // What a checked write found. It's a plain value, which needs no probe.
 
 import ./batch { Reason }
+import ./checked_rules { bytes_read, is_unchecked, wrong_bytes_differ }
+import ./ledger
+import ./rules
 
 pub type RunKind =
   | good       // It was read back, and is as it was written.
@@ -44,19 +47,58 @@ internal fn CheckedWrite.new(address: u32) -> CheckedWrite {
 // Adds the next bytes that were read back. `written` is the whole write.
 internal fn CheckedWrite.compare(edit self, written: [u8], found: [u8]) {
   require @end + found.size <= @address + written.size <= 1 << 32
+  claim @has_compared(written, found, old self)
 
-  for byte in found {
-    if byte == written[@end - @address] {
-      @add(:good, @end + 1)
-    } else {
-      @add(:wrong, @end + 1, [byte])
+  for at, byte in found {
+    invariant @has_compared(written, found[..at], old self)
+
+    proof rules.runs_join(old @end, found[..at], [byte], false)
+    @compare_byte(written, byte)
+  }
+}
+
+fn CheckedWrite.compare_byte(edit self, written: [u8], byte: u8) {
+  require @end < @address + written.size <= 1 << 32
+  claim @has_compared(written, [byte], old self) by {
+    if (old @runs).last() is some(last) {
+      spec values = checked_rules.values_of(last, @address, written)
+      spec run = @runs[@runs.size - 1]
+      rules.runs_join(last.address, values, [byte], false)
+      prove if run.address == last.address {
+        checked_rules.values_of(run, @address, written) == values + [byte]
+      }
     }
   }
+
+  is_good = byte == written[@end - @address]
+  if is_good { @add(:good, @end + 1) } else { @add(:wrong, @end + 1, [byte]) }
+}
+
+spec fn CheckedWrite.has_compared(self, written: [u8], found: [u8], earlier: CheckedWrite) -> Bool {
+  @address == earlier.address
+    and @end == earlier.end + found.size
+    and @reason == earlier.reason
+    and bytes_read(@runs, @address, written)
+      == bytes_read(earlier.runs, @address, written) + ledger.run_of(earlier.end, found, false)
+    and (wrong_bytes_differ(self, written) or not wrong_bytes_differ(earlier, written))
+    and every address: Int {
+      if is_unchecked(self, address) { is_unchecked(earlier, address) }
+    }
 }
 
 // Leaves the addresses up to this one unchecked.
 internal fn CheckedWrite.skip(edit self, end: Int) {
   require @end < end <= 1 << 32
+  claim @address == old @address and @end == end and @reason == old @reason
+  claim every written: [u8] {
+    bytes_read(@runs, @address, written) == bytes_read(old @runs, @address, written)
+      and (wrong_bytes_differ(self, written) or not wrong_bytes_differ(old self, written))
+  }
+
+  claim is_unchecked(self, end - 1)
+  claim every address: Int {
+    if is_unchecked(self, address) { is_unchecked(old self, address) or old @end <= address < end }
+  }
 
   @add(:unchecked, end)
 }
