@@ -52,7 +52,6 @@ internal fn CheckedWrite.compare(edit self, written: [u8], found: [u8]) {
   for at, byte in found {
     invariant @has_compared(written, found[..at], old self)
 
-    proof rules.runs_join(old @end, found[..at], [byte], false)
     @compare_byte(written, byte)
   }
 }

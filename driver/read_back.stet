@@ -70,6 +70,7 @@ fn Check.advance(edit self, edit link: Link) {
   whole = Request.read(@answer.address, @bytes.size)
   var end = @answer.end
   while end < @end() {
+    // The stretch so far is safe to read.
     invariant every address in @answer.end..end { not @marks.has(address) }
     decreases @end() - end
 
