@@ -3,7 +3,8 @@
 A bit-banged driver for a two-wire debug port, and a simulated board to run it against. It finds a
 chip's components, and reads and writes its memory in pipelined batches. It finds its place again
 after waits, parity errors and resets, and slows the clock on a bad cable as far as that helps. It can
-also take a [snapshot](#snapshots) of a whole board, without touching its marked registers.
+also [check that a write took](#checked-writes), and take a [snapshot](#snapshots) of a whole board,
+without touching its marked registers.
 
 The chip and its [protocol](PROTOCOL.md) are invented. It's like Arm's SWD, but isn't compatible.
 
@@ -44,6 +45,7 @@ For a longer tour, with a bad cable and a reset, build the demo and run it:
 | `Probe.connect_without_table(options)` | The same, for a board whose table is broken. Nothing is marked until you mark it, and no edges are known. |
 | `read`, `write`, `read_word`, `write_word` | Move bytes, at any alignment. An access is split where a listed component begins or ends, unless one component holds all of it. |
 | `run([:read(address, size), :write(address, bytes), …])` | Runs requests in order as one pipeline, and returns each one's bytes. |
+| `checked_write(address, bytes)` | Writes, reads back, and says which bytes took. |
 | `snapshot(address, size, explore: false)` | Reads all that it safely can of a range, and says why the rest has no data. |
 | `mark_side_effects(address, size)` | Marks registers, beyond those that the table marks. |
 | `components`, `component(name)`, `clock_hz()`, `stats()` | Say what the probe has found and met. |
@@ -61,6 +63,50 @@ before it. Everything before that address was done, and nothing after its access
 A `Board` has RAM, ROM and FIFOs of any latency. `set_cable` adds noise or a slow edge, and
 `schedule` flips a bit, resets the chip or pulls the plug at the pulse that you choose.
 `make_stuck(address, size)` has bytes of RAM keep their values, though writes to them succeed.
+
+## Checked writes
+Worn or locked memory can accept a write and not keep it. A checked write tells you whether it took.
+
+```stet
+import codec
+import probes/twowire { Probe }
+import probes/twowire/board { Board, Device }
+import probes/twowire/pins { Pins }
+
+fn main() {
+  var board = Board.new([Device { name: "sram", kind: :ram, start: 0x2000, size: 2048 }])
+  board.make_stuck(0x2001, 2)
+  with Pins = edit board {
+    var probe = Probe.connect()
+    answer = probe.checked_write(0x2000, [0x11, 0x22, 0x33, 0x44, 0x55])
+    Console.print("{answer.is_all_good()}")  // false
+    for run in answer.runs {
+      Console.print("0x{run.address.hex(8)} {run.size} {run.kind.name} {codec.hex(run.bytes)}")
+    }
+    // 0x00002000 1 good
+    // 0x00002001 2 wrong 0000
+    // 0x00002003 2 good
+
+    if answer.reason is some(reason) { Console.print("reading back stopped: {reason.name}") }
+  }
+}
+```
+
+It first writes just as `write` does. If that fails, you get the same failure, and nothing is read
+back. Otherwise you get the longest runs of these kinds, in address order, covering just what you wrote:
+
+| Kind | Meaning |
+|-|-|
+| `good` | It was read back, and is as you wrote it. |
+| `wrong` | It was read back, and every byte differs. The run has the `bytes` that the board gave. They aren't written again. |
+| `unchecked` | It was written, but not read back. |
+
+If reading back stops, the call doesn't fail. The rest is unchecked, and the answer has the `reason`.
+`is_all_good()` is true if every run is good, and so for a write of no bytes.
+
+**Marked registers aren't read back,** since that could pop a FIFO or clear a flag. Whatever was
+written in one access with a marked byte is unchecked, with no `reason`, and checking goes on after it.
+Any other access is read back, so mark all of a register that you may write only a part of.
 
 ## Snapshots
 A snapshot goes on past holes and hung devices, and leaves marked registers alone.
@@ -147,9 +193,12 @@ A transfer is 56 pulses. A batch takes one for each access, one for each jump or
 to finish, as does a read that a write follows. An access with side effects takes three.
 Connecting takes 16 ms or more, since it spends some pulses at `slowest_hz`.
 
+On a good cable, a checked write takes no more pulses than a write and then a read of the same bytes.
+
 A snapshot is one batch, and skipped or unlisted addresses cost nothing. After its first refusal or
 stall, each span takes a batch of its own. A hole takes 250 pulses a byte, which is 26 s a mebibyte at
-10 MHz, so explore a small range at a time.
+10 MHz, so explore a small range at a time. One that the table lists as many two-byte components may
+take 300.
 
 bench/main.stet measured these reads and writes, on 24 MiB each way with blocks of 1 KiB:
 
@@ -196,13 +245,29 @@ in [driver/snapshot_rules.stet](driver/snapshot_rules.stet).
 Which addresses are called stalled is only tested, and so are the accesses' widths, the pulse counts,
 comparing and Intel HEX. The tests check snapshots of random boards and tables against a plain model.
 
+Proved for `checked_write`, for any bytes, table and marks, and whatever the pins read. The exact rules
+are in [driver/checked_rules.stet](driver/checked_rules.stet).
+- Its runs cover the write once, in order. None is empty, and neighbors differ in kind.
+- The chip confirmed the whole write, and after that just the reads of the good and wrong bytes, each
+  at its own address. A good byte was read as it was written, and a wrong one as the different value
+  that's given.
+- It fails only before the chip has confirmed the whole write, and then it has sent no read. The rules
+  for a `write` that fails hold for it too.
+- Each access lies inside the write, and a write carries just its bytes. No read covers a marked byte,
+  and no marked byte can have been reached twice.
+- With no `reason`, a byte is unchecked only if the write has a marked byte in the same aligned word.
+  With one, at least the last byte is unchecked.
+
+Just which bytes a mark or a stop leaves unchecked is only tested, and so are the reason, the pulse
+count, `is_all_good` and the board's stuck bytes. The tests check random boards against a plain model.
+
 Also proved:
 - What `mark_side_effects` marks is marked for every later batch. So is each byte of each component
   that the table says has side effects, and `connect` follows the table's links to its end.
 - A transfer drives its command's bits, and drives its word only after an OK. It hands on a word
   only if that passed its check. One, two or three flipped bits never turn a command, an answer or
   a word into another.
-- Connecting and every batch or snapshot come to an end, provided that the `Pins` operations do.
+- Connecting and every batch, checked write or snapshot come to an end, provided that the `Pins` operations do.
   That doesn't say how soon.
 - The driver pauses after each edge of the clock, for a half period that's within the clock's limits.
 - A trial only takes up a faster clock straight after eight clean rounds in a row.
@@ -213,9 +278,10 @@ random transfers and mishaps on the simulated board. So are the order of the clo
 data, the line reset, that the driver's parity bits are the chip's, and that trying a clock that's too
 fast can't set off an access.
 
-**A probe that always gave up would meet those rules too.** So it's only tested that requests and
-snapshots do finish through waits, flips and resets, that a reason other than `fault` is given only when it should
-be, and that a read sees the writes before it and no later ones. So are components' names and kinds,
+**A probe that always gave up would meet those rules too.** So it's only tested that requests,
+checked writes and snapshots do finish through waits, flips and resets, that a reason other than
+`fault` is given only when it should be, and that a read sees the writes before it and no later ones.
+So are components' names and kinds,
 the refusal of a bad table, `stats()`, when the clock changes speed, how long a noisy job takes, and a batch's pulse count. The
 tests put a flip, a reset or a pulled plug at every pulse of sample batches, and compare generated
 batches with a plain model. Nothing has run on real hardware.
