@@ -281,10 +281,10 @@ fast can't set off an access.
 **A probe that always gave up would meet those rules too.** So it's only tested that requests,
 checked writes and snapshots do finish through waits, flips and resets, that a reason other than
 `fault` is given only when it should be, and that a read sees the writes before it and no later ones.
-So are components' names and kinds,
-the refusal of a bad table, `stats()`, when the clock changes speed, how long a noisy job takes, and a batch's pulse count. The
-tests put a flip, a reset or a pulled plug at every pulse of sample batches, and compare generated
-batches with a plain model. Nothing has run on real hardware.
+So are components' names and kinds, the refusal of a bad table, `stats()`, when the clock changes
+speed, how long a noisy job takes, and a batch's pulse count. The tests put a flip, a reset or a
+pulled plug at every pulse of sample batches, and compare generated batches with a plain model.
+Nothing has run on real hardware.
 
 **Some damage can't be noticed.** The ledger may then be wrong, and the rules with it, with no warning:
 - Four or more wrong bits in one transfer. The probe carries on when 3 to 5 bits in 1,000 are wrong
