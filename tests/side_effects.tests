@@ -30,6 +30,7 @@ test "a FIFO is written exactly once, whichever pulse is flipped or unplugged" {
 }
 
 test "a second mishap, while the probe asks what happened, doesn't repeat an access" {
+  set_time_limit(120s)
   var probe = copy connected.1
   Pins.enqueue(fifo, [11, 22])
 

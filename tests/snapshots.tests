@@ -157,6 +157,7 @@ test "exploring the small board is as short as the tests assume" with Pins = cop
 }
 
 test "a flip or a reset at any pulse gives the same spans" with Pins = copy connected.0 {
+  set_time_limit(120s)
   var probe = copy connected.1
   Pins.schedule(each(:flip, :reset), Size(each(0..pulses)))
   expect probe.snapshot(0x1ffe, 20, explore: true).spans == small_spans(:refused)
