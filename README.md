@@ -214,23 +214,25 @@ speed isn't promised beyond that. From about 4 in 1,000 it sinks, though that cu
 mend such a cable.
 
 ## What's proved, and what's tested
-A proof can't see the chip, only the pins. So the proofs use a *ledger*, in
-[driver/ledger.stet](driver/ledger.stet), of what PROTOCOL.md says that the transfers so far show:
-which accesses may have reached the bus, which the chip showed to have missed it, and which bytes it
-confirmed. The ledger isn't compiled in. [driver/rules.stet](driver/rules.stet) has the exact rules.
+A proof can't see the chip, only the pins. So the proofs keep a *ledger* of what the chip's answers
+mean, going by PROTOCOL.md. It says which accesses may have reached the bus, and which bytes the chip
+*confirmed* that it read or wrote. An *access* is one read or write of 1, 2 or 4 bytes. The ledger is in
+[driver/ledger.stet](driver/ledger.stet), and isn't compiled in.
 
-Proved for `run`, `read`, `write` and their word forms, for any requests and whatever the pins read:
+Proved for `run`, `read`, `write` and their word forms, for any requests and whatever the pins read.
+The exact rules are in [driver/rules.stet](driver/rules.stet).
 - An access is only sent when the chip's address register is known to hold its address. It lies
   inside a request, and a write carries just that request's bytes for its addresses.
-- No access is sent, or blamed for a `fault`, if a listed component holds part of it and none holds
-  all of it. That accesses are otherwise as wide as they can be is only tested.
+- No access crosses the edge of a listed component, unless another holds all of it. That accesses are
+  otherwise as wide as they can be is only tested.
 - The bytes that the chip confirms are exactly the requests' bytes, in order. Each byte that's
   returned is the one that the chip confirmed for its address.
 - When a batch stops, all before the address is confirmed, and no write that starts after it was
-  sent. For a `fault`, the chip blamed an access there, which was a single byte or was marked.
-- No marked byte can have been reached more often than it was asked for. After `link_lost` or
-  `different_chip`, that's counting only what was asked for before the address.
-- `OutOfRange` is only given for a request that is, and then the clock hasn't moved.
+  sent. For a `fault`, the chip refused an access there, which was a single byte or was marked.
+- No marked byte is reached more often than you asked for it. If a batch stops for `link_lost` or
+  `different_chip`, a marked access at that address didn't happen.
+- `OutOfRange` is only given if a request runs past 0xffffffff, and then no pulse was sent. That it
+  names the right request is only tested.
 
 Proved for `snapshot`, for any range, table and marks, and whatever the pins read. The exact rules are
 in [driver/snapshot_rules.stet](driver/snapshot_rules.stet).
@@ -239,8 +241,8 @@ in [driver/snapshot_rules.stet](driver/snapshot_rules.stet).
   cut short covers just the addresses before the one that it gives.
 - An address is skipped or unlisted just when the table of kinds above says so.
 - Its data is exactly the bytes that the chip confirmed, each at its own address.
-- An address is only called refused if the chip blamed an access of that byte alone.
-- `OutOfRange` is given just when the range is, and then the clock hasn't moved.
+- An address is only called refused if the chip refused an access of that byte alone.
+- `OutOfRange` is given just when the range runs past 0xffffffff, and then no pulse was sent.
 
 Which addresses are called stalled is only tested, and so are the accesses' widths, the pulse counts,
 comparing and Intel HEX. The tests check snapshots of random boards and tables against a plain model.
@@ -248,9 +250,8 @@ comparing and Intel HEX. The tests check snapshots of random boards and tables a
 Proved for `checked_write`, for any bytes, table and marks, and whatever the pins read. The exact rules
 are in [driver/checked_rules.stet](driver/checked_rules.stet).
 - Its runs cover the write once, in order. None is empty, and neighbors differ in kind.
-- The chip confirmed the whole write, and after that just the reads of the good and wrong bytes, each
-  at its own address. A good byte was read as it was written, and a wrong one as the different value
-  that's given.
+- The chip confirmed the whole write first. Each good or wrong byte was then read from its own address.
+  A good one came back as you wrote it, and a wrong one as the different value that you're given.
 - It fails only before the chip has confirmed the whole write, and then it has sent no read. The rules
   for a `write` that fails hold for it too.
 - Each access lies inside the write, and a write carries just its bytes. No read covers a marked byte,
@@ -258,36 +259,44 @@ are in [driver/checked_rules.stet](driver/checked_rules.stet).
 - With no `reason`, a byte is unchecked only if the write has a marked byte in the same aligned word.
   With one, at least the last byte is unchecked.
 
-Just which bytes a mark or a stop leaves unchecked is only tested, and so are the reason, the pulse
-count, `is_all_good` and the board's stuck bytes. The tests check random boards against a plain model.
+Just which bytes a mark or a stop leaves unchecked is only tested. So are the reason, the pulse count,
+`is_all_good`, the board's stuck bytes, and that wrong bytes aren't written again. The tests check
+random boards against a plain model.
 
 Also proved:
 - What `mark_side_effects` marks is marked for every later batch. So is each byte of each component
-  that the table says has side effects, and `connect` follows the table's links to its end.
+  that the table says has side effects, and `connect` follows the table's links to its end. That
+  nothing else gets marked, and so skipped or left unchecked, is only tested.
 - A transfer drives its command's bits, and drives its word only after an OK. It hands on a word
   only if that passed its check. One, two or three flipped bits never turn a command, an answer or
   a word into another.
 - Connecting and every batch, checked write or snapshot come to an end, provided that the `Pins` operations do.
   That doesn't say how soon.
 - The driver pauses after each edge of the clock, for a half period that's within the clock's limits.
-- A trial only takes up a faster clock straight after eight clean rounds in a row.
+- A faster clock only passes its trial if the chip answers eight times in a row at that speed. That
+  the clock doesn't speed up without a pass is only tested.
 - No index or sum in the driver goes out of range, unless a 64-bit counter in `stats()` overflows.
 
 **The proofs stop at the ledger.** That a chip does what the ledger concludes is only tested, by
 random transfers and mishaps on the simulated board. So are the order of the clock's edges and the
 data, the line reset, that the driver's parity bits are the chip's, and that trying a clock that's too
-fast can't set off an access.
+fast can't set off an access. The ledger also supposes that nobody else uses the port during a call,
+and that a probe can tell when its cable was moved. **It can't if another probe has connected since,
+so never use a probe from before the move.** It could write to the wrong addresses of the new board,
+and call them good.
 
-**A probe that always gave up would meet those rules too.** So it's only tested that requests,
-checked writes and snapshots do finish through waits, flips and resets, that a reason other than
-`fault` is given only when it should be, and that a read sees the writes before it and no later ones.
-So are components' names and kinds, the refusal of a bad table, `stats()`, when the clock changes
-speed, how long a noisy job takes, and a batch's pulse count. The tests put a flip, a reset or a
-pulled plug at every pulse of sample batches, and compare generated batches with a plain model.
-Nothing has run on real hardware.
+**A probe that always gave up would meet those rules too.** So it's only tested that requests, checked
+writes and snapshots do finish through waits, flips and resets, that a reason other than `fault` is
+given only when it should be, and that the driver never reaches one of its four calls of `panic`.
+
+Also only tested are that a read sees the writes before it and no later ones, components' names and
+kinds, the refusal of a bad table, `stats()`, when the clock changes speed, how long a noisy job takes,
+and a batch's pulse count. The tests put a flip, a reset or a pulled plug at every pulse of sample
+batches, and compare generated batches with a plain model. Nothing has run on real hardware.
 
 **Some damage can't be noticed.** The ledger may then be wrong, and the rules with it, with no warning:
-- Four or more wrong bits in one transfer. The probe carries on when 3 to 5 bits in 1,000 are wrong
-  at every speed, and about one word in a million is then wrong. It gives up on a worse cable.
+- Four or more wrong bits in one transfer. With 3 to 5 bits in 1,000 wrong at every speed, about one
+  word in a million is wrong. On a worse cable many calls fail, but don't trust those that succeed.
+  With 1 bit in 100 wrong, most one-word reads do succeed, and roughly one in 40,000 of them is wrong.
 - A reset or a pulled plug during a word, if noise also flips the word's stop bit.
 - A clock edge that the chip misses. The tests don't simulate that.
