@@ -99,6 +99,10 @@ pub type Probe {
   // No access is left in the pipeline between calls.
   claim @chip.awaited() is none
 
+  // Another probe may use the port between calls, and the cable may be moved. So the ledger then
+  // doesn't know which chip is there, and allows nothing but `identify` until it does.
+  claim @chip.ledger().identity is none
+
   // What the table marks is marked, and nothing that's marked is ever forgotten.
   claim components.are_marked(@components, @side_effects)
   claim every method { @side_effects.includes(old @side_effects) }

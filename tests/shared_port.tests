@@ -1,6 +1,7 @@
 // Several probes take turns on one port.
 
-import ../board { Board, Device }
+import random
+import ../board { Board, BusAccess, Device }
 import ../pins { Pins }
 import ../twowire { CutShort, OutOfRange, Probe, Reason, Stopped }
 
@@ -44,4 +45,41 @@ test "an old probe stops for a different chip that another old probe has just st
   expect make_call(edit second, :read, 0x20fc, patch) == (:different_chip, 0x20fc)
   expect make_call(edit first, each(Call.all), 0x20fc, patch) == (:different_chip, 0x20fc)
   expect Pins.log() == [] and Pins.peek(0x2000, 2048).all(byte => byte == 0)
+}
+
+// The first two differ in their part numbers, and the first and the last in their blocks.
+fn three_chips() -> List<Board> {
+  [Board.new([ram], 8, 1), Board.new([ram], 8, 2), Board.new([ram], 16, 1)]
+}
+
+fn is_asked_for(access: BusAccess, call: Call, address: u32, bytes: [u8]) -> Bool {
+  offset = Int(access.address) - address
+  if offset < 0 or offset + access.width > bytes.size { return false }
+  value = access.value else return call != :write
+  call is :write | :checked_write
+    and value.le_bytes()[..access.width] == bytes[offset..offset + access.width]
+}
+
+test "however probes and boards take turns, a call works just on the chip that it connected to" {
+  var rng = random.new(each(0..100))
+  var boards = three_chips(), probes = List<(Probe, Int)>()
+  for _ in 0..40 {
+    plugged = rng.below(boards.size)
+    edit board = boards[plugged]
+    if probes.is_empty() or rng.chance(0.1) {
+      probes.push((with Pins = edit board { Probe.connect() }, plugged))
+      continue
+    }
+
+    edit entry = probes[rng.below(probes.size)]
+    (call, address) = (Call.all[rng.below(4)], ram.start + u32(rng.below(32)))
+    bytes = rng.bytes(Size(1 + rng.below(20)))
+    board.start_log()
+    stop = with Pins = edit board { make_call(edit entry.0, call, address, bytes) }
+    if entry.1 == plugged {
+      expect stop is none and board.log().all(access => is_asked_for(access, call, address, bytes))
+    } else {
+      expect stop == (:different_chip, address) and board.log() == []
+    }
+  }
 }
