@@ -28,8 +28,10 @@
     I wrote it.
 12. A checked write accounts for each of its bytes exactly once, and fails only if the write itself
     does.
+13. Whatever another probe did between my calls, mine accesses only what I asked for, and only on the
+    kind of chip that it connected to.
 
-Rules 1 to 5 and 8 to 11 suppose at most three wrong bits in a transfer, since no code can notice
+Rules 1 to 5, 8 to 11 and 13 suppose at most three wrong bits in a transfer, since no code can notice
 every error. Bits that a reset cuts off count as wrong, and so do those that a missed clock edge shifts.
 Rule 6 is only promised where at most 1 bit in 500 is wrong at the cable's best speed.
 
@@ -52,6 +54,7 @@ Rule 6 is only promised where at most 1 bit in 500 is wrong at the cable's best 
   hasn't yet marked reads 24 bytes of it.
 - The table is read only when connecting. Another board with the same part number and block size
   looks like a reset, and gets the writes, under the first board's marks and edges.
+- Each call that needs the chip first asks which chip is there. That takes 56 pulses, once.
 - Without a table the probe knows no edges, so rule 7 says nothing.
 - The clock halves when more than about one transfer in 16 is bad. A faster one is tried after 128
   clean transfers, and half as often after each failed trial. A WAIT doesn't count as a transfer.

@@ -133,7 +133,8 @@ pub fn Probe.connect(options: Options = Options {}) -> Probe fails ConnectError 
   claim terminates
 
   var chip = open_link(options), side_effects = Marks.new(), layout = Layout.new()
-  found = components.discover(edit chip, edit side_effects, edit layout)
+  found =
+    take_turn(edit chip, port => components.discover(edit port, edit side_effects, edit layout))
   Probe { chip, side_effects, layout, components: found }
 }
 
@@ -144,12 +145,9 @@ pub fn Probe.connect_without_table(options: Options = Options {}) -> Probe fails
   claim never uses Pins except [Link.open]
   claim terminates
 
-  Probe {
-    chip: open_link(options),
-    side_effects: Marks.new(),
-    layout: Layout.new(),
-    components: [],
-  }
+  var chip = open_link(options)
+  chip.leave()
+  Probe { chip, side_effects: Marks.new(), layout: Layout.new(), components: [] }
 }
 
 fn open_link(options: Options) -> Link {
@@ -159,6 +157,17 @@ fn open_link(options: Options) -> Link {
 
   speed = Pace.new(options.fastest_hz, options.slowest_hz)
   Link.open(Line.new(speed, options.attempts), options.patience)
+}
+
+// Does one call's work, and then leaves the port, whether or not that failed.
+fn take_turn<T, E>(edit chip: Link, work: fn(edit Link) -> T fails E) -> T fails E {
+  answer = work(edit chip) catch e {
+    chip.leave()
+    fail e
+  }
+
+  chip.leave()
+  answer
 }
 
 // Returns the first component that has this name.
@@ -201,7 +210,7 @@ pub fn Probe.run(edit self, requests: [Request]) -> List<List<u8>> fails OutOfRa
   claim never uses Pins except [batch.run]
   claim terminates
 
-  batch.run(edit @chip, @side_effects, @layout, requests)
+  take_turn(edit @chip, chip => batch.run(edit chip, @side_effects, @layout, requests))
 }
 
 spec fn Probe.job(self, requests: [Request]) -> Job {
@@ -278,7 +287,7 @@ pub fn Probe.checked_write(edit self, address: u32, bytes: [u8]) -> CheckedWrite
   claim never uses Pins except [batch.run]
   claim terminates
 
-  read_back.run(edit @chip, @side_effects, @layout, address, bytes)
+  take_turn(edit @chip, chip => read_back.run(edit chip, @side_effects, @layout, address, bytes))
 }
 
 // Reads all that it safely can of this range, and says of each other address why it has no data.
@@ -313,5 +322,5 @@ pub fn Probe.snapshot(edit self, address: u32, size: Size, explore: Bool = false
     is_exploring: explore,
   }
 
-  survey.run(edit @chip, scope, address, size)
+  take_turn(edit @chip, chip => survey.run(edit chip, scope, address, size))
 }

@@ -95,8 +95,6 @@ pub fn run(edit link: Link, marks: Marks, layout: Layout, requests: [Request]) -
     fail OutOfRange { request }
   }
 
-  // Another probe may have used the port since our last batch.
-  link.forget_address()
   link.note_progress()
 
   var batch = Batch {

@@ -23,7 +23,7 @@ pub spec data Latest { access: Access, stage: Stage }
 
 pub spec data Ledger {
   is_in_step: Bool = false,  // Whether each transfer since the last line reset was answered.
-  identity: u32? = none,     // The chip's identity word, if it has sent it since that reset.
+  identity: u32? = none,     // The chip's identity word, if it was sent since then, in this call.
   address: u32? = none,      // Where the next access will be, if the chip accepts one.
   latest: Latest? = none,
   fetched: u32? = none,     // The read buffer, if the transfer just before this was a good fetch.
@@ -75,6 +75,11 @@ pub spec fn width_of(command: Command) -> Width? {
 
 pub spec fn Ledger.after_line_reset(self) -> Ledger {
   Ledger { ..self, is_in_step: true, identity: none, address: none, fetched: none }
+}
+
+// Between calls, another probe may use the port, and the cable may be moved.
+pub spec fn Ledger.after_leaving(self) -> Ledger {
+  Ledger { ..self, identity: none, address: none, fetched: none }
 }
 
 pub spec fn Ledger.after(self, command: Command, word: u32, reply: Reply) -> Ledger {

@@ -92,8 +92,19 @@ pub fn Line.wake(edit self) -> u32? {
 
   @wire.half_period_ns = @speed.half_period_ns
   @wire.reset_line()
+  @identify()
+}
+
+pub fn Line.identify(edit self) -> u32? {
+  proved require @ledger().is_in_step
+  claim @tries().are_within(old @tries()) and (result is none or @tries() == old @tries())
+  claim if (old @ledger()).is_fresh() { @ledger().has_only_woken(old @ledger()) }
+  claim if result is some(word) { @ledger().is_in_step and @ledger().identity == word }
+
   if @transfer(:identify) is :ok(word) { word } else { none }
 }
+
+pub fn Line.leave(edit self) { @wire.leave() }
 
 pub fn Line.note_error(edit self) {
   @errors += 1

@@ -36,7 +36,8 @@ pub type Link {
   pub readonly line: Line,
   pub readonly identity: Identity,
   patience: Duration,
-  is_in_step: Bool = true,         // Whether the chip agrees with us on where a transfer starts.
+  is_in_step: Bool = true,         // Whether our chip agrees with us on where a transfer starts.
+  was_left_in_step: Bool = false,  // Then asking which chip is there needs no line reset.
   address: u32? = none,            // What the chip's address register will hold, if we know.
   last_wait: Duration = 0s,        // How long we paused for the last time that the chip was busy.
   is_reset_counted: Bool = false,  // The flag may take several tries to clear.
@@ -46,6 +47,7 @@ pub type Link {
   // What the link believes about the chip, the transfers so far have shown.
   claim if @is_in_step { @is_talking() }
   claim if @address is some(address) { @is_in_step and @ledger().address == address }
+  claim if @was_left_in_step { not @is_in_step and @ledger().is_fresh() }
 
   // Only progress, or giving up, restores its tries.
   claim every method except [note_progress, may_retry, try_faster] {
@@ -111,6 +113,17 @@ pub fn Link.try_faster(edit self) {
 
   @line.try_faster()
   @is_in_step = false
+  @was_left_in_step = false
+  @address = none
+}
+
+// Ends a call. Another probe may use the port before the next, and the cable may be moved.
+pub fn Link.leave(edit self) {
+  claim @ledger() == (old @ledger()).after_leaving() and @awaited() is none
+
+  @line.leave()
+  if @is_in_step { @was_left_in_step = true }
+  @is_in_step = false
   @address = none
 }
 
@@ -118,8 +131,6 @@ pub fn Link.note_progress(edit self) { @line.note_progress() }
 
 // Counts a setback, and says whether to try again.
 pub fn Link.may_retry(edit self) -> Bool { @line.may_retry() }
-
-pub fn Link.forget_address(edit self) { @address = none }
 
 pub fn Link.set_address(edit self, address: u32) {
   spec before = old @ledger()
@@ -285,7 +296,8 @@ fn Link.get_in_step(edit self) fails Trouble {
   claim @ledger().has_only_woken(old @ledger()) and @is_in_step == succeeds
   claim if fails { fails :noise | :different_chip } else { @tries() == old @tries() }
 
-  word = @line.wake() else fail :noise
+  answer = if replace(edit @was_left_in_step, false) { @line.identify() } else { @line.wake() }
+  word = answer else fail :noise
   if protocol.parse_identity(word) != @identity {
     // Ask twice, so that a burst of noise isn't taken for another board.
     fail if @line.transfer(:identify) == :ok(word) { Trouble.different_chip } else { Trouble.noise }

@@ -12,6 +12,9 @@ pub spec fn Ledger.after_waking(self, identity: u32?) -> Ledger {
   Ledger { ..@after_line_reset(), identity }
 }
 
+// It's as a line reset would leave it.
+pub spec fn Ledger.is_fresh(self) -> Bool { self == @after_line_reset() }
+
 pub spec fn Ledger.has_sent_nothing(self, before: Ledger) -> Bool {
   @sent == before.sent and before.missed.is_prefix_of(@missed)
 }

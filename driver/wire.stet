@@ -21,7 +21,7 @@ pub type Wire {
   pub readonly pulses: Int,
   pub readonly ledger: ProofOnly<Ledger> = proof_only(Ledger {}),
 }
-  claim every method except [transfer, reset_line, restart] { @ledger == old @ledger }
+  claim every method except [transfer, reset_line, restart, leave] { @ledger == old @ledger }
   claim every method { are_all_counted(@pulses - old @pulses) }
 
 // Whether this call made just this many pulses. One on a copy of a wire would miss its count, and
@@ -143,6 +143,12 @@ pub fn Wire.restart(edit self, command_ns: Size) {
   @idle(ones_to_wake)
   @send(0, 1)
   @ledger = proof_only(@ledger.after_line_reset())
+}
+
+pub fn Wire.leave(edit self) {
+  claim @ledger == (old @ledger).after_leaving()
+
+  @ledger = proof_only(@ledger.after_leaving())
 }
 
 // The pull-up supplies the ones, since the chip may still be driving the pin.

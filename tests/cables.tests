@@ -1,7 +1,7 @@
 import ../board { Board, Cable, Device }
 import ../pins { Pins }
 import ../twowire { Options, Probe, Reason, Request, Stopped }
-import ./helpers { fifo, pattern, ram, test_board }
+import ./helpers { fifo, greeting, pattern, ram, test_board }
 
 with Pins = test_board()
 
@@ -42,7 +42,7 @@ test "trials of a faster clock cost little on a cable that stays bad" {
   var probe = Probe.connect()
   before = Pins.pulses
   for _ in 0..40 { expect probe.read(ram, 240) == pattern(0, 240) }
-  ideal = 40 * (60 + 15 + 1) * 56
+  ideal = 40 * (greeting + (60 + 15 + 1) * 56)
   expect ideal < Pins.pulses - before < ideal * 102 / 100
 }
 

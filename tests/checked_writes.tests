@@ -1,7 +1,7 @@
 import ../board { Board, BusAccess, Device }
 import ../pins { Pins }
 import ../twowire { OutOfRange, Probe, Reason, Run, Stopped }
-import ./helpers { MovedCable, good, small_board, unchecked, wrong }
+import ./helpers { MovedCable, good, greeting, small_board, unchecked, wrong }
 
 with Pins = plain_board()
 
@@ -84,7 +84,7 @@ test "a checked write takes no more pulses than a write and a read" {
   var probe = Probe.connect()
   before = Pins.pulses
   expect probe.checked_write(0x2000, List.filled(2048, u8(0xa5))).runs == [good(0x2000, 2048)]
-  expect Pins.pulses - before <= 57_680
+  expect Pins.pulses - before <= greeting + 57_680
 }
 
 test "a checked write may end at the last address"
@@ -123,8 +123,8 @@ test "a mark in the same word, but not the same access, leaves nothing unchecked
 }
 
 // Writing the patch takes 4 transfers, and so does reading it back.
-const write_pulses = 4 * 56
-const pulses = 2 * write_pulses
+const write_pulses = greeting + 4 * 56
+const pulses = write_pulses + 4 * 56
 
 const connected: (Board, Probe) = connect_to(worn_board())
 
@@ -209,7 +209,7 @@ test "a stop just after a marked register makes one unchecked run with it"
   probe.mark_side_effects(0x2000, 1)
 
   // The marked word takes 3 transfers to write, and so does the rest.
-  Pins.schedule(:unplug, 6 * 56)
+  Pins.schedule(:unplug, greeting + 6 * 56)
   answer = probe.checked_write(0x2000, patch)
   expect answer.runs == [unchecked(0x2000, 6)] and answer.reason == :link_lost
 }
@@ -219,7 +219,7 @@ const connected_small: (Board, Probe) = connect_to(small_board())
 test "a FIFO gets one value and loses none, whichever pulse is flipped or unplugged"
     with Pins = copy connected_small.0 {
   var probe = copy connected_small.1
-  pulse = Size(each(0..600))
+  pulse = Size(each(0..greeting + 600))
   Pins.schedule(each(:flip, :unplug), pulse)
   Pins.schedule(:plug_in, pulse + 3)
   expect probe.checked_write(0x2004, [7, 8, 9, 0]).runs == [good(0x2004, 2), unchecked(0x2006, 2)]

@@ -1,6 +1,7 @@
 import ../board { Board, Device }
 import ../pins { Pins }
 import ../twowire { Component, Probe, Stopped }
+import ./helpers { greeting }
 
 const devices: List<Device> = [
   Device { name: "uart", kind: :fifo, start: 0x4000, size: 32 },
@@ -77,6 +78,6 @@ test "a plug that's pulled during discovery gives a failure, and never half a li
 test "a component's side effects reach to its last byte" {
   var probe = Probe.connect()
   Pins.enqueue(0x4000, [1, 2])
-  Pins.schedule(:flip, 66)  // The read's answer is lost.
+  Pins.schedule(:flip, greeting + 66)  // The read's answer is lost.
   expect probe.read(each<u32>(0x4000, 0x401f), 1) == [1] and Pins.queued(0x4000) == [2]
 }

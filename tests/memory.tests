@@ -1,7 +1,7 @@
 import ../board { Board, Device }
 import ../pins { Pins }
 import ../twowire { OutOfRange, Probe, Request, Stopped }
-import ./helpers { flash, hung, pattern, ram, ram_size, test_board, top }
+import ./helpers { flash, greeting, hung, pattern, ram, ram_size, test_board, top }
 
 with Pins = test_board()
 
@@ -100,6 +100,7 @@ test "two probes on one port don't trust each other's address" {
   expect Pins.peek(ram, ram_size) == List.filled(8, u8(0)) + pattern(8, ram_size - 8)
 }
 
+// Leaves out the one that asks which chip is there.
 fn transfers_for(requests: [Request]) -> Int {
   var probe = Probe.connect()
   counted = probe.stats().pulses
@@ -107,7 +108,7 @@ fn transfers_for(requests: [Request]) -> Int {
   _ = probe.run(requests)
   spent = Pins.pulses - before
   expect probe.stats().pulses - counted == spent and Pins.clashes == 0
-  spent.ceil_div(56)
+  (spent - greeting).ceil_div(56)
 }
 
 test "a batch costs a transfer for each access, one for each jump, and one to finish" {

@@ -4,6 +4,7 @@ import random
 import ../board { Board, BusAccess, Cable, Device, Mishap }
 import ../pins { Pins }
 import ../twowire { Probe, Reason, Request, Stopped }
+import ./helpers { greeting }
 
 // The RAM is followed by ROM, and then by nothing. Neither ends at a whole word.
 const ram_end = 70
@@ -157,7 +158,7 @@ test "four flips can forge a command, and any three of them can't" {
   spared = each<Int?>(none, 1, 3, 5, 7)
   var bench = Bench(0, 3, 0)
   for pulse in [1, 3, 5, 7] {
-    if pulse != spared { bench.target.schedule(:flip, Size(pulse)) }
+    if pulse != spared { bench.target.schedule(:flip, Size(greeting + pulse)) }
   }
 
   bench.target.start_log()

@@ -4,6 +4,7 @@ import random
 import ../board { Board, BusAccess, Device, DeviceKind }
 import ../pins { Pins }
 import ../twowire { Probe, Request, Stopped }
+import ./helpers { greeting }
 
 fn fifo_at(start: u32, size: u32) -> Device { Device { name: "fifo", kind: :fifo, start, size } }
 
@@ -63,7 +64,8 @@ test "a register that holds a whole word is read in one access, whatever overlap
   Pins.start_log()
   before = Pins.pulses
   expect probe.read_word(0x1000) == 0x1122_3344 and Pins.queued(0x1000) == [5]
-  expect Pins.log() == [BusAccess { address: 0x1000, width: 4 }] and Pins.pulses - before == 168
+  expect Pins.log() == [BusAccess { address: 0x1000, width: 4 }]
+    and Pins.pulses - before == greeting + 168
 }
 
 test "without a table, the probe knows no edges, and its marks don't make any" {
@@ -75,7 +77,7 @@ test "without a table, the probe knows no edges, and its marks don't make any" {
 }
 
 // Reading both FIFOs takes this many when nothing goes wrong.
-const pulses = 2 * 168
+const pulses = greeting + 2 * 168
 
 test "two registers are each read once, whichever pulse is flipped" {
   var probe = Probe.connect()

@@ -49,7 +49,7 @@ test "a cable that's only just too slow isn't taken for a noisy one" {
 test "a good cable wastes no pulses" {
   var probe = Probe.connect()
   cost = run_job(edit probe)
-  expect cost.pulses == 1_842_232 and cost.time < 184_225us and probe.clock_hz() == 10_000_000
+  expect cost.pulses == 1_842_288 and cost.time < 184_230us and probe.clock_hz() == 10_000_000
 }
 
 test "however much noise came first, the slowest clock is tried before the link counts as lost" {

@@ -2,7 +2,7 @@ import ../board { Board, Device, Mishap }
 import ../driver/protocol
 import ../pins { Pins }
 import ../twowire { ConnectError, Probe, Request, Stopped }
-import ./helpers { connected, fifo, flash, hung, pattern, ram, ram_size, test_board }
+import ./helpers { connected, fifo, flash, greeting, hung, pattern, ram, ram_size, test_board }
 
 with Pins = copy connected.0
 
@@ -60,7 +60,7 @@ test "any three flips around the end of a line reset cause at most a short clash
 
 test "a fault's address is exact, whichever pulse goes wrong" {
   mishap = each(Mishap.flip, :reset)
-  pulse = Size(each(0..900))
+  pulse = Size(each(0..greeting + 900))
   var probe = copy connected.1
   Pins.schedule(mishap, pulse)
   expect probe.read(ram + 248, 12) fails Stopped {
@@ -72,7 +72,7 @@ test "a fault's address is exact, whichever pulse goes wrong" {
 }
 
 test "a stall's address is exact, whichever pulse is flipped" {
-  pulse = Size(each(0..700))
+  pulse = Size(each(0..greeting + 700))
   var probe = copy connected.1
   Pins.schedule(:flip, pulse)
   expect probe.run([:read(ram, 4), :read(hung, 8)]) fails Stopped {
@@ -92,7 +92,7 @@ test "an error in a long read costs a few transfers, and not the whole read" {
 }
 
 test "each reset is counted once, even if the flag is hard to clear" {
-  pulse = Size(each(0..400))
+  pulse = Size(each(0..greeting + 400))
   var probe = copy connected.1
   Pins.schedule(:reset)
   Pins.schedule(:flip, pulse)
@@ -103,7 +103,7 @@ test "each reset is counted once, even if the flag is hard to clear" {
 
 test "a reset is counted, even if the last one ended a batch" {
   var probe = copy connected.1
-  Pins.schedule(:reset, 2 * 56)
+  Pins.schedule(:reset, greeting + 2 * 56)
   expect probe.read_word(fifo) fails Stopped { reason: :uncertain, .. }
   expect probe.stats().resets == 1
   Pins.schedule(:reset)
@@ -113,7 +113,7 @@ test "a reset is counted, even if the last one ended a batch" {
 
 test "a pulled plug stops a read where it got to, and the probe works once it's back" {
   var probe = copy connected.1
-  Pins.schedule(:unplug, 4 * 56)
+  Pins.schedule(:unplug, greeting + 4 * 56)
   expect probe.read(ram, 16) fails Stopped {
     reason: :link_lost,
     address: 0x2000_0008,

@@ -1,13 +1,13 @@
 import ../board { Board, Device }
 import ../pins { Pins }
 import ../twowire { Probe, Reason, Request, Stopped }
-import ./helpers { MovedCable, connected, fifo, flash, hung, ram }
+import ./helpers { MovedCable, connected, fifo, flash, greeting, hung, ram }
 
 // Its component table marks the FIFO.
 with Pins = copy connected.0
 
 // More pulses than any batch below takes when nothing goes wrong.
-const pulses = 800
+const pulses = greeting + 800
 
 test "a FIFO is read exactly once, whichever pulse is flipped or unplugged" {
   var probe = copy connected.1
@@ -35,8 +35,8 @@ test "a second mishap, while the probe asks what happened, doesn't repeat an acc
   Pins.enqueue(fifo, [11, 22])
 
   // These flip the address, the command and the answer.
-  Pins.schedule(:flip, Size(each(30, 58, 66)))
-  pulse = Size(each(67..500))
+  Pins.schedule(:flip, Size(greeting + each(30, 58, 66)))
+  pulse = Size(greeting + each(67..500))
   Pins.schedule(each(:flip, :unplug), pulse)
   Pins.schedule(:plug_in, pulse + 3)
   if each(true, false) {
@@ -53,7 +53,7 @@ test "a parity flag that a later transfer set doesn't repeat an access that was 
   Pins.start_log()
 
   // These turn the fetch into a set_address, whose word never comes.
-  for bit in [2, 3, 6, 7] { Pins.schedule(:flip, Size(2 * 56 + bit)) }
+  for bit in [2, 3, 6, 7] { Pins.schedule(:flip, Size(greeting + 2 * 56 + bit)) }
   request = each<Request>(:read(ram, 4), :write(ram, [9]))
   expect probe.run([request]) fails Stopped { reason: :uncertain, .. }
   expect Pins.log().size == 1
@@ -62,15 +62,15 @@ test "a parity flag that a later transfer set doesn't repeat an access that was 
 test "after a reset at any pulse, a read is done once or reported as uncertain" {
   var probe = copy connected.1
   Pins.enqueue(fifo, [11, 22, 33])
-  if each(true, false) { Pins.schedule(:flip, 66) }
-  pulse = Size(each(0..500))
+  if each(true, false) { Pins.schedule(:flip, greeting + 66) }
+  pulse = Size(each(0..greeting + 500))
   Pins.schedule(:reset, pulse)
   word = probe.read_word(fifo) catch Stopped(stopped) {
     expect stopped.reason == :uncertain and stopped.address == fifo
     expect Pins.queued(fifo) is [11, 22, 33] | [22, 33]
 
     // A reset before the address was accepted leaves no doubt.
-    expect pulse >= 15
+    expect pulse >= greeting + 15
     return
   }
 
@@ -79,8 +79,8 @@ test "after a reset at any pulse, a read is done once or reported as uncertain" 
 
 test "after a reset at any pulse, a write is done once or reported as uncertain" {
   var probe = copy connected.1
-  if each(true, false) { Pins.schedule(:flip, 66) }
-  Pins.schedule(:reset, Size(each(0..500)))
+  if each(true, false) { Pins.schedule(:flip, greeting + 66) }
+  Pins.schedule(:reset, Size(each(0..greeting + 500)))
   probe.write_word(fifo, 11) catch Stopped(stopped) {
     expect stopped.reason == :uncertain and Pins.queued(fifo) is [] | [11]
     return
@@ -91,7 +91,7 @@ test "after a reset at any pulse, a write is done once or reported as uncertain"
 
 test "a lost link is told apart from an access that may have arrived" {
   var probe = copy connected.1
-  (pulse, reason) = each((0, Reason.link_lost), (112, Reason.uncertain))
+  (pulse, reason) = each((0, Reason.link_lost), (greeting + 112, Reason.uncertain))
   Pins.schedule(:unplug, Size(pulse))
   expect probe.write_word(fifo, 11) fails Stopped {
     reason,
@@ -106,10 +106,14 @@ test "a lost link is told apart from an access that may have arrived" {
 test "a move to another board never passes a write on to it, or hides one that arrived" {
   var probe = copy connected.1
   device = Device { name: "fifo", kind: :fifo, start: fifo, size: 4 }
-  pulse = each(0..130)
-  var cable = MovedCable { other: Board.new([device], part_number: 2), pulses_left: pulse }
+  pulse = each(-greeting..130)
+  var cable = MovedCable {
+    other: Board.new([device], part_number: 2),
+    pulses_left: greeting + pulse,
+  }
 
-  // The chip's OK to the address ends with its 15th pulse, and the write's word with its 112th.
+  // After the greeting, the chip's OK to the address ends with the 15th pulse, and the write's word
+  // with the 112th.
   reason = if pulse < 15 { Reason.different_chip } else { Reason.uncertain }
   with Pins = edit cable {
     expect probe.write_word(fifo, 11) fails Stopped {
@@ -128,7 +132,7 @@ test "a marked register that faults or hangs is reported, whichever pulse is fli
   var probe = copy connected.1
   (address, reason) = each((flash, Reason.fault), (hung, Reason.stalled))
   probe.mark_side_effects(address, 4)
-  if each(true, false) { Pins.schedule(:flip, Size(each(0..250))) }
+  if each(true, false) { Pins.schedule(:flip, Size(each(0..greeting + 250))) }
   expect probe.write_word(address, 1) fails Stopped { reason, address, finished: [], partial: [] }
 }
 
@@ -158,6 +162,6 @@ test "a marked byte past a component's end doesn't hide the good bytes in its wo
 test "a FIFO that isn't marked does lose a value" {
   var probe = Probe.connect_without_table()
   Pins.enqueue(fifo, [11, 22])
-  Pins.schedule(:flip, 66)
+  Pins.schedule(:flip, greeting + 66)
   expect probe.read_word(fifo) == 22
 }

@@ -1,7 +1,7 @@
 import ../board { Board, BusAccess, Device }
 import ../pins { Pins }
 import ../twowire { CutShort, Difference, OutOfRange, Probe, Span, SpanKind }
-import ./helpers { data_at, gap, small_board }
+import ./helpers { data_at, gap, greeting, small_board }
 
 with Pins = small_board()
 
@@ -22,7 +22,7 @@ test "a snapshot reads listed memory as one batch, and leaves the FIFO alone" {
   before = Pins.pulses
   Pins.start_log()
   expect probe.snapshot(0x1ffe, 20).spans == small_spans(:unlisted)
-  expect Pins.pulses - before <= 336 and Pins.queued(0x2006) == [0x1234, 7]
+  expect Pins.pulses - before <= greeting + 336 and Pins.queued(0x2006) == [0x1234, 7]
   expect Pins.log() == [
     BusAccess { address: 0x2000, width: 4 },
     BusAccess { address: 0x2004, width: 2 },
@@ -91,7 +91,7 @@ test "the whole address space costs only the pulses of its data" with Pins = big
     gap(:unlisted, 0x4000_0004, 0xbfff_fffc),
   ]
 
-  expect Pins.pulses - before <= 921_144
+  expect Pins.pulses - before <= greeting + 921_144
 }
 
 test "a mark may cover the whole address space, and run past its end" {

@@ -3,7 +3,7 @@
 import ../board { Board, BusAccess, Device }
 import ../pins { Pins }
 import ../twowire { Probe }
-import ./helpers { data_at, gap }
+import ./helpers { data_at, gap, greeting }
 
 fn hung_at(start: u32, size: u32) -> Device {
   Device { name: "hung", kind: :rom, start, size, latency: 5s }
@@ -77,7 +77,7 @@ test "a stall is at its own address, whichever pulse goes wrong"
   Pins.poke(0x2ffc, [1, 2, 3, 4])
   Pins.poke(0x3008, [5, 6, 7, 8])
   var probe = Probe.connect()
-  Pins.schedule(each(:flip, :reset), Size(each(0..900)))
+  Pins.schedule(each(:flip, :reset), Size(each(0..greeting + 900)))
   expect probe.snapshot(0x2ffc, 16).spans
     == [data_at(0x2ffc, [1, 2, 3, 4]), gap(:stalled, 0x3000, 8), data_at(0x3008, [5, 6, 7, 8])]
 }
