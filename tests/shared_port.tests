@@ -3,7 +3,8 @@
 import random
 import ../board { Board, BusAccess, Device }
 import ../pins { Pins }
-import ../twowire { CutShort, OutOfRange, Probe, Reason, Stopped }
+import ../twowire { CutShort, Options, OutOfRange, Probe, Reason, Stopped }
+import ./helpers { data_at, greeting }
 
 const ram: Device = Device { name: "ram", kind: :ram, start: 0x2000, size: 2048 }
 const patch: List<u8> = [1, 2, 3, 4, 5, 6, 7, 8]
@@ -45,6 +46,26 @@ test "an old probe stops for a different chip that another old probe has just st
   expect make_call(edit second, :read, 0x20fc, patch) == (:different_chip, 0x20fc)
   expect make_call(edit first, each(Call.all), 0x20fc, patch) == (:different_chip, 0x20fc)
   expect Pins.log() == [] and Pins.peek(0x2000, 2048).all(byte => byte == 0)
+}
+
+test "a probe that gave up after one flip leaves the next one a port that's safe to use" {
+  var board = Board.new([
+    Device { name: "ram", kind: :ram, start: 0, size: 8 },
+    Device { name: "uart", kind: :fifo, start: 8, size: 4 },
+    Device { name: "far", kind: :ram, start: 0x6600_0010, size: 4 },
+  ])
+
+  board.poke(0, [0, 6])
+  board.enqueue(8, [7, 8])
+  var first = with Pins = edit board { Probe.connect(Options { attempts: 1 }) }
+  var second = with Pins = edit board { Probe.connect() }
+  board.schedule(:flip, Size(each(0..greeting + 4 * 56)))
+  with Pins = edit board {
+    _ = first.read(0, 8) catch _ { [] }
+    expect second.snapshot(0x6600_0010, 4).spans == [data_at(0x6600_0010, [0, 0, 0, 0])]
+  }
+
+  expect board.queued(8) == [7, 8] and board.clashes == 0
 }
 
 // The first two differ in their part numbers, and the first and the last in their blocks.
