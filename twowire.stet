@@ -103,6 +103,9 @@ pub type Probe {
   // doesn't know which chip is there, and allows nothing but `identify` until it does.
   claim @chip.ledger().identity is none
 
+  // The next call, which may be another probe's, finds the chip between transfers.
+  claim @chip.ledger().is_in_step
+
   // What the table marks is marked, and nothing that's marked is ever forgotten.
   claim components.are_marked(@components, @side_effects)
   claim every method { @side_effects.includes(old @side_effects) }

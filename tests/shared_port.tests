@@ -1,10 +1,10 @@
 // Several probes take turns on one port.
 
 import random
-import ../board { Board, BusAccess, Device }
+import ../board { Board, BusAccess, Device, Mishap }
 import ../pins { Pins }
 import ../twowire { CutShort, Options, OutOfRange, Probe, Reason, Stopped }
-import ./helpers { data_at, greeting }
+import ./helpers { connected, data_at, fifo, flash, greeting, hung }
 
 const ram: Device = Device { name: "ram", kind: :ram, start: 0x2000, size: 2048 }
 const patch: List<u8> = [1, 2, 3, 4, 5, 6, 7, 8]
@@ -102,5 +102,40 @@ test "however probes and boards take turns, a call works just on the chip that i
     } else {
       expect stop == (:different_chip, address) and board.log() == []
     }
+  }
+}
+
+// Connects, or makes a call that may wait, fault or stall, and gives up at its first setback.
+fn meddle(edit hasty: Probe, edit rng: random.Rng) {
+  (call, address) = (Call.all[rng.below(4)], [helpers.ram, flash, fifo, hung][rng.below(4)])
+  if rng.chance(0.2) {
+    _ = Probe.connect(hasty_options).part_number() catch _ { 0 }
+  } else {
+    _ = make_call(edit hasty, call, address, rng.bytes(4))
+  }
+}
+
+const hasty_options: Options = Options { attempts: 1, patience: 5us, slowest_hz: 10_000_000 }
+
+test "however another probe's call ends, mine makes just its own accesses, with no clash" {
+  var rng = random.new(each(0..40))
+  var board = copy connected.0
+  var hasty = with Pins = edit board { Probe.connect(hasty_options) }
+  for _ in 0..100 {
+    var target = copy board, other = copy hasty, probe = copy connected.1
+    target.schedule(
+      [Mishap.flip, :flip, :flip, :reset][rng.below(4)],
+      Size(rng.below(1500) >> rng.below(4)),
+    )
+    with Pins = edit target {
+      meddle(edit other, edit rng)
+      Pins.pause(1_000_000)  // What it left running finishes, if it ever will.
+    }
+
+    (call, bytes) = (Call.all[rng.below(4)], rng.bytes(8))
+    target.start_log()
+    stop = with Pins = edit target { make_call(edit probe, call, helpers.ram, bytes) }
+    expect target.log().all(access => is_asked_for(access, call, helpers.ram, bytes))
+    expect stop is none and target.clashes == 0
   }
 }
