@@ -55,6 +55,8 @@ Rule 6 is only promised where at most 1 bit in 500 is wrong at the cable's best 
 - The table is read only when connecting. Another board with the same part number and block size
   looks like a reset, and gets the writes, under the first board's marks and edges.
 - Each call that needs the chip first asks which chip is there. That takes 56 pulses, once.
+- A call whose last transfer went unanswered ends with a line reset at `slowest_hz`, so that the port
+  is safe for another probe.
 - Without a table the probe knows no edges, so rule 7 says nothing.
 - The clock halves when more than about one transfer in 16 is bad. A faster one is tried after 128
   clean transfers, and half as often after each failed trial. A WAIT doesn't count as a transfer.

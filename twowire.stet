@@ -101,7 +101,7 @@ pub type Probe {
 
   // Another probe may use the port between calls, and the cable may be moved. So the ledger then
   // doesn't know which chip is there, and allows nothing but `identify` until it does.
-  claim @chip.ledger().identity is none
+  claim @chip.ledger() == @chip.ledger().after_leaving()
 
   // The next call, which may be another probe's, finds the chip between transfers.
   claim @chip.ledger().is_in_step
@@ -132,7 +132,7 @@ pub fn Probe.connect(options: Options = Options {}) -> Probe fails ConnectError 
     last components.discover returned found and result.components == found
   }
 
-  claim never uses Pins except [Link.open, Link.locate_table, batch.run]
+  claim never uses Pins except [Link.open, Link.locate_table, batch.run, Link.leave]
   claim terminates
 
   var chip = open_link(options), side_effects = Marks.new(), layout = Layout.new()
@@ -145,7 +145,7 @@ pub fn Probe.connect(options: Options = Options {}) -> Probe fails ConnectError 
 // and no component's edges are known.
 pub fn Probe.connect_without_table(options: Options = Options {}) -> Probe fails ConnectError
     uses Pins {
-  claim never uses Pins except [Link.open]
+  claim never uses Pins except [Link.open, Link.leave]
   claim terminates
 
   var chip = open_link(options)
@@ -210,7 +210,7 @@ pub fn Probe.run(edit self, requests: [Request]) -> List<List<u8>> fails OutOfRa
   claim if fails Stopped(stopped) { job.has_stopped(stopped, @chip.ledger()) }
   claim if fails OutOfRange(_) { @has_refused(job) }
 
-  claim never uses Pins except [batch.run]
+  claim never uses Pins except [batch.run, Link.leave]
   claim terminates
 
   take_turn(edit @chip, chip => batch.run(edit chip, @side_effects, @layout, requests))
@@ -287,7 +287,7 @@ pub fn Probe.checked_write(edit self, address: u32, bytes: [u8]) -> CheckedWrite
   claim if fails Stopped(stopped) { job.has_stopped(stopped, @chip.ledger()) }
   claim if fails OutOfRange(_) { @has_refused(job) }
 
-  claim never uses Pins except [batch.run]
+  claim never uses Pins except [batch.run, Link.leave]
   claim terminates
 
   take_turn(edit @chip, chip => read_back.run(edit chip, @side_effects, @layout, address, bytes))
@@ -315,7 +315,7 @@ pub fn Probe.snapshot(edit self, address: u32, size: Size, explore: Bool = false
   claim (fails OutOfRange(_)) == (address + size > 1 << 32)
   claim if fails OutOfRange(_) { Pins.set_clock never called }
 
-  claim never uses Pins except [batch.run]
+  claim never uses Pins except [batch.run, Link.leave]
   claim terminates
 
   scope = Scope {

@@ -104,7 +104,19 @@ pub fn Line.identify(edit self) -> u32? {
   if @transfer(:identify) is :ok(word) { word } else { none }
 }
 
-pub fn Line.leave(edit self) { @wire.leave() }
+// Leaves the chip between transfers, since another probe can't know that it isn't. The clock may be
+// what went wrong, so that's done at its slowest.
+pub fn Line.leave(edit self) {
+  claim @ledger() == (old @ledger()).after_line_reset() and @tries() == old @tries()
+  claim if old @ledger().is_in_step { Pins.set_clock never called }
+
+  if not @wire.is_in_step {
+    @wire.half_period_ns = @speed.slowest_ns
+    @wire.reset_line()
+  }
+
+  @wire.leave()
+}
 
 pub fn Line.note_error(edit self) {
   @errors += 1

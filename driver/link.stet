@@ -96,7 +96,10 @@ pub fn Link.open(take line: Line, patience: Duration) -> Link {
       }
     }
 
-    if not line.may_retry() { fail ConnectError.no_answer }
+    if not line.may_retry() {
+      line.leave()
+      fail ConnectError.no_answer
+    }
   }
 }
 
@@ -119,7 +122,9 @@ pub fn Link.try_faster(edit self) {
 
 // Ends a call. Another probe may use the port before the next, and the cable may be moved.
 pub fn Link.leave(edit self) {
-  claim @ledger() == (old @ledger()).after_leaving() and @awaited() is none
+  claim @ledger() == (old @ledger()).after_line_reset() and @awaited() is none
+  claim if old @ledger().is_in_step { Pins.set_clock never called }
+  claim never uses Pins except [Wire.reset_line]
 
   @line.leave()
   if @is_in_step { @was_left_in_step = true }

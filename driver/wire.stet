@@ -19,8 +19,10 @@ pub type Reply =
 pub type Wire {
   pub half_period_ns: Size,
   pub readonly pulses: Int,
+  pub readonly is_in_step: Bool = false,  // If not, the chip may be partway through a transfer.
   pub readonly ledger: ProofOnly<Ledger> = proof_only(Ledger {}),
 }
+  claim @is_in_step == @ledger.is_in_step
   claim every method except [transfer, reset_line, restart, leave] { @ledger == old @ledger }
   claim every method { are_all_counted(@pulses - old @pulses) }
 
@@ -48,6 +50,7 @@ pub fn Wire.transfer(edit self, command: Command, word: u32 = 0) -> Reply {
   claim Pins.pause.calls.size == Pins.set_clock.calls.size
 
   reply = @exchange(command, word)
+  @is_in_step = reply != :no_answer
   @ledger = proof_only(@ledger.after(command, word, reply))
   reply
 }
@@ -120,6 +123,7 @@ pub fn Wire.reset_line(edit self) {
 
   @idle(ones_to_finish + ones_to_sleep + ones_to_wake)
   @send(0, 1)
+  @is_in_step = true
   @ledger = proof_only(@ledger.after_line_reset())
 }
 
