@@ -173,6 +173,7 @@ fn cut_off(spans: [Span], end: Int) -> List<Span> {
 
 test "a plug pulled at any pulse gives the same spans, as far as the address where it stops"
     with Pins = copy connected.0 {
+  set_time_limit(120s)
   var probe = copy connected.1
   Pins.schedule(:unplug, Size(each(0..pulses)))
   (snapshot, end) = (probe.snapshot(0x1ffe, 20, explore: true), 0x2012) catch CutShort(cut) {
