@@ -1,8 +1,9 @@
 // Waiting for a busy chip, over a cable that has 1 bit in 500 wrong.
 
+import random
 import ../board { Board, Cable, Device, DeviceKind }
 import ../pins { Pins }
-import ../twowire { Options, Probe, Stopped }
+import ../twowire { Options, Probe, Request, Stopped }
 import ./helpers { gap }
 
 fn noisy(seed: Int) -> Cable { Cable { noise: 0.002, seed } }
@@ -51,4 +52,43 @@ test "a marked write that hangs is stalled once our patience runs out"
   Pins.set_cable(noisy(each(1..=200)))
   expect probe.write_word(0, 1) fails Stopped { reason: :stalled, address: 0, .. }
   expect 10m <= Pins.elapsed() <= 20m
+}
+
+fn outcome(
+  edit board: Board,
+  edit probe: Probe,
+  requests: [Request],
+) -> (List<List<u8>>, Stopped?) {
+  with Pins = edit board { (probe.run(requests), none) } catch Stopped(stopped) { ([], stopped) }
+}
+
+test "noise changes nothing about how a batch ends, however long the chip keeps it waiting" {
+  set_time_limit(120s)
+  var rng = random.new(each(0..300))
+  patience = [1ms, 1s, 1m, 5m][rng.below(4)]
+  devices = List.filled_by(3, nth => {
+    latency = [0s, patience / 100, patience / 2, patience, 2 * patience][rng.below(5)]
+    slow([DeviceKind.ram, :ram, :fifo][rng.below(3)], 8 * nth, 8, latency)
+  })
+
+  requests = List.filled_by(3, _ => {
+    (address, size) = (u32(rng.below(20)), Size(1 + rng.below(8)))
+    if rng.chance(0.5) { Request.read(address, size) } else { :write(address, rng.bytes(size)) }
+  })
+
+  options = Options { patience, slowest_hz: if rng.chance(0.5) { 10_000 } else { 10_000_000 } }
+  var board = Board.new(devices, block_size: 16)
+  var probe = with Pins = edit board { Probe.connect(options) }
+  var calm_board = copy board, calm_probe = copy probe
+  board.set_cable(noisy(rng.below(1_000_000)))
+  expect outcome(edit board, edit probe, requests)
+    == outcome(edit calm_board, edit calm_probe, requests)
+  expect probe.clock_hz() >= 1_000_000
+  for device in devices {
+    if device.kind == :fifo {
+      expect board.queued(device.start) == calm_board.queued(device.start)
+    } else {
+      expect board.peek(device.start, 8) == calm_board.peek(device.start, 8)
+    }
+  }
 }
