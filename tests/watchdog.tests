@@ -1,0 +1,66 @@
+// Boards whose chips keep being reset.
+
+import ../board { Board, Device, Mishap }
+import ../pins { Pins }
+import ../twowire { Probe, Stopped }
+import ./helpers { data_at, gap }
+
+data Watchdog { target: Board, period: Duration, due: Duration = 0s }
+
+Watchdog is Pins {
+  fn set_clock(edit self, is_high: Bool) {
+    with Pins = edit @target { Pins.set_clock(is_high) }
+  }
+
+  fn drive_data(edit self, is_high: Bool) {
+    with Pins = edit @target { Pins.drive_data(is_high) }
+  }
+
+  fn release_data(edit self) {
+    with Pins = edit @target { Pins.release_data() }
+  }
+
+  fn read_data(edit self) -> Bool {
+    with Pins = edit @target { Pins.read_data() }
+  }
+
+  fn pause(edit self, nanoseconds: Size) {
+    with Pins = edit @target { Pins.pause(nanoseconds) }
+    if @target.elapsed() < @due { return }
+    @target.schedule(:reset)
+    @due = @target.elapsed() + @period
+  }
+}
+
+fn slow_board(latency: Duration) -> Board {
+  var board = Board.new([
+    Device { name: "rom", kind: :rom, start: 0x1000, size: 4, latency },
+    Device { name: "ram", kind: :ram, start: 0x2000, size: 4 },
+  ])
+
+  board.poke(0x2000, [1, 2, 3, 4])
+  board
+}
+
+test "an access that resets never let finish is stalled, and a snapshot goes on past it"
+    with Pins = Watchdog { target: slow_board(1h), period: each(1ms, 16ms, 40ms, 100ms, 900ms) } {
+  var probe = Probe.connect()
+  expect probe.snapshot(0x1000, 4100).spans
+    == [gap(:stalled, 0x1000, 4), gap(:unlisted, 0x1004, 4092), data_at(0x2000, [1, 2, 3, 4])]
+  expect Pins.target.elapsed() < 1m
+  expect probe.read(0x1000, 4) fails Stopped { reason: :stalled, address: 0x1000, .. }
+  expect probe.read(0x2000, 4) == [1, 2, 3, 4] and probe.clock_hz() == 10_000_000
+}
+
+test "an access that takes most of our patience survives a flip or a reset at any pulse" {
+  mishap = each(Mishap.flip, :reset)
+  var board = slow_board(900ms)
+  probe = with Pins = edit board { Probe.connect() }
+  var calm_board = copy board, calm_probe = copy probe
+  _ = with Pins = edit calm_board { calm_probe.read(0x1000, 4) }
+  for pulse in 0..calm_board.pulses - board.pulses {
+    var target = copy board, again = copy probe
+    target.schedule(mishap, Size(pulse))
+    with Pins = edit target { expect again.read(0x1000, 4) == [0, 0, 0, 0] }
+  }
+}
