@@ -1,8 +1,9 @@
 // Boards whose chips keep being reset.
 
-import ../board { Board, Device, Mishap }
+import random
+import ../board { Board, Cable, Device, Mishap }
 import ../pins { Pins }
-import ../twowire { Probe, Stopped }
+import ../twowire { Probe, SpanKind, Stopped }
 import ./helpers { data_at, gap }
 
 data Watchdog { target: Board, period: Duration, due: Duration = 0s }
@@ -62,5 +63,35 @@ test "an access that takes most of our patience survives a flip or a reset at an
     var target = copy board, again = copy probe
     target.schedule(mishap, Size(pulse))
     with Pins = edit target { expect again.read(0x1000, 4) == [0, 0, 0, 0] }
+  }
+}
+
+test "whatever the watchdog's period, an access is done if it fits in one, and stalled if not" {
+  set_time_limit(120s)
+  var rng = random.new(each(0..200))
+  period = (1000 + rng.below(900_000 >> rng.below(10))) * 1us
+  percent = if rng.chance(0.6) { rng.below(80) } else { 101 + rng.below(1000) }
+  var dog = Watchdog { target: slow_board(period * percent / 100), period }
+  var probe = with Pins = edit dog { Probe.connect() }
+  if rng.chance(0.3) {
+    dog.target.set_cable(Cable { noise: 0.002, seed: rng.below(1000) })
+  }
+
+  for _ in 0..3 {
+    with Pins = edit dog {
+      Pins.pause(Size(rng.below(1_000_000_000)))
+      spans = probe.snapshot(0x1000, 4100).spans
+      expect spans[0].kind == if percent < 100 { SpanKind.data } else { :stalled }
+      expect spans[2] == data_at(0x2000, [1, 2, 3, 4]) and probe.clock_hz() >= 1_000_000
+    }
+  }
+}
+
+test "resets between calls don't slow the clock"
+    with Pins = Watchdog { target: slow_board(0s), period: 16ms } {
+  var probe = Probe.connect()
+  for _ in 0..200 {
+    Pins.pause(20_000_000)
+    expect probe.read(0x2000, 4) == [1, 2, 3, 4] and probe.clock_hz() == 10_000_000
   }
 }
