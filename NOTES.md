@@ -30,6 +30,8 @@
     does.
 13. Whatever another probe did between my calls, mine accesses only what I asked for, and only on the
     kind of chip that it connected to.
+14. With the default attempts and at most 1 bit in 500 wrong, waiting for a busy chip never passes for
+    a lost link, however long it takes.
 
 Rules 1 to 5, 8 to 11 and 13 suppose at most three wrong bits in a transfer, since no code can notice
 every error. Bits that a reset cuts off count as wrong, and so do those that a missed clock edge shifts.
@@ -71,9 +73,12 @@ Rule 6 is only promised where at most 1 bit in 500 is wrong at the cable's best 
   connecting trusts the cable with `slowest_hz`, and so takes 16 ms or more at the default. Once a
   speed has nearly worked, each slower one gets 16 chances, so a very noisy cable can take seconds.
 - Resets count as one if the probe wasn't heard to clear the chip's flag between them.
-- `patience` counts the pauses between polls, and starts again after a wire error.
-- An unmarked access is redone after a wire error, however long it had run. So where 1 bit in 1,000
-  is wrong at every speed, an unmarked 30 s write mostly ends as `link_lost`.
+- `patience` counts the pauses between polls, and goes on counting through polls that are lost.
+- Each WAIT restores the attempts. A lost poll only slows the clock once half of them are gone, and
+  errors that turn out to come from a reset aren't held against the cable.
+- An unmarked access may be redone after a wire error or a reset, however long it had run. It then gets
+  all of `patience` again, 16 times. After that its waits add up, so one that resets never let finish
+  is stalled. One that takes over about 90% of the time between resets may be stalled too.
 - After noise in a line reset, the chip may answer early, and both sides then drive the data pin for
   a few pulses.
 - A snapshot's spans are in address order and cover just its range. None is empty, and neighbors

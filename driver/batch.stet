@@ -113,6 +113,7 @@ pub fn run(edit link: Link, marks: Marks, layout: Layout, requests: [Request]) -
       batch.requests_left(),
       batch.bytes_left(),
       batch.phase(link),
+      link.tries().patience,
       link.tries().slower_ns,
       link.tries().at_this_speed,
       Int(batch.pending is none),
@@ -176,7 +177,7 @@ fn Batch.advance(edit self, edit link: Link, next: Step?) fails Trouble | Stoppe
         and @pending is not none
         and @frontier() == (old self).frontier()
         and link.tries().is_fresh == old link.tries().is_fresh
-        and (link.tries().is_fresh or link.tries() == old link.tries()))
+        and (link.tries().is_fresh or link.tries().are_within(old link.tries())))
   }
 
   claim if fails Trouble(_) {
@@ -200,10 +201,13 @@ fn Batch.advance(edit self, edit link: Link, next: Step?) fails Trouble | Stoppe
     proof a_trial_keeps_the_rules(self, earlier, link)
   }
 
+  // In the pipeline, the next command is the poll, and losing it means going back. A long wait is
+  // sure to lose one again, so the access is then finished alone.
+  is_alone = @pending is not none and link.has_lost_a_poll
   if @marks.touches(step.access.address, step.access.end()) {
     @finish_pending(edit link)
     @perform_once(edit link, step)
-  } else if @can_overlap(step.access) {
+  } else if @can_overlap(step.access) and not is_alone {
     @start(edit link, step)
   } else {
     @finish_pending(edit link)
@@ -223,7 +227,10 @@ fn Batch.start(edit self, edit link: Link, step: Step) fails Trouble {
   claim @faulted == old @faulted
   claim if succeeds {
     @frontier() == (old self).cursor()
-      and (old @pending is not none or (@pending == step and link.tries() == old link.tries()))
+      and (old @pending is not none
+        or (@pending == step
+          and link.tries().are_within(old link.tries())
+          and link.tries().is_fresh == old link.tries().is_fresh))
   } else {
     self == old self and link.tries().are_within(old link.tries())
   }

@@ -101,7 +101,7 @@ fn locate(edit link: Link) -> u32 fails TableError {
   claim link.awaited() is none
 
   loop {
-    decreases (link.tries().slower_ns, link.tries().at_this_speed)
+    decreases (link.tries().patience, link.tries().slower_ns, link.tries().at_this_speed)
 
     return link.locate_table() catch _ {
       if not link.may_retry() { fail :not_located }

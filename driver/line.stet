@@ -19,7 +19,8 @@ pub type Line {
   pub readonly wire: Wire,
   pub readonly speed: Pace,
   attempts: Attempts,
-  setbacks: Int = 0,  // Since the last progress, or the last time that the clock slowed down.
+  setbacks: Int = 0,      // Since the last progress or WAIT, or since the clock last slowed down.
+  is_fresh: Bool = true,  // Whether nothing has had to be retried since the last progress.
   pub readonly waits: Int = 0,
   pub readonly errors: Int = 0,
 }
@@ -37,10 +38,12 @@ pub type Line {
     @speed.fastest_ns == old @speed.fastest_ns and @speed.slowest_ns == old @speed.slowest_ns
   }
 
+  claim every method except [note_progress, may_retry] { @is_fresh == old @is_fresh }
   claim every method { wire.are_all_counted(@wire.pulses - old @wire.pulses) }
 
-// How far a line is from giving up. Without progress, this only runs down.
-pub spec data Tries { slower_ns: Int, at_this_speed: Int, is_fresh: Bool }
+// How far a line is from giving up. Without progress, this only runs down. A link adds its
+// patience.
+pub spec data Tries { patience: Int = 0, slower_ns: Int, at_this_speed: Int, is_fresh: Bool }
 
 pub spec fn Line.tries(self) -> Tries {
   claim result.slower_ns >= 0 and result.at_this_speed >= 1
@@ -48,13 +51,14 @@ pub spec fn Line.tries(self) -> Tries {
   Tries {
     slower_ns: @speed.slowest_ns - @speed.half_period_ns,
     at_this_speed: @attempts - @setbacks,
-    is_fresh: @setbacks == 0,
+    is_fresh: @is_fresh,
   }
 }
 
 pub spec fn Tries.are_within(self, before: Tries) -> Bool { self == before or @are_fewer(before) }
 
 pub spec fn Tries.are_fewer(self, before: Tries) -> Bool {
+  if @patience != before.patience { return @patience < before.patience }
   @slower_ns < before.slower_ns
     or (@slower_ns == before.slower_ns and @at_this_speed < before.at_this_speed)
 }
@@ -65,7 +69,12 @@ pub fn Line.new(speed: Pace, attempts: Attempts) -> Line {
 
 pub spec fn Line.ledger(self) -> Ledger { @wire.ledger }
 
-pub fn Line.transfer(edit self, command: Command, word: u32 = 0) -> Reply {
+pub fn Line.transfer(
+  edit self,
+  command: Command,
+  word: u32 = 0,
+  is_waiting: Bool = false,
+) -> Reply {
   proved require @ledger().allows(command)
   claim @ledger() == (old @ledger()).after(command, word, result)
   claim if result is :damaged_word { command.word_from == :chip }
@@ -76,7 +85,10 @@ pub fn Line.transfer(edit self, command: Command, word: u32 = 0) -> Reply {
   reply = @wire.transfer(command, word)
   match reply {
     :ok(_) | :fault => @speed.note_clean_transfer()
-    :damaged_word | :no_answer => @note_error()
+    :damaged_word | :no_answer => {
+      is_poll_lost = is_waiting and (reply == :no_answer or command == :identify)
+      if is_poll_lost { @note_lost_poll() } else { @note_error() }
+    }
     // Polls get nowhere, so they mustn't make up for errors, or we'd give up before slowing down.
     :wait => @waits += 1
   }
@@ -85,23 +97,23 @@ pub fn Line.transfer(edit self, command: Command, word: u32 = 0) -> Reply {
 }
 
 // Resets the line, and returns the chip's identity word if it answers.
-pub fn Line.wake(edit self) -> u32? {
+pub fn Line.wake(edit self, is_waiting: Bool = false) -> u32? {
   claim @tries().are_within(old @tries()) and (result is none or @tries() == old @tries())
   claim @ledger().has_only_woken(old @ledger())
   claim if result is some(word) { @ledger().is_in_step and @ledger().identity == word }
 
   @wire.half_period_ns = @speed.half_period_ns
   @wire.reset_line()
-  @identify()
+  @identify(is_waiting)
 }
 
-pub fn Line.identify(edit self) -> u32? {
+pub fn Line.identify(edit self, is_waiting: Bool = false) -> u32? {
   proved require @ledger().is_in_step
   claim @tries().are_within(old @tries()) and (result is none or @tries() == old @tries())
   claim if (old @ledger()).is_fresh() { @ledger().has_only_woken(old @ledger()) }
   claim if result is some(word) { @ledger().is_in_step and @ledger().identity == word }
 
-  if @transfer(:identify) is :ok(word) { word } else { none }
+  if @transfer(:identify, 0, is_waiting) is :ok(word) { word } else { none }
 }
 
 // Leaves the chip between transfers, since another probe can't know that it isn't. The clock may be
@@ -123,14 +135,39 @@ pub fn Line.note_error(edit self) {
   if @speed.note_error(is_stuck: @setbacks >= @attempts / 2) { @setbacks = 0 }
 }
 
-pub fn Line.note_progress(edit self) { @setbacks = 0 }
+// A long enough wait meets any number of errors, and they cost it no time. So they only slow the
+// clock once half of the attempts have gone with no poll getting through.
+fn Line.note_lost_poll(edit self) {
+  @errors += 1
+  if @setbacks >= @attempts - @attempts / 2 and @speed.slow_down() { @setbacks = 0 }
+}
+
+// A reset spoils a transfer or two, on any cable.
+pub fn Line.note_reset(edit self) { @speed.excuse_errors() }
+
+// The chip was heard, so the link isn't lost.
+pub fn Line.note_wait(edit self) { @setbacks = 0 }
+
+pub fn Line.note_progress(edit self) {
+  @setbacks = 0
+  @is_fresh = true
+}
+
+// Counts a setback, unless it would be the last.
+pub fn Line.spare_an_attempt(edit self) -> Bool {
+  claim if result { @tries().are_fewer(old @tries()) } else { self == old self }
+
+  if @setbacks + 1 == @attempts { return false }
+  @setbacks += 1
+  true
+}
 
 // Counts a setback, and says whether to try again. After a no, the count starts afresh.
 pub fn Line.may_retry(edit self) -> Bool {
   claim if result { @tries().are_fewer(old @tries()) and not @tries().is_fresh }
 
-  @setbacks += 1
-  if @setbacks < @attempts { return true }
+  @is_fresh = false
+  if @spare_an_attempt() { return true }
   @setbacks = 0
   false
 }
@@ -153,7 +190,7 @@ pub fn Line.find_speed(edit self) {
 
 // Only progress earns a trial. Otherwise the clock could go up and down forever, and since slowing
 // down forgives setbacks, we'd never give up.
-pub fn Line.is_trial_due(self) -> Bool { @setbacks == 0 and @speed.is_trial_due() }
+pub fn Line.is_trial_due(self) -> Bool { @is_fresh and @speed.is_trial_due() }
 
 // Speeds up for as long as the trials pass. The chip then needs waking.
 pub fn Line.try_faster(edit self) {

@@ -4,6 +4,7 @@
 import ../pins { Pins }
 import ./ledger { Ledger }
 import ./line { Line, Tries }
+import ./patience { Patience }
 import ./plan { Access, Width }
 import ./protocol { Command, Identity, Status }
 import ./wire { Reply, Wire }
@@ -26,28 +27,28 @@ ConnectError is Shown {
   }
 }
 
-// The shortest pause after a WAIT.
-const first_pause = 1us
-
-// The longest single pause, so that a long wait doesn't run far past the end of its access.
-const longest_pause = 100ms
-
 pub type Link {
   pub readonly line: Line,
   pub readonly identity: Identity,
-  patience: Duration,
+  patience: Patience,
   is_in_step: Bool = true,         // Whether our chip agrees with us on where a transfer starts.
   was_left_in_step: Bool = false,  // Then asking which chip is there needs no line reset.
   address: u32? = none,            // What the chip's address register will hold, if we know.
-  last_wait: Duration = 0s,        // How long we paused for the last time that the chip was busy.
   is_reset_counted: Bool = false,  // The flag may take several tries to clear.
   pub readonly resets: Int = 0,
   pub readonly last_width: Width = 1,  // Of the last access that was started down the pipeline.
+
+  // Whether a wait has gone on past a lost poll, since the last progress.
+  pub readonly has_lost_a_poll: Bool = false,
 }
   // What the link believes about the chip, the transfers so far have shown.
   claim if @is_in_step { @is_talking() }
   claim if @address is some(address) { @is_in_step and @ledger().address == address }
   claim if @was_left_in_step { not @is_in_step and @ledger().is_fresh() }
+
+  claim every method except [note_progress, may_retry] {
+    @tries().is_fresh == old @tries().is_fresh
+  }
 
   // Only progress, or giving up, restores its tries.
   claim every method except [note_progress, may_retry, try_faster] {
@@ -56,7 +57,7 @@ pub type Link {
 
   claim every method { @has_counted_pulses(old self) }
 
-pub spec fn Link.tries(self) -> Tries { @line.tries() }
+pub spec fn Link.tries(self) -> Tries { Tries { ..@line.tries(), patience: @patience.left() } }
 
 pub spec fn Link.ledger(self) -> Ledger { @line.ledger() }
 
@@ -92,7 +93,7 @@ pub fn Link.open(take line: Line, patience: Duration) -> Link {
       identity = protocol.parse_identity(word) else fail ConnectError.unknown_chip(word)
       if line.transfer(:clear) is :ok(_) {
         line.note_progress()
-        return Link { line, identity, patience }
+        return Link { line, identity, patience: Patience.new(patience) }
       }
     }
 
@@ -112,7 +113,6 @@ pub fn Link.locate_table(edit self) -> u32 {
 // No access may be pending.
 pub fn Link.try_faster(edit self) {
   claim @ledger().has_same_lists(old @ledger()) and @awaited() is none
-  claim @tries().is_fresh == old @tries().is_fresh
 
   @line.try_faster()
   @is_in_step = false
@@ -132,7 +132,11 @@ pub fn Link.leave(edit self) {
   @address = none
 }
 
-pub fn Link.note_progress(edit self) { @line.note_progress() }
+pub fn Link.note_progress(edit self) {
+  @line.note_progress()
+  @patience.note_progress()
+  @has_lost_a_poll = false
+}
 
 // Counts a setback, and says whether to try again.
 pub fn Link.may_retry(edit self) -> Bool { @line.may_retry() }
@@ -144,7 +148,6 @@ pub fn Link.set_address(edit self, address: u32) {
     @is_aimed_at(address) and if (old self).awaited() is some(access) { @awaited() == access }
   }
 
-  claim if succeeds { @tries() == old @tries() }
   claim if succeeds and (old self).awaited() is none { @ledger().latest is none }
   claim if fails { @ledger().address is none }
   claim if fails :refused(status) { @ledger().accounts_for(status, before) }
@@ -163,7 +166,7 @@ pub fn Link.start(edit self, access: Access) -> u32 {
 
   // Whatever is sent is this access, at its own address.
   claim @ledger().has_only_sent(access, before)
-  claim if succeeds { @awaited() == access and @tries() == old @tries() }
+  claim if succeeds { @awaited() == access }
   claim @ledger().confirmed
     == before.confirmed
       + if succeeds and can_confirm and earlier is some(confirmed) {
@@ -221,7 +224,17 @@ pub fn Link.finish(edit self) -> u32 {
     @ledger().latest == before.latest and @ledger().missed == before.missed
   }
 
-  @request(:fetch)
+  loop {
+    invariant @ledger().has_sent_nothing(before) and @ledger().confirmed == before.confirmed
+    invariant @ledger().latest == before.latest and @ledger().missed == before.missed
+    decreases (@tries().patience, @tries().slower_ns, @tries().at_this_speed)
+
+    // A fetch changes nothing, so the wait can go on after one is lost.
+    return @request(:fetch) catch :noise {
+      if not (@patience.is_waiting and @line.spare_an_attempt()) { fail Trouble.noise }
+      continue
+    }
+  }
 }
 
 // Sends a command, and sends it again for as long as the chip says WAIT, up to our patience.
@@ -232,7 +245,6 @@ fn Link.request(edit self, command: Command, word: u32 = 0) -> u32 fails Trouble
 
   spec before = old @ledger()
   spec access = before.access_for(command, word)
-  claim if succeeds { @tries() == old @tries() }
   claim if access is some(made) {
     @ledger().has_only_sent(made, before)
   } else {
@@ -261,36 +273,34 @@ fn Link.request(edit self, command: Command, word: u32 = 0) -> u32 fails Trouble
     @ledger().latest == before.latest and @ledger().missed == before.missed
   }
 
+  is_resuming = @patience.is_waiting
   if not @is_in_step { @get_in_step() }
   spec ready = @ledger()
 
-  // Slow memory tends to stay slow, so starting from the last wait saves most of the polls.
-  var waited = 0s, pause = max(@last_wait / 2, first_pause)
   loop {
     // Only a WAIT goes round again, and each one uses up some patience.
-    invariant @tries() == old @tries() and pause >= first_pause and waited >= 0s
-    decreases max(@patience.micros() - waited.micros(), 0)
+    invariant @tries().are_within(old @tries())
+    decreases @tries().patience
     invariant @ledger() == ready or @ledger() == ready.after(command, word, :wait)
 
     proof ledger.waiting_again_changes_nothing(ready, command, word)
     match @transfer(command, word) {
       :ok(received) => {
-        if waited > 0s { @last_wait = waited }
         @is_reset_counted = false
         return received
       }
       :fault => fail :refused(@take_status())
       :damaged_word | :no_answer => fail :noise
       :wait => {
-        if waited >= @patience {
+        pause = @patience.spend() else {
+          @patience.end_wait(has_finished: false)
           @clear()
           fail :stalled
         }
 
-        pause = min(min(pause, longest_pause), @patience - waited)
+        if is_resuming { @has_lost_a_poll = true }
+        @line.note_wait()
         Pins.pause(Size(pause.micros() * 1000))
-        waited += pause
-        pause = pause * 2
       }
     }
   }
@@ -299,9 +309,14 @@ fn Link.request(edit self, command: Command, word: u32 = 0) -> u32 fails Trouble
 fn Link.get_in_step(edit self) fails Trouble {
   proved require not @is_in_step
   claim @ledger().has_only_woken(old @ledger()) and @is_in_step == succeeds
-  claim if fails { fails :noise | :different_chip } else { @tries() == old @tries() }
+  claim if fails { fails :noise | :different_chip }
 
-  answer = if replace(edit @was_left_in_step, false) { @line.identify() } else { @line.wake() }
+  answer = if replace(edit @was_left_in_step, false) {
+    @line.identify()
+  } else {
+    @line.wake(@patience.is_waiting)
+  }
+
   word = answer else fail :noise
   if protocol.parse_identity(word) != @identity {
     // Ask twice, so that a burst of noise isn't taken for another board.
@@ -336,13 +351,15 @@ fn Link.take_status(edit self) -> Status fails Trouble {
 
   status = @status()
   if status.has_parity_error { @line.note_error() }
-  if status.was_reset and not @is_reset_counted {
-    @resets += 1
-    @is_reset_counted = true
-  }
-
+  if status.was_reset { @note_reset() }
   @clear()
   status
+}
+
+fn Link.note_reset(edit self) {
+  if not @is_reset_counted { @resets += 1 }
+  @is_reset_counted = true
+  @line.note_reset()
 }
 
 // If this doesn't get through, a later command is refused or stalls, and we clear again then.
@@ -359,10 +376,10 @@ fn Link.transfer(edit self, command: Command, word: u32 = 0) -> Reply {
   proved require @address is none or command is :fetch | :locate_table
   claim @ledger() == (old @ledger()).after(command, word, result)
   claim @is_in_step == (result != :no_answer)
-  claim result is :damaged_word | :no_answer or @tries() == old @tries()
   claim if result is :damaged_word { command.word_from == :chip }
 
-  reply = @line.transfer(command, word)
+  reply = @line.transfer(command, word, @patience.is_waiting)
+  if reply is not :wait | :no_answer { @patience.end_wait(has_finished: reply is :ok(_)) }
   if reply is :fault | :damaged_word | :no_answer { @address = none }
   if reply is :no_answer { @is_in_step = false }
   reply

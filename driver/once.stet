@@ -42,7 +42,7 @@ pub fn perform(edit link: Link, access: Access) -> Outcome {
     invariant link.awaited() is none, link.ledger().confirmed == before.confirmed
     invariant link.ledger().has_reached_at_most(none, before)
     invariant link.has_counted_pulses(old link)
-    decreases (link.tries().slower_ns, link.tries().at_this_speed)
+    decreases (link.tries().patience, link.tries().slower_ns, link.tries().at_this_speed)
 
     outcome = attempt(edit link, access)
     if outcome != :not_reached or not link.may_retry() { return outcome }
@@ -82,7 +82,7 @@ fn attempt(edit link: Link, access: Access) -> Outcome {
     // Nor does it send the access again, or show that it was missed.
     invariant link.ledger().sent == sent.sent and link.ledger().missed == sent.missed
     invariant link.has_counted_pulses(old link)
-    decreases (link.tries().slower_ns, link.tries().at_this_speed)
+    decreases (link.tries().patience, link.tries().slower_ns, link.tries().at_this_speed)
 
     return ask_outcome(edit link, access, was_accepted) catch trouble {
       if trouble is :different_chip or not link.may_retry() { return :uncertain }

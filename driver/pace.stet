@@ -83,6 +83,9 @@ pub fn Pace.note_error(edit self, is_stuck: Bool = false) -> Bool {
   true
 }
 
+// The errors so far weren't the cable's fault.
+pub fn Pace.excuse_errors(edit self) { @strain = 0 }
+
 // Returns false if the clock is already at its slowest.
 pub fn Pace.slow_down(edit self) -> Bool {
   claim result == (@half_period_ns > old @half_period_ns)
