@@ -95,3 +95,17 @@ test "resets between calls don't slow the clock"
     expect probe.read(0x2000, 4) == [1, 2, 3, 4] and probe.clock_hz() == 10_000_000
   }
 }
+
+fn ram_board() -> Board {
+  Board.new([Device { name: "ram", kind: :ram, start: 0, size: 2048 }])
+}
+
+test "after a loose plug, the probe gets back to a board whose watchdog keeps resetting it"
+    with Pins = Watchdog { target: ram_board(), period: each(1ms, 5ms, 16ms, 32ms, 40ms) } {
+  var probe = Probe.connect()
+  Pins.target.schedule(:unplug)
+  expect probe.read(0, 4) fails Stopped { reason: :link_lost, address: 0, .. }
+  Pins.target.schedule(:plug_in)
+  for _ in 0..1000 { expect probe.read(0, 4) == [0, 0, 0, 0] }
+  expect probe.clock_hz() >= 5_000_000
+}
