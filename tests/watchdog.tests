@@ -109,3 +109,30 @@ test "after a loose plug, the probe gets back to a board whose watchdog keeps re
   for _ in 0..1000 { expect probe.read(0, 4) == [0, 0, 0, 0] }
   expect probe.clock_hz() >= 5_000_000
 }
+
+test "however long the plug was out, the next call works, at about the cable's best speed" {
+  set_time_limit(120s)
+  var rng = random.new(each(0..300))
+  period = (1000 + rng.below(200_000 >> rng.below(8))) * 1us
+  var dog = Watchdog { target: slow_board(period * rng.below(50) / 100), period }
+  var probe = with Pins = edit dog { Probe.connect() }
+
+  // The plug may come back during a call, and the cable may be a longer one by then.
+  (cable, best_hz) = [(Cable {}, 10_000_000), (Cable { settle_ns: 190 }, 2_500_000)][rng.below(2)]
+  back_at = dog.target.pulses + rng.below(12_000 >> rng.below(3))
+  dog.target.set_cable(cable)
+  dog.target.schedule(:unplug)
+  dog.target.schedule(:plug_in, Size(back_at - dog.target.pulses))
+  while dog.target.pulses <= back_at {
+    with Pins = edit dog {
+      _ = probe.read(0x2000, 4) catch _ { [] }
+    }
+  }
+
+  with Pins = edit dog {
+    expect probe.run([:read(0x1000, 4), :read(0x2000, 4)]) == [[0, 0, 0, 0], [1, 2, 3, 4]]
+    for _ in 0..100 { expect probe.read(0x2000, 4) == [1, 2, 3, 4] }
+  }
+
+  expect best_hz / 2 <= probe.clock_hz() <= best_hz
+}
