@@ -65,6 +65,9 @@ Rule 6 is only promised where at most 1 bit in 500 is wrong at the cable's best 
 - Errors that go on at the slower speed are noise. The more there were, the more chances the trial
   gets, and the longer the faster speed then puts up with about one bad transfer in 5. After that,
   which is at most about 4,000 transfers, the probe checks again whether slowing helps.
+- Before the link counts as lost, the probe looks for a faster speed as connecting does, since a slow
+  clock may fit nothing between a watchdog's resets. It also looks after a reset or a stall, if the clock
+  is two or more steps below the speed that it last found.
 - With the default options and up to 1 bit in 500 wrong at every speed, writing 64 KiB and reading
   it back takes at most five times as long as at the best fixed speed. That leaves out connecting,
   and the climb back from `slowest_hz` after a lost link.

@@ -104,7 +104,8 @@ fn locate(edit link: Link) -> u32 fails TableError {
     decreases (link.tries().patience, link.tries().slower_ns, link.tries().at_this_speed)
 
     return link.locate_table() catch _ {
-      if not link.may_retry() { fail :not_located }
+      // Connecting has only just searched for a speed.
+      if not link.spare_an_attempt() { fail :not_located }
       continue
     }
   }

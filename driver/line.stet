@@ -21,6 +21,9 @@ pub type Line {
   attempts: Attempts,
   setbacks: Int = 0,      // Since the last progress or WAIT, or since the clock last slowed down.
   is_fresh: Bool = true,  // Whether nothing has had to be retried since the last progress.
+  found_ns: Size,         // The best speed that a search has found for this cable.
+  is_search_wanted: Bool = false,
+  may_search: Bool = true,  // Once for each progress or WAIT, or we'd never give up.
   pub readonly waits: Int = 0,
   pub readonly errors: Int = 0,
 }
@@ -49,7 +52,8 @@ pub spec fn Line.tries(self) -> Tries {
   claim result.slower_ns >= 0 and result.at_this_speed >= 1
 
   Tries {
-    slower_ns: @speed.slowest_ns - @speed.half_period_ns,
+    // A search can win back the clock's whole range.
+    slower_ns: @speed.slowest_ns - @speed.half_period_ns + if @may_search { 1 << 30 } else { 0 },
     at_this_speed: @attempts - @setbacks,
     is_fresh: @is_fresh,
   }
@@ -64,7 +68,7 @@ pub spec fn Tries.are_fewer(self, before: Tries) -> Bool {
 }
 
 pub fn Line.new(speed: Pace, attempts: Attempts) -> Line {
-  Line { wire: Wire.new(speed.half_period_ns), speed, attempts }
+  Line { wire: Wire.new(speed.half_period_ns), speed, attempts, found_ns: speed.slowest_ns }
 }
 
 pub spec fn Line.ledger(self) -> Ledger { @wire.ledger }
@@ -143,14 +147,27 @@ fn Line.note_lost_poll(edit self) {
 }
 
 // A reset spoils a transfer or two, on any cable.
-pub fn Line.note_reset(edit self) { @speed.excuse_errors() }
+pub fn Line.note_reset(edit self) {
+  @speed.excuse_errors()
+  @doubt_speed()
+}
+
+// Resets and stalls can keep a clock that has sunk from earning its way back. So one that's down by
+// more than a step is searched for again, at the next setback.
+pub fn Line.doubt_speed(edit self) {
+  if @speed.half_period_ns > 2 * @found_ns { @is_search_wanted = true }
+}
 
 // The chip was heard, so the link isn't lost.
-pub fn Line.note_wait(edit self) { @setbacks = 0 }
+pub fn Line.note_wait(edit self) {
+  @setbacks = 0
+  @may_search = true
+}
 
 pub fn Line.note_progress(edit self) {
   @setbacks = 0
   @is_fresh = true
+  @may_search = true
 }
 
 // Counts a setback, unless it would be the last.
@@ -173,19 +190,49 @@ pub fn Line.may_retry(edit self) -> Bool {
 }
 
 // Slows down until a speed passes its trial, or there's none slower. The chip then needs waking.
-pub fn Line.find_speed(edit self) {
+pub fn Line.find_speed(edit self, is_second_search: Bool = false) {
   claim @ledger().has_only_woken(old @ledger())
 
   var chances = 1
   loop {
     decreases @tries().slower_ns
 
-    rounds = @trial(@speed.half_period_ns, @speed.slowest_ns, chances)
-    if rounds == trial_rounds or not @speed.slow_down() { return }
+    var rounds = @trial(@speed.half_period_ns, @speed.slowest_ns, chances)
+
+    // A watchdog spoils a slower trial more surely, so a speed that nearly worked is tried again.
+    if is_second_search and chances == 1 and 0 < rounds < trial_rounds {
+      rounds = @trial(@speed.half_period_ns, @speed.slowest_ns, chances_to_connect_through_noise)
+    }
+
+    if rounds == trial_rounds or not @speed.slow_down() { break }
 
     // That speed nearly worked, so if a slower one fails too, it's likely to be from noise.
     if rounds > 0 { chances = chances_to_connect_through_noise }
   }
+
+  @found_ns = min(@found_ns, @speed.half_period_ns)
+}
+
+// Slowing down cures a bad cable, but between a watchdog's resets only a faster clock gets through.
+pub fn Line.is_search_due(self, is_giving_up: Bool) -> Bool {
+  @may_search and (is_giving_up or @is_search_wanted) and @speed.half_period_ns > @speed.fastest_ns
+}
+
+// Looks for a speed as connecting does, and takes it up if it's faster. The chip then needs waking.
+pub fn Line.search_again(edit self) -> Bool {
+  claim @ledger().has_only_woken(old @ledger())
+  claim @tries().slower_ns < old @tries().slower_ns or not old @may_search
+
+  @may_search = false
+  earlier = copy @speed
+  @speed.start_over()
+  @find_speed(is_second_search: true)
+  is_faster = @speed.half_period_ns < earlier.half_period_ns
+  if is_faster { @setbacks = 0 } else { @speed = earlier }
+
+  // The chip had just been heard, so this is now the best that the cable can do.
+  if replace(edit @is_search_wanted, false) { @found_ns = @speed.half_period_ns }
+  is_faster
 }
 
 // Only progress earns a trial. Otherwise the clock could go up and down forever, and since slowing

@@ -114,7 +114,11 @@ pub fn Link.locate_table(edit self) -> u32 {
 pub fn Link.try_faster(edit self) {
   claim @ledger().has_same_lists(old @ledger()) and @awaited() is none
 
+  @lose_step()
   @line.try_faster()
+}
+
+fn Link.lose_step(edit self) {
   @is_in_step = false
   @was_left_in_step = false
   @address = none
@@ -138,8 +142,20 @@ pub fn Link.note_progress(edit self) {
   @has_lost_a_poll = false
 }
 
-// Counts a setback, and says whether to try again.
-pub fn Link.may_retry(edit self) -> Bool { @line.may_retry() }
+// Counts a setback, unless it would be the last.
+pub fn Link.spare_an_attempt(edit self) -> Bool { @line.spare_an_attempt() }
+
+// Counts a setback, and says whether to try again. It may look for a faster clock first.
+pub fn Link.may_retry(edit self) -> Bool {
+  claim if result { @tries().are_fewer(old @tries()) and not @tries().is_fresh }
+  claim @ledger() == old @ledger() or @ledger().has_only_woken(old @ledger())
+  claim if (old self).awaited() is none { @awaited() is none }
+
+  has_attempts = @line.may_retry()
+  if not @line.is_search_due(is_giving_up: not has_attempts) { return has_attempts }
+  @lose_step()
+  @line.search_again() or has_attempts
+}
 
 pub fn Link.set_address(edit self, address: u32) {
   spec before = old @ledger()
@@ -231,7 +247,7 @@ pub fn Link.finish(edit self) -> u32 {
 
     // A fetch changes nothing, so the wait can go on after one is lost.
     return @request(:fetch) catch :noise {
-      if not (@patience.is_waiting and @line.spare_an_attempt()) { fail Trouble.noise }
+      if not (@patience.is_waiting and @spare_an_attempt()) { fail Trouble.noise }
       continue
     }
   }
@@ -294,6 +310,7 @@ fn Link.request(edit self, command: Command, word: u32 = 0) -> u32 fails Trouble
       :wait => {
         pause = @patience.spend() else {
           @patience.end_wait(has_finished: false)
+          @line.doubt_speed()
           @clear()
           fail :stalled
         }

@@ -56,6 +56,10 @@ pub fn Pace.new(fastest: Hertz, slowest: Hertz) -> Pace {
   Pace { fastest_ns, slowest_ns, half_period_ns: fastest_ns }
 }
 
+pub fn Pace.start_over(edit self) {
+  self = Pace { fastest_ns: @fastest_ns, slowest_ns: @slowest_ns, half_period_ns: @fastest_ns }
+}
+
 pub fn Pace.hertz(self) -> Int { 500_000_000 / @half_period_ns }
 
 pub fn Pace.note_clean_transfer(edit self) {
