@@ -116,10 +116,27 @@ test "one marked byte leaves its whole access unchecked, and checking goes on af
     == [BusAccess { address: 0x2004, width: 2 }]
 }
 
-test "a mark in the same word, but not the same access, leaves nothing unchecked" {
-  var probe = Probe.connect()
+test "a checked write to the unmarked part of a register doesn't pop it"
+    with Pins = Board.new([Device { name: "fifo", kind: :fifo, start: 0x2000, size: 4 }]) {
+  Pins.enqueue(0x2000, [7, 8])
+  var probe = Probe.connect_without_table()
   probe.mark_side_effects(0x2003, 1)
-  expect probe.checked_write(0x2000, [1, 2, 3]).runs == [good(0x2000, 3)]
+  answer = probe.checked_write(0x2000, [9])
+  expect answer.runs == [unchecked(0x2000, 1)] and answer.reason is none
+  expect Pins.queued(0x2000) == [7, 8, 9]
+}
+
+test "a mark outside the write leaves the rest of its word unchecked"
+    with Pins = Board.new([Device { name: "ram", kind: :ram, start: 0x2000, size: 16 }]) {
+  var probe = Probe.connect()
+  probe.mark_side_effects(0x2007, 1)
+  expect probe.checked_write(0x2000, [1, 2, 3, 4, 5, 6]).runs
+    == [good(0x2000, 4), unchecked(0x2004, 2)]
+}
+
+test "but not the bytes of another listed component" with Pins = small_board() {
+  var probe = Probe.connect()
+  expect probe.checked_write(0x2000, [1, 2, 3, 4, 5, 6]).runs == [good(0x2000, 6)]
 }
 
 // Writing the patch takes 4 transfers, and so does reading it back.
