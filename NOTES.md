@@ -1,12 +1,7 @@
 # Notes
 
 ## Open questions about the spec
-- **Should a checked write read back a register that has side effects?** Its ticket makes no
-  exception, but rule 3 forbids a second access, and reading a FIFO back would pop it. So what was
-  written in one access with a marked byte is left unchecked, and the bytes after it are still checked.
-- **Should a mark protect the rest of its word from that read, as it does from a snapshot?** For now
-  it protects only its own access, as in an ordinary read or write. So a checked write to the unmarked
-  part of a register does read that part back.
+None.
 
 ## Rules that must always hold
 1. A write never changes a byte that I didn't ask to change, however it's aligned.
@@ -32,8 +27,9 @@
     kind of chip that it connected to.
 14. With the default attempts and at most 1 bit in 500 wrong, waiting for a busy chip never passes for
     a lost link, however long it takes.
+15. A checked write never reads a byte that a snapshot would skip.
 
-Rules 1 to 5, 8 to 11 and 13 suppose at most three wrong bits in a transfer, since no code can notice
+Rules 1 to 5, 8 to 11, 13 and 15 suppose at most three wrong bits in a transfer, since no code can notice
 every error. Bits that a reset cuts off count as wrong, and so do those that a missed clock edge shifts.
 Rule 6 is only promised where at most 1 bit in 500 is wrong at the cable's best speed.
 
@@ -108,7 +104,8 @@ Rule 6 is only promised where at most 1 bit in 500 is wrong at the cable's best 
 - Its runs are good, wrong or unchecked, in address order, and each is as long as it can be. Wrong
   bytes aren't written again. All of it is good if every run is, and so if there are none.
 - If reading back stops, even for a fault or a stall, all the rest is unchecked, and the answer has
-  the reason. Bytes that are left unchecked for their side effects give no reason.
+  the reason. The bytes that are left unchecked for their side effects are just those that a snapshot
+  would skip, and give no reason.
 - On a good cable, a checked write takes no more pulses than a write and then a read of its bytes.
 - A simulated board's stuck byte ignores the probe's writes, which still succeed and are logged. It
   stays stuck through a reset, and `poke` still changes it.

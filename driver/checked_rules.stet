@@ -1,4 +1,4 @@
-// Rules 11 and 12 in NOTES.md, in terms of how the ledger changes during one checked write.
+// Rules 11, 12 and 15 in NOTES.md, in terms of how the ledger changes during one checked write.
 // Probe.checked_write claims them. Like the ledger, they don't call the driver's helpers.
 
 import ./checked { CheckedWrite, Run }
@@ -7,6 +7,7 @@ import ./ledger { Byte, Ledger }
 import ./marks { Marks }
 import ./plan { Access }
 import ./rules
+import ./snapshot_rules
 
 // What a checked write was given, and the ledger as it began.
 pub spec data Patch {
@@ -60,7 +61,7 @@ pub spec fn wrong_bytes_differ(answer: CheckedWrite, written: [u8]) -> Bool {
   }
 }
 
-// Rules 1 and 7, for each access that may have reached the bus.
+// Rules 1, 7 and 15, for each access that may have reached the bus.
 pub spec fn Patch.sends_only(self, now: Ledger) -> Bool {
   @before.sent.is_prefix_of(now.sent)
     and every i in @before.sent.size..now.sent.size { @allows(now.sent[i]) }
@@ -75,7 +76,7 @@ pub spec fn Patch.allows(self, access: Access) -> Bool {
       if access.value is some(value) {
         value.le_bytes()[i] == @bytes[offset + i]
       } else {
-        not @marks.has(access.address + i)
+        not @marks.has(access.address + i) and not @is_skipped(access.address + i)
       }
     }
 }
@@ -94,12 +95,13 @@ pub spec fn Patch.excuses_unchecked(self, answer: CheckedWrite) -> Bool {
   }
 
   every address: Int {
-    if is_unchecked(answer, address) { @shares_a_word_with_a_mark(address) }
+    if is_unchecked(answer, address) { @is_skipped(address) }
   }
 }
 
-pub spec fn Patch.shares_a_word_with_a_mark(self, address: Int) -> Bool {
-  any byte in @start..@end() { byte / 4 == address / 4 and @marks.has(byte) }
+// Whether a snapshot would skip this address.
+pub spec fn Patch.is_skipped(self, address: Int) -> Bool {
+  snapshot_rules.planned_kind(@components, @marks, true, address) == :skipped
 }
 
 pub spec fn is_unchecked(answer: CheckedWrite, address: Int) -> Bool {

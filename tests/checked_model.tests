@@ -1,5 +1,5 @@
 // Makes checked writes to random boards. The model is an ordinary write to a copy of the board,
-// whose memory is then compared one address at a time.
+// whose memory is then compared one address at a time, leaving out what a snapshot skips.
 
 import random
 import ../board { Board, BusAccess, Device, DeviceKind, Mishap }
@@ -12,7 +12,7 @@ const room = 48
 // What's said of one address.
 data Cell { kind: RunKind, value: u8? = none }
 
-data Bench { target: Board, probe: Probe, marked: Set<Int>, address: u32, bytes: List<u8> }
+data Bench { target: Board, probe: Probe, skipped: Set<Int>, address: u32, bytes: List<u8> }
 
 fn random_devices(base: Int, edit rng: random.Rng) -> List<Device> {
   var devices = List<Device>(), at = 0
@@ -30,7 +30,7 @@ fn random_devices(base: Int, edit rng: random.Rng) -> List<Device> {
 fn Bench.new(edit rng: random.Rng) -> Bench {
   base = [0, 0x1000, (1 << 32) - room][rng.below(3)]
   devices = random_devices(base, edit rng)
-  var target = Board.new(devices, block_size: 8 << rng.below(3)), marked = Set<Int>()
+  var target = Board.new(devices, block_size: 8 << rng.below(3))
   var probe = with Pins = edit target {
     if rng.chance(0.7) { Probe.connect() } else { Probe.connect_without_table() }
   }
@@ -38,22 +38,25 @@ fn Bench.new(edit rng: random.Rng) -> Bench {
   for device in devices {
     for address in Int(device.start)..Int(device.start) + device.size {
       if device.kind == :ram and rng.chance(0.4) { target.make_stuck(u32(address), 1) }
-      if device.kind == :fifo or rng.chance(0.03) {
-        probe.mark_side_effects(u32(address), 1)
-        marked.add(address)
-      }
+      if device.kind == :fifo or rng.chance(0.03) { probe.mark_side_effects(u32(address), 1) }
     }
+  }
+
+  var skipped = Set<Int>(), twin = copy probe
+  snapshot = with Pins = copy target { twin.snapshot(u32(base), room) }
+  for span in snapshot.spans.filter(span => span.kind == :skipped) {
+    for address in Int(span.address)..span.end() { skipped.add(address) }
   }
 
   // The values are few, so that a stuck byte is often right.
   offset = rng.below(room)
   bytes = List.filled_by(Size(rng.below(room - offset + 1)), _ => u8(rng.below(4)))
   target.start_log()
-  Bench { target, probe, marked, address: u32(base + offset), bytes }
+  Bench { target, probe, skipped, address: u32(base + offset), bytes }
 }
 
-fn Bench.is_marked(self, access: BusAccess) -> Bool {
-  List.filled_by(Size(access.width), i => access.address + i).any(byte => @marked.has(byte))
+fn Bench.is_skipped(self, access: BusAccess) -> Bool {
+  List.filled_by(Size(access.width), i => access.address + i).any(byte => @skipped.has(byte))
 }
 
 // Makes an ordinary write, and returns what a checked one should have said.
@@ -62,7 +65,7 @@ fn Bench.model(edit self) -> List<Cell> {
   var cells = List<Cell>()
   for access in @target.log() {
     for address in Int(access.address)..access.address + access.width {
-      if @is_marked(access) {
+      if @skipped.has(address) {
         cells.push(Cell { kind: :unchecked })
         continue
       }
@@ -116,7 +119,7 @@ test "a checked write has the model's runs, and makes a write's and a read's acc
   _ = with Pins = edit twin.target { twin.probe.read(twin.address, twin.bytes.size) }
   expect bench.target.pulses <= twin.target.pulses
   expect bench.target.log()
-    == twin.target.log().filter(access => access.value is not none or not twin.is_marked(access))
+    == twin.target.log().filter(access => access.value is not none or not twin.is_skipped(access))
 }
 
 test "through flips, resets and loose plugs, a checked write agrees with the model as far as it gets" {
@@ -160,6 +163,6 @@ test "through flips, resets and loose plugs, a checked write agrees with the mod
 
   expect cells_of(answer, bench.address) == expected
   for access in bench.target.log()[twin.target.log().size..] {
-    expect access.value is none and not bench.is_marked(access)
+    expect access.value is none and not bench.is_skipped(access)
   }
 }
