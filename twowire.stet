@@ -268,7 +268,7 @@ pub fn Probe.write_word(edit self, address: u32, word: u32) fails OutOfRange | S
 }
 
 // Writes as `write` does, and then reads the bytes back to see which of them took. It fails only if
-// the write does. What was written in one access with a marked byte isn't read back.
+// the write does. Bytes that a snapshot would skip for their side effects aren't read back.
 pub fn Probe.checked_write(edit self, address: u32, bytes: [u8]) -> CheckedWrite
     fails OutOfRange | Stopped uses Pins {
   // driver/checked_rules.stet defines these.
@@ -290,7 +290,15 @@ pub fn Probe.checked_write(edit self, address: u32, bytes: [u8]) -> CheckedWrite
   claim never uses Pins except [batch.run, Link.leave]
   claim terminates
 
-  take_turn(edit @chip, chip => read_back.run(edit chip, @side_effects, @layout, address, bytes))
+  // What was written is read back whether or not it's listed.
+  scope = Scope {
+    marks: @side_effects,
+    layout: @layout,
+    components: @components,
+    is_exploring: true,
+  }
+
+  take_turn(edit @chip, chip => read_back.run(edit chip, scope, address, bytes))
 }
 
 // Reads all that it safely can of this range, and says of each other address why it has no data.

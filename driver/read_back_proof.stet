@@ -27,7 +27,7 @@ proof fn reading_is_safe(patch: Patch, job: Job, now: Ledger) {
   require job.requests is [:read(start, size)]
     and patch.start <= start
     and start + size <= patch.end()
-    and every address in start..start + size { not patch.marks.has(address) }
+    and every address in start..start + size { not patch.is_skipped(address) }
   require job.marks == patch.marks, job.components == patch.components
   require patch.sends_only(job.before), patch.never_repeats(job.before)
   require job.sends_only(job.end(), now), job.never_repeats(job.end(), now)

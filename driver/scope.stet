@@ -1,4 +1,4 @@
-// Works out which addresses a snapshot reads, without visiting each one.
+// Works out which addresses a snapshot or a checked write reads, without visiting each one.
 
 import ./components { Component }
 import ./layout { Layout }
