@@ -120,3 +120,16 @@ test "a batch costs a transfer for each access, one for each jump, and one to fi
   // The address register wraps, which happens to be where the second request starts.
   expect transfers_for([:read(ram + 12, 4), :read(ram, 4)]) == 2 + 1 + 1
 }
+
+test "no bytes can be made stuck where a ROM ends and a RAM begins"
+    with Pins = Board.new([
+      Device { name: "rom", kind: :rom, start: 0, size: 4 },
+      Device { name: "ram", kind: :ram, start: 4, size: 2048 },
+    ]) {
+  Pins.make_stuck(4, 0)
+  var probe = Probe.connect()
+  probe.write_word(4, 0x0403_0201)
+  before = Pins.pulses
+  expect probe.read(4, 0) == [] and Pins.pulses == before
+  expect probe.read_word(4) == 0x0403_0201 and Pins.pulses - before <= 224
+}
