@@ -71,3 +71,22 @@ test "only bytes in one RAM can be made stuck" {
   address: u32 = each(0, 0x109, 0x200, 0x300)
   expect bus.make_stuck(address, 2) fails NoDevice { address }
 }
+
+test "peeking, poking and sticking work just where one device of the right kind holds the range" {
+  kinds = [each(DeviceKind.all), each(DeviceKind.all)]
+  var bus = Bus.new()
+  for nth in each([0, 1], [1, 0]) {
+    bus.add(Device { name: "device", kind: kinds[nth], start: u32(1 + 2 * nth), size: 2 })
+  }
+
+  for address in u32(0)..7 {
+    for size in 0..4 {
+      holders = [0, 1].filter(nth => 1 + 2 * nth <= address and address + size <= 3 + 2 * nth)
+      is_memory = holders.any(nth => kinds[nth] != :fifo)
+      is_ram = holders.any(nth => kinds[nth] == :ram)
+      expect (bus.peek(address, size) succeeds) == is_memory
+      expect (bus.poke(address, List.filled(size, u8(1))) succeeds) == is_memory
+      expect (bus.make_stuck(address, size) succeeds) == is_ram
+    }
+  }
+}
