@@ -37,12 +37,13 @@ fn overlap(a: Device, b: Device) -> Bool {
   max(a.start, b.start) < min(Int(a.start) + a.size, Int(b.start) + b.size)
 }
 
+fn holds(device: Device, address: u32, size: Size) -> Bool {
+  device.start <= address and Int(address) + size <= Int(device.start) + device.size
+}
+
 // Returns the position of the device that holds all of these bytes.
 fn Bus.find(self, address: u32, size: Size) -> Int? {
-  @slots.find_where(slot => {
-    slot.device.start <= address
-      and Int(address) + size <= Int(slot.device.start) + slot.device.size
-  })
+  @slots.find_where(slot => holds(slot.device, address, size))
 }
 
 pub fn Bus.latency(self, access: BusAccess) -> Duration {
@@ -83,27 +84,28 @@ NoDevice is Shown {
   fn text(self) -> Text { "the board has no suitable device at 0x{@address.hex(8)}" }
 }
 
-// Returns the position of the RAM or ROM that holds these bytes, and how far into it they are.
-fn Bus.find_memory(self, address: u32, size: Size) -> (Int, Int) {
-  at = @find(address, size) else fail NoDevice { address }
-  if @slots[at].device.kind == :fifo { fail NoDevice { address } }
+// Returns the position of the memory that holds these bytes, and how far into it they are. Where
+// two devices meet, an empty range is in both, so the kind is part of the search.
+fn Bus.find_memory(self, address: u32, size: Size, kinds: [DeviceKind]) -> (Int, Int) {
+  found =
+    @slots.find_where(slot => kinds.has(slot.device.kind) and holds(slot.device, address, size))
+  at = found else fail NoDevice { address }
   (at, Int(address) - @slots[at].device.start)
 }
 
 pub fn Bus.peek(self, address: u32, size: Size) -> List<u8> {
-  (at, offset) = @find_memory(address, size)
+  (at, offset) = @find_memory(address, size, [:ram, :rom])
   copy @slots[at].memory[offset..offset + size]
 }
 
 pub fn Bus.poke(edit self, address: u32, bytes: [u8]) {
-  (at, offset) = @find_memory(address, bytes.size)
+  (at, offset) = @find_memory(address, bytes.size, [:ram, :rom])
   @slots[at].memory[offset..offset + bytes.size].copy_from(bytes)
 }
 
 pub fn Bus.make_stuck(edit self, address: u32, size: Size) {
-  (at, offset) = @find_memory(address, size)
+  (at, offset) = @find_memory(address, size, [:ram])
   edit slot = @slots[at]
-  if slot.device.kind != :ram { fail NoDevice { address } }
   slot.is_stuck.grow_to(offset + size, false)
   slot.is_stuck[offset..offset + size].fill(true)
 }
