@@ -243,6 +243,7 @@ pub fn Link.finish(edit self) -> u32 {
   loop {
     invariant @ledger().has_sent_nothing(before) and @ledger().confirmed == before.confirmed
     invariant @ledger().latest == before.latest and @ledger().missed == before.missed
+    invariant @has_counted_pulses(old self)
     decreases (@tries().patience, @tries().slower_ns, @tries().at_this_speed)
 
     // A fetch changes nothing, so the wait can go on after one is lost.

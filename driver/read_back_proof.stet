@@ -32,4 +32,8 @@ proof fn reading_is_safe(patch: Patch, job: Job, now: Ledger) {
   require patch.sends_only(job.before), patch.never_repeats(job.before)
   require job.sends_only(job.end(), now), job.never_repeats(job.end(), now)
   claim patch.sends_only(now) and patch.never_repeats(now)
+
+  prove every address in patch.start..patch.end() {
+    if patch.marks.has(address) { patch.is_skipped(address) }
+  }
 }
