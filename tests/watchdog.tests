@@ -136,3 +136,14 @@ test "however long the plug was out, the next call works, at about the cable's b
 
   expect best_hz / 2 <= probe.clock_hz() <= best_hz
 }
+
+test "a marked write that follows a lost link isn't sent at a speed where a reset is sure to hide it"
+    with Pins = Watchdog { target: ram_board(), period: each(16..=60) * 1ms } {
+  var probe = Probe.connect()
+  probe.mark_side_effects(0, 4)
+  Pins.target.schedule(:unplug)
+  expect probe.write_word(0, 1) fails Stopped { reason: :link_lost, .. }
+  Pins.target.schedule(:plug_in)
+  probe.write_word(0, 1)
+  expect probe.clock_hz() >= 5_000_000
+}
