@@ -192,6 +192,7 @@ pub fn Line.may_retry(edit self) -> Bool {
 // Slows down until a speed passes its trial, or there's none slower. The chip then needs waking.
 pub fn Line.find_speed(edit self, is_second_search: Bool = false) {
   claim @ledger().has_only_woken(old @ledger())
+  claim @speed.half_period_ns == @speed.slowest_ns or @has_just_passed()
 
   var chances = 1
   loop {
@@ -213,6 +214,10 @@ pub fn Line.find_speed(edit self, is_second_search: Bool = false) {
   @found_ns = min(@found_ns, @speed.half_period_ns)
 }
 
+spec fn Line.has_just_passed(self) -> Bool {
+  last Line.clean_rounds(_, @speed.half_period_ns, _) returned 8
+}
+
 // Slowing down cures a bad cable, but between a watchdog's resets only a faster clock gets through.
 pub fn Line.is_search_due(self, is_giving_up: Bool) -> Bool {
   @may_search and (is_giving_up or @is_search_wanted) and @speed.half_period_ns > @speed.fastest_ns
@@ -222,6 +227,7 @@ pub fn Line.is_search_due(self, is_giving_up: Bool) -> Bool {
 pub fn Line.search_again(edit self) -> Bool {
   claim @ledger().has_only_woken(old @ledger())
   claim @tries().slower_ns < old @tries().slower_ns or not old @may_search
+  claim if @speed.half_period_ns < old @speed.half_period_ns { @has_just_passed() }
 
   @may_search = false
   earlier = copy @speed
