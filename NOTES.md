@@ -1,7 +1,9 @@
 # Notes
 
 ## Open questions about the spec
-None.
+- **Does "up to 56 more pulses than today" cover a call whose plug is pulled?** It's taken to mean calls
+  over a link that works. One that ends as `link_lost` first looks for a faster clock and then resets
+  the line, which takes about 2,000 pulses. A call that meets a reset with its clock sunk looks too.
 
 ## Rules that must always hold
 1. A write never changes a byte that I didn't ask to change, however it's aligned.
@@ -29,9 +31,10 @@ None.
     a lost link, however long it takes.
 15. A checked write never reads a byte that a snapshot would skip.
 
-Rules 1 to 5, 8 to 11, 13 and 15 suppose at most three wrong bits in a transfer, since no code can notice
-every error. Bits that a reset cuts off count as wrong, and so do those that a missed clock edge shifts.
-Rule 6 is only promised where at most 1 bit in 500 is wrong at the cable's best speed.
+Rules 1 to 5, 8 to 11, 13 and 15 suppose at most three wrong bits in a transfer, since no code can
+notice every error. Bits that a reset cuts off count as wrong, and so do those that a missed clock edge
+shifts. Rule 6 is only promised with the default attempts, and where at most 1 bit in 500 is wrong at
+the cable's best speed.
 
 ## Other rules
 - The protocol is invented. A word has seven check bits, and isn't read back.
@@ -51,7 +54,7 @@ Rule 6 is only promised where at most 1 bit in 500 is wrong at the cable's best 
 - Nothing can be marked before connecting. So a broken table that links into a register which it
   hasn't yet marked reads 24 bytes of it.
 - The table is read only when connecting. Another board with the same part number and block size
-  looks like a reset, and gets the writes, under the first board's marks and edges.
+  can't be told from the first, and gets the writes, under the first board's marks and edges.
 - Each call that needs the chip first asks which chip is there. That takes 56 pulses, once.
 - A call whose last transfer went unanswered ends with a line reset at `slowest_hz`, so that the port
   is safe for another probe.
@@ -92,7 +95,7 @@ Rule 6 is only promised where at most 1 bit in 500 is wrong at the cable's best 
   sooner. An entry of size 0 has no edges.
 - On a good cable, a snapshot with no refusal or stall takes no more pulses than one batch that reads
   its data spans. A long hole takes at most 256 pulses a byte, or 300 if the table lists it as many
-  two-byte components.
+  small components.
 - A lost link or a different chip stops a snapshot at the first address that it had to read and
   couldn't. So one that has nothing to read succeeds with no chip there.
 - A comparison lists the longest runs that changed, were lost or were gained, in address order. It

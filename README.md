@@ -56,7 +56,7 @@ before it. Everything before that address was done, and nothing after its access
 | Its reason | The access at that address |
 |-|-|
 | `fault` | was refused by the board, and changed nothing. |
-| `stalled` | didn't finish in time. It may have happened, or may yet if the order to abandon it was lost. |
+| `stalled` | didn't finish in time, or is unmarked and resets never let it finish. It may have happened, or may yet if the order to abandon it was lost. |
 | `uncertain` | has side effects, and may have happened. A reset, a lost link or heavy noise hid the answer. |
 | `link_lost`, `different_chip` | didn't happen if it has side effects. A plain write may have. |
 
@@ -104,9 +104,10 @@ back. Otherwise you get the longest runs of these kinds, in address order, cover
 If reading back stops, the call doesn't fail. The rest is unchecked, and the answer has the `reason`.
 `is_all_good()` is true if every run is good, and so for a write of no bytes.
 
-**Marked registers aren't read back,** since that could pop a FIFO or clear a flag. Whatever was
-written in one access with a marked byte is unchecked, with no `reason`, and checking goes on after it.
-Any other access is read back, so mark all of a register that you may write only a part of.
+**Marked registers aren't read back,** since that could pop a FIFO or clear a flag. The bytes that a
+[snapshot](#snapshots) would skip are unchecked, with no `reason`, and checking goes on after them. The
+write itself is only protected where it touches a mark, so mark all of a register that you may write
+only a part of.
 
 ## Snapshots
 A snapshot goes on past holes and hung devices, and leaves marked registers alone.
@@ -157,7 +158,7 @@ The spans are in address order, and cover just the range. An address has the fir
 |-|-|
 | `skipped` | A read of its whole aligned word would fetch it in one access with a marked byte. |
 | `unlisted` | No listed component holds it, and you aren't exploring. |
-| `stalled` | Its access outlasted `patience`, or it comes after one that did, and wasn't tried. That goes on to the next edge of a listed component, or in unlisted memory to the block's end if that's sooner. |
+| `stalled` | Its access outlasted `patience` or resets never let it finish, or it comes after such an access, and wasn't tried. That goes on to the next edge of a listed component, or in unlisted memory to the block's end if that's sooner. |
 | `refused` | The board refused a read of that byte alone. |
 | `data` | The span has its `bytes`. |
 
@@ -171,10 +172,15 @@ as Intel HEX, and leaves the other spans out.
 ## Limits, and what to do about them
 - **Put a series resistor on a real data pin.** After noise in a line reset, both sides may drive it
   for a few pulses. A `Board` counts those as `early_clashes`, among its `clashes`.
-- **Connect again after moving the cable.** The table is read only when connecting, and another board
-  with the same chip looks like a reset.
+- **Connect again after moving the cable.** The table is read only when connecting. An old probe stops
+  for a different kind of chip, but another board with the same chip can't be told from the first.
 - **If a reset clears your board's memory, watch `stats().resets`.** The probe takes memory to survive
-  one, and carries on.
+  one, and carries on. Of two probes on a port, only the first to meet a reset counts it.
+- **Leave `attempts` at its default on a noisy cable.** The promises about noise suppose that. With
+  fewer, noise sinks the clock.
+- **Use a short cable if a watchdog is fast.** After a loose plug, finding the clock's speed again needs
+  some 4,000 pulses between resets at the cable's best speed, or 15,000 with 1 bit in 500 wrong. With
+  fewer, a call may still end as `link_lost`. At 10 MHz, a millisecond is 10,000.
 - **If you distrust a table, use `connect_without_table`.** Nothing can be marked before connecting,
   so a bad link could lead the probe to read a register.
 - **Without a table, ask for each register in a request of its own.** The probe then knows no edges,
@@ -182,22 +188,24 @@ as Intel HEX, and leaves the other spans out.
   byte.
 - **Do the same for registers that one entry in the table covers.** Two of them may fault when
   they're read together, even if each also has an entry of its own.
-- **Mark memory whose accesses take many seconds, if the cable is noisy.** An unmarked access is redone
-  after a wire error, and may never finish. A marked one is waited for, and is only sent again when
-  the chip shows that it never arrived.
+- **Mark memory whose accesses take many seconds, if the cable is noisy.** An unmarked access may be
+  redone after a wire error, and so take several times as long. A marked one is waited for, and is only
+  sent again when the chip shows that it never arrived.
 - **Read back what matters if the cable is very noisy.** Some damage gets past a word's check, as the
   end of this page says. With 1 bit in 500 wrong, that's about one word in 30 million.
 
 ## What it costs
 A transfer is 56 pulses. A batch takes one for each access, one for each jump or block edge, and one
-to finish, as does a read that a write follows. An access with side effects takes three.
-Connecting takes 16 ms or more, since it spends some pulses at `slowest_hz`.
+to finish, as does a read that a write follows. An access with side effects takes three. Each call
+that needs the chip also takes one to ask which chip is there.
+Connecting takes 16 ms or more, since it spends some pulses at `slowest_hz`. Giving up on a pulled plug
+takes about 0.4 s, since the probe first tries every speed.
 
 On a good cable, a checked write takes no more pulses than a write and then a read of the same bytes.
 
 A snapshot is one batch, and skipped or unlisted addresses cost nothing. After its first refusal or
 stall, each span takes a batch of its own. A hole takes 250 pulses a byte, which is 26 s a mebibyte at
-10 MHz, so explore a small range at a time. One that the table lists as many two-byte components may
+10 MHz, so explore a small range at a time. One that the table lists as many small components may
 take 300.
 
 bench/main.stet measured these reads and writes, on 24 MiB each way with blocks of 1 KiB:
@@ -255,11 +263,11 @@ are in [driver/checked_rules.stet](driver/checked_rules.stet).
 - It fails only before the chip has confirmed the whole write, and then it has sent no read. The rules
   for a `write` that fails hold for it too.
 - Each access lies inside the write, and a write carries just its bytes. No read covers a marked byte,
-  and no marked byte can have been reached twice.
-- With no `reason`, a byte is unchecked only if the write has a marked byte in the same aligned word.
-  With one, at least the last byte is unchecked.
+  or any other that a snapshot would skip, and no marked byte can have been reached twice.
+- With no `reason`, a byte is unchecked only if a snapshot would skip it. With one, at least the last
+  byte is unchecked.
 
-Just which bytes a mark or a stop leaves unchecked is only tested. So are the reason, the pulse count,
+Just which bytes a stop leaves unchecked is only tested. So are the reason, the pulse count,
 `is_all_good`, the board's stuck bytes, and that wrong bytes aren't written again. The tests check
 random boards against a plain model.
 
@@ -267,6 +275,10 @@ Also proved:
 - What `mark_side_effects` marks is marked for every later batch. So is each byte of each component
   that the table says has side effects, and `connect` follows the table's links to its end. That
   nothing else gets marked, and so skipped or left unchecked, is only tested.
+- Each call sends no command but `identify` until a chip has answered one in that call. The probe only
+  takes that chip for its own if the part number and block size are those that it connected to.
+- Each call of a probe leaves the line with its last transfer answered, or just reset. That a `connect`
+  which fails does so too is only tested, and so is that this makes the port safe for another probe.
 - A transfer drives its command's bits, and drives its word only after an OK. It hands on a word
   only if that passed its check. One, two or three flipped bits never turn a command, an answer or
   a word into another.
@@ -281,13 +293,13 @@ Also proved:
 random transfers and mishaps on the simulated board. So are the order of the clock's edges and the
 data, the line reset, that the driver's parity bits are the chip's, and that trying a clock that's too
 fast can't set off an access. The ledger also supposes that nobody else uses the port during a call,
-and that a probe can tell when its cable was moved. **It can't if another probe has connected since,
-so never use a probe from before the move.** It could write to the wrong addresses of the new board,
-and call them good.
+that whoever uses it between calls leaves it between transfers, as a probe does, and that a chip is
+asleep if the cable is moved to it during a call.
 
 **A probe that always gave up would meet those rules too.** So it's only tested that requests, checked
-writes and snapshots do finish through waits, flips and resets, that a reason other than `fault` is
-given only when it should be, and that the driver never reaches one of its four calls of `panic`.
+writes and snapshots do finish through waits, flips, resets and watchdogs, that a reason other than
+`fault` is given only when it should be, that a long wait never passes for a lost link, and that the
+driver never reaches one of its four calls of `panic`.
 
 Also only tested are that a read sees the writes before it and no later ones, components' names and
 kinds, the refusal of a bad table, `stats()`, when the clock changes speed, how long a noisy job takes,

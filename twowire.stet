@@ -75,7 +75,8 @@ pub data Options {
   fastest_hz: Hertz = 10_000_000,
   slowest_hz: Hertz = 10_000,
 
-  // How long to wait for one access, before it's abandoned as stalled.
+  // How long to wait for one access, before it's abandoned as stalled. One that has to be redone
+  // gets this long again, up to a point.
   patience: Duration = 1s,
 
   // How many tries in a row may get nowhere at one speed, before the link counts as lost.
