@@ -149,7 +149,6 @@ pub proof fn filing_a_word_moves_its_bytes(
     :read(start, _) => runs_join(start, earlier[at], word.le_bytes()[..access.width], false)
     :write(start, bytes) => {
       spec values = (access.value else 0).le_bytes()[..access.width]
-      prove bytes[..place.offset + access.width] == bytes[..place.offset] + values
 
       // As for a read, the new bytes carry on from the old ones.
       runs_join(start, bytes[..place.offset], values, true)
