@@ -296,7 +296,7 @@ fn Link.request(edit self, command: Command, word: u32 = 0) -> u32 fails Trouble
 
   loop {
     // Only a WAIT goes round again, and each one uses up some patience.
-    invariant @tries().are_within(old @tries())
+    invariant @tries().are_within(old @tries()) and @has_counted_pulses(old self)
     decreases @tries().patience
     invariant @ledger() == ready or @ledger() == ready.after(command, word, :wait)
 
