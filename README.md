@@ -51,7 +51,8 @@ For a longer tour, with a bad cable and a reset, build the demo and run it:
 | `components`, `component(name)`, `clock_hz()`, `stats()` | Say what the probe has found and met. |
 
 A request that can't finish fails with `Stopped`, which has the address, and all that was read
-before it. Everything before that address was done, and nothing after its access was written.
+before it. Everything before that address was done, and nothing after its access was written. A request
+that runs past 0xffffffff fails its whole batch with `OutOfRange`, before anything is sent.
 
 | Its reason | The access at that address |
 |-|-|
@@ -101,7 +102,8 @@ back. Otherwise you get the longest runs of these kinds, in address order, cover
 | `wrong` | It was read back, and every byte differs. The run has the `bytes` that the board gave. They aren't written again. |
 | `unchecked` | It was written, but not read back. |
 
-If reading back stops, the call doesn't fail. The rest is unchecked, and the answer has the `reason`.
+If reading back stops, even for a fault or a stall, the call doesn't fail. The rest is unchecked, and
+the answer has the `reason`.
 `is_all_good()` is true if every run is good, and so for a write of no bytes.
 
 **Marked registers aren't read back,** since that could pop a FIFO or clear a flag. The bytes that a
@@ -173,7 +175,8 @@ as Intel HEX, and leaves the other spans out.
 - **Put a series resistor on a real data pin.** After noise in a line reset, both sides may drive it
   for a few pulses. A `Board` counts those as `early_clashes`, among its `clashes`.
 - **Connect again after moving the cable.** The table is read only when connecting. An old probe stops
-  for a different kind of chip, but another board with the same chip can't be told from the first.
+  for a different kind of chip, but another board with the same part number and block size can't be
+  told from the first. It gets the writes, under the first board's marks and edges.
 - **If a reset clears your board's memory, watch `stats().resets`.** The probe takes memory to survive
   one, and carries on. Of two probes on a port, only the first to meet a reset counts it.
 - **Leave `attempts` at its default on a noisy cable.** The promises about noise suppose that. With
@@ -197,16 +200,18 @@ as Intel HEX, and leaves the other spans out.
 ## What it costs
 A transfer is 56 pulses. A batch takes one for each access, one for each jump or block edge, and one
 to finish, as does a read that a write follows. An access with side effects takes three. Each call
-that needs the chip also takes one to ask which chip is there.
+that needs the chip also takes one to ask which chip is there. Those counts are for a link that works.
+A call that loses its link takes about 2,000 pulses more to search for a speed and reset the line.
 Connecting takes 16 ms or more, since it spends some pulses at `slowest_hz`. Giving up on a pulled plug
 takes about 0.4 s, since the probe first tries every speed.
 
 On a good cable, a checked write takes no more pulses than a write and then a read of the same bytes.
 
-A snapshot is one batch, and skipped or unlisted addresses cost nothing. After its first refusal or
-stall, each span takes a batch of its own. A hole takes 250 pulses a byte, which is 26 s a mebibyte at
-10 MHz, so explore a small range at a time. One that the table lists as many small components may
-take 300.
+On a good cable, a snapshot takes no more pulses than one batch that reads its data, until its first
+refusal or stall. After that, each span takes a batch of its own. Skipped and unlisted addresses cost no
+pulses, time or memory, however many there are. A long hole takes up to 256 pulses a byte, which is
+about 26 s a mebibyte at 10 MHz, so explore a small range at a time. One that the table lists as many
+small components may take 300.
 
 bench/main.stet measured these reads and writes, on 24 MiB each way with blocks of 1 KiB:
 

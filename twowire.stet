@@ -283,7 +283,7 @@ pub fn Probe.checked_write(edit self, address: u32, bytes: [u8]) -> CheckedWrite
 
   claim if succeeds { patch.is_done(result, @chip.ledger()) }
 
-  // It fails just as `write` does, so with some of the write unconfirmed and nothing read.
+  // Rule 9. It fails just as `write` does, so with some of the write unconfirmed and nothing read.
   spec job = old @job([:write(address, bytes)])
   claim if fails Stopped(stopped) { job.has_stopped(stopped, @chip.ledger()) }
   claim if fails OutOfRange(_) { @has_refused(job) }

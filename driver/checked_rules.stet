@@ -1,4 +1,4 @@
-// Rules 11, 12 and 15 in NOTES.md, in terms of how the ledger changes during one checked write.
+// Rules 8, 9 and 11 in NOTES.md, in terms of how the ledger changes during one checked write.
 // Probe.checked_write claims them. Like the ledger, they don't call the driver's helpers.
 
 import ./checked { CheckedWrite, Run }
@@ -20,12 +20,12 @@ pub spec data Patch {
 
 pub spec fn Patch.end(self) -> Int { @start + @bytes.size }
 
-// Rule 12. The answer's own type says that it has each address once.
+// Rule 9. The answer's own type says that it has each address once.
 pub spec fn Patch.is_done(self, answer: CheckedWrite, now: Ledger) -> Bool {
   answer.end == @end() and @has_got_to(answer, now)
 }
 
-// Rule 11. The chip confirmed the whole write, and after that just the reads that the runs tell of.
+// Rules 2 and 11. The chip confirmed the whole write, and then just the reads in the runs.
 pub spec fn Patch.has_got_to(self, answer: CheckedWrite, now: Ledger) -> Bool {
   answer.address == @start
     and answer.end <= @end() <= 1 << 32
@@ -61,7 +61,7 @@ pub spec fn wrong_bytes_differ(answer: CheckedWrite, written: [u8]) -> Bool {
   }
 }
 
-// Rules 1, 7 and 15, for each access that may have reached the bus.
+// Rules 1, 7 and 8, for each access that may have reached the bus.
 pub spec fn Patch.sends_only(self, now: Ledger) -> Bool {
   @before.sent.is_prefix_of(now.sent)
     and every i in @before.sent.size..now.sent.size { @allows(now.sent[i]) }

@@ -1,5 +1,5 @@
-// Rules 8 to 10 in NOTES.md, in terms of how the ledger changes during one snapshot. Probe.snapshot
-// claims them. Like the ledger, they don't call the driver's helpers.
+// Rules 2 and 8 to 10 in NOTES.md, in terms of how the ledger changes during one snapshot.
+// Probe.snapshot claims them. Like the ledger, they don't call the driver's helpers.
 
 import ./batch
 import ./components { Component }
@@ -20,7 +20,7 @@ pub spec data Order {
   before: Ledger,
 }
 
-// The snapshot accounts for the range as far as `end`. Its own type says that it does so once.
+// Rule 9. The snapshot accounts for the range as far as `end`. Its type says that it does so once.
 pub spec fn Order.has_got_to(self, end: Int, taken: Snapshot, now: Ledger) -> Bool {
   taken.address == @start
     and taken.end == end
@@ -94,7 +94,7 @@ pub spec fn says(taken: Snapshot, address: Int, kind: SpanKind) -> Bool {
   }
 }
 
-// Rule 9. Each byte of data, with the address that it's said to come from.
+// Rule 2. Each byte of data, with the address that it's said to come from.
 pub spec fn bytes_in(spans: [Span]) -> [Byte] {
   last = spans.last() else return []
   bytes_in(spans[..spans.size - 1]) + ledger.run_of(last.address, last.bytes, false)
