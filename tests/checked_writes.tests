@@ -1,13 +1,9 @@
 import ../board { Board, BusAccess, Device }
 import ../pins { Pins }
 import ../twowire { OutOfRange, Probe, Reason, Run, Stopped }
-import ./helpers { MovedCable, good, greeting, small_board, unchecked, wrong }
+import ./helpers { MovedCable, good, greeting, plain_board, small_board, unchecked, wrong }
 
 with Pins = plain_board()
-
-fn plain_board() -> Board {
-  Board.new([Device { name: "ram", kind: :ram, start: 0x2000, size: 2048 }])
-}
 
 fn worn_board() -> Board {
   var board = plain_board()
@@ -241,4 +237,46 @@ test "a FIFO gets one value and loses none, whichever pulse is flipped or unplug
   Pins.schedule(:plug_in, pulse + 3)
   expect probe.checked_write(0x2004, [7, 8, 9, 0]).runs == [good(0x2004, 2), unchecked(0x2006, 2)]
   expect Pins.queued(0x2006) == [0x1234, 7, 9]
+}
+
+test "a checked write that stalls has written what came before, and the next one works"
+    with Pins = Board.new([
+      Device { name: "ram", kind: :ram, start: 0x2000, size: 4 },
+      Device { name: "hung", kind: :ram, start: 0x2004, size: 4, latency: 1h },
+    ]) {
+  var probe = Probe.connect()
+  Pins.start_log()
+  expect probe.checked_write(0x2000, [1, 2, 3, 4, 5, 6, 7, 8]) fails Stopped {
+    reason: :stalled,
+    address: 0x2004,
+    finished: [],
+    partial: [],
+  }
+
+  expect Pins.log() == [BusAccess { address: 0x2000, width: 4, value: 0x0403_0201 }]
+  expect Pins.peek(0x2000, 4) == [1, 2, 3, 4]
+  expect probe.checked_write(0x2000, [9]).runs == [good(0x2000, 1)]
+}
+
+test "on another board with the same chip, a checked write goes by the first board's marks" {
+  first = Board.new([
+    Device { name: "ram", kind: :ram, start: 0x2000, size: 6 },
+    Device { name: "fifo", kind: :fifo, start: 0x2006, size: 2 },
+  ])
+
+  var probe = with Pins = take first { Probe.connect() }
+  answer = probe.checked_write(0x2000, [1, 2, 3, 4, 5, 6, 7, 8])
+  expect answer.runs == [good(0x2000, 6), unchecked(0x2006, 2)] and answer.reason is none
+  expect Pins.peek(0x2000, 8) == [1, 2, 3, 4, 5, 6, 7, 8]
+}
+
+test "a checked write to a FIFO costs just what an ordinary write does"
+    with Pins = Board.new([Device { name: "fifo", kind: :fifo, start: 0x2000, size: 4 }]) {
+  var probe = Probe.connect()
+  before = Pins.pulses
+  answer = probe.checked_write(0x2000, [9, 0, 0, 0])
+  expect answer.runs == [unchecked(0x2000, 4)] and answer.reason is none
+  expect Pins.pulses - before == 224
+  probe.write(0x2000, [9, 0, 0, 0])
+  expect Pins.pulses - before == 2 * 224 and Pins.queued(0x2000) == [9, 9]
 }

@@ -1,7 +1,7 @@
 import ../board { Board, Device }
 import ../pins { Pins }
 import ../twowire { Component, Probe, Stopped }
-import ./helpers { greeting }
+import ./helpers { greeting, plain_board }
 
 const devices: List<Device> = [
   Device { name: "uart", kind: :fifo, start: 0x4000, size: 32 },
@@ -62,6 +62,28 @@ test "a link to missing memory names the fault" {
 test "an entry needs its tag, and has to end within the address space" {
   Pins.poke(last_entry + each<u32>(0, 8), [0xff; 4])
   expect Probe.connect() fails :bad_entry(0x8000)
+}
+
+fn why_connecting_fails() -> Text {
+  _ = Probe.connect() catch e { return "{e}" }
+  panic("it connected")
+}
+
+test "a failure to connect says what to check when there's no chip" with Pins = plain_board() {
+  Pins.schedule(:unplug)
+  expect why_connecting_fails() == "no chip answers: check the cable and the board's power"
+}
+
+test "a failure to connect says what's wrong with the table, and where" with Pins = plain_board() {
+  (link, text) = each<(u32, Text)>(
+    (0xe000_0000, "the component table loops back to 0xe0000000"),
+    (0x2001, "the component table has a bad link, to 0x00002001"),
+    (0x2000, "the component table has a bad entry at 0x00002000"),
+    (0x3000, "can't read the component table: bus fault at 0x00003000"),
+  )
+
+  Pins.poke(0xe000_0000 + 12, link.le_bytes())
+  expect why_connecting_fails() == text
 }
 
 test "a plug that's pulled during discovery gives a failure, and never half a list" {

@@ -41,6 +41,11 @@ fn connect_to_test_board() -> (Board, Probe) {
   (board, probe)
 }
 
+// It has 2 KiB of RAM at 0x2000.
+pub fn plain_board() -> Board {
+  Board.new([Device { name: "ram", kind: :ram, start: 0x2000, size: 2048 }])
+}
+
 // Its RAM shares a word with its FIFO, and there's a hole before its ROM.
 pub fn small_board() -> Board {
   var board = Board.new([

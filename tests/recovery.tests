@@ -2,7 +2,9 @@ import ../board { Board, Device, Mishap }
 import ../driver/protocol
 import ../pins { Pins }
 import ../twowire { ConnectError, Probe, Request, Stopped }
-import ./helpers { connected, fifo, flash, greeting, hung, pattern, ram, ram_size, test_board }
+import ./helpers {
+  connected, fifo, flash, greeting, hung, pattern, plain_board, ram, ram_size, test_board,
+}
 
 with Pins = copy connected.0
 
@@ -123,6 +125,19 @@ test "a pulled plug stops a read where it got to, and the probe works once it's 
 
   Pins.schedule(:plug_in)
   expect probe.read(ram + 8, 8) == pattern(8, 8)
+}
+
+test "a pulled plug leaves the clock at its slowest, and a long read wins the speed back"
+    with Pins = plain_board() {
+  var probe = Probe.connect()
+  Pins.schedule(:unplug)
+  (pulses, started) = (Pins.pulses, Pins.elapsed())
+  expect probe.read(0x2000, 4) fails Stopped { reason: :link_lost, address: 0x2000, .. }
+  expect Pins.pulses - pulses == 6955 and 343ms < Pins.elapsed() - started < 344ms
+
+  Pins.schedule(:plug_in)
+  expect probe.read(0x2000, 4) == [0, 0, 0, 0] and probe.clock_hz() == 10_000
+  expect probe.read(0x2000, 2048) == [0; 2048] and probe.clock_hz() == 10_000_000
 }
 
 test "connecting survives a mishap" with Pins = test_board() {

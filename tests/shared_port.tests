@@ -4,7 +4,7 @@ import random
 import ../board { Board, BusAccess, Device, Mishap }
 import ../pins { Pins }
 import ../twowire { CutShort, Options, OutOfRange, Probe, Reason, Stopped }
-import ./helpers { connected, data_at, fifo, flash, greeting, hung }
+import ./helpers { connected, data_at, fifo, flash, greeting, hung, plain_board }
 
 const ram: Device = Device { name: "ram", kind: :ram, start: 0x2000, size: 2048 }
 const patch: List<u8> = [1, 2, 3, 4, 5, 6, 7, 8]
@@ -46,6 +46,13 @@ test "an old probe stops for a different chip that another old probe has just st
   expect make_call(edit second, :read, 0x20fc, patch) == (:different_chip, 0x20fc)
   expect make_call(edit first, each(Call.all), 0x20fc, patch) == (:different_chip, 0x20fc)
   expect Pins.log() == [] and Pins.peek(0x2000, 2048).all(byte => byte == 0)
+}
+
+test "of two probes, only the first to meet a reset counts it" with Pins = plain_board() {
+  var first = Probe.connect(), second = Probe.connect()
+  Pins.schedule(:reset)
+  expect second.read(0x2000, 4) == [0, 0, 0, 0] and first.read(0x2000, 4) == [0, 0, 0, 0]
+  expect second.stats().resets == 1 and first.stats().resets == 0
 }
 
 test "a probe that gave up after one flip leaves the next one a port that's safe to use" {

@@ -2,7 +2,7 @@
 
 import ../board { Board, BusAccess, Device }
 import ../pins { Pins }
-import ../twowire { Probe }
+import ../twowire { Probe, Span }
 import ./helpers { data_at, gap, greeting }
 
 fn hung_at(start: u32, size: u32) -> Device {
@@ -53,13 +53,31 @@ test "an edge inside the access that stalled doesn't cost another wait"
   expect Pins.elapsed() - before < 2s
 }
 
+// One entry covers both devices, so the whole word is tried first.
+fn hung_byte_board() -> Board {
+  hung = Device { ..hung_at(0x3000, 1), latency: 1h }
+  var board = Board.new([hung, ram_at(0x3001, 3), ram_at(0x5000, 4)])
+  board.poke(last_entry + 4, u32(0x3000).le_bytes())
+  board.poke(0x3001, [1, 2, 3])
+  board
+}
+
+const hung_byte_spans: List<Span> = [gap(:stalled, 0x3000, 1), data_at(0x3001, [1, 2, 3])]
+const hung_byte_pulses = 1040
+
 test "a byte that stalls after its word was refused doesn't hide the next component"
-    with Pins = Board.new([hung_at(0x3000, 1), ram_at(0x3001, 3), ram_at(0x5000, 4)]) {
-  // One entry covers both devices, so the whole word is tried first.
-  Pins.poke(last_entry + 4, u32(0x3000).le_bytes())
-  Pins.poke(0x3001, [1, 2, 3])
+    with Pins = hung_byte_board() {
   var probe = Probe.connect()
-  expect probe.snapshot(0x3000, 4).spans == [gap(:stalled, 0x3000, 1), data_at(0x3001, [1, 2, 3])]
+  before = Pins.pulses
+  expect probe.snapshot(0x3000, 4).spans == hung_byte_spans
+  expect Pins.pulses - before == hung_byte_pulses
+}
+
+test "a byte that stalls in a refused word gives the same spans, whichever pulse goes wrong"
+    with Pins = hung_byte_board() {
+  var probe = Probe.connect()
+  Pins.schedule(each(:flip, :reset), Size(each(0..hung_byte_pulses)))
+  expect probe.snapshot(0x3000, 4).spans == hung_byte_spans
 }
 
 test "after a stall, the next component is read as wide as it can be, even in a refused word"

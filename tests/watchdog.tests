@@ -147,3 +147,21 @@ test "a marked write that follows a lost link isn't sent at a speed where a rese
   probe.write_word(0, 1)
   expect probe.clock_hz() >= 5_000_000
 }
+
+test "a marked write that a watchdog cuts short is uncertain, and never lands" {
+  fifo = Device { name: "fifo", kind: :fifo, start: 0x2000, size: 4, latency: 50ms }
+  var dog = Watchdog { target: Board.new([fifo]), period: 16ms }
+  dog.target.enqueue(0x2000, [7, 8])
+  with Pins = edit dog {
+    var probe = Probe.connect()
+    expect probe.checked_write(0x2000, [9, 0, 0, 0]) fails Stopped {
+      reason: :uncertain,
+      address: 0x2000,
+      ..,
+    }
+
+    Pins.pause(1_000_000_000)
+  }
+
+  expect dog.target.queued(0x2000) == [7, 8]
+}
