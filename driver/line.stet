@@ -5,15 +5,10 @@ import ../pins { Pins }
 import ./ledger { Ledger }
 import ./pace { Pace }
 import ./protocol { Command }
+import ./trials { Occasion }
 import ./wire { Reply, Wire }
 
 pub type Attempts = Int where it >= 1
-
-// A speed is tried out by waking the chip and asking for its identity this many times.
-const trial_rounds = 8
-
-// Where 1 bit in 500 is wrong, a good speed passes with about one chance in six.
-const chances_to_connect_through_noise = 16
 
 pub type Line {
   pub readonly wire: Wire,
@@ -190,32 +185,11 @@ pub fn Line.may_retry(edit self) -> Bool {
 }
 
 // Slows down until a speed passes its trial, or there's none slower. The chip then needs waking.
-pub fn Line.find_speed(edit self, is_second_search: Bool = false) {
+pub fn Line.find_speed(edit self, occasion: Occasion = :connecting) {
   claim @ledger().has_only_woken(old @ledger())
-  claim @speed.half_period_ns == @speed.slowest_ns or @has_just_passed()
 
-  var chances = 1
-  loop {
-    decreases @tries().slower_ns
-
-    var rounds = @trial(@speed.half_period_ns, @speed.slowest_ns, chances)
-
-    // A watchdog spoils a slower trial more surely, so a speed that nearly worked is tried again.
-    if is_second_search and chances == 1 and 0 < rounds < trial_rounds {
-      rounds = @trial(@speed.half_period_ns, @speed.slowest_ns, chances_to_connect_through_noise)
-    }
-
-    if rounds == trial_rounds or not @speed.slow_down() { break }
-
-    // That speed nearly worked, so if a slower one fails too, it's likely to be from noise.
-    if rounds > 0 { chances = chances_to_connect_through_noise }
-  }
-
+  trials.search(edit @wire, edit @speed, occasion)
   @found_ns = min(@found_ns, @speed.half_period_ns)
-}
-
-spec fn Line.has_just_passed(self) -> Bool {
-  last Line.clean_rounds(_, @speed.half_period_ns, _) returned 8
 }
 
 // Slowing down cures a bad cable, but between a watchdog's resets only a faster clock gets through.
@@ -227,12 +201,14 @@ pub fn Line.is_search_due(self, is_giving_up: Bool) -> Bool {
 pub fn Line.search_again(edit self) -> Bool {
   claim @ledger().has_only_woken(old @ledger())
   claim @tries().slower_ns < old @tries().slower_ns or not old @may_search
-  claim if @speed.half_period_ns < old @speed.half_period_ns { @has_just_passed() }
+  claim if @speed.half_period_ns < old @speed.half_period_ns {
+    trials.has_just_passed(@speed.half_period_ns)
+  }
 
   @may_search = false
   earlier = copy @speed
   @speed.start_over()
-  @find_speed(is_second_search: true)
+  @find_speed(:recovering)
   is_faster = @speed.half_period_ns < earlier.half_period_ns
   if is_faster { @setbacks = 0 } else { @speed = earlier }
 
@@ -252,53 +228,12 @@ pub fn Line.try_faster(edit self) {
 
   // However many chances it had, a speed is only taken up straight after eight clean rounds.
   claim before Pace.note_trial(pace, has_passed) {
-    if has_passed { last Line.clean_rounds(_, pace.faster_ns(), _) returned 8 }
+    if has_passed { trials.has_just_passed(pace.faster_ns()) }
   }
 
   while @speed.is_trial_due() {
     decreases if @speed.is_trial_due() { @speed.half_period_ns } else { 0 }
 
-    rounds = @trial(@speed.faster_ns(), @speed.half_period_ns, @speed.chances())
-    @speed.note_trial(rounds == trial_rounds)
+    @speed.note_trial(trials.try_next_speed(edit @wire, @speed))
   }
-}
-
-// Returns the most clean rounds in a row from any of its chances. It passes if that's all of them.
-fn Line.trial(edit self, trial_ns: Size, trusted_ns: Size, chances: Int) -> Int {
-  proved require @speed.fastest_ns <= trial_ns <= trusted_ns <= @speed.slowest_ns
-  claim @ledger().has_only_woken(old @ledger())
-
-  var most = @clean_rounds(trial_ns, trusted_ns)
-  for _ in 1..chances {
-    if most == trial_rounds { break }
-    most = max(most, @clean_rounds(trial_ns, trusted_ns))
-  }
-
-  most
-}
-
-// A clock that's too fast can turn any bits into a read. So the chip is only open to an access at
-// the trusted speed. At the other, it's asleep, or answering, or will take nothing but `identify`.
-fn Line.clean_rounds(edit self, trial_ns: Size, trusted_ns: Size) -> Int {
-  proved require @speed.fastest_ns <= trial_ns <= trusted_ns <= @speed.slowest_ns
-  claim before Wire.transfer(wire, command, _) {
-    command == :identify and wire.half_period_ns == trial_ns
-  }
-
-  claim if result == 8 {
-    Wire.transfer.calls.size == 8
-      and every Wire.transfer(_, _, _) returned reply { reply is :ok(_) }
-  }
-
-  claim @ledger().has_only_woken(old @ledger())
-
-  @wire.half_period_ns = trusted_ns
-  @wire.reset_line()
-  @wire.half_period_ns = trial_ns
-  for round in 0..trial_rounds {
-    @wire.restart(trusted_ns)
-    if @wire.transfer(:identify) is not :ok(_) { return round }
-  }
-
-  trial_rounds
 }

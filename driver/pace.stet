@@ -39,9 +39,15 @@ pub type Pace {
 }
   claim @fastest_ns <= @half_period_ns <= @slowest_ns
   claim 0 < @interval <= longest_interval and 0 <= @strain <= most_strain
-  claim every method {
-    @fastest_ns == old @fastest_ns and @slowest_ns == old @slowest_ns
-  }
+  claim every method { @has_limits_of(old self) }
+
+pub spec fn Pace.has_limits_of(self, other: Pace) -> Bool {
+  @fastest_ns == other.fastest_ns and @slowest_ns == other.slowest_ns
+}
+
+pub spec fn Pace.allows(self, half_period_ns: Int) -> Bool {
+  @fastest_ns <= half_period_ns <= @slowest_ns
+}
 
 // If the limits cross, the clock stays at `fastest`, since going too fast is what does harm.
 pub fn Pace.new(fastest: Hertz, slowest: Hertz) -> Pace {
