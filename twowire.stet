@@ -15,6 +15,7 @@ import ./driver/link { Link }
 import ./driver/marks { Marks }
 import ./driver/pace { Pace }
 import ./driver/plan
+import ./driver/policy
 import ./driver/read_back
 import ./driver/rules { Job }
 import ./driver/scope { Scope }
@@ -48,7 +49,7 @@ pub type Latest = ledger.Latest
 
 pub type Ledger = ledger.Ledger
 
-pub type Attempts = line.Attempts
+pub type Attempts = policy.Attempts
 pub type CheckedWrite = checked.CheckedWrite
 pub type Component = components.Component
 pub type ComponentKind = components.ComponentKind
@@ -159,8 +160,8 @@ fn open_link(options: Options) -> Link {
     fastest == options.fastest_hz and slowest == options.slowest_hz
   }
 
-  speed = Pace.new(options.fastest_hz, options.slowest_hz)
-  Link.open(Line.new(speed, options.attempts), options.patience)
+  limits = Pace.new(options.fastest_hz, options.slowest_hz)
+  Link.open(Line.new(limits), options.attempts, options.patience)
 }
 
 // Does one call's work, and then leaves the port, whether or not that failed.
@@ -182,13 +183,13 @@ pub fn Probe.component(self, name: Str) -> Component? {
 pub fn Probe.part_number(self) -> u16 { @chip.identity.part_number }
 
 // The speed that the clock is set to now. Slow pins may make it run slower.
-pub fn Probe.clock_hz(self) -> Int { @chip.line.speed.hertz() }
+pub fn Probe.clock_hz(self) -> Int { @chip.policy.speed.hertz() }
 
 pub fn Probe.stats(self) -> Stats {
   Stats {
     pulses: @chip.line.wire.pulses,
-    waits: @chip.line.waits,
-    wire_errors: @chip.line.errors,
+    waits: @chip.policy.waits,
+    wire_errors: @chip.policy.errors,
     resets: @chip.resets,
   }
 }

@@ -114,8 +114,9 @@ pub fn run(edit link: Link, marks: Marks, layout: Layout, requests: [Request]) -
       batch.bytes_left(),
       batch.phase(link),
       link.tries().patience,
+      link.tries().searches,
       link.tries().slower_ns,
-      link.tries().at_this_speed,
+      link.tries().attempts,
       Int(batch.pending is none),
     )
 
@@ -176,14 +177,14 @@ fn Batch.advance(edit self, edit link: Link, next: Step?) fails Trouble | Stoppe
       or ((old @pending) is none
         and @pending is not none
         and @frontier() == (old self).frontier()
-        and link.tries().is_fresh == old link.tries().is_fresh
-        and (link.tries().is_fresh or link.tries().are_within(old link.tries())))
+        and link.policy.may_speed_up == old link.policy.may_speed_up
+        and (link.policy.may_speed_up or link.tries().are_within(old link.tries())))
   }
 
   claim if fails Trouble(_) {
     @is_past(old self)
       or (self == old self
-        and (old link.tries().is_fresh or link.tries().are_within(old link.tries())))
+        and (old link.policy.may_speed_up or link.tries().are_within(old link.tries())))
   }
 
   claim @faulted == old @faulted
@@ -194,16 +195,14 @@ fn Batch.advance(edit self, edit link: Link, next: Step?) fails Trouble | Stoppe
   }
 
   step = next else return @finish_pending(edit link)
-  if link.line.is_trial_due() {
+  if link.policy.is_trial_due() {
     @finish_pending(edit link)
     spec earlier = link
-    link.try_faster()
+    link.speed_up()
     proof a_trial_keeps_the_rules(self, earlier, link)
   }
 
-  // In the pipeline, the next command is the poll, and losing it means going back. A long wait is
-  // sure to lose one again, so the access is then finished alone.
-  is_alone = @pending is not none and link.has_lost_a_poll
+  is_alone = @pending is not none and not link.policy.may_pipeline()
   if @marks.touches(step.access.address, step.access.end()) {
     @finish_pending(edit link)
     @perform_once(edit link, step)
@@ -230,7 +229,7 @@ fn Batch.start(edit self, edit link: Link, step: Step) fails Trouble {
       and (old @pending is not none
         or (@pending == step
           and link.tries().are_within(old link.tries())
-          and link.tries().is_fresh == old link.tries().is_fresh))
+          and link.policy.may_speed_up == old link.policy.may_speed_up))
   } else {
     self == old self and link.tries().are_within(old link.tries())
   }
@@ -334,7 +333,7 @@ fn Batch.recover(edit self, edit link: Link, trouble: Trouble) fails Stopped {
     @frontier() == (old self).frontier()
       and @pending is none
       and if @faulted == old @faulted and link.tries().are_fewer(old link.tries()) {
-        not link.tries().is_fresh
+        not link.policy.may_speed_up
       } else {
         @is_narrow_at(@frontier()) and not (old self).is_narrow_at(@frontier())
       }
@@ -362,7 +361,7 @@ fn Batch.recover(edit self, edit link: Link, trouble: Trouble) fails Stopped {
 
   // With nothing pending, a fault or a stall is left over from an access that we'd given up on.
   if trouble is :different_chip { fail @stop(:different_chip) }
-  if not link.may_retry() { fail @stop(:link_lost) }
+  if link.recover() == :give_up { fail @stop(:link_lost) }
 }
 
 fn Batch.stop(edit self, reason: Reason) -> Stopped {

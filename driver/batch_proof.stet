@@ -56,7 +56,14 @@ spec fn Batch.bytes_left(self) -> Int { (1 << 32) - @frontier().offset }
 
 // At each place, a batch can narrow its access once, and speed up only before its first setback.
 spec fn Batch.phase(self, link: Link) -> Int {
-  chances_to_speed_up = if not link.tries().is_fresh { 0 } else if @pending is none { 2 } else { 1 }
+  chances_to_speed_up = if not link.policy.may_speed_up {
+    0
+  } else if @pending is none {
+    2
+  } else {
+    1
+  }
+
   chances_to_speed_up + if @is_narrow_at(@frontier()) { 0 } else { 3 }
 }
 

@@ -101,11 +101,13 @@ fn locate(edit link: Link) -> u32 fails TableError {
   claim link.awaited() is none
 
   loop {
-    decreases (link.tries().patience, link.tries().slower_ns, link.tries().at_this_speed)
+    spec tries = link.tries()
+
+    decreases (tries.patience, tries.searches, tries.slower_ns, tries.attempts)
 
     return link.locate_table() catch _ {
       // Connecting has only just searched for a speed.
-      if not link.spare_an_attempt() { fail :not_located }
+      if not link.spend_attempt() { fail :not_located }
       continue
     }
   }

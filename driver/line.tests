@@ -1,21 +1,14 @@
 import ../board { Board, Device }
 import ../pins { Pins }
 
-with Pins = Board.new([])
+with Pins = Board.new([Device { name: "fifo", kind: :fifo, start: 0, size: 4 }])
 
-test "clean transfers that get nowhere don't earn a faster clock" {
-  var speed = Pace.new(1_000_000, 1000)
-  _ = speed.slow_down()
-  var line = Line.new(speed, 16)
-  for _ in 0..128 { expect line.wake() is not none }
-  expect line.may_retry() and not line.is_trial_due()
-  line.note_progress()
-  expect line.is_trial_due()
-}
-
-test "the last attempt is refused, and the next request starts afresh" {
-  var line = Line.new(Pace.new(1000, 1000), 3)
-  for may_retry in [true, true, false, true] { expect line.may_retry() == may_retry }
+// The chip is awake, and would accept an access.
+fn awake_line(speed: Pace) -> Line {
+  var line = Line.new(speed)
+  line.reset(speed)
+  expect line.transfer(speed, :identify) is :ok(_) and line.transfer(speed, :clear) is :ok(_)
+  line
 }
 
 // The worst that a cable can do to a clock that's too fast for it. Eight of the pulses that are
@@ -62,29 +55,26 @@ Forger is Pins {
 // More pulses than a trial makes at the speed that it's trying.
 const trial_pulses = 1000
 
-test "no trial reaches the bus, wherever a clock that's too fast spells a read"
-    with Pins = Board.new([Device { name: "fifo", kind: :fifo, start: 0, size: 4 }]) {
-  // The chip is awake, and would accept an access. A trial of 10 MHz is due.
+test "no trial reaches the bus, wherever a clock that's too fast spells a read" {
+  // A trial of 10 MHz is due.
   var speed = Pace.new(10_000_000, 5_000_000)
   _ = speed.slow_down()
   for _ in 0..128 { speed.note_clean_transfer() }
-  var line = Line.new(speed, 16)
-  expect line.wake() is not none and line.transfer(:clear) is :ok(_)
+  var line = awake_line(speed)
   Pins.start_log()
 
   var cable = Forger { settle_ns: 100, command: :read8, start: each(0..trial_pulses) }
-  var fresh = Line.new(Pace.new(10_000_000, 5_000_000), 16)
+  var fresh = Line.new(speed)
   is_connecting = each(true, false)
   with Pins = edit cable {
-    if is_connecting { fresh.find_speed() } else { line.try_faster() }
+    if is_connecting { _ = fresh.search(:connecting) } else { _ = line.try_next_speed(speed) }
   }
 
   expect Pins.log() == []
   expect 0 < cable.fast_pulses <= trial_pulses
 }
 
-test "nor does a trial's second chance, whatever spoiled its first"
-    with Pins = Board.new([Device { name: "fifo", kind: :fifo, start: 0, size: 4 }]) {
+test "a trial's second chance doesn't reach the bus, whatever spoiled its first" {
   // Three bursts of errors earn five chances. The flip spoils one, and the cable two at most.
   var speed = Pace.new(10_000_000, 5_000_000)
   _ = speed.slow_down()
@@ -93,13 +83,12 @@ test "nor does a trial's second chance, whatever spoiled its first"
     for _ in 0..43 { speed.note_clean_transfer() }
   }
 
-  var line = Line.new(speed, 16)
-  expect line.wake() is not none and line.transfer(:clear) is :ok(_)
+  var line = awake_line(speed)
   Pins.start_log()
 
   // The flip is in the first round's ones, its command, its answer or its word.
   Pins.schedule(:flip, Size(98 + each(30, 60, 68, 90)))
   var cable = Forger { settle_ns: 100, command: :read8, start: each(0..250) }
-  with Pins = edit cable { line.try_faster() }
-  expect Pins.log() == [] and line.speed.hertz() == 10_000_000
+  speed.note_trial(with Pins = edit cable { line.try_next_speed(speed) })
+  expect Pins.log() == [] and speed.hertz() == 10_000_000
 }

@@ -3,10 +3,12 @@
 
 import ../pins { Pins }
 import ./ledger { Ledger }
-import ./line { Line, Tries }
-import ./patience { Patience }
+import ./line { Line }
+import ./pace { Pace }
 import ./plan { Access, Width }
+import ./policy { Attempts, Policy, Tries }
 import ./protocol { Command, Identity, Status }
+import ./trials
 import ./wire { Reply, Wire }
 
 // Why a command didn't go through.
@@ -15,6 +17,8 @@ pub type Trouble =
   | refused(Status)  // The chip had these flags set, and ignored the command.
   | stalled          // The chip stayed busy for too long, and was told to abandon its access.
   | different_chip   // The probe has been moved to another kind of board.
+
+pub type Verdict = retry | give_up
 
 pub type ConnectError = no_answer | unknown_chip(u32)
 
@@ -29,35 +33,33 @@ ConnectError is Shown {
 
 pub type Link {
   pub readonly line: Line,
+  pub readonly policy: Policy,
   pub readonly identity: Identity,
-  patience: Patience,
   is_in_step: Bool = true,         // Whether our chip agrees with us on where a transfer starts.
   was_left_in_step: Bool = false,  // Then asking which chip is there needs no line reset.
   address: u32? = none,            // What the chip's address register will hold, if we know.
   is_reset_counted: Bool = false,  // The flag may take several tries to clear.
   pub readonly resets: Int = 0,
   pub readonly last_width: Width = 1,  // Of the last access that was started down the pipeline.
-
-  // Whether a wait has gone on past a lost poll, since the last progress.
-  pub readonly has_lost_a_poll: Bool = false,
 }
   // What the link believes about the chip, the transfers so far have shown.
   claim if @is_in_step { @is_talking() }
   claim if @address is some(address) { @is_in_step and @ledger().address == address }
   claim if @was_left_in_step { not @is_in_step and @ledger().is_fresh() }
 
-  claim every method except [note_progress, may_retry] {
-    @tries().is_fresh == old @tries().is_fresh
+  claim @policy.speed.has_limits_of(@line.limits)
+  claim every method except [note_progress, recover] {
+    @policy.may_speed_up == old @policy.may_speed_up
   }
 
   // Only progress, or giving up, restores its tries.
-  claim every method except [note_progress, may_retry, try_faster] {
+  claim every method except [note_progress, recover, speed_up, search] {
     @tries().are_within(old @tries())
   }
 
   claim every method { @has_counted_pulses(old self) }
 
-pub spec fn Link.tries(self) -> Tries { Tries { ..@line.tries(), patience: @patience.left() } }
+pub spec fn Link.tries(self) -> Tries { @policy.tries() }
 
 pub spec fn Link.ledger(self) -> Ledger { @line.ledger() }
 
@@ -81,23 +83,30 @@ pub spec fn Link.awaited(self) -> Access? {
 
 pub spec fn Link.is_aimed_at(self, address: u32) -> Bool { @address == address }
 
-pub fn Link.open(take line: Line, patience: Duration) -> Link {
+pub fn Link.open(take line: Line, attempts: Attempts, patience: Duration) -> Link {
   claim if succeeds { result.awaited() is none }
   claim before Wire.transfer(_, command, _) { command is :identify | :clear }
 
-  line.find_speed()
+  var policy = Policy.new(line.search(:connecting), attempts, patience)
   loop {
-    decreases (line.tries().slower_ns, line.tries().at_this_speed)
+    spec tries = policy.tries()
 
-    if line.wake() is some(word) {
+    decreases (tries.patience, tries.searches, tries.slower_ns, tries.attempts)
+
+    line.reset(policy.speed)
+    greeting = line.transfer(policy.speed, :identify)
+    policy.note_transfer(greeting)
+    if greeting is :ok(word) {
       identity = protocol.parse_identity(word) else fail ConnectError.unknown_chip(word)
-      if line.transfer(:clear) is :ok(_) {
-        line.note_progress()
-        return Link { line, identity, patience: Patience.new(patience) }
+      reply = line.transfer(policy.speed, :clear)
+      policy.note_transfer(reply)
+      if reply is :ok(_) {
+        policy.note_progress()
+        return Link { line, policy, identity }
       }
     }
 
-    if not line.may_retry() {
+    if not policy.spend_attempt() {
       line.leave()
       fail ConnectError.no_answer
     }
@@ -110,12 +119,21 @@ pub fn Link.locate_table(edit self) -> u32 {
   @request(:locate_table)
 }
 
-// No access may be pending.
-pub fn Link.try_faster(edit self) {
+// Speeds up for as long as the trials pass. No access may be pending.
+pub fn Link.speed_up(edit self) {
   claim @ledger().has_same_lists(old @ledger()) and @awaited() is none
 
+  // However many chances it had, a speed is only taken up straight after eight clean rounds.
+  claim before Pace.note_trial(pace, has_passed) {
+    if has_passed { trials.has_just_passed(pace.faster_ns()) }
+  }
+
   @lose_step()
-  @line.try_faster()
+  while @policy.speed.is_trial_due() {
+    decreases if @policy.speed.is_trial_due() { @policy.speed.half_period_ns } else { 0 }
+
+    @policy.note_trial(@line.try_next_speed(@policy.speed))
+  }
 }
 
 fn Link.lose_step(edit self) {
@@ -136,25 +154,41 @@ pub fn Link.leave(edit self) {
   @address = none
 }
 
-pub fn Link.note_progress(edit self) {
-  @line.note_progress()
-  @patience.note_progress()
-  @has_lost_a_poll = false
-}
+pub fn Link.note_progress(edit self) { @policy.note_progress() }
 
-// Counts a setback, unless it would be the last.
-pub fn Link.spare_an_attempt(edit self) -> Bool { @line.spare_an_attempt() }
+// Counts a setback that calls for no search, and returns true, unless it would be the last.
+pub fn Link.spend_attempt(edit self) -> Bool { @policy.spend_attempt() }
 
-// Counts a setback, and says whether to try again. It may look for a faster clock first.
-pub fn Link.may_retry(edit self) -> Bool {
-  claim if result { @tries().are_fewer(old @tries()) and not @tries().is_fresh }
+// Counts a setback, and makes any search for a speed that the policy calls for.
+pub fn Link.recover(edit self) -> Verdict {
+  claim if result == :retry {
+    @tries().are_fewer(old @tries()) and not @policy.may_speed_up
+  }
+
   claim @ledger() == old @ledger() or @ledger().has_only_woken(old @ledger())
   claim if (old self).awaited() is none { @awaited() is none }
 
-  has_attempts = @line.may_retry()
-  if not @line.is_search_due(is_giving_up: not has_attempts) { return has_attempts }
+  match @policy.note_setback() {
+    :retry => :retry
+    :search_and_retry => {
+      _ = @search()
+      :retry
+    }
+    :search_or_give_up => if @search() { :retry } else { :give_up }
+    :give_up => :give_up
+  }
+}
+
+// Looks for a speed as connecting does, and returns true if that's faster and was taken up.
+fn Link.search(edit self) -> Bool {
+  claim @ledger().has_only_woken(old @ledger()) and @awaited() is none
+  claim @tries().searches == 0 and @tries().patience == old @tries().patience
+  claim if @policy.speed.half_period_ns < old @policy.speed.half_period_ns {
+    trials.has_just_passed(@policy.speed.half_period_ns)
+  }
+
   @lose_step()
-  @line.search_again() or has_attempts
+  @policy.note_search(@line.search(:recovering))
 }
 
 pub fn Link.set_address(edit self, address: u32) {
@@ -244,11 +278,14 @@ pub fn Link.finish(edit self) -> u32 {
     invariant @ledger().has_sent_nothing(before) and @ledger().confirmed == before.confirmed
     invariant @ledger().latest == before.latest and @ledger().missed == before.missed
     invariant @has_counted_pulses(old self)
-    decreases (@tries().patience, @tries().slower_ns, @tries().at_this_speed)
+
+    spec tries = @tries()
+
+    decreases (tries.patience, tries.searches, tries.slower_ns, tries.attempts)
 
     // A fetch changes nothing, so the wait can go on after one is lost.
     return @request(:fetch) catch :noise {
-      if not (@patience.is_waiting and @spare_an_attempt()) { fail Trouble.noise }
+      if not @policy.spend_attempt_on_poll() { fail Trouble.noise }
       continue
     }
   }
@@ -290,7 +327,6 @@ fn Link.request(edit self, command: Command, word: u32 = 0) -> u32 fails Trouble
     @ledger().latest == before.latest and @ledger().missed == before.missed
   }
 
-  is_resuming = @patience.is_waiting
   if not @is_in_step { @get_in_step() }
   spec ready = @ledger()
 
@@ -309,15 +345,11 @@ fn Link.request(edit self, command: Command, word: u32 = 0) -> u32 fails Trouble
       :fault => fail :refused(@take_status())
       :damaged_word | :no_answer => fail :noise
       :wait => {
-        pause = @patience.spend() else {
-          @patience.end_wait(has_finished: false)
-          @line.doubt_speed()
+        pause = @policy.note_busy() else {
           @clear()
           fail :stalled
         }
 
-        if is_resuming { @has_lost_a_poll = true }
-        @line.note_wait()
         Pins.pause(Size(pause.micros() * 1000))
       }
     }
@@ -329,16 +361,16 @@ fn Link.get_in_step(edit self) fails Trouble {
   claim @ledger().has_only_woken(old @ledger()) and @is_in_step == succeeds
   claim if fails { fails :noise | :different_chip }
 
-  answer = if replace(edit @was_left_in_step, false) {
-    @line.identify()
-  } else {
-    @line.wake(@patience.is_waiting)
-  }
-
-  word = answer else fail :noise
+  if not replace(edit @was_left_in_step, false) { @line.reset(@policy.speed) }
+  reply = @line.transfer(@policy.speed, :identify)
+  @policy.note_waking(reply)
+  :ok(word) = reply else fail :noise
   if protocol.parse_identity(word) != @identity {
-    // Ask twice, so that a burst of noise isn't taken for another board.
-    fail if @line.transfer(:identify) == :ok(word) { Trouble.different_chip } else { Trouble.noise }
+    // Ask twice, so that a burst of noise isn't taken for another board. That's no poll, since any
+    // wait was for our own chip.
+    again = @line.transfer(@policy.speed, :identify)
+    @policy.note_transfer(again)
+    fail if again == reply { Trouble.different_chip } else { Trouble.noise }
   }
 
   @is_in_step = true
@@ -368,16 +400,15 @@ fn Link.take_status(edit self) -> Status fails Trouble {
   claim if fails { fails :noise and @ledger().has_only_woken(before) }
 
   status = @status()
-  if status.has_parity_error { @line.note_error() }
-  if status.was_reset { @note_reset() }
+  @policy.note_refusal(status)
+  if status.was_reset { @count_reset() }
   @clear()
   status
 }
 
-fn Link.note_reset(edit self) {
+fn Link.count_reset(edit self) {
   if not @is_reset_counted { @resets += 1 }
   @is_reset_counted = true
-  @line.note_reset()
 }
 
 // If this doesn't get through, a later command is refused or stalls, and we clear again then.
@@ -396,8 +427,8 @@ fn Link.transfer(edit self, command: Command, word: u32 = 0) -> Reply {
   claim @is_in_step == (result != :no_answer)
   claim if result is :damaged_word { command.word_from == :chip }
 
-  reply = @line.transfer(command, word, @patience.is_waiting)
-  if reply is not :wait | :no_answer { @patience.end_wait(has_finished: reply is :ok(_)) }
+  reply = @line.transfer(@policy.speed, command, word)
+  @policy.note_command(reply)
   if reply is :fault | :damaged_word | :no_answer { @address = none }
   if reply is :no_answer { @is_in_step = false }
   reply

@@ -1,5 +1,4 @@
 import ../board { Board, Device }
-import ./pace { Pace }
 
 const devices: List<Device> = [
   Device { name: "ram", kind: :ram, start: 0, size: 64 },
@@ -9,7 +8,7 @@ const devices: List<Device> = [
 
 with Pins = Board.new(devices, block_size: 16, part_number: 7)
 
-fn open_link() -> Link { Link.open(Line.new(Pace.new(10_000_000, 10_000), 16), 1s) }
+fn open_link() -> Link { Link.open(Line.new(Pace.new(10_000_000, 10_000)), 16, 1s) }
 
 fn load(address: u32) -> Access { Access { address, width: 4, value: none } }
 
@@ -29,7 +28,7 @@ test "the address is sent only at the start and at a block's edge" {
 test "slow memory is polled about twice a word" {
   var link = open_link()
   for word in 0..64 { _ = link.start(load(u32(0x100 + 4 * word))) }
-  expect 63 <= link.line.waits <= 2 * 64 + 8
+  expect 63 <= link.policy.waits <= 2 * 64 + 8
   expect Pins.elapsed() < 64 * 900us
 }
 
@@ -46,7 +45,7 @@ test "an access that never ends is abandoned when our patience runs out" {
   started = Pins.elapsed()
   _ = link.start(load(0x200))
   expect link.finish() fails :stalled
-  expect 1s <= Pins.elapsed() - started < 1.001s and link.line.waits < 30
+  expect 1s <= Pins.elapsed() - started < 1.001s and link.policy.waits < 30
   _ = link.start(load(0))
   expect link.finish() == 0
 }

@@ -42,10 +42,13 @@ pub fn perform(edit link: Link, access: Access) -> Outcome {
     invariant link.awaited() is none, link.ledger().confirmed == before.confirmed
     invariant link.ledger().has_reached_at_most(none, before)
     invariant link.has_counted_pulses(old link)
-    decreases (link.tries().patience, link.tries().slower_ns, link.tries().at_this_speed)
+
+    spec tries = link.tries()
+
+    decreases (tries.patience, tries.searches, tries.slower_ns, tries.attempts)
 
     outcome = attempt(edit link, access)
-    if outcome != :not_reached or not link.may_retry() { return outcome }
+    if outcome != :not_reached or link.recover() == :give_up { return outcome }
   }
 }
 
@@ -82,10 +85,13 @@ fn attempt(edit link: Link, access: Access) -> Outcome {
     // Nor does it send the access again, or show that it was missed.
     invariant link.ledger().sent == sent.sent and link.ledger().missed == sent.missed
     invariant link.has_counted_pulses(old link)
-    decreases (link.tries().patience, link.tries().slower_ns, link.tries().at_this_speed)
+
+    spec tries = link.tries()
+
+    decreases (tries.patience, tries.searches, tries.slower_ns, tries.attempts)
 
     return ask_outcome(edit link, access, was_accepted) catch trouble {
-      if trouble is :different_chip or not link.may_retry() { return :uncertain }
+      if trouble is :different_chip or link.recover() == :give_up { return :uncertain }
       continue
     }
   }

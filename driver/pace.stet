@@ -1,4 +1,4 @@
-// Decides how fast the clock runs. Each step halves or doubles it.
+// Works out, for the policy, how fast the clock runs. Each step halves or doubles it.
 //
 // Errors slow the clock, and the slower speed then shows whether that helped. Errors that go on
 // there are noise, which no speed cures. They make it easier to go back up, and to stay there for a

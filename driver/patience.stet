@@ -1,4 +1,4 @@
-// Decides how long to pause between polls of a busy chip, and when its access has stalled.
+// Works out, for the policy, how long to pause between polls of a busy chip, and when to stop.
 
 // The shortest pause after a WAIT.
 const first_pause = 1us
