@@ -42,7 +42,7 @@ pub fn Line.reset(edit self, speed: Pace) {
 // Leaves the chip between transfers, since another probe can't know that it isn't. The clock may be
 // what went wrong, so that's done at its slowest.
 pub fn Line.leave(edit self) {
-  claim @ledger() == (old @ledger()).after_line_reset()
+  claim @ledger() == (old @ledger()).after_ending_call()
   claim if old @ledger().is_in_step { Pins.set_clock never called }
 
   if not @wire.is_in_step {

@@ -1,4 +1,4 @@
-// Sends commands to one chip. It waits while the chip is busy, wakes it when it has lost step, and
+// Sends commands to one chip. It waits while the chip is busy, wakes it when contact is lost, and
 // keeps track of its address register.
 
 import ../pins { Pins }
@@ -31,21 +31,31 @@ ConnectError is Shown {
   }
 }
 
+// What we have to do before the chip takes our commands.
+type Contact =
+  | lost          // Reset the line, and then ask which chip is there.
+  | unidentified  // Just ask. The line is in step, but the cable may have been moved.
+  | identified    // Nothing. Our chip has said who it is, and has answered ever since.
+
 pub type Link {
   pub readonly line: Line,
   pub readonly policy: Policy,
   pub readonly identity: Identity,
-  is_in_step: Bool = true,         // Whether our chip agrees with us on where a transfer starts.
-  was_left_in_step: Bool = false,  // Then asking which chip is there needs no line reset.
+  contact: Contact = :identified,
   address: u32? = none,            // What the chip's address register will hold, if we know.
   is_reset_counted: Bool = false,  // The flag may take several tries to clear.
   pub readonly resets: Int = 0,
   pub readonly last_width: Width = 1,  // Of the last access that was started down the pipeline.
 }
   // What the link believes about the chip, the transfers so far have shown.
-  claim if @is_in_step { @is_talking() }
-  claim if @address is some(address) { @is_in_step and @ledger().address == address }
-  claim if @was_left_in_step { not @is_in_step and @ledger().is_fresh() }
+  claim if @contact == :identified {
+    @ledger().is_in_step
+      and @ledger().identity is some(word)
+      and protocol.parse_identity(word) == @identity
+  }
+
+  claim if @address is some(address) { @is_identified() and @ledger().address == address }
+  claim if @contact == :unidentified { @ledger().is_as_if_reset() }
 
   claim @policy.speed.has_limits_of(@line.limits)
   claim every method except [note_progress, recover] {
@@ -67,18 +77,11 @@ pub spec fn Link.has_counted_pulses(self, before: Link) -> Bool {
   wire.are_all_counted(@line.wire.pulses - before.line.wire.pulses)
 }
 
-// Whether the line is in step, and the chip has said that it's the one that we connected to.
-pub spec fn Link.is_talking(self) -> Bool {
-  @ledger().is_in_step
-    and @ledger().identity is some(word)
-    and protocol.parse_identity(word) == @identity
-}
-
-pub spec fn Link.is_ready(self) -> Bool { @is_in_step }
+pub spec fn Link.is_identified(self) -> Bool { @contact == :identified }
 
 // The access that the pipeline's next OK will confirm.
 pub spec fn Link.awaited(self) -> Access? {
-  if @is_in_step { @ledger().awaited() } else { none }
+  if @is_identified() { @ledger().awaited() } else { none }
 }
 
 pub spec fn Link.is_aimed_at(self, address: u32) -> Bool { @address == address }
@@ -128,7 +131,7 @@ pub fn Link.speed_up(edit self) {
     if has_passed { trials.has_just_passed(pace.faster_ns()) }
   }
 
-  @lose_step()
+  @lose_contact()
   while @policy.speed.is_trial_due() {
     decreases if @policy.speed.is_trial_due() { @policy.speed.half_period_ns } else { 0 }
 
@@ -136,21 +139,19 @@ pub fn Link.speed_up(edit self) {
   }
 }
 
-fn Link.lose_step(edit self) {
-  @is_in_step = false
-  @was_left_in_step = false
+fn Link.lose_contact(edit self) {
+  @contact = :lost
   @address = none
 }
 
 // Ends a call. Another probe may use the port before the next, and the cable may be moved.
 pub fn Link.leave(edit self) {
-  claim @ledger() == (old @ledger()).after_line_reset() and @awaited() is none
+  claim @ledger() == (old @ledger()).after_ending_call() and @awaited() is none
   claim if old @ledger().is_in_step { Pins.set_clock never called }
   claim never uses Pins except [Wire.reset_line]
 
   @line.leave()
-  if @is_in_step { @was_left_in_step = true }
-  @is_in_step = false
+  if @contact == :identified { @contact = :unidentified }
   @address = none
 }
 
@@ -187,7 +188,7 @@ fn Link.search(edit self) -> Bool {
     trials.has_just_passed(@policy.speed.half_period_ns)
   }
 
-  @lose_step()
+  @lose_contact()
   @policy.note_search(@line.search(:recovering))
 }
 
@@ -264,7 +265,7 @@ pub fn Link.send_once(edit self, access: Access) -> Bool {
 pub fn Link.finish(edit self) -> u32 {
   spec before = old @ledger()
   claim @ledger().has_sent_nothing(before)
-  claim if succeeds { @is_ready() and @ledger().has_fetched(result, before) }
+  claim if succeeds { @is_identified() and @ledger().has_fetched(result, before) }
   claim if fails {
     @ledger().address is none and @ledger().confirmed == before.confirmed
   }
@@ -295,7 +296,8 @@ pub fn Link.finish(edit self) -> u32 {
 fn Link.request(edit self, command: Command, word: u32 = 0) -> u32 fails Trouble {
   proved require command is not :identify | :status | :clear
   proved require @address is none or command is :fetch | :locate_table
-  proved require ledger.width_of(command) is none or (@is_in_step and @ledger().allows(command))
+  proved require ledger.width_of(command) is none
+    or (@is_identified() and @ledger().allows(command))
 
   spec before = old @ledger()
   spec access = before.access_for(command, word)
@@ -307,8 +309,13 @@ fn Link.request(edit self, command: Command, word: u32 = 0) -> u32 fails Trouble
 
   // However many WAITs came first, a success amounts to one transfer that got OK.
   claim if succeeds {
-    ready = if old @is_in_step { before } else { before.after_waking(@ledger().identity) }
-    @is_in_step
+    ready = if (old self).is_identified() {
+      before
+    } else {
+      before.after_waking(@ledger().identity)
+    }
+
+    @is_identified()
       and (@ledger() == ready.after(command, word, :ok(result))
         or @ledger() == ready.after(command, word, :wait).after(command, word, :ok(result)))
   }
@@ -327,7 +334,7 @@ fn Link.request(edit self, command: Command, word: u32 = 0) -> u32 fails Trouble
     @ledger().latest == before.latest and @ledger().missed == before.missed
   }
 
-  if not @is_in_step { @get_in_step() }
+  if @contact != :identified { @identify() }
   spec ready = @ledger()
 
   loop {
@@ -356,12 +363,13 @@ fn Link.request(edit self, command: Command, word: u32 = 0) -> u32 fails Trouble
   }
 }
 
-fn Link.get_in_step(edit self) fails Trouble {
-  proved require not @is_in_step
-  claim @ledger().has_only_woken(old @ledger()) and @is_in_step == succeeds
+fn Link.identify(edit self) fails Trouble {
+  proved require not @is_identified()
+  claim @ledger().has_only_woken(old @ledger()) and @is_identified() == succeeds
   claim if fails { fails :noise | :different_chip }
 
-  if not replace(edit @was_left_in_step, false) { @line.reset(@policy.speed) }
+  if @contact == :lost { @line.reset(@policy.speed) }
+  @contact = :lost  // Unless our chip answers.
   reply = @line.transfer(@policy.speed, :identify)
   @policy.note_waking(reply)
   :ok(word) = reply else fail :noise
@@ -373,12 +381,12 @@ fn Link.get_in_step(edit self) fails Trouble {
     fail if again == reply { Trouble.different_chip } else { Trouble.noise }
   }
 
-  @is_in_step = true
+  @contact = :identified
 }
 
 pub fn Link.status(edit self) -> Status fails Trouble {
-  proved require @is_ready()
-  claim if succeeds { @is_ready() }
+  proved require @is_identified()
+  claim if succeeds { @is_identified() }
   claim if succeeds { @ledger().has_read_status(result, old @ledger()) }
   claim if fails {
     fails :noise and @ledger().address is none and @ledger().has_only_woken(old @ledger())
@@ -392,7 +400,7 @@ pub fn Link.status(edit self) -> Status fails Trouble {
 // Reads the flags, and then clears them.
 fn Link.take_status(edit self) -> Status fails Trouble {
   spec before = old @ledger()
-  proved require @is_in_step, before.fetched is none
+  proved require @is_identified(), before.fetched is none
   claim @ledger().address is none
     and @ledger().confirmed == before.confirmed
     and @ledger().has_sent_nothing(before)
@@ -413,7 +421,7 @@ fn Link.count_reset(edit self) {
 
 // If this doesn't get through, a later command is refused or stalls, and we clear again then.
 fn Link.clear(edit self) {
-  proved require @is_in_step
+  proved require @is_identified()
   claim @ledger().has_only_woken(Ledger { ..old @ledger(), latest: none })
 
   @address = none
@@ -421,15 +429,15 @@ fn Link.clear(edit self) {
 }
 
 fn Link.transfer(edit self, command: Command, word: u32 = 0) -> Reply {
-  proved require @is_in_step, @ledger().allows(command), command != :identify
+  proved require @is_identified(), @ledger().allows(command), command != :identify
   proved require @address is none or command is :fetch | :locate_table
   claim @ledger() == (old @ledger()).after(command, word, result)
-  claim @is_in_step == (result != :no_answer)
+  claim @is_identified() == (result != :no_answer)
   claim if result is :damaged_word { command.word_from == :chip }
 
   reply = @line.transfer(@policy.speed, command, word)
   @policy.note_command(reply)
   if reply is :fault | :damaged_word | :no_answer { @address = none }
-  if reply is :no_answer { @is_in_step = false }
+  if reply is :no_answer { @contact = :lost }
   reply
 }

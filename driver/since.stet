@@ -12,8 +12,12 @@ pub spec fn Ledger.after_waking(self, identity: u32?) -> Ledger {
   Ledger { ..@after_line_reset(), identity }
 }
 
-// It's as a line reset would leave it.
-pub spec fn Ledger.is_fresh(self) -> Bool { self == @after_line_reset() }
+// A call resets the line as it ends, but only if its last transfer went unanswered.
+pub spec fn Ledger.after_ending_call(self) -> Ledger {
+  if @is_in_step { @after_leaving() } else { @after_line_reset().after_leaving() }
+}
+
+pub spec fn Ledger.is_as_if_reset(self) -> Bool { self == @after_line_reset() }
 
 pub spec fn Ledger.has_sent_nothing(self, before: Ledger) -> Bool {
   @sent == before.sent and before.missed.is_prefix_of(@missed)

@@ -19,7 +19,11 @@ pub type Reply =
 pub type Wire {
   pub half_period_ns: Size,
   pub readonly pulses: Int,
-  pub readonly is_in_step: Bool = false,  // If not, the chip may be partway through a transfer.
+
+  // Whether each transfer since the last line reset was answered. If not, the chip may be partway
+  // through one.
+  pub readonly is_in_step: Bool = false,
+
   pub readonly ledger: ProofOnly<Ledger> = proof_only(Ledger {}),
 }
   claim @is_in_step == @ledger.is_in_step
@@ -149,6 +153,7 @@ pub fn Wire.restart(edit self, command_ns: Size) {
   @ledger = proof_only(@ledger.after_line_reset())
 }
 
+// Tells the ledger that a call has ended. It moves no pins.
 pub fn Wire.leave(edit self) {
   claim @ledger == (old @ledger).after_leaving()
 
