@@ -5,27 +5,27 @@ pub module
 // No reply from a chip, and no table, can put an index or a sum out of range.
 must only panic explicitly
 
+import ./driver/address_set { AddressSet }
 import ./driver/batch
 import ./driver/checked
 import ./driver/checked_rules { Patch }
 import ./driver/components
 import ./driver/layout { Layout }
+import ./driver/ledger
 import ./driver/line { Line }
 import ./driver/link { Link }
-import ./driver/marks { Marks }
 import ./driver/pace { Pace }
 import ./driver/plan
 import ./driver/policy
+import ./driver/protocol
 import ./driver/read_back
 import ./driver/rules { Job }
 import ./driver/scope { Scope }
 import ./driver/snapshot
 import ./driver/snapshot_rules { Order, has_true_refusals }
 import ./driver/survey
-import ./pins { Pins }
-import ./driver/ledger
-import ./driver/protocol
 import ./driver/wire
+import ./pins { Pins }
 
 pub type Reply = wire.Reply
 
@@ -94,7 +94,7 @@ pub data Stats {
 
 pub type Probe {
   chip: Link,
-  side_effects: Marks,
+  side_effects: AddressSet,
   layout: Layout,
   pub readonly components: List<Component>,
 }
@@ -137,7 +137,7 @@ pub fn Probe.connect(options: Options = Options {}) -> Probe fails ConnectError 
   claim never uses Pins except [Link.open, Link.locate_table, batch.run, Link.leave]
   claim terminates
 
-  var chip = open_link(options), side_effects = Marks.new(), layout = Layout.new()
+  var chip = open_link(options), side_effects = AddressSet.new(), layout = Layout.new()
   found =
     take_turn(edit chip, port => components.discover(edit port, edit side_effects, edit layout))
   Probe { chip, side_effects, layout, components: found }
@@ -152,7 +152,7 @@ pub fn Probe.connect_without_table(options: Options = Options {}) -> Probe fails
 
   var chip = open_link(options)
   chip.leave()
-  Probe { chip, side_effects: Marks.new(), layout: Layout.new(), components: [] }
+  Probe { chip, side_effects: AddressSet.new(), layout: Layout.new(), components: [] }
 }
 
 fn open_link(options: Options) -> Link {

@@ -7,10 +7,10 @@
 part batch_proof
 
 import ../pins { Pins }
+import ./address_set { AddressSet }
 import ./layout { Layout }
 import ./ledger { Ledger }
 import ./link { Link, Trouble }
-import ./marks { Marks }
 import ./once
 import ./plan { Access, Request }
 import ./rules { Job, Place }
@@ -60,7 +60,7 @@ data Step { request: Int, access: Access }
 
 type Batch {
   requests: [Request],
-  marks: read Marks,
+  marks: read AddressSet,
   layout: read Layout,
   before: ProofOnly<Ledger>,  // As it was when the batch began.
   results: List<List<u8>>,
@@ -71,8 +71,12 @@ type Batch {
 }
 
 // Returns the bytes that each request read, which for a write are none.
-pub fn run(edit link: Link, marks: Marks, layout: Layout, requests: [Request]) -> List<List<u8>>
-    fails Stopped | OutOfRange {
+pub fn run(
+  edit link: Link,
+  marks: AddressSet,
+  layout: Layout,
+  requests: [Request],
+) -> List<List<u8>> fails Stopped | OutOfRange {
   proved require link.awaited() is none
   claim link.awaited() is none
 

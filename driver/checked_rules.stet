@@ -1,10 +1,10 @@
 // Rules 8, 9 and 11 in NOTES.md, in terms of how the ledger changes during one checked write.
 // Probe.checked_write claims them. Like the ledger, they don't call the driver's helpers.
 
+import ./address_set { AddressSet }
 import ./checked { CheckedWrite, Run }
 import ./components { Component }
 import ./ledger { Byte, Ledger }
-import ./marks { Marks }
 import ./plan { Access }
 import ./rules
 import ./snapshot_rules
@@ -13,7 +13,7 @@ import ./snapshot_rules
 pub spec data Patch {
   start: u32,
   bytes: [u8],
-  marks: Marks,
+  marks: AddressSet,
   components: [Component],
   before: Ledger,
 }

@@ -1,9 +1,9 @@
 // Follows the chip's linked table of components. Nothing in the table is trusted.
 
+import ./address_set { AddressSet }
 import ./batch { Stopped }
 import ./layout { Layout }
 import ./link { Link }
-import ./marks { Marks }
 import ./plan { Request }
 
 pub type ComponentKind = ram | rom | registers | other(u8)
@@ -41,7 +41,7 @@ const end_of_table: u32 = 0xffff_ffff
 data Entry { component: Component, next: u32 }
 
 // Whether each byte of each component that has side effects is marked.
-pub spec fn are_marked(components: [Component], marks: Marks) -> Bool {
+pub spec fn are_marked(components: [Component], marks: AddressSet) -> Bool {
   every component in components {
     if component.has_side_effects {
       every address in component.start..component.start + component.size { marks.has(address) }
@@ -51,7 +51,7 @@ pub spec fn are_marked(components: [Component], marks: Marks) -> Bool {
 
 // Returns the components in the table's order, adds them to the layout, and marks those that have
 // side effects.
-pub fn discover(edit link: Link, edit marks: Marks, edit layout: Layout) -> List<Component>
+pub fn discover(edit link: Link, edit marks: AddressSet, edit layout: Layout) -> List<Component>
     fails TableError {
   proved require link.awaited() is none
   claim link.awaited() is none
@@ -113,7 +113,7 @@ fn locate(edit link: Link) -> u32 fails TableError {
   }
 }
 
-fn read_entry(edit link: Link, marks: Marks, layout: Layout, address: u32) -> Entry
+fn read_entry(edit link: Link, marks: AddressSet, layout: Layout, address: u32) -> Entry
     fails TableError {
   proved require link.awaited() is none
   claim before batch.run(_, known, _, requests) {

@@ -1,7 +1,7 @@
 // Where the listed components lie. The bus refuses an access that no one device holds whole.
 
+import ./address_set { AddressSet }
 import ./components { Component }
-import ./marks { Marks }
 import ./plan { Width }
 import ./rules
 
@@ -9,9 +9,9 @@ import ./rules
 // the wider sets don't follow from the narrowest.
 pub type Layout {
   pub readonly listed: ProofOnly<List<Component>>,
-  pub readonly ones: Marks,
-  twos: Marks,
-  fours: Marks,
+  pub readonly ones: AddressSet,
+  twos: AddressSet,
+  fours: AddressSet,
 }
   claim every address: Int { @ones.has(address) == rules.one_holds(@listed, address, 1) }
   claim every address: Int { @twos.has(address) == rules.one_holds(@listed, address, 2) }
@@ -20,7 +20,12 @@ pub type Layout {
 pub fn Layout.new() -> Layout {
   claim result.listed == []
 
-  Layout { listed: proof_only([]), ones: Marks.new(), twos: Marks.new(), fours: Marks.new() }
+  Layout {
+    listed: proof_only([]),
+    ones: AddressSet.new(),
+    twos: AddressSet.new(),
+    fours: AddressSet.new(),
+  }
 }
 
 pub fn Layout.add(edit self, component: Component) {

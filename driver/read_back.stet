@@ -3,19 +3,19 @@
 part read_back_proof
 
 import ../pins { Pins }
+import ./address_set { AddressSet }
 import ./batch { OutOfRange, Stopped }
 import ./checked { CheckedWrite }
 import ./checked_rules { Patch }
 import ./layout { Layout }
 import ./ledger { Ledger }
 import ./link { Link }
-import ./marks { Marks }
 import ./plan { Request }
 import ./rules { Job }
 import ./scope { Scope, end_of }
 
 type Check {
-  marks: read Marks,
+  marks: read AddressSet,
   layout: read Layout,
   bytes: [u8],
   before: ProofOnly<Ledger>,  // As it was before the write.

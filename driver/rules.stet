@@ -3,14 +3,19 @@
 
 part rules_proof
 
+import ./address_set { AddressSet }
 import ./batch { Stopped }
 import ./components { Component }
 import ./ledger { Byte, Ledger }
-import ./marks { Marks }
 import ./plan { Access, Request }
 
 // What a batch was given, and the ledger as it began.
-pub spec data Job { requests: [Request], marks: Marks, components: [Component], before: Ledger }
+pub spec data Job {
+  requests: [Request],
+  marks: AddressSet,
+  components: [Component],
+  before: Ledger,
+}
 
 // How far a batch has got: all the requests before this one, and this many of its bytes.
 pub spec data Place { request: Int, offset: Int }

@@ -1,16 +1,16 @@
 // Works out which addresses a snapshot or a checked write reads, without visiting each one.
 
+import ./address_set { AddressSet }
 import ./components { Component }
 import ./layout { Layout }
 import ./ledger { Ledger }
-import ./marks { Marks }
 import ./plan { Request, Width }
 import ./protocol { BlockSize }
 import ./snapshot { SpanKind }
 import ./snapshot_rules { Order }
 
 pub data Scope {
-  marks: read Marks,
+  marks: read AddressSet,
   layout: read Layout,
   components: [Component],
   is_exploring: Bool,

@@ -1,10 +1,10 @@
 // Rules 2 and 8 to 10 in NOTES.md, in terms of how the ledger changes during one snapshot.
 // Probe.snapshot claims them. Like the ledger, they don't call the driver's helpers.
 
+import ./address_set { AddressSet }
 import ./batch
 import ./components { Component }
 import ./ledger { Byte, Ledger }
-import ./marks { Marks }
 import ./plan { Access }
 import ./rules
 import ./snapshot { Snapshot, Span, SpanKind }
@@ -15,7 +15,7 @@ pub spec data Order {
   start: Int,
   end: Int,
   is_exploring: Bool,
-  marks: Marks,
+  marks: AddressSet,
   components: [Component],
   before: Ledger,
 }
@@ -72,7 +72,7 @@ pub spec fn Order.planned(self, address: Int) -> SpanKind {
 // An address's kind, unless the board stalls or refuses it.
 pub spec fn planned_kind(
   components: [Component],
-  marks: Marks,
+  marks: AddressSet,
   is_exploring: Bool,
   address: Int,
 ) -> SpanKind {

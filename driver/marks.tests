@@ -1,18 +1,0 @@
-type Address = Int where 0 <= it < 24
-
-test "marks agree with a flag for each address" (spans: List<(Address, Address)>) {
-  var marks = Marks.new(), flags = [false; 24]
-  for (start, end) in spans {
-    marks.add(start, end)
-    for address in start..end { flags[address] = true }
-  }
-
-  for start in 0..24 {
-    for end in start + 1..=min(start + 4, 24) {
-      expect marks.touches(start, end) == flags[start..end].has(true)
-    }
-
-    change = flags[start..].find(not flags[start]) else (24 - start)
-    expect marks.next_change(start, 24) == start + change
-  }
-}
