@@ -5,12 +5,10 @@ pub module
 // No reply from a chip, and no table, can put an index or a sum out of range.
 must only panic explicitly
 
-import ./driver/address_set { AddressSet }
 import ./driver/batch
+import ./driver/chart { Chart }
 import ./driver/checked
-import ./driver/checked_rules { Patch }
 import ./driver/components
-import ./driver/layout { Layout }
 import ./driver/ledger
 import ./driver/line { Line }
 import ./driver/link { Link }
@@ -92,12 +90,7 @@ pub data Stats {
   resets: Int,       // Times that the chip was found to have been reset.
 }
 
-pub type Probe {
-  chip: Link,
-  side_effects: AddressSet,
-  layout: Layout,
-  pub readonly components: List<Component>,
-}
+pub type Probe { chip: Link, chart: Chart, pub readonly components: List<Component> }
   // No access is left in the pipeline between calls.
   claim @chip.awaited() is none
 
@@ -108,17 +101,16 @@ pub type Probe {
   // The next call, which may be another probe's, finds the chip between transfers.
   claim @chip.ledger().is_in_step
 
-  // What the table marks is marked, and nothing that's marked is ever forgotten.
-  claim components.are_marked(@components, @side_effects)
-  claim every method { @side_effects.includes(old @side_effects) }
+  // The components are the chart's, so what the table marks is marked. No mark is ever forgotten.
+  claim @chart.layout.components == @components
+  claim every method { @chart.marks.includes(old @chart.marks) }
 
-  // Each batch runs with the marks as they are.
+  // Each batch runs with the chart as it is.
   claim every method {
-    before batch.run(_, marks, _, _) { marks == old @side_effects }
+    before batch.run(_, chart, _) { chart == old @chart }
   }
 
   // Nothing is sent that the table shows to lie across a component's edge.
-  claim @layout.listed == @components
   claim every method {
     rules.keeps_to_edges(@components, old @chip.ledger(), @chip.ledger())
   }
@@ -131,16 +123,15 @@ pub type Probe {
 pub fn Probe.connect(options: Options = Options {}) -> Probe fails ConnectError | TableError
     uses Pins {
   claim if succeeds {
-    last components.discover returned found and result.components == found
+    last components.discover returned found and result.chart == found
   }
 
   claim never uses Pins except [Link.open, Link.locate_table, batch.run, Link.leave]
   claim terminates
 
-  var chip = open_link(options), side_effects = AddressSet.new(), layout = Layout.new()
-  found =
-    take_turn(edit chip, port => components.discover(edit port, edit side_effects, edit layout))
-  Probe { chip, side_effects, layout, components: found }
+  var chip = open_link(options)
+  chart = take_turn(edit chip, port => components.discover(edit port))
+  Probe { chip, components: chart.layout.components, chart }
 }
 
 // For a board whose table is broken. Nothing is known to have side effects until you mark it,
@@ -152,7 +143,7 @@ pub fn Probe.connect_without_table(options: Options = Options {}) -> Probe fails
 
   var chip = open_link(options)
   chip.leave()
-  Probe { chip, side_effects: AddressSet.new(), layout: Layout.new(), components: [] }
+  Probe { chip, chart: Chart.new(), components: [] }
 }
 
 fn open_link(options: Options) -> Link {
@@ -197,9 +188,9 @@ pub fn Probe.stats(self) -> Stats {
 // Says that reading or writing these bytes has side effects. An access that touches any of them is
 // never repeated if it may have arrived, and isn't split up to look for a fault.
 pub fn Probe.mark_side_effects(edit self, address: u32, size: Size) {
-  claim every byte in address..address + size { @side_effects.has(byte) }
+  claim every byte in address..address + size { @chart.marks.has(byte) }
 
-  @side_effects.add(address, address + size)
+  @chart.mark(address, size)
 }
 
 // Carries out the requests in order, as one pipeline. The result has the bytes that each one read,
@@ -215,12 +206,10 @@ pub fn Probe.run(edit self, requests: [Request]) -> List<List<u8>> fails OutOfRa
   claim never uses Pins except [batch.run, Link.leave]
   claim terminates
 
-  take_turn(edit @chip, chip => batch.run(edit chip, @side_effects, @layout, requests))
+  take_turn(edit @chip, chip => batch.run(edit chip, @chart, requests))
 }
 
-spec fn Probe.job(self, requests: [Request]) -> Job {
-  Job { requests, marks: @side_effects, components: @components, before: @chip.ledger() }
-}
+spec fn Probe.job(self, requests: [Request]) -> Job { @chart.job(requests, @chip.ledger()) }
 
 // A request is out of range, and the clock hasn't moved.
 spec fn Probe.has_refused(self, job: Job) -> Bool {
@@ -274,14 +263,7 @@ pub fn Probe.write_word(edit self, address: u32, word: u32) fails OutOfRange | S
 pub fn Probe.checked_write(edit self, address: u32, bytes: [u8]) -> CheckedWrite
     fails OutOfRange | Stopped uses Pins {
   // driver/checked_rules.stet defines these.
-  spec patch = Patch {
-    start: address,
-    bytes,
-    marks: old @side_effects,
-    components: old @components,
-    before: old @chip.ledger(),
-  }
-
+  spec patch = old @chart.patch(address, bytes, @chip.ledger())
   claim if succeeds { patch.is_done(result, @chip.ledger()) }
 
   // Rule 9. It fails just as `write` does, so with some of the write unconfirmed and nothing read.
@@ -292,15 +274,7 @@ pub fn Probe.checked_write(edit self, address: u32, bytes: [u8]) -> CheckedWrite
   claim never uses Pins except [batch.run, Link.leave]
   claim terminates
 
-  // What was written is read back whether or not it's listed.
-  scope = Scope {
-    marks: @side_effects,
-    layout: @layout,
-    components: @components,
-    is_exploring: true,
-  }
-
-  take_turn(edit @chip, chip => read_back.run(edit chip, scope, address, bytes))
+  take_turn(edit @chip, chip => read_back.run(edit chip, @chart, address, bytes))
 }
 
 // Reads all that it safely can of this range, and says of each other address why it has no data.
@@ -312,7 +286,7 @@ pub fn Probe.snapshot(edit self, address: u32, size: Size, explore: Bool = false
     start: address,
     end: address + size,
     is_exploring: explore,
-    marks: old @side_effects,
+    marks: old @chart.marks,
     components: old @components,
     before: old @chip.ledger(),
   }
@@ -328,12 +302,6 @@ pub fn Probe.snapshot(edit self, address: u32, size: Size, explore: Bool = false
   claim never uses Pins except [batch.run, Link.leave]
   claim terminates
 
-  scope = Scope {
-    marks: @side_effects,
-    layout: @layout,
-    components: @components,
-    is_exploring: explore,
-  }
-
+  scope = Scope { chart: @chart, includes_unlisted: explore }
   take_turn(edit @chip, chip => survey.run(edit chip, scope, address, size))
 }

@@ -7,8 +7,7 @@
 part batch_proof
 
 import ../pins { Pins }
-import ./address_set { AddressSet }
-import ./layout { Layout }
+import ./chart { Chart }
 import ./ledger { Ledger }
 import ./link { Link, Trouble }
 import ./once
@@ -60,8 +59,7 @@ data Step { request: Int, access: Access }
 
 type Batch {
   requests: [Request],
-  marks: read AddressSet,
-  layout: read Layout,
+  chart: read Chart,
   before: ProofOnly<Ledger>,  // As it was when the batch began.
   results: List<List<u8>>,
   request: Int = 0,  // The next access is in this request,
@@ -71,16 +69,12 @@ type Batch {
 }
 
 // Returns the bytes that each request read, which for a write are none.
-pub fn run(
-  edit link: Link,
-  marks: AddressSet,
-  layout: Layout,
-  requests: [Request],
-) -> List<List<u8>> fails Stopped | OutOfRange {
+pub fn run(edit link: Link, chart: Chart, requests: [Request]) -> List<List<u8>>
+    fails Stopped | OutOfRange {
   proved require link.awaited() is none
   claim link.awaited() is none
 
-  spec job = Job { requests, marks, components: layout.listed, before: old link.ledger() }
+  spec job = chart.job(requests, old link.ledger())
   claim if succeeds { job.is_done(result, link.ledger()) }
   claim if fails Stopped(stopped) { job.has_stopped(stopped, link.ledger()) }
   claim (fails OutOfRange(_)) == not job.is_in_range()
@@ -92,7 +86,7 @@ pub fn run(
 
   // No marked byte is ever sent down the pipeline, where it could be redone.
   claim before Link.start(_, access) {
-    every address in access.address..access.end() { not marks.has(address) }
+    every address in access.address..access.end() { not chart.marks.has(address) }
   }
 
   if requests.find_where(request => not request.fits()) is some(request) {
@@ -103,8 +97,7 @@ pub fn run(
 
   var batch = Batch {
     requests,
-    marks,
-    layout,
+    chart,
     before: proof_only(link.ledger()),
     results: List.filled(requests.size, List<u8>()),
   }
@@ -149,7 +142,7 @@ fn Batch.next_step(edit self) -> Step? {
   }
 
   widest = if @is_narrowing() { 1 } else { 4 }
-  Step { request: @request, access: @requests[@request].access_at(@offset, widest, @layout) }
+  Step { request: @request, access: @requests[@request].access_at(@offset, widest, @chart.layout) }
 }
 
 fn Batch.is_narrowing(self) -> Bool {
@@ -195,7 +188,7 @@ fn Batch.advance(edit self, edit link: Link, next: Step?) fails Trouble | Stoppe
 
   // No marked byte is ever sent down the pipeline, where it could be redone.
   claim before Link.start(_, access) {
-    every address in access.address..access.end() { not (old @marks).has(address) }
+    every address in access.address..access.end() { not (old @chart).marks.has(address) }
   }
 
   step = next else return @finish_pending(edit link)
@@ -207,7 +200,7 @@ fn Batch.advance(edit self, edit link: Link, next: Step?) fails Trouble | Stoppe
   }
 
   is_alone = @pending is not none and not link.policy.may_pipeline()
-  if @marks.touches(step.access.address, step.access.end()) {
+  if @chart.marks.touches(step.access.address, step.access.end()) {
     @finish_pending(edit link)
     @perform_once(edit link, step)
   } else if @can_overlap(step.access) and not is_alone {

@@ -2,9 +2,7 @@
 
 part of batch
 
-spec fn Batch.job(self) -> Job {
-  Job { requests: @requests, marks: @marks, components: @layout.listed, before: @before }
-}
+spec fn Batch.job(self) -> Job { @chart.job(@requests, @before) }
 
 spec fn Batch.cursor(self) -> Place { Place { request: @request, offset: @offset } }
 

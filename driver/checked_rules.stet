@@ -101,7 +101,7 @@ pub spec fn Patch.excuses_unchecked(self, answer: CheckedWrite) -> Bool {
 
 // Whether a snapshot would skip this address.
 pub spec fn Patch.is_skipped(self, address: Int) -> Bool {
-  snapshot_rules.planned_kind(@components, @marks, true, address) == :skipped
+  snapshot_rules.is_skipped(@components, @marks, address)
 }
 
 pub spec fn is_unchecked(answer: CheckedWrite, address: Int) -> Bool {

@@ -1,8 +1,7 @@
 // Follows the chip's linked table of components. Nothing in the table is trusted.
 
-import ./address_set { AddressSet }
 import ./batch { Stopped }
-import ./layout { Layout }
+import ./chart { Chart }
 import ./link { Link }
 import ./plan { Request }
 
@@ -40,52 +39,32 @@ const end_of_table: u32 = 0xffff_ffff
 
 data Entry { component: Component, next: u32 }
 
-// Whether each byte of each component that has side effects is marked.
-pub spec fn are_marked(components: [Component], marks: AddressSet) -> Bool {
-  every component in components {
-    if component.has_side_effects {
-      every address in component.start..component.start + component.size { marks.has(address) }
-    }
-  }
-}
-
-// Returns the components in the table's order, adds them to the layout, and marks those that have
-// side effects.
-pub fn discover(edit link: Link, edit marks: AddressSet, edit layout: Layout) -> List<Component>
-    fails TableError {
+// Returns a chart of what the table lists.
+pub fn discover(edit link: Link) -> Chart fails TableError {
   proved require link.awaited() is none
   claim link.awaited() is none
-  claim marks.includes(old marks)
-  claim if succeeds {
-    are_marked(result, marks) and layout.listed == old layout.listed + result
-  }
 
   // It follows the links from the first entry to the table's end, and leaves no entry out.
-  claim before read_entry(_, _, _, address) { is_linked_to(address) }
+  claim before read_entry(_, _, address) { is_linked_to(address) }
   claim if succeeds { is_linked_to(0xffff_ffff) }
   claim if succeeds {
-    every read_entry(_, _, _, _) returned entry { result.has(entry.component) }
+    every read_entry(_, _, _) returned entry { result.layout.components.has(entry.component) }
   }
 
-  var components = List<Component>(), seen = Set<u32>(), address = locate(edit link)
+  var chart = Chart.new(), seen = Set<u32>(), address = locate(edit link)
   while address != end_of_table {
-    invariant marks.includes(old marks), are_marked(components, marks), is_linked_to(address)
+    invariant is_linked_to(address)
     decreases (1 << 32) - seen.size
 
     if seen.has(address) { fail :loops(address) }
     seen.add(address)
 
-    Entry { component, next } = read_entry(edit link, marks, layout, address)
-    if component.has_side_effects {
-      marks.add(component.start, Int(component.start) + component.size)
-    }
-
-    layout.add(component)
-    components.push(component)
+    Entry { component, next } = read_entry(edit link, chart, address)
+    chart.add(component)
     address = next
   }
 
-  components
+  chart
 }
 
 spec fn is_linked_to(address: u32) -> Bool {
@@ -113,13 +92,12 @@ fn locate(edit link: Link) -> u32 fails TableError {
   }
 }
 
-fn read_entry(edit link: Link, marks: AddressSet, layout: Layout, address: u32) -> Entry
-    fails TableError {
+fn read_entry(edit link: Link, chart: Chart, address: u32) -> Entry fails TableError {
   proved require link.awaited() is none
-  claim before batch.run(_, known, _, requests) {
+  claim before batch.run(_, known, requests) {
     requests == [Request.read(address, 24)]
-      and known == marks
-      and every byte in address..address + 24 { not marks.has(byte) }
+      and known == chart
+      and every byte in address..address + 24 { not chart.marks.has(byte) }
   }
 
   claim if succeeds {
@@ -127,11 +105,11 @@ fn read_entry(edit link: Link, marks: AddressSet, layout: Layout, address: u32) 
   }
 
   // Looking for an entry mustn't set off a register.
-  if address % 4 != 0 or marks.touches(address, Int(address) + entry_size) {
+  if address % 4 != 0 or chart.marks.touches(address, Int(address) + entry_size) {
     fail :bad_link(address)
   }
 
-  results = batch.run(edit link, marks, layout, [:read(address, entry_size)]) catch e {
+  results = batch.run(edit link, chart, [:read(address, entry_size)]) catch e {
     match e {
       Stopped(stopped) => fail :unreadable(stopped)
       batch.OutOfRange(_) => fail :bad_link(address)

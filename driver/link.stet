@@ -343,6 +343,9 @@ fn Link.request(edit self, command: Command, word: u32 = 0) -> u32 fails Trouble
     decreases @tries().patience
     invariant @ledger() == ready or @ledger() == ready.after(command, word, :wait)
 
+    // The prover finds this by itself, but slowly.
+    invariant @address is none or command is :fetch | :locate_table
+
     proof ledger.waiting_again_changes_nothing(ready, command, word)
     match @transfer(command, word) {
       :ok(received) => {

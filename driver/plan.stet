@@ -38,7 +38,7 @@ internal fn Request.access_at(self, offset: Size, widest: Width, layout: Layout)
   claim never panics
   claim result.address == @address() + offset and offset + result.width <= @size()
   claim result.width <= widest
-  claim not rules.straddles(layout.listed, result.address, result.width)
+  claim not rules.straddles(layout.components, result.address, result.width)
   claim (result.value is none) == (self is :read(_, _))
   claim if self is :write(_, bytes) and result.value is some(value) {
     every i in 0..result.width { value.le_bytes()[i] == bytes[offset + i] }
@@ -61,13 +61,13 @@ internal fn Request.access_over(self, address: u32, layout: Layout) -> Access {
 
   claim result.address <= address < result.end()
   claim if @address() % 4 == 0 and @size() == 4 {
-    (Int(result.address), result.end()) == snapshot_rules.access_in_word(layout.listed, address)
+    (Int(result.address), result.end()) == snapshot_rules.access_in_word(layout.components, address)
   }
 
   var at = Int(max(@address(), address - address % 4))
   loop {
     invariant if @address() % 4 == 0 and @size() == 4 {
-      snapshot_rules.access_in_word(layout.listed, at).0 == at
+      snapshot_rules.access_in_word(layout.components, at).0 == at
     }
 
     decreases address - at
@@ -85,7 +85,7 @@ fn width_at(address: u32, room: Int, layout: Layout) -> Width {
 
   claim every width: Width {
     if width <= room and Int(address) % width == 0 {
-      width <= result or rules.straddles(layout.listed, address, width)
+      width <= result or rules.straddles(layout.components, address, width)
     }
   }
 

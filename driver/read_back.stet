@@ -3,11 +3,10 @@
 part read_back_proof
 
 import ../pins { Pins }
-import ./address_set { AddressSet }
 import ./batch { OutOfRange, Stopped }
+import ./chart { Chart }
 import ./checked { CheckedWrite }
 import ./checked_rules { Patch }
-import ./layout { Layout }
 import ./ledger { Ledger }
 import ./link { Link }
 import ./plan { Request }
@@ -15,58 +14,40 @@ import ./rules { Job }
 import ./scope { Scope, end_of }
 
 type Check {
-  marks: read AddressSet,
-  layout: read Layout,
+  chart: read Chart,
   bytes: [u8],
   before: ProofOnly<Ledger>,  // As it was before the write.
   answer: CheckedWrite,
 }
 
-// It reads back what a snapshot with this scope would read.
-pub fn run(edit link: Link, scope: Scope, address: u32, bytes: [u8]) -> CheckedWrite
+// It reads back all but what a snapshot would skip, whether or not that's listed.
+pub fn run(edit link: Link, chart: Chart, address: u32, bytes: [u8]) -> CheckedWrite
     fails OutOfRange | Stopped {
-  proved require link.awaited() is none, scope.is_exploring
+  proved require link.awaited() is none
   claim link.awaited() is none and link.has_counted_pulses(old link)
-  claim before batch.run(_, given, _, _) { given == scope.marks }
+  claim before batch.run(_, given, _) { given == chart }
 
   spec before = old link.ledger()
-  spec patch = Patch {
-    start: address,
-    bytes,
-    marks: scope.marks,
-    components: scope.layout.listed,
-    before,
-  }
-
-  spec job = Job {
-    requests: [:write(address, bytes)],
-    marks: patch.marks,
-    components: patch.components,
-    before,
-  }
-
+  spec patch = chart.patch(address, bytes, before)
+  spec job = chart.job([:write(address, bytes)], before)
   claim if succeeds { patch.is_done(result, link.ledger()) }
   claim if fails Stopped(stopped) { job.has_stopped(stopped, link.ledger()) }
   claim (fails OutOfRange(_)) == not job.is_in_range()
   claim if fails OutOfRange(_) { link.ledger() == before and Pins.set_clock never called }
 
-  _ = batch.run(edit link, scope.marks, scope.layout, [:write(address, bytes)])
+  _ = batch.run(edit link, chart, [:write(address, bytes)])
   proof writing_is_safe(patch, job, link.ledger())
 
-  var check = Check {
-    marks: scope.marks,
-    layout: scope.layout,
-    bytes,
-    before: proof_only(before),
-    answer: CheckedWrite.new(address),
-  }
+  var check = Check { chart, bytes, before: proof_only(before), answer: CheckedWrite.new(address) }
 
   // A batch for each stretch costs no more than one read, whose pipeline stops at each mark too.
+  scope = Scope { chart, includes_unlisted: true }
   stretches = scope.stretches(address, Int(address) + bytes.size)
   for at, stretch in stretches {
     invariant check.patch() == patch
       and check.keeps_rules(link)
       and link.has_counted_pulses(old link)
+    invariant link.awaited() is none
     invariant check.answer.reason is none and check.answer.end == end_of(stretches, at, address)
 
     // Reading a marked register back would be a second access, and could pop a FIFO.
@@ -79,6 +60,7 @@ pub fn run(edit link: Link, scope: Scope, address: u32, bytes: [u8]) -> CheckedW
     if check.answer.reason is not none { break }
   }
 
+  prove link.awaited() is none
   take check.answer
 }
 
@@ -89,17 +71,11 @@ fn Check.read(edit self, edit link: Link, size: Size) {
   proved require every address in start..start + size { not @patch().is_skipped(address) }
   claim @patch() == (old self).patch() and @keeps_rules(link) and link.has_counted_pulses(old link)
   claim @answer.end == if @answer.reason is none { start + size } else { @patch().end() }
-  claim before batch.run(_, marks, _, _) { marks == old @marks }
+  claim before batch.run(_, chart, _) { chart == old @chart }
 
   request = Request.read(u32(@answer.end), size)
-  spec job = Job {
-    requests: [request],
-    marks: @marks,
-    components: @layout.listed,
-    before: link.ledger(),
-  }
-
-  results = batch.run(edit link, @marks, @layout, [request]) catch e {
+  spec job = @chart.job([request], link.ledger())
+  results = batch.run(edit link, @chart, [request]) catch e {
     Stopped(stopped) = e else panic("what was written is in range")
     proof reading_is_safe(@patch(), job, link.ledger())
     @answer.compare(@bytes, stopped.partial)

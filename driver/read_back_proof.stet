@@ -2,15 +2,7 @@
 
 part of read_back
 
-spec fn Check.patch(self) -> Patch {
-  Patch {
-    start: @answer.address,
-    bytes: @bytes,
-    marks: @marks,
-    components: @layout.listed,
-    before: @before,
-  }
-}
+spec fn Check.patch(self) -> Patch { @chart.patch(@answer.address, @bytes, @before) }
 
 spec fn Check.keeps_rules(self, link: Link) -> Bool {
   link.awaited() is none and @patch().has_got_to(@answer, link.ledger())

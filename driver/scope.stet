@@ -1,20 +1,13 @@
 // Works out which addresses a snapshot or a checked write reads, without visiting each one.
 
-import ./address_set { AddressSet }
-import ./components { Component }
-import ./layout { Layout }
+import ./chart { Chart }
 import ./ledger { Ledger }
 import ./plan { Request, Width }
 import ./protocol { BlockSize }
 import ./snapshot { SpanKind }
 import ./snapshot_rules { Order }
 
-pub data Scope {
-  marks: read AddressSet,
-  layout: read Layout,
-  components: [Component],
-  is_exploring: Bool,
-}
+pub data Scope { chart: read Chart, includes_unlisted: Bool }
 
 // Addresses that are all skipped, all unlisted, or all to be read for their data.
 pub data Stretch { start: Int, end: Int, kind: SpanKind }
@@ -24,15 +17,15 @@ pub spec fn Scope.order(self, start: Int, end: Int, before: Ledger) -> Order {
   Order {
     start,
     end,
-    is_exploring: @is_exploring,
-    marks: @marks,
-    components: @layout.listed,
+    is_exploring: @includes_unlisted,
+    marks: @chart.marks,
+    components: @chart.layout.components,
     before,
   }
 }
 
 pub spec fn Scope.planned(self, address: Int) -> SpanKind {
-  snapshot_rules.planned_kind(@layout.listed, @marks, @is_exploring, address)
+  snapshot_rules.planned_kind(@chart.layout.components, @chart.marks, @includes_unlisted, address)
 }
 
 // They follow on from `start` and from each other, and have the kinds that the rules give.
@@ -80,12 +73,14 @@ pub fn Scope.stretches(self, start: u32, end: Int) -> List<Stretch> {
 fn Scope.kind_at(self, address: u32) -> SpanKind {
   claim result == @planned(address)
 
-  access = Request.read(address - address % 4, 4).access_over(address, @layout)
-  if @marks.touches(access.address, access.end()) { return :skipped }
-  if @is_exploring or @is_listed(address) { :data } else { :unlisted }
+  access = Request.read(address - address % 4, 4).access_over(address, @chart.layout)
+  if @chart.marks.touches(access.address, access.end()) { return :skipped }
+  if @includes_unlisted or @is_listed(address) { :data } else { :unlisted }
 }
 
-fn Scope.is_listed(self, address: u32) -> Bool { @layout.ones.touches(address, Int(address) + 1) }
+fn Scope.is_listed(self, address: u32) -> Bool {
+  @chart.layout.ones.touches(address, Int(address) + 1)
+}
 
 // The next address that may be of another kind, or the limit if that's sooner. A word that's only
 // partly marked goes a byte at a time.
@@ -94,8 +89,11 @@ fn Scope.next_change(self, address: Int, limit: Int) -> Int {
   claim address < result <= limit
   claim every other in address..result { @planned(other) == @planned(address) }
 
-  marks_change = @marks.next_change(address - address % 4, 1 << 32)
-  @layout.ones.next_change(address, min(max(marks_change - marks_change % 4, address + 1), limit))
+  marks_change = @chart.marks.next_change(address - address % 4, 1 << 32)
+  @chart.layout.ones.next_change(
+    address,
+    min(max(marks_change - marks_change % 4, address + 1), limit),
+  )
 }
 
 // Where to try again after this access has stalled. Entries may overlap, so an edge may lie inside
@@ -103,7 +101,7 @@ fn Scope.next_change(self, address: Int, limit: Int) -> Int {
 pub fn Scope.end_of_stall(self, address: u32, width: Width, block_size: BlockSize) -> Int {
   after = Int(address) + width
   var end = if @is_listed(address) { 1 << 32 } else { after.round_up(block_size) }
-  for component in @components {
+  for component in @chart.layout.components {
     if component.size == 0 { continue }
     for edge in [Int(component.start), Int(component.start) + component.size] {
       if edge >= after { end = min(end, edge) }

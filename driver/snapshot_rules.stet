@@ -76,9 +76,13 @@ pub spec fn planned_kind(
   is_exploring: Bool,
   address: Int,
 ) -> SpanKind {
-  (first, end) = access_in_word(components, address)
-  if any byte in first..end { marks.has(byte) } { return :skipped }
+  if is_skipped(components, marks, address) { return :skipped }
   if is_exploring or rules.one_holds(components, address, 1) { :data } else { :unlisted }
+}
+
+pub spec fn is_skipped(components: [Component], marks: AddressSet, address: Int) -> Bool {
+  (first, end) = access_in_word(components, address)
+  any byte in first..end { marks.has(byte) }
 }
 
 // The start and end of the access that fetches this address, in a read of its whole aligned word.
@@ -109,7 +113,7 @@ pub spec fn has_true_refusals(taken: Snapshot) -> Bool {
 
 // One of this call's batches ended with the chip blaming an access of just this byte.
 pub spec fn was_refused(address: Int) -> Bool {
-  any batch.run(link, _, _, _) failed _ { is_blamed(address, link.ledger()) }
+  any batch.run(link, _, _) failed _ { is_blamed(address, link.ledger()) }
 }
 
 pub spec fn is_blamed(address: Int, now: Ledger) -> Bool {

@@ -33,7 +33,7 @@ pub fn run(edit link: Link, scope: Scope, address: u32, size: Size) -> Snapshot
     fails OutOfRange | CutShort {
   proved require link.awaited() is none
   claim link.awaited() is none and link.has_counted_pulses(old link)
-  claim before batch.run(_, marks, _, _) { marks == scope.marks }
+  claim before batch.run(_, chart, _) { chart == scope.chart }
 
   spec order = scope.order(address, address + size, old link.ledger())
   claim order.sends_only(link.ledger())
@@ -82,7 +82,7 @@ fn Survey.resume(edit self, edit link: Link, stretch: Stretch) fails CutShort {
   claim @scope == old @scope and @order() == (old self).order()
   claim @keeps_rules(link) and @adds_true_refusals(old self) and link.has_counted_pulses(old link)
   claim if fails cut { @may_give(cut) } else { @snapshot.end > old @snapshot.end }
-  claim before batch.run(_, marks, _, _) { marks == old @scope.marks }
+  claim before batch.run(_, chart, _) { chart == old @scope.chart }
 
   start = @snapshot.end
   if stretch.kind == :data and start < @stalled_until {
@@ -105,18 +105,12 @@ fn Survey.read(edit self, edit link: Link, stretches: [Stretch]) fails CutShort 
     stretches.size == 0 or @snapshot.end > old @snapshot.end
   }
 
-  claim before batch.run(_, marks, _, _) { marks == old @scope.marks }
+  claim before batch.run(_, chart, _) { chart == old @scope.chart }
 
   requests = stretches.map(stretch => stretch.request())
-  spec job = Job {
-    requests,
-    marks: @scope.marks,
-    components: @scope.layout.listed,
-    before: link.ledger(),
-  }
-
+  spec job = @scope.chart.job(requests, link.ledger())
   prove asks_for(job, stretches)
-  results = batch.run(edit link, @scope.marks, @scope.layout, requests) catch e {
+  results = batch.run(edit link, @scope.chart, requests) catch e {
     Stopped(stopped) = e else panic("every stretch is in range")
     spec done = stopped.finished.size
     spec place = Place { request: done, offset: stopped.address - stretches[done].start }
@@ -168,7 +162,7 @@ fn Survey.go_past(edit self, link: Link, request: Request, reason: Reason) fails
     // The batch has already narrowed the fault down to this byte.
     :fault => {
       @snapshot.add(:refused, Int(address) + 1)
-      @narrow_until = max(@narrow_until, request.access_over(address, @scope.layout).end())
+      @narrow_until = max(@narrow_until, request.access_over(address, @scope.chart.layout).end())
     }
     :stalled => {
       @snapshot.add(:stalled, Int(address) + 1)

@@ -85,7 +85,7 @@ proof fn reading_is_safe(
   now: Ledger,
 ) {
   require survey.is_at(stretches), asks_for(job, stretches)
-  require job.components == survey.scope.layout.listed
+  require job.components == survey.scope.chart.layout.components
   require survey.order().sends_only(job.before), job.sends_only(place, now)
   claim survey.order().sends_only(now)
 }
