@@ -5,7 +5,7 @@ pub module
 // No reply from a chip, and no table, can put an index or a sum out of range.
 must only panic explicitly
 
-import ./driver/batch
+import ./driver/batch { Halt }
 import ./driver/chart { Chart }
 import ./driver/checked
 import ./driver/components
@@ -206,7 +206,9 @@ pub fn Probe.run(edit self, requests: [Request]) -> List<List<u8>> fails OutOfRa
   claim never uses Pins except [batch.run, Link.leave]
   claim terminates
 
-  take_turn(edit @chip, chip => batch.run(edit chip, @chart, requests))
+  take_turn(edit @chip, chip => batch.run(edit chip, @chart, requests)) catch Halt(halt) {
+    fail take halt.stopped
+  }
 }
 
 spec fn Probe.job(self, requests: [Request]) -> Job { @chart.job(requests, @chip.ledger()) }
@@ -274,7 +276,9 @@ pub fn Probe.checked_write(edit self, address: u32, bytes: [u8]) -> CheckedWrite
   claim never uses Pins except [batch.run, Link.leave]
   claim terminates
 
-  take_turn(edit @chip, chip => read_back.run(edit chip, @chart, address, bytes))
+  take_turn(edit @chip, chip => read_back.run(edit chip, @chart, address, bytes)) catch Halt(halt) {
+    fail take halt.stopped
+  }
 }
 
 // Reads all that it safely can of this range, and says of each other address why it has no data.

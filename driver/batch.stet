@@ -45,6 +45,9 @@ internal fn Reason.description(self) -> Str {
   }
 }
 
+// How a batch stopped, with the access that it had got to.
+pub data Halt { stopped: Stopped, access: Access }
+
 // A request runs past the last address. Nothing in its batch was sent.
 pub data OutOfRange { request: Int }
 
@@ -70,13 +73,13 @@ type Batch {
 
 // Returns the bytes that each request read, which for a write are none.
 pub fn run(edit link: Link, chart: Chart, requests: [Request]) -> List<List<u8>>
-    fails Stopped | OutOfRange {
+    fails Halt | OutOfRange {
   proved require link.awaited() is none
   claim link.awaited() is none
 
   spec job = chart.job(requests, old link.ledger())
   claim if succeeds { job.is_done(result, link.ledger()) }
-  claim if fails Stopped(stopped) { job.has_stopped(stopped, link.ledger()) }
+  claim if fails Halt(halt) { job.has_stopped(halt.stopped, link.ledger()) }
   claim (fails OutOfRange(_)) == not job.is_in_range()
   claim if fails OutOfRange(_) { link.ledger() == job.before and Pins.set_clock never called }
 
@@ -141,8 +144,14 @@ fn Batch.next_step(edit self) -> Step? {
     @offset = 0
   }
 
+  Step { request: @request, access: @access_at_cursor() }
+}
+
+fn Batch.access_at_cursor(self) -> Access {
+  proved require @is_in_order(), @job().has_byte_at(@cursor())
+
   widest = if @is_narrowing() { 1 } else { 4 }
-  Step { request: @request, access: @requests[@request].access_at(@offset, widest, @chart.layout) }
+  @requests[@request].access_at(@offset, widest, @chart.layout)
 }
 
 fn Batch.is_narrowing(self) -> Bool {
@@ -153,7 +162,7 @@ fn Batch.is_narrowing(self) -> Bool {
 }
 
 // Either starts the next step, or finishes the pending one.
-fn Batch.advance(edit self, edit link: Link, next: Step?) fails Trouble | Stopped {
+fn Batch.advance(edit self, edit link: Link, next: Step?) fails Trouble | Halt {
   proved require @is_running(link)
   proved require if next is some(step) {
     @is_at(step) and @is_narrow_enough(step)
@@ -164,8 +173,8 @@ fn Batch.advance(edit self, edit link: Link, next: Step?) fails Trouble | Stoppe
   claim @job() == (old self).job()
   claim if succeeds { @is_running(link) }
   claim if fails Trouble(trouble) { @can_recover(link, trouble) }
-  claim if fails Stopped(stopped) {
-    @job().has_stopped(stopped, link.ledger()) and link.awaited() is none
+  claim if fails Halt(halt) {
+    @job().has_stopped(halt.stopped, link.ledger()) and link.awaited() is none
   }
 
   // It gets somewhere, or it starts an access, or it leaves `recover` to use up a try.
@@ -260,14 +269,14 @@ fn Batch.finish_pending(edit self, edit link: Link) fails Trouble {
   @pending = none
 }
 
-fn Batch.perform_once(edit self, edit link: Link, step: Step) fails Stopped {
+fn Batch.perform_once(edit self, edit link: Link, step: Step) fails Halt {
   proved require @is_running(link),
     @pending is none,
     @is_at(step),
     not @job().is_unmarked(step.access)
   claim @job() == (old self).job() and link.awaited() is none
-  claim if fails stopped {
-    @job().has_stopped(stopped, link.ledger())
+  claim if fails halt {
+    @job().has_stopped(halt.stopped, link.ledger())
   } else {
     @is_running(link)
   } by {
@@ -320,10 +329,10 @@ fn Batch.confirm(edit self, edit link: Link, step: Step, word: u32) {
 }
 
 // Goes back to the first access that isn't confirmed, or stops the batch there.
-fn Batch.recover(edit self, edit link: Link, trouble: Trouble) fails Stopped {
+fn Batch.recover(edit self, edit link: Link, trouble: Trouble) fails Halt {
   proved require @can_recover(link, trouble)
   claim @job() == (old self).job() and link.awaited() is none
-  claim if fails stopped { @job().has_stopped(stopped, link.ledger()) } else { @is_running(link) }
+  claim if fails halt { @job().has_stopped(halt.stopped, link.ledger()) } else { @is_running(link) }
 
   // Going back either uses up a try, or narrows the access, so it can't go on forever.
   claim if succeeds {
@@ -361,19 +370,23 @@ fn Batch.recover(edit self, edit link: Link, trouble: Trouble) fails Stopped {
   if link.recover() == :give_up { fail @stop(:link_lost) }
 }
 
-fn Batch.stop(edit self, reason: Reason) -> Stopped {
+fn Batch.stop(edit self, reason: Reason) -> Halt {
   spec job = (old self).job()
   spec place = (old self).cursor()
   proved require @is_in_order(), job.has_byte_at(place), job.are_sized_for(place, @results)
-  claim @job() == job and result.reason == reason and result.finished.size == place.request
-  claim result.address == rules.start_of(job.requests[place.request]) + place.offset
 
-  spec kept = result.finished + [result.partial]
+  spec stopped = result.stopped
+  claim @job() == job and stopped.reason == reason and stopped.finished.size == place.request
+  claim stopped.address == rules.start_of(job.requests[place.request]) + place.offset
+  claim result.access.address == stopped.address
+
+  spec kept = stopped.finished + [stopped.partial]
   claim job.are_sized_for(place, kept)
   claim job.bytes_up_to(place, kept) == job.bytes_up_to(place, old @results)
 
+  access = @access_at_cursor()
   var finished = replace(edit @results, [])
   finished.truncate(@request + 1)
   partial = finished.pop() else panic("a batch only stops inside a request")
-  Stopped { reason, address: u32(@requests[@request].address() + @offset), finished, partial }
+  Halt { stopped: Stopped { reason, address: access.address, finished, partial }, access }
 }

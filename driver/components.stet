@@ -111,7 +111,7 @@ fn read_entry(edit link: Link, chart: Chart, address: u32) -> Entry fails TableE
 
   results = batch.run(edit link, chart, [:read(address, entry_size)]) catch e {
     match e {
-      Stopped(stopped) => fail :unreadable(stopped)
+      batch.Halt(halt) => fail :unreadable(halt.stopped)
       batch.OutOfRange(_) => fail :bad_link(address)
     }
   }

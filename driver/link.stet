@@ -5,7 +5,7 @@ import ../pins { Pins }
 import ./ledger { Ledger }
 import ./line { Line }
 import ./pace { Pace }
-import ./plan { Access, Width }
+import ./plan { Access }
 import ./policy { Attempts, Policy, Tries }
 import ./protocol { Command, Identity, Status }
 import ./trials
@@ -45,7 +45,6 @@ pub type Link {
   address: u32? = none,            // What the chip's address register will hold, if we know.
   is_reset_counted: Bool = false,  // The flag may take several tries to clear.
   pub readonly resets: Int = 0,
-  pub readonly last_width: Width = 1,  // Of the last access that was started down the pipeline.
 }
   // What the link believes about the chip, the transfers so far have shown.
   claim if @contact == :identified {
@@ -240,7 +239,6 @@ pub fn Link.start(edit self, access: Access) -> u32 {
   @address = none
   previous = @request(access.command(), access.value else 0)
   @address = access.address_after(@identity.block_size)
-  @last_width = access.width
   previous
 }
 

@@ -3,7 +3,7 @@
 part read_back_proof
 
 import ../pins { Pins }
-import ./batch { OutOfRange, Stopped }
+import ./batch { Halt, OutOfRange }
 import ./chart { Chart }
 import ./checked { CheckedWrite }
 import ./checked_rules { Patch }
@@ -22,7 +22,7 @@ type Check {
 
 // It reads back all but what a snapshot would skip, whether or not that's listed.
 pub fn run(edit link: Link, chart: Chart, address: u32, bytes: [u8]) -> CheckedWrite
-    fails OutOfRange | Stopped {
+    fails OutOfRange | Halt {
   proved require link.awaited() is none
   claim link.awaited() is none and link.has_counted_pulses(old link)
   claim before batch.run(_, given, _) { given == chart }
@@ -31,7 +31,7 @@ pub fn run(edit link: Link, chart: Chart, address: u32, bytes: [u8]) -> CheckedW
   spec patch = chart.patch(address, bytes, before)
   spec job = chart.job([:write(address, bytes)], before)
   claim if succeeds { patch.is_done(result, link.ledger()) }
-  claim if fails Stopped(stopped) { job.has_stopped(stopped, link.ledger()) }
+  claim if fails Halt(halt) { job.has_stopped(halt.stopped, link.ledger()) }
   claim (fails OutOfRange(_)) == not job.is_in_range()
   claim if fails OutOfRange(_) { link.ledger() == before and Pins.set_clock never called }
 
@@ -47,7 +47,6 @@ pub fn run(edit link: Link, chart: Chart, address: u32, bytes: [u8]) -> CheckedW
     invariant check.patch() == patch
       and check.keeps_rules(link)
       and link.has_counted_pulses(old link)
-    invariant link.awaited() is none
     invariant check.answer.reason is none and check.answer.end == end_of(stretches, at, address)
 
     // Reading a marked register back would be a second access, and could pop a FIFO.
@@ -60,7 +59,6 @@ pub fn run(edit link: Link, chart: Chart, address: u32, bytes: [u8]) -> CheckedW
     if check.answer.reason is not none { break }
   }
 
-  prove link.awaited() is none
   take check.answer
 }
 
@@ -69,17 +67,19 @@ fn Check.read(edit self, edit link: Link, size: Size) {
   spec start = old @answer.end
   proved require @keeps_rules(link), start < start + size <= @patch().end()
   proved require every address in start..start + size { not @patch().is_skipped(address) }
-  claim @patch() == (old self).patch() and @keeps_rules(link) and link.has_counted_pulses(old link)
+  claim @patch() == (old self).patch() and @chart == old @chart
+  claim @keeps_rules(link)
+  claim link.has_counted_pulses(old link)
   claim @answer.end == if @answer.reason is none { start + size } else { @patch().end() }
   claim before batch.run(_, chart, _) { chart == old @chart }
 
   request = Request.read(u32(@answer.end), size)
   spec job = @chart.job([request], link.ledger())
   results = batch.run(edit link, @chart, [request]) catch e {
-    Stopped(stopped) = e else panic("what was written is in range")
+    Halt(halt) = e else panic("what was written is in range")
     proof reading_is_safe(@patch(), job, link.ledger())
-    @answer.compare(@bytes, stopped.partial)
-    return @answer.give_up(@end(), stopped.reason)
+    @answer.compare(@bytes, halt.stopped.partial)
+    return @answer.give_up(@end(), halt.stopped.reason)
   }
 
   proof reading_is_safe(@patch(), job, link.ledger())

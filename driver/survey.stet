@@ -3,7 +3,7 @@
 part survey_proof
 
 import ../pins { Pins }
-import ./batch { OutOfRange, Reason, Stopped }
+import ./batch { Halt, OutOfRange, Reason }
 import ./ledger { Byte, Ledger }
 import ./link { Link }
 import ./plan { Request }
@@ -111,7 +111,8 @@ fn Survey.read(edit self, edit link: Link, stretches: [Stretch]) fails CutShort 
   spec job = @scope.chart.job(requests, link.ledger())
   prove asks_for(job, stretches)
   results = batch.run(edit link, @scope.chart, requests) catch e {
-    Stopped(stopped) = e else panic("every stretch is in range")
+    Halt(halt) = e else panic("every stretch is in range")
+    stopped = halt.stopped
     spec done = stopped.finished.size
     spec place = Place { request: done, offset: stopped.address - stretches[done].start }
     proof reading_is_safe(self, job, stretches, place, link.ledger())
@@ -124,7 +125,7 @@ fn Survey.read(edit self, edit link: Link, stretches: [Stretch]) fails CutShort 
     )
     @file(stretches, stopped.finished)
     @snapshot.add(:data, stopped.address, stopped.partial)
-    return @go_past(link, requests[stopped.finished.size], stopped.reason)
+    return @go_past(link, requests[stopped.finished.size], halt)
   }
 
   proof reading_is_safe(self, job, stretches, job.end(), link.ledger())
@@ -145,7 +146,7 @@ fn Survey.file(edit self, stretches: [Stretch], results: [List<u8>]) {
 }
 
 // Accounts for the address at which this request has just stopped, or gives up there.
-fn Survey.go_past(edit self, link: Link, request: Request, reason: Reason) fails CutShort {
+fn Survey.go_past(edit self, link: Link, request: Request, halt: Halt) fails CutShort {
   spec at = old @snapshot.end
   proved require @keeps_rules(link), at < @limit, @scope.planned(at) == :data
   proved require request.fits(), request.address() <= at < request.address() + request.size()
@@ -153,11 +154,11 @@ fn Survey.go_past(edit self, link: Link, request: Request, reason: Reason) fails
   claim if fails cut { @may_give(cut) } else { @snapshot.end > at }
   claim every byte: Int {
     if says(@snapshot, byte, :refused) {
-      says(old @snapshot, byte, :refused) or (reason == :fault and byte == at)
+      says(old @snapshot, byte, :refused) or (halt.stopped.reason == :fault and byte == at)
     }
   }
 
-  address = u32(@snapshot.end)
+  (address, reason) = (u32(@snapshot.end), halt.stopped.reason)
   match reason {
     // The batch has already narrowed the fault down to this byte.
     :fault => {
@@ -167,7 +168,7 @@ fn Survey.go_past(edit self, link: Link, request: Request, reason: Reason) fails
     :stalled => {
       @snapshot.add(:stalled, Int(address) + 1)
       @narrow_until = 0
-      @stalled_until = @scope.end_of_stall(address, link.last_width, link.identity.block_size)
+      @stalled_until = @scope.end_of_stall(address, halt.access.width, link.identity.block_size)
     }
     :link_lost | :different_chip => fail CutShort { reason, address, snapshot: @snapshot }
     :uncertain => panic("a snapshot makes no access that has side effects")
