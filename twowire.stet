@@ -9,43 +9,18 @@ import ./driver/batch { Halt }
 import ./driver/chart { Chart }
 import ./driver/checked
 import ./driver/components
-import ./driver/ledger
 import ./driver/line { Line }
 import ./driver/link { Link }
 import ./driver/pace { Pace }
 import ./driver/plan
 import ./driver/policy
-import ./driver/protocol
 import ./driver/read_back
 import ./driver/rules { Job }
 import ./driver/scope { Scope }
 import ./driver/snapshot
 import ./driver/snapshot_rules { Order, has_true_refusals }
 import ./driver/survey
-import ./driver/wire
 import ./pins { Pins }
-
-pub type Reply = wire.Reply
-
-pub type Status = protocol.Status
-
-pub type Byte = ledger.Byte
-
-pub type Stage = ledger.Stage
-
-pub type Sender = protocol.Sender
-
-pub type Command = protocol.Command
-
-pub type BlockSize = protocol.BlockSize
-
-pub type Width = plan.Width
-
-pub type Access = plan.Access
-
-pub type Latest = ledger.Latest
-
-pub type Ledger = ledger.Ledger
 
 pub type Attempts = policy.Attempts
 pub type CheckedWrite = checked.CheckedWrite
