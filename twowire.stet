@@ -53,7 +53,9 @@ pub data Options {
   // gets this long again, up to a point.
   patience: Duration = 1s,
 
-  // How many tries in a row may get nowhere at one speed, before the link counts as lost.
+  // How many tries in a row may get nowhere at one speed. Progress restores them, and so does each
+  // WAIT from a busy chip. When they run out, the probe searches for a faster speed that works, and
+  // the link counts as lost if it finds none.
   attempts: Attempts = 16,
 }
 

@@ -16,8 +16,10 @@ import ./rules { Job, Place }
 import ./wire { Wire }
 
 pub type Reason =
-  | fault      // The board refused the access, which changed nothing.
-  | stalled    // The access didn't finish in time. It may or may not have happened.
+  | fault  // The board refused the access, which changed nothing.
+  // The access didn't finish in time, or has no side effects and resets never let it finish. It may
+  // or may not have happened.
+  | stalled
   | uncertain  // An access with side effects may or may not have happened, and wasn't repeated.
   // The chip stopped answering. A write here may have happened, if it had no side effects.
   | link_lost

@@ -11,8 +11,10 @@ import ./snapshot_rules { bytes_in, says }
 pub type SpanKind =
   | skipped   // A read of its whole word would fetch it in one access with a marked byte.
   | unlisted  // No listed component holds it, and the snapshot wasn't exploring.
-  | stalled   // Its access didn't finish in time, or one before it in the same device didn't.
-  | refused   // The board refused a read of this byte alone.
+  // Its access didn't finish in time, or resets never let it finish. Or else it wasn't tried, since
+  // that had happened to one before it in the same component or unlisted block.
+  | stalled
+  | refused  // The board refused a read of this byte alone.
   | data
 
 // Only a span of data has bytes.

@@ -130,7 +130,8 @@ test "a mark outside the write leaves the rest of its word unchecked"
     == [good(0x2000, 4), unchecked(0x2004, 2)]
 }
 
-test "but not the bytes of another listed component" with Pins = small_board() {
+test "a mark doesn't leave another listed component in its word unchecked"
+    with Pins = small_board() {
   var probe = Probe.connect()
   expect probe.checked_write(0x2000, [1, 2, 3, 4, 5, 6]).runs == [good(0x2000, 6)]
 }

@@ -21,7 +21,7 @@ test "exploring hung memory gives one stalled span, and the clock stays fast"
   expect probe.clock_hz() >= 1_000_000
 }
 
-test "so does a snapshot of many hung devices"
+test "a snapshot of many hung devices gives one stalled span, and the clock stays fast"
     with Pins = Board.new(List.filled_by(64, nth => slow(:rom, 1024 * nth, 1024, 1h))) {
   set_time_limit(120s)
   var probe = Probe.connect()

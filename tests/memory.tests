@@ -121,7 +121,14 @@ test "a batch costs a transfer for each access, one for each jump, and one to fi
   expect transfers_for([:read(ram + 12, 4), :read(ram, 4)]) == 2 + 1 + 1
 }
 
-test "no bytes can be made stuck where a ROM ends and a RAM begins"
+test "a read of no bytes takes no pulses, and a read of a word takes four transfers at most" {
+  var probe = Probe.connect()
+  before = Pins.pulses
+  expect probe.read(ram, 0) == [] and Pins.pulses == before
+  expect probe.read_word(ram) == 0x0302_0100 and Pins.pulses - before <= 224
+}
+
+test "making no bytes stuck, where a ROM ends and a RAM begins, succeeds and sticks nothing"
     with Pins = Board.new([
       Device { name: "rom", kind: :rom, start: 0, size: 4 },
       Device { name: "ram", kind: :ram, start: 4, size: 2048 },
@@ -129,7 +136,5 @@ test "no bytes can be made stuck where a ROM ends and a RAM begins"
   Pins.make_stuck(4, 0)
   var probe = Probe.connect()
   probe.write_word(4, 0x0403_0201)
-  before = Pins.pulses
-  expect probe.read(4, 0) == [] and Pins.pulses == before
-  expect probe.read_word(4) == 0x0403_0201 and Pins.pulses - before <= 224
+  expect probe.read_word(4) == 0x0403_0201
 }
