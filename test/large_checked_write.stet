@@ -2,21 +2,15 @@
 
 import random
 import twowire { Probe, Run }
-import twowire/board { Board, Cable, Device }
+import twowire/board { Board, Device }
 import twowire/pins { Pins }
+import ./boards { noisy_board }
 
 const size = 1 << 20
 const ram = (1 << 32) - size
 
-fn noisy_board() -> Board {
-  var target = Board.new([Device { name: "ram", kind: :ram, start: u32(ram), size }])
-  target.set_cable(Cable { settle_ns: 150, noise: 0.0001 })
-  for nth in 1..=20 { target.schedule(:reset, after_pulses: nth * 1_000_003) }
-  target
-}
-
 fn finds_a_locked_half() -> Bool {
-  var target = noisy_board(), rng = random.new(1)
+  var target = noisy_board(u32(ram), size), rng = random.new(1)
   old_bytes = rng.bytes(size)
   target.poke(u32(ram), old_bytes)
   target.make_stuck(u32(ram + size / 2), size / 2)

@@ -2,21 +2,14 @@
 
 import random
 import twowire { Difference, Probe, Span }
-import twowire/board { Board, Cable, Device }
 import twowire/pins { Pins }
+import ./boards { noisy_board }
 
 const size = 1 << 20
 const ram: u32 = 0x2000_0000
 
-fn noisy_board() -> Board {
-  var target = Board.new([Device { name: "ram", kind: :ram, start: ram, size }])
-  target.set_cable(Cable { settle_ns: 150, noise: 0.0001 })
-  for nth in 1..=20 { target.schedule(:reset, after_pulses: nth * 1_000_003) }
-  target
-}
-
 fn sees_the_whole_address_space() -> Bool {
-  var target = noisy_board(), rng = random.new(1)
+  var target = noisy_board(ram, size), rng = random.new(1)
   old_bytes = rng.bytes(size)
   new_bytes = old_bytes.map(byte => ~byte)
   target.poke(ram, old_bytes)
@@ -34,7 +27,7 @@ fn sees_the_whole_address_space() -> Bool {
 
 // This would take hours if each refused byte cost as much work as there are spans left.
 fn explores_a_hole_with_many_marks() -> Bool {
-  var target = noisy_board(), expected = List<Span>()
+  var target = noisy_board(ram, size), expected = List<Span>()
   var probe = with Pins = edit target { Probe.connect() }
   for address in 0..size / 2 by 8 {
     probe.mark_side_effects(u32(address + 1), 1)

@@ -3,16 +3,14 @@
 
 import random
 import twowire { Probe }
-import twowire/board { BlockSize, Board, Cable, Device }
+import twowire/board { BlockSize }
 import twowire/pins { Pins }
+import ./boards { noisy_board }
 
 const size = 1 << 20
 
 fn is_copied_intact(block_size: BlockSize) -> Bool {
-  var target = Board.new([Device { name: "ram", kind: :ram, start: 0, size: size + 2 }], block_size)
-  target.set_cable(Cable { settle_ns: 150, noise: 0.0001, seed: block_size })
-  for nth in 1..=20 { target.schedule(:reset, after_pulses: nth * 1_000_003) }
-
+  var target = noisy_board(0, size + 2, block_size, seed: block_size)
   var rng = random.new(block_size)
   bytes = rng.bytes(size)
   read_back = with Pins = edit target {

@@ -75,14 +75,14 @@ test "connecting again over a long cable takes nothing from a FIFO"
   expect Pins.queued(0x1004) == [1, 2, 3]
 }
 
-fn slow_board(latency: Duration, cable: Cable) -> Board {
+fn slow_ram_on_cable(latency: Duration, cable: Cable) -> Board {
   var board = Board.new([Device { name: "slow", kind: :ram, start: 0, size: 4, latency }])
   board.set_cable(cable)
   board
 }
 
 test "a long write finishes on a cable that's only just too slow"
-    with Pins = slow_board(30s, Cable { settle_ns: 201, seed: each(0..20) }) {
+    with Pins = slow_ram_on_cable(30s, Cable { settle_ns: 201, seed: each(0..20) }) {
   var probe = Probe.connect(Options { patience: 1m })
   probe.write(0, [1, 2, 3, 4])
   expect Pins.peek(0, 4) == [1, 2, 3, 4]
@@ -94,7 +94,7 @@ test "on a cable that some speed suits, only an access's own time decides how it
   settle_ns = Size(half_period_ns + (half_period_ns * each(1, 3, 6, 15)).ceil_div(1000))
   latency = each(1ms, 900ms, 50s, 1h)
   request = each<Request>(:read(0, 4), :write(0, [1, 2, 3, 4]))
-  var board = slow_board(latency, Cable { settle_ns, seed: settle_ns })
+  var board = slow_ram_on_cable(latency, Cable { settle_ns, seed: settle_ns })
   var probe = with Pins = edit board { Probe.connect(Options { patience: 1m }) }
   if each(true, false) { probe.mark_side_effects(0, 4) }
 

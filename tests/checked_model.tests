@@ -2,9 +2,10 @@
 // whose memory is then compared one address at a time, leaving out what a snapshot skips.
 
 import random
-import ../board { Board, BusAccess, Device, DeviceKind, Mishap }
+import ../board { Board, BusAccess, Device, DeviceKind }
 import ../pins { Pins }
 import ../twowire { CheckedWrite, Probe, RunKind, Stopped }
+import ./helpers { pull_plug_after, scatter_mishaps }
 
 // Each board's devices fill this many bytes.
 const room = 48
@@ -127,16 +128,9 @@ test "through flips, resets and loose plugs, a checked write agrees with the mod
   var bench = Bench(edit rng)
   var calm = copy bench
   mishaps = rng.below(9)
-  for nth in 0..mishaps {
-    pulse = Size(nth * 300 + rng.below(240))
-    bench.target.schedule([Mishap.flip, :flip, :unplug, :reset][rng.below(4)], pulse)
-    bench.target.schedule(:plug_in, pulse + 3)
-  }
-
+  scatter_mishaps(edit bench.target, edit rng, mishaps, [:flip, :flip, :unplug, :reset])
   is_pulled = rng.chance(0.5)
-  if is_pulled {
-    bench.target.schedule(:unplug, Size(mishaps * 300 + rng.below(300)))
-  }
+  if is_pulled { pull_plug_after(edit bench.target, edit rng, mishaps) }
 
   var twin = copy bench
   with Pins = edit twin.target {

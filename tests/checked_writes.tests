@@ -1,7 +1,9 @@
 import ../board { Board, BusAccess, Device }
 import ../pins { Pins }
 import ../twowire { OutOfRange, Probe, Reason, Run, Stopped }
-import ./helpers { MovedCable, good, greeting, plain_board, small_board, unchecked, wrong }
+import ./helpers {
+  MovedCable, connect_to, good, greeting, plain_board, small_board, unchecked, wrong,
+}
 
 with Pins = plain_board()
 
@@ -141,11 +143,6 @@ const write_pulses = greeting + 4 * 56
 const pulses = write_pulses + 4 * 56
 
 const connected: (Board, Probe) = connect_to(worn_board())
-
-fn connect_to(take board: Board) -> (Board, Probe) {
-  probe = with Pins = edit board { Probe.connect() }
-  (board, probe)
-}
 
 test "checking the patch is as short as the tests assume" with Pins = copy connected.0 {
   var probe = copy connected.1

@@ -1,6 +1,7 @@
-import ../board { Board, Device }
+import random
+import ../board { Board, BusAccess, Device, Mishap }
 import ../pins { Pins }
-import ../twowire { Probe, Run, Span, SpanKind }
+import ../twowire { Probe, Request, Run, Span, SpanKind }
 
 pub const ram: u32 = 0x2000_0000
 pub const ram_size = 254  // Its last word is half missing.
@@ -33,10 +34,9 @@ pub fn test_board() -> Board {
 
 // Connecting takes longer than most tests' own work, so those with thousands of runs start from
 // copies of this board and its probe.
-pub const connected: (Board, Probe) = connect_to_test_board()
+pub const connected: (Board, Probe) = connect_to(test_board())
 
-fn connect_to_test_board() -> (Board, Probe) {
-  var board = test_board()
+pub fn connect_to(take board: Board) -> (Board, Probe) {
   probe = with Pins = edit board { Probe.connect() }
   (board, probe)
 }
@@ -73,6 +73,36 @@ pub fn wrong(address: u32, bytes: [u8]) -> Run {
 }
 
 pub fn unchecked(address: u32, size: Size) -> Run { Run { address, size, kind: :unchecked } }
+
+// Whether the access lies inside a request of its own kind, and stores just that request's bytes.
+pub fn is_requested(access: BusAccess, requests: [Request]) -> Bool {
+  requests.any(request => match (request, access.value) {
+    (:read(start, size), none) => 0 <= Int(access.address) - start <= size - access.width
+    (:write(start, bytes), some(value)) => {
+      offset = Int(access.address) - start
+      bytes.slice(offset, offset + access.width) == value.le_bytes()[..access.width]
+    }
+    else => false
+  })
+}
+
+// Each scattered mishap has a slot of this many pulses, and stays out of its last 60. So no two
+// fall in one transfer, where they could go unnoticed.
+const slot_pulses = 300
+
+// Puts a mishap of one of these kinds in each of the first slots. A plug is only out for a moment.
+pub fn scatter_mishaps(edit board: Board, edit rng: random.Rng, slots: Int, kinds: [Mishap]) {
+  for slot in 0..slots {
+    pulse = Size(slot * slot_pulses + rng.below(slot_pulses - 60))
+    board.schedule(kinds[rng.below(kinds.size)], pulse)
+    board.schedule(:plug_in, pulse + 3)
+  }
+}
+
+// Pulls the plug for good, somewhere in the slot that follows those.
+pub fn pull_plug_after(edit board: Board, edit rng: random.Rng, slots: Int) {
+  board.schedule(:unplug, Size(slots * slot_pulses + rng.below(slot_pulses)))
+}
 
 // A cable that's moved from the board in `Pins` to another, after this many pulses.
 pub data MovedCable { other: Board, pulses_left: Int }

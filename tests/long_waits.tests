@@ -5,6 +5,7 @@ import ../board { Board, Cable, Device, DeviceKind }
 import ../pins { Pins }
 import ../twowire { Options, Probe, Request, Stopped }
 import ./helpers { gap }
+import ./timed_board { TimedBoard, with_new_cable }
 
 fn noisy(seed: Int) -> Cable { Cable { noise: 0.002, seed } }
 
@@ -94,35 +95,12 @@ test "noise changes nothing about how a batch ends, however long the chip keeps 
 }
 
 // Its cable becomes too long for 10 MHz a minute in.
-data Stretched { target: Board, seed: Int, is_long: Bool = false }
-
-Stretched is Pins {
-  fn set_clock(edit self, is_high: Bool) {
-    with Pins = edit @target { Pins.set_clock(is_high) }
-  }
-
-  fn drive_data(edit self, is_high: Bool) {
-    with Pins = edit @target { Pins.drive_data(is_high) }
-  }
-
-  fn release_data(edit self) {
-    with Pins = edit @target { Pins.release_data() }
-  }
-
-  fn read_data(edit self) -> Bool {
-    with Pins = edit @target { Pins.read_data() }
-  }
-
-  fn pause(edit self, nanoseconds: Size) {
-    with Pins = edit @target { Pins.pause(nanoseconds) }
-    if @is_long or @target.elapsed() < 1m { return }
-    @is_long = true
-    @target.set_cable(Cable { settle_ns: 350, seed: @seed })
-  }
+fn stretched_board(seed: Int) -> TimedBoard {
+  with_new_cable(Board.new([slow(:fifo, 0, 4, 2m)]), Cable { settle_ns: 350, seed }, 1m)
 }
 
 test "a cable that goes bad during a wait still gets a slower clock"
-    with Pins = Stretched { target: Board.new([slow(:fifo, 0, 4, 2m)]), seed: each(0..20) } {
+    with Pins = stretched_board(each(0..20)) {
   var probe = Probe.connect(Options { patience: 10m })
   probe.write_word(0, 1)
   expect Pins.target.queued(0) == [1] and probe.clock_hz() == 1_250_000

@@ -1,10 +1,10 @@
 // Runs generated batches through generated mishaps, beside a model that has no wire or pipeline.
 
 import random
-import ../board { Board, BusAccess, Cable, Device, Mishap }
+import ../board { Board, Cable, Device, Mishap }
 import ../pins { Pins }
 import ../twowire { Probe, Reason, Request, Stopped }
-import ./helpers { greeting }
+import ./helpers { greeting, is_requested, scatter_mishaps }
 
 // The RAM is followed by ROM, and then by nothing. Neither ends at a whole word.
 const ram_end = 70
@@ -53,19 +53,6 @@ fn request_for(action: Action, edit rng: random.Rng) -> Request {
     :pop => :read(fifo, 4)
     :push(value) => :write(fifo, copy value.le_bytes()[..])
   }
-}
-
-fn is_requested(access: BusAccess, requests: [Request]) -> Bool {
-  requests.any(request => {
-    (start, size) = match request {
-      :read(address, size) => (Int(address), size)
-      :write(address, bytes) => (Int(address), bytes.size)
-    }
-
-    (access.value is none) == (request is :read(_, _))
-      and start <= access.address
-      and access.address + access.width <= start + size
-  })
 }
 
 data Bench { target: Board, probe: Probe, model: Model, rng: random.Rng }
@@ -221,12 +208,7 @@ test "a byte that the caller marks is reached as often as it's asked for, and ne
     }
   })
 
-  for nth in 0..12 {
-    pulse = Size(nth * 300 + bench.rng.below(240))
-    bench.target.schedule([Mishap.flip, :flip, :unplug, :unplug, :reset][bench.rng.below(5)], pulse)
-    bench.target.schedule(:plug_in, pulse + 3)
-  }
-
+  scatter_mishaps(edit bench.target, edit bench.rng, 12, [:flip, :flip, :unplug, :unplug, :reset])
   bench.target.start_log()
   is_finished = with Pins = edit bench.target {
     bench.probe.run(requests).size == requests.size

@@ -1,10 +1,10 @@
 // Several probes take turns on one port.
 
 import random
-import ../board { Board, BusAccess, Device, Mishap }
+import ../board { Board, Device, Mishap }
 import ../pins { Pins }
-import ../twowire { CutShort, Options, OutOfRange, Probe, Reason, Stopped }
-import ./helpers { connected, data_at, fifo, flash, greeting, hung, plain_board }
+import ../twowire { CutShort, Options, OutOfRange, Probe, Reason, Request, Stopped }
+import ./helpers { connected, data_at, fifo, flash, greeting, hung, is_requested, plain_board }
 
 const ram: Device = Device { name: "ram", kind: :ram, start: 0x2000, size: 2048 }
 const patch: List<u8> = [1, 2, 3, 4, 5, 6, 7, 8]
@@ -80,12 +80,16 @@ fn three_chips() -> List<Board> {
   [Board.new([ram], 8, 1), Board.new([ram], 8, 2), Board.new([ram], 16, 1)]
 }
 
-fn is_asked_for(access: BusAccess, call: Call, address: u32, bytes: [u8]) -> Bool {
-  offset = Int(access.address) - address
-  if offset < 0 or offset + access.width > bytes.size { return false }
-  value = access.value else return call != :write
-  call is :write | :checked_write
-    and value.le_bytes()[..access.width] == bytes[offset..offset + access.width]
+// Whether the board's log has only accesses that this call asks for.
+fn has_only_requested(board: Board, call: Call, address: u32, bytes: [u8]) -> Bool {
+  (read, write) = (Request.read(address, bytes.size), Request.write(address, bytes))
+  requests: List<Request> = match call {
+    :read | :snapshot => [read]
+    :write => [write]
+    :checked_write => [write, read]
+  }
+
+  board.log().all(access => is_requested(access, requests))
 }
 
 test "however probes and boards take turns, a call works just on the chip that it connected to" {
@@ -105,7 +109,7 @@ test "however probes and boards take turns, a call works just on the chip that i
     board.start_log()
     stop = with Pins = edit board { make_call(edit entry.0, call, address, bytes) }
     if entry.1 == plugged {
-      expect stop is none and board.log().all(access => is_asked_for(access, call, address, bytes))
+      expect stop is none and has_only_requested(board, call, address, bytes)
     } else {
       expect stop == (:different_chip, address) and board.log() == []
     }
@@ -142,7 +146,7 @@ test "however another probe's call ends, mine makes just its own accesses, with 
     (call, bytes) = (Call.all[rng.below(4)], rng.bytes(8))
     target.start_log()
     stop = with Pins = edit target { make_call(edit probe, call, helpers.ram, bytes) }
-    expect target.log().all(access => is_asked_for(access, call, helpers.ram, bytes))
+    expect has_only_requested(target, call, helpers.ram, bytes)
     expect stop is none and target.clashes == 0
   }
 }

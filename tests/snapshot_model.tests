@@ -2,9 +2,10 @@
 // may leave devices out, overlap them, and list memory that isn't there.
 
 import random
-import ../board { Board, BusAccess, Device, DeviceKind, Mishap }
+import ../board { Board, BusAccess, Device, DeviceKind }
 import ../pins { Pins }
 import ../twowire { Component, CutShort, Probe, Request, Snapshot, SpanKind }
+import ./helpers { pull_plug_after, scatter_mishaps }
 
 // Each board's devices lie in this many bytes.
 const room = 48
@@ -205,16 +206,9 @@ test "through flips, resets and loose plugs, a snapshot agrees with the model as
   var rng = random.new(each(0..600))
   var bench = Bench(edit rng)
   mishaps = rng.below(13)
-  for nth in 0..mishaps {
-    pulse = Size(nth * 300 + rng.below(240))
-    bench.target.schedule([Mishap.flip, :flip, :unplug, :reset][rng.below(4)], pulse)
-    bench.target.schedule(:plug_in, pulse + 3)
-  }
-
+  scatter_mishaps(edit bench.target, edit rng, mishaps, [:flip, :flip, :unplug, :reset])
   is_pulled = rng.chance(0.3)
-  if is_pulled {
-    bench.target.schedule(:unplug, Size(mishaps * 300 + rng.below(300)))
-  }
+  if is_pulled { pull_plug_after(edit bench.target, edit rng, mishaps) }
 
   model = copy bench.model
   (snapshot, end) = (bench.snapshot(), model.end) catch CutShort(cut) {

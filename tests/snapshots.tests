@@ -1,7 +1,7 @@
 import ../board { Board, BusAccess, Device }
 import ../pins { Pins }
 import ../twowire { CutShort, Difference, OutOfRange, Probe, Span, SpanKind }
-import ./helpers { data_at, gap, greeting, small_board }
+import ./helpers { connect_to, data_at, gap, greeting, small_board }
 
 with Pins = small_board()
 
@@ -142,13 +142,7 @@ test "a hole may end at the last address" {
 // Exploring the small board takes fewer pulses than this, so the tests below try each one.
 const pulses = 2800
 
-const connected: (Board, Probe) = connect_to_small_board()
-
-fn connect_to_small_board() -> (Board, Probe) {
-  var board = small_board()
-  probe = with Pins = edit board { Probe.connect() }
-  (board, probe)
-}
+const connected: (Board, Probe) = connect_to(small_board())
 
 test "exploring the small board is as short as the tests assume" with Pins = copy connected.0 {
   var probe = copy connected.1

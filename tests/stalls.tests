@@ -3,7 +3,7 @@
 import ../board { Board, BusAccess, Device }
 import ../pins { Pins }
 import ../twowire { Probe, Span }
-import ./helpers { data_at, gap, greeting }
+import ./helpers { connect_to, data_at, gap, greeting }
 
 fn hung_at(start: u32, size: u32) -> Device {
   Device { name: "hung", kind: :rom, start, size, latency: 5s }
@@ -64,18 +64,19 @@ fn hung_byte_board() -> Board {
 
 const hung_byte_spans: List<Span> = [gap(:stalled, 0x3000, 1), data_at(0x3001, [1, 2, 3])]
 const hung_byte_pulses = 1040
+const connected: (Board, Probe) = connect_to(hung_byte_board())
 
 test "a byte that stalls after its word was refused doesn't hide the next component"
-    with Pins = hung_byte_board() {
-  var probe = Probe.connect()
+    with Pins = copy connected.0 {
+  var probe = copy connected.1
   before = Pins.pulses
   expect probe.snapshot(0x3000, 4).spans == hung_byte_spans
   expect Pins.pulses - before == hung_byte_pulses
 }
 
 test "a byte that stalls in a refused word gives the same spans, whichever pulse goes wrong"
-    with Pins = hung_byte_board() {
-  var probe = Probe.connect()
+    with Pins = copy connected.0 {
+  var probe = copy connected.1
   Pins.schedule(each(:flip, :reset), Size(each(0..hung_byte_pulses)))
   expect probe.snapshot(0x3000, 4).spans == hung_byte_spans
 }

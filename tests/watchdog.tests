@@ -5,35 +5,10 @@ import ../board { Board, Cable, Device, Mishap }
 import ../pins { Pins }
 import ../twowire { Probe, SpanKind, Stopped }
 import ./helpers { data_at, gap }
+import ./timed_board { with_watchdog }
 
-data Watchdog { target: Board, period: Duration, due: Duration = 0s }
-
-Watchdog is Pins {
-  fn set_clock(edit self, is_high: Bool) {
-    with Pins = edit @target { Pins.set_clock(is_high) }
-  }
-
-  fn drive_data(edit self, is_high: Bool) {
-    with Pins = edit @target { Pins.drive_data(is_high) }
-  }
-
-  fn release_data(edit self) {
-    with Pins = edit @target { Pins.release_data() }
-  }
-
-  fn read_data(edit self) -> Bool {
-    with Pins = edit @target { Pins.read_data() }
-  }
-
-  fn pause(edit self, nanoseconds: Size) {
-    with Pins = edit @target { Pins.pause(nanoseconds) }
-    if @target.elapsed() < @due { return }
-    @target.schedule(:reset)
-    @due = @target.elapsed() + @period
-  }
-}
-
-fn slow_board(latency: Duration) -> Board {
+// Only its ROM has the latency.
+fn rom_and_ram(latency: Duration) -> Board {
   var board = Board.new([
     Device { name: "rom", kind: :rom, start: 0x1000, size: 4, latency },
     Device { name: "ram", kind: :ram, start: 0x2000, size: 4 },
@@ -44,7 +19,7 @@ fn slow_board(latency: Duration) -> Board {
 }
 
 test "an access that resets never let finish is stalled, and a snapshot goes on past it"
-    with Pins = Watchdog { target: slow_board(1h), period: each(1ms, 16ms, 40ms, 100ms, 900ms) } {
+    with Pins = with_watchdog(rom_and_ram(1h), each(1ms, 16ms, 40ms, 100ms, 900ms)) {
   var probe = Probe.connect()
   expect probe.snapshot(0x1000, 4100).spans
     == [gap(:stalled, 0x1000, 4), gap(:unlisted, 0x1004, 4092), data_at(0x2000, [1, 2, 3, 4])]
@@ -55,7 +30,7 @@ test "an access that resets never let finish is stalled, and a snapshot goes on 
 
 test "an access that takes most of our patience survives a flip or a reset at any pulse" {
   mishap = each(Mishap.flip, :reset)
-  var board = slow_board(900ms)
+  var board = rom_and_ram(900ms)
   probe = with Pins = edit board { Probe.connect() }
   var calm_board = copy board, calm_probe = copy probe
   _ = with Pins = edit calm_board { calm_probe.read(0x1000, 4) }
@@ -71,7 +46,7 @@ test "whatever the watchdog's period, an access is done if it fits in one, and s
   var rng = random.new(each(0..200))
   period = (1000 + rng.below(900_000 >> rng.below(10))) * 1us
   percent = if rng.chance(0.6) { rng.below(80) } else { 101 + rng.below(1000) }
-  var dog = Watchdog { target: slow_board(period * percent / 100), period }
+  var dog = with_watchdog(rom_and_ram(period * percent / 100), period)
   var probe = with Pins = edit dog { Probe.connect() }
   if rng.chance(0.3) {
     dog.target.set_cable(Cable { noise: 0.002, seed: rng.below(1000) })
@@ -87,8 +62,7 @@ test "whatever the watchdog's period, an access is done if it fits in one, and s
   }
 }
 
-test "resets between calls don't slow the clock"
-    with Pins = Watchdog { target: slow_board(0s), period: 16ms } {
+test "resets between calls don't slow the clock" with Pins = with_watchdog(rom_and_ram(0s), 16ms) {
   var probe = Probe.connect()
   for _ in 0..200 {
     Pins.pause(20_000_000)
@@ -101,7 +75,7 @@ fn ram_board() -> Board {
 }
 
 test "after a loose plug, the probe gets back to a board whose watchdog keeps resetting it"
-    with Pins = Watchdog { target: ram_board(), period: each(1ms, 5ms, 16ms, 32ms, 40ms) } {
+    with Pins = with_watchdog(ram_board(), each(1ms, 5ms, 16ms, 32ms, 40ms)) {
   var probe = Probe.connect()
   Pins.target.schedule(:unplug)
   expect probe.read(0, 4) fails Stopped { reason: :link_lost, address: 0, .. }
@@ -114,7 +88,7 @@ test "however long the plug was out, the next call works, at about the cable's b
   set_time_limit(120s)
   var rng = random.new(each(0..300))
   period = (1000 + rng.below(200_000 >> rng.below(8))) * 1us
-  var dog = Watchdog { target: slow_board(period * rng.below(50) / 100), period }
+  var dog = with_watchdog(rom_and_ram(period * rng.below(50) / 100), period)
   var probe = with Pins = edit dog { Probe.connect() }
 
   // The plug may come back during a call, and the cable may be a longer one by then.
@@ -138,7 +112,7 @@ test "however long the plug was out, the next call works, at about the cable's b
 }
 
 test "a marked write that follows a lost link isn't sent at a speed where a reset is sure to hide it"
-    with Pins = Watchdog { target: ram_board(), period: each(16..=60) * 1ms } {
+    with Pins = with_watchdog(ram_board(), each(16..=60) * 1ms) {
   var probe = Probe.connect()
   probe.mark_side_effects(0, 4)
   Pins.target.schedule(:unplug)
@@ -150,7 +124,7 @@ test "a marked write that follows a lost link isn't sent at a speed where a rese
 
 test "a marked write that a watchdog cuts short is uncertain, and never lands" {
   fifo = Device { name: "fifo", kind: :fifo, start: 0x2000, size: 4, latency: 50ms }
-  var dog = Watchdog { target: Board.new([fifo]), period: 16ms }
+  var dog = with_watchdog(Board.new([fifo]), 16ms)
   dog.target.enqueue(0x2000, [7, 8])
   with Pins = edit dog {
     var probe = Probe.connect()
