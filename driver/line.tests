@@ -1,5 +1,6 @@
 import ../board { Board, Device }
 import ../pins { Pins }
+import ../tests/timing { line_reset_pulses }
 
 with Pins = Board.new([Device { name: "fifo", kind: :fifo, start: 0, size: 4 }])
 
@@ -87,7 +88,7 @@ test "a trial's second chance doesn't reach the bus, whatever spoiled its first"
   Pins.start_log()
 
   // The flip is in the first round's ones, its command, its answer or its word.
-  Pins.schedule(:flip, Size(98 + each(30, 60, 68, 90)))
+  Pins.schedule(:flip, Size(line_reset_pulses + each(30, 60, 68, 90)))
   var cable = Forger { settle_ns: 100, command: :read8, start: each(0..250) }
   speed.note_trial(with Pins = edit cable { line.try_next_speed(speed) })
   expect Pins.log() == [] and speed.hertz() == 10_000_000

@@ -1,7 +1,8 @@
 import ../board { Board, Cable, Device }
 import ../pins { Pins }
 import ../twowire { Options, Probe, Reason, Request, Stopped }
-import ./helpers { fifo, greeting, pattern, ram, test_board }
+import ./helpers { fifo, pattern, ram, test_board }
+import ./timing { after_transfers, line_reset_pulses }
 
 with Pins = test_board()
 
@@ -14,7 +15,7 @@ test "a good cable runs at full speed" {
   expect probe.clock_hz() == 2_000_000 and probe.stats().wire_errors == 0
 
   // The trial's line reset, and the start of each of its rounds, are at the slowest speed.
-  slow_pulses = 98 + 8 * 8
+  slow_pulses = line_reset_pulses + 8 * 8
   expect Pins.elapsed() == slow_pulses * 100us + ((Pins.pulses - slow_pulses) / 2) * 1us
 }
 
@@ -42,7 +43,7 @@ test "trials of a faster clock cost little on a cable that stays bad" {
   var probe = Probe.connect()
   before = Pins.pulses
   for _ in 0..40 { expect probe.read(ram, 240) == pattern(0, 240) }
-  ideal = 40 * (greeting + (60 + 15 + 1) * 56)
+  ideal = 40 * after_transfers(60 + 15 + 1)
   expect ideal < Pins.pulses - before < ideal * 102 / 100
 }
 

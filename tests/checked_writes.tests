@@ -1,9 +1,8 @@
 import ../board { Board, BusAccess, Device }
 import ../pins { Pins }
 import ../twowire { OutOfRange, Probe, Reason, Run, Stopped }
-import ./helpers {
-  MovedCable, connect_to, good, greeting, plain_board, small_board, unchecked, wrong,
-}
+import ./helpers { MovedCable, connect_to, good, plain_board, small_board, unchecked, wrong }
+import ./timing { after_transfers, greeting }
 
 with Pins = plain_board()
 
@@ -139,8 +138,8 @@ test "a mark doesn't leave another listed component in its word unchecked"
 }
 
 // Writing the patch takes 4 transfers, and so does reading it back.
-const write_pulses = greeting + 4 * 56
-const pulses = write_pulses + 4 * 56
+const write_pulses = after_transfers(4)
+const pulses = after_transfers(4 + 4)
 
 const connected: (Board, Probe) = connect_to(worn_board())
 
@@ -220,7 +219,7 @@ test "a stop just after a marked register makes one unchecked run with it"
   probe.mark_side_effects(0x2000, 1)
 
   // The marked word takes 3 transfers to write, and so does the rest.
-  Pins.schedule(:unplug, greeting + 6 * 56)
+  Pins.schedule(:unplug, after_transfers(3 + 3))
   answer = probe.checked_write(0x2000, patch)
   expect answer.runs == [unchecked(0x2000, 6)] and answer.reason == :link_lost
 }

@@ -1,7 +1,9 @@
 import ../board { Board, Device }
 import ../pins { Pins }
 import ../twowire { Component, Probe, Stopped }
-import ./helpers { greeting, plain_board }
+import ./entries { entry_from_last, field_at }
+import ./helpers { plain_board }
+import ./timing { in_first_access_answer }
 
 const devices: List<Device> = [
   Device { name: "uart", kind: :fifo, start: 0x4000, size: 32 },
@@ -15,11 +17,11 @@ const listed: List<Component> = [
   Component { name: "sram", kind: :ram, start: 0x2000, size: 256, has_side_effects: false },
 ]
 
-// The board lays its entries out backward, 32 bytes apart.
-const first_entry: u32 = 0x8040
-const last_entry: u32 = 0x8000
+const table_start: u32 = 0x8000
+const first_entry: u32 = entry_from_last(2, table_start)
+const last_entry: u32 = entry_from_last(0, table_start)
 
-with Pins = Board.new(devices, block_size: 16, table_start: 0x8000)
+with Pins = Board.new(devices, block_size: 16, table_start: table_start)
 
 test "connecting lists the components in the order of their links" {
   probe = Probe.connect()
@@ -35,12 +37,13 @@ test "the list is the same whichever pulse goes wrong" {
 test "a table may be empty" with Pins = Board.new([]) { expect Probe.connect().components == [] }
 
 test "an unknown kind is kept, with its side effects" {
-  Pins.poke(last_entry + 2, [9, 0xff])
+  Pins.poke(field_at(last_entry, :kind), [9])
+  Pins.poke(field_at(last_entry, :flags), [0xff])
   expect Probe.connect().components[2] is Component { kind: :other(9), has_side_effects: true, .. }
 }
 
 test "a table that loops is refused, but the board can still be read" {
-  Pins.poke(last_entry + 12, first_entry.le_bytes())
+  Pins.poke(field_at(last_entry, :link), first_entry.le_bytes())
   expect Probe.connect() fails :loops(0x8040)
   var probe = Probe.connect_without_table()
   expect probe.read(first_entry, 2) == "TW".bytes
@@ -49,18 +52,18 @@ test "a table that loops is refused, but the board can still be read" {
 test "a link isn't followed if it's unaligned, at the very end, or into a register" {
   Pins.enqueue(0x4000, [1])
   address = each<u32>(0x2001, 0xffff_fff0, 0x4000, 0x3fec)
-  Pins.poke(last_entry + 12, address.le_bytes())
+  Pins.poke(field_at(last_entry, :link), address.le_bytes())
   expect Probe.connect() fails twowire.TableError.bad_link(address)
   expect Pins.queued(0x4000) == [1]
 }
 
 test "a link to missing memory names the fault" {
-  Pins.poke(last_entry + 12, u32(0x20f0).le_bytes())
+  Pins.poke(field_at(last_entry, :link), u32(0x20f0).le_bytes())
   expect Probe.connect() fails :unreadable(Stopped { reason: :fault, address: 0x2100, .. })
 }
 
 test "an entry needs its tag, and has to end within the address space" {
-  Pins.poke(last_entry + each<u32>(0, 8), [0xff; 4])
+  Pins.poke(field_at(last_entry, each(:tag, :size)), [0xff; 4])
   expect Probe.connect() fails :bad_entry(0x8000)
 }
 
@@ -82,7 +85,7 @@ test "a failure to connect says what's wrong with the table, and where" with Pin
     (0x3000, "can't read the component table: bus fault at 0x00003000"),
   )
 
-  Pins.poke(0xe000_0000 + 12, link.le_bytes())
+  Pins.poke(field_at(entries.last_entry, :link), link.le_bytes())
   expect why_connecting_fails() == text
 }
 
@@ -100,6 +103,6 @@ test "a plug that's pulled during discovery gives a failure, and never half a li
 test "a component's side effects reach to its last byte" {
   var probe = Probe.connect()
   Pins.enqueue(0x4000, [1, 2])
-  Pins.schedule(:flip, greeting + 66)  // The read's answer is lost.
+  Pins.schedule(:flip, in_first_access_answer)
   expect probe.read(each<u32>(0x4000, 0x401f), 1) == [1] and Pins.queued(0x4000) == [2]
 }

@@ -10,9 +10,6 @@ pub const hung: u32 = 0x3000_0000
 pub const fifo: u32 = 0x4000_000c  // The address register wraps after it.
 pub const top: u32 = 0xffff_fff0
 
-// The pulses with which each call begins, to ask which chip is there.
-pub const greeting = 56
-
 // No two bytes of the RAM are alike, so a byte from the wrong address always shows.
 pub fn pattern(from: Int, size: Size) -> List<u8> { List.filled_by(size, i => u8(from + i)) }
 

@@ -34,7 +34,8 @@ test "a snapshot of many hung devices gives one stalled span, and the clock stay
 test "a plug that's pulled during a wait is a lost link"
     with Pins = Board.new([slow(:rom, 0, 65_536, 1h)]) {
   var probe = Probe.connect_without_table()
-  Pins.schedule(:unplug, 300)
+  during_the_polls = 300
+  Pins.schedule(:unplug, during_the_polls)
   expect probe.read(0, each(4, 65_536)) fails Stopped { reason: :link_lost, address: 0, .. }
 }
 

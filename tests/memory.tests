@@ -1,7 +1,8 @@
 import ../board { Board, Device }
 import ../pins { Pins }
 import ../twowire { OutOfRange, Probe, Request, Stopped }
-import ./helpers { flash, greeting, hung, pattern, ram, ram_size, test_board, top }
+import ./helpers { flash, hung, pattern, ram, ram_size, test_board, top }
+import ./timing { greeting, transfer_pulses }
 
 with Pins = test_board()
 
@@ -108,7 +109,7 @@ fn transfers_for(requests: [Request]) -> Int {
   _ = probe.run(requests)
   spent = Pins.pulses - before
   expect probe.stats().pulses - counted == spent and Pins.clashes == 0
-  (spent - greeting).ceil_div(56)
+  (spent - greeting).ceil_div(transfer_pulses)
 }
 
 test "a batch costs a transfer for each access, one for each jump, and one to finish" {

@@ -4,7 +4,8 @@ import random
 import ../board { Board, Cable, Device, Mishap }
 import ../pins { Pins }
 import ../twowire { Probe, Reason, Request, Stopped }
-import ./helpers { greeting, is_requested, scatter_mishaps }
+import ./helpers { is_requested, scatter_mishaps }
+import ./timing { early_waking, greeting, in_command }
 
 // The RAM is followed by ROM, and then by nothing. Neither ends at a whole word.
 const ram_end = 70
@@ -159,9 +160,8 @@ test "four flips can forge a command, and any three of them can't" {
 }
 
 test "three flips near the end of a line reset can make the chip answer early, and do no harm" {
-  // The first flip costs an answer, and the line reset after that ends with pulse 112.
   var bench = Bench(0, 3, 0)
-  for pulse in [3, 107, 109, 115] { bench.target.schedule(:flip, Size(pulse)) }
+  for pulse in [in_command] + early_waking { bench.target.schedule(:flip, Size(pulse)) }
   expect bench.compare([:pop]) is none and bench.target.clashes == 4
 }
 

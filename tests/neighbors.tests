@@ -4,7 +4,8 @@ import random
 import ../board { Board, BusAccess, Device, DeviceKind }
 import ../pins { Pins }
 import ../twowire { Probe, Request, Stopped }
-import ./helpers { greeting }
+import ./entries { entry_from_last, field_at, last_entry }
+import ./timing { after_transfers }
 
 fn fifo_at(start: u32, size: u32) -> Device { Device { name: "fifo", kind: :fifo, start, size } }
 
@@ -47,16 +48,16 @@ test "a fault just past a register is reported there, with the register's bytes"
   expect Pins.queued(0x1000) == [7]
 }
 
-// The table's entry for the board's last device, when the board is given no other place for it.
-const last_entry: u32 = 0xe000_0000
-
 type Overlap = nothing | entry | mark
 
 test "a register that holds a whole word is read in one access, whatever overlaps it"
     with Pins = Board.new([fifo_at(0x1000, 4), fifo_at(0x5000, 1)]) {
   overlap = each(Overlap.all)
   Pins.enqueue(0x1000, [0x1122_3344, 5])
-  if overlap == :entry { Pins.poke(last_entry + 4, u32(0x1001).le_bytes()) }
+  if overlap == :entry {
+    Pins.poke(field_at(last_entry, :start), u32(0x1001).le_bytes())
+  }
+
   var probe = Probe.connect()
   expect (probe.components[1].start == 0x1001) == (overlap == :entry)
   if overlap == :mark { probe.mark_side_effects(0x1001, 1) }
@@ -65,7 +66,7 @@ test "a register that holds a whole word is read in one access, whatever overlap
   before = Pins.pulses
   expect probe.read_word(0x1000) == 0x1122_3344 and Pins.queued(0x1000) == [5]
   expect Pins.log() == [BusAccess { address: 0x1000, width: 4 }]
-    and Pins.pulses - before == greeting + 168
+    and Pins.pulses - before == after_transfers(3)
 }
 
 test "without a table, the probe knows no edges, and its marks don't make any" {
@@ -77,7 +78,7 @@ test "without a table, the probe knows no edges, and its marks don't make any" {
 }
 
 // Reading both FIFOs takes this many when nothing goes wrong.
-const pulses = greeting + 2 * 168
+const pulses = after_transfers(2 * 3)
 
 test "two registers are each read once, whichever pulse is flipped" {
   var probe = Probe.connect()
@@ -159,11 +160,11 @@ test "however devices are packed, each good byte is reached once, up to the firs
 }
 
 // The widths that the rule gives for a request, with these entries in the table.
-fn widths_for(entries: [(Size, Size)], start: Size, size: Size) -> List<Int> {
+fn widths_for(listed: [(Size, Size)], start: Size, size: Size) -> List<Int> {
   var widths = List<Int>(), address: Int = start
   while address < start + size {
     width = [4, 2, 1].first_where(width => {
-      held = entries.map(((first, count)) => {
+      held = listed.map(((first, count)) => {
         min(address + width, first + count) - max(address, first)
       })
 
@@ -183,15 +184,13 @@ test "accesses are as wide as the table allows, however its entries overlap and 
 ) {
   // One RAM takes any access. Its entry is emptied, and the spares' are rewritten to lie inside it.
   var rng = random.new(seed)
-  entries = draw_spans(edit rng, 5)
-  spares = List.filled_by(entries.size, i => fifo_at(u32(0x1000 + i), 1))
+  listed = draw_spans(edit rng, 5)
+  spares = List.filled_by(listed.size, i => fifo_at(u32(0x1000 + i), 1))
   var board = Board.new(spares + [Device { name: "ram", kind: :ram, start: 0, size: 32 }])
-  for nth, (start, size) in [(Size(0), Size(0))] + entries {
-    board.poke(last_entry + u32(32 * nth) + 3, concat([
-      [u8(rng.below(2))],
-      u32(start).le_bytes(),
-      u32(size).le_bytes(),
-    ]))
+  for nth, (start, size) in [(Size(0), Size(0))] + listed {
+    board.poke(field_at(entry_from_last(nth), :flags), [u8(rng.below(2))])
+    board.poke(field_at(entry_from_last(nth), :start), u32(start).le_bytes())
+    board.poke(field_at(entry_from_last(nth), :size), u32(size).le_bytes())
   }
 
   var probe = with Pins = edit board { Probe.connect() }
@@ -200,6 +199,6 @@ test "accesses are as wide as the table allows, however its entries overlap and 
     board.start_log()
     request = request_for(rng.chance(0.5), start, size)
     _ = with Pins = edit board { probe.run([request]) }
-    expect board.log().map(made => made.width) == widths_for(entries, start, size)
+    expect board.log().map(made => made.width) == widths_for(listed, start, size)
   }
 }

@@ -2,6 +2,7 @@ import ../board { Board, Device }
 import ../pins { Pins }
 import ../twowire { Options, Probe, Stopped }
 import ./helpers { flash, hung, pattern, ram, test_board }
+import ./timing { in_command }
 
 with Pins = test_board()
 
@@ -54,8 +55,8 @@ test "progress restores the attempts, so scattered errors never add up to a lost
 
 test "each batch starts with all of its attempts" {
   var probe = probe_with(2)
-  Pins.schedule(:flip, 3)
+  Pins.schedule(:flip, in_command)
   expect probe.write(flash, [1]) fails Stopped { reason: :fault, .. }
-  Pins.schedule(:flip, 3)
+  Pins.schedule(:flip, in_command)
   expect probe.read(ram, 4) == pattern(0, 4)
 }

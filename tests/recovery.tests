@@ -2,8 +2,9 @@ import ../board { Board, Device, Mishap }
 import ../driver/protocol
 import ../pins { Pins }
 import ../twowire { ConnectError, Probe, Request, Stopped }
-import ./helpers {
-  connected, fifo, flash, greeting, hung, pattern, plain_board, ram, ram_size, test_board,
+import ./helpers { connected, fifo, flash, hung, pattern, plain_board, ram, ram_size, test_board }
+import ./timing {
+  after_transfers, answer_end, early_waking, first_reset_end, greeting, in_command, transfer_pulses,
 }
 
 with Pins = copy connected.0
@@ -49,14 +50,14 @@ test "three flips in a row, or a loose plug, at any pulse change nothing" {
 }
 
 test "any three flips around the end of a line reset cause at most a short clash" {
-  // The first flip costs an answer. The line reset then ends with pulse 112, and identify follows.
-  first = each(100..119)
-  second = each(first + 1..120)
-  third = each(second + 1..121)
+  // They're among its last ones and its zero, and the `identify` that follows.
+  first = each(first_reset_end - 13..first_reset_end + 6)
+  second = each(first + 1..first_reset_end + 7)
+  third = each(second + 1..first_reset_end + 8)
   var probe = copy connected.1
-  for pulse in [3, first, second, third] { Pins.schedule(:flip, Size(pulse)) }
+  for pulse in [in_command, first, second, third] { Pins.schedule(:flip, Size(pulse)) }
   expect probe.read(ram, 4) == pattern(0, 4)
-  clashes = if [first, second, third] == [107, 109, 115] { 4 } else { 0 }
+  clashes = if [first, second, third] == early_waking { 4 } else { 0 }
   expect Pins.clashes == clashes and Pins.early_clashes == clashes
 }
 
@@ -86,11 +87,12 @@ test "a stall's address is exact, whichever pulse is flipped" {
 }
 
 test "an error in a long read costs a few transfers, and not the whole read" {
+  in_the_middle = 3000
   var probe = copy connected.1
   before = Pins.pulses
-  Pins.schedule(each(:flip, :reset), 3000)
+  Pins.schedule(each(:flip, :reset), in_the_middle)
   expect probe.read(ram, 240) == pattern(0, 240)
-  expect Pins.pulses - before <= (60 + 15 + 1 + 10) * 56
+  expect Pins.pulses - before <= (60 + 15 + 1 + 10) * transfer_pulses
 }
 
 test "each reset is counted once, even if the flag is hard to clear" {
@@ -105,7 +107,7 @@ test "each reset is counted once, even if the flag is hard to clear" {
 
 test "a reset is counted, even if the last one ended a batch" {
   var probe = copy connected.1
-  Pins.schedule(:reset, greeting + 2 * 56)
+  Pins.schedule(:reset, after_transfers(2))
   expect probe.read_word(fifo) fails Stopped { reason: :uncertain, .. }
   expect probe.stats().resets == 1
   Pins.schedule(:reset)
@@ -115,7 +117,7 @@ test "a reset is counted, even if the last one ended a batch" {
 
 test "a pulled plug stops a read where it got to, and the probe works once it's back" {
   var probe = copy connected.1
-  Pins.schedule(:unplug, greeting + 4 * 56)
+  Pins.schedule(:unplug, after_transfers(4))
   expect probe.read(ram, 16) fails Stopped {
     reason: :link_lost,
     address: 0x2000_0008,
@@ -165,12 +167,14 @@ test "a probe that's moved to another kind of board refuses to write to it" {
 
 test "a burst of noise that forges the identity once isn't taken for another board" {
   var probe = copy connected.1
-  Pins.schedule(:flip, 3)
+  Pins.schedule(:flip, in_command)
 
   // The unanswered command, a line reset and the start of `identify` come before its word.
   flips = protocol.seal(0) ^ protocol.seal(1)
   for bit in 0..40 {
-    if ((flips >> bit) & 1) == 1 { Pins.schedule(:flip, Size(15 + 98 + 15 + bit)) }
+    if ((flips >> bit) & 1) == 1 {
+      Pins.schedule(:flip, Size(first_reset_end + answer_end + bit))
+    }
   }
 
   expect probe.read(ram, 4) == pattern(0, 4)

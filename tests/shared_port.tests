@@ -4,7 +4,8 @@ import random
 import ../board { Board, Device, Mishap }
 import ../pins { Pins }
 import ../twowire { CutShort, Options, OutOfRange, Probe, Reason, Request, Stopped }
-import ./helpers { connected, data_at, fifo, flash, greeting, hung, is_requested, plain_board }
+import ./helpers { connected, data_at, fifo, flash, hung, is_requested, plain_board }
+import ./timing { after_transfers }
 
 const ram: Device = Device { name: "ram", kind: :ram, start: 0x2000, size: 2048 }
 const patch: List<u8> = [1, 2, 3, 4, 5, 6, 7, 8]
@@ -66,7 +67,7 @@ test "a probe that gave up after one flip leaves the next one a port that's safe
   board.enqueue(8, [7, 8])
   var first = with Pins = edit board { Probe.connect(Options { attempts: 1 }) }
   var second = with Pins = edit board { Probe.connect() }
-  board.schedule(:flip, Size(each(0..greeting + 4 * 56)))
+  board.schedule(:flip, Size(each(0..after_transfers(4))))
   with Pins = edit board {
     _ = first.read(0, 8) catch _ { [] }
     expect second.snapshot(0x6600_0010, 4).spans == [data_at(0x6600_0010, [0, 0, 0, 0])]

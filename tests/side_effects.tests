@@ -1,7 +1,11 @@
 import ../board { Board, Device }
 import ../pins { Pins }
 import ../twowire { Probe, Reason, Request, Stopped }
-import ./helpers { MovedCable, connected, fifo, flash, greeting, hung, ram }
+import ./entries { entry_from_last, field_at }
+import ./helpers { MovedCable, connected, fifo, flash, hung, ram }
+import ./timing {
+  after_transfers, answer_end, greeting, in_command, in_first_access_answer, in_word,
+}
 
 // Its component table marks the FIFO.
 with Pins = copy connected.0
@@ -35,8 +39,11 @@ test "a second mishap, while the probe asks what happened, doesn't repeat an acc
   Pins.enqueue(fifo, [11, 22])
 
   // These flip the address, the command and the answer.
-  Pins.schedule(:flip, Size(greeting + each(30, 58, 66)))
-  pulse = Size(greeting + each(67..500))
+  Pins.schedule(
+    :flip,
+    each(greeting + in_word, after_transfers(1) + in_command, in_first_access_answer),
+  )
+  pulse = Size(each(in_first_access_answer + 1..greeting + 500))
   Pins.schedule(each(:flip, :unplug), pulse)
   Pins.schedule(:plug_in, pulse + 3)
   if each(true, false) {
@@ -53,7 +60,7 @@ test "a parity flag that a later transfer set doesn't repeat an access that was 
   Pins.start_log()
 
   // These turn the fetch into a set_address, whose word never comes.
-  for bit in [2, 3, 6, 7] { Pins.schedule(:flip, Size(greeting + 2 * 56 + bit)) }
+  for bit in [2, 3, 6, 7] { Pins.schedule(:flip, Size(after_transfers(2) + bit)) }
   request = each<Request>(:read(ram, 4), :write(ram, [9]))
   expect probe.run([request]) fails Stopped { reason: :uncertain, .. }
   expect Pins.log().size == 1
@@ -62,7 +69,7 @@ test "a parity flag that a later transfer set doesn't repeat an access that was 
 test "after a reset at any pulse, a read is done once or reported as uncertain" {
   var probe = copy connected.1
   Pins.enqueue(fifo, [11, 22, 33])
-  if each(true, false) { Pins.schedule(:flip, greeting + 66) }
+  if each(true, false) { Pins.schedule(:flip, in_first_access_answer) }
   pulse = Size(each(0..greeting + 500))
   Pins.schedule(:reset, pulse)
   word = probe.read_word(fifo) catch Stopped(stopped) {
@@ -70,7 +77,7 @@ test "after a reset at any pulse, a read is done once or reported as uncertain" 
     expect Pins.queued(fifo) is [11, 22, 33] | [22, 33]
 
     // A reset before the address was accepted leaves no doubt.
-    expect pulse >= greeting + 15
+    expect pulse >= greeting + answer_end
     return
   }
 
@@ -79,7 +86,7 @@ test "after a reset at any pulse, a read is done once or reported as uncertain" 
 
 test "after a reset at any pulse, a write is done once or reported as uncertain" {
   var probe = copy connected.1
-  if each(true, false) { Pins.schedule(:flip, greeting + 66) }
+  if each(true, false) { Pins.schedule(:flip, in_first_access_answer) }
   Pins.schedule(:reset, Size(each(0..greeting + 500)))
   probe.write_word(fifo, 11) catch Stopped(stopped) {
     expect stopped.reason == :uncertain and Pins.queued(fifo) is [] | [11]
@@ -91,7 +98,7 @@ test "after a reset at any pulse, a write is done once or reported as uncertain"
 
 test "a lost link is told apart from an access that may have arrived" {
   var probe = copy connected.1
-  (pulse, reason) = each((0, Reason.link_lost), (greeting + 112, Reason.uncertain))
+  (pulse, reason) = each((0, Reason.link_lost), (after_transfers(2), Reason.uncertain))
   Pins.schedule(:unplug, Size(pulse))
   expect probe.write_word(fifo, 11) fails Stopped {
     reason,
@@ -106,15 +113,11 @@ test "a lost link is told apart from an access that may have arrived" {
 test "a move to another board never passes a write on to it, or hides one that arrived" {
   var probe = copy connected.1
   device = Device { name: "fifo", kind: :fifo, start: fifo, size: 4 }
-  pulse = each(-greeting..130)
-  var cable = MovedCable {
-    other: Board.new([device], part_number: 2),
-    pulses_left: greeting + pulse,
-  }
+  pulse = each(0..greeting + 130)
+  var cable = MovedCable { other: Board.new([device], part_number: 2), pulses_left: pulse }
 
-  // After the greeting, the chip's OK to the address ends with the 15th pulse, and the write's word
-  // with the 112th.
-  reason = if pulse < 15 { Reason.different_chip } else { Reason.uncertain }
+  // The write is in doubt once the chip has said OK to its address, and arrives a transfer later.
+  reason = if pulse < greeting + answer_end { Reason.different_chip } else { Reason.uncertain }
   with Pins = edit cable {
     expect probe.write_word(fifo, 11) fails Stopped {
       reason,
@@ -125,7 +128,8 @@ test "a move to another board never passes a write on to it, or hides one that a
   }
 
   with Pins = edit cable.other { Pins.pause(1000) }
-  expect cable.other.queued(fifo) == [] and Pins.queued(fifo).size == Int(pulse >= 112)
+  expect cable.other.queued(fifo) == []
+    and Pins.queued(fifo).size == Int(pulse >= after_transfers(2))
 }
 
 test "a marked register that faults or hangs is reported, whichever pulse is flipped" {
@@ -138,8 +142,8 @@ test "a marked register that faults or hangs is reported, whichever pulse is fli
 
 test "one marked byte protects its whole access, which isn't split at a fault" {
   // The probe doesn't know where the RAM ends: it has no table, or the RAM's entry is too long.
-  ram_entry: u32 = 0xe000_0080
-  Pins.poke(ram_entry + 8, u32(256).le_bytes())
+  ram_entry = entry_from_last(4)
+  Pins.poke(field_at(ram_entry, :size), u32(256).le_bytes())
   var probe = if each(true, false) { Probe.connect() } else { Probe.connect_without_table() }
   probe.mark_side_effects(ram + 255, 1)
   Pins.start_log()
@@ -162,6 +166,6 @@ test "a marked byte past a component's end doesn't hide the good bytes in its wo
 test "a FIFO that isn't marked does lose a value" {
   var probe = Probe.connect_without_table()
   Pins.enqueue(fifo, [11, 22])
-  Pins.schedule(:flip, greeting + 66)
+  Pins.schedule(:flip, in_first_access_answer)
   expect probe.read_word(fifo) == 22
 }

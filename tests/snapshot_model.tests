@@ -5,6 +5,7 @@ import random
 import ../board { Board, BusAccess, Device, DeviceKind }
 import ../pins { Pins }
 import ../twowire { Component, CutShort, Probe, Request, Snapshot, SpanKind }
+import ./entries { entry_from_last, field_at }
 import ./helpers { pull_plug_after, scatter_mishaps }
 
 // Each board's devices lie in this many bytes.
@@ -129,9 +130,9 @@ fn Bench.new(edit rng: random.Rng) -> Bench {
     if device.kind == :fifo { bytes.fill(0) } else { target.poke(device.start, bytes) }
     if rng.chance(0.25) {
       offset = rng.below(room)
-      entry = u32(0xe000_0000 + 32 * nth)
-      target.poke(entry + 4, u32(base + offset).le_bytes())
-      target.poke(entry + 8, u32(min(rng.below(16), room - offset)).le_bytes())
+      size = min(rng.below(16), room - offset)
+      target.poke(field_at(entry_from_last(nth), :start), u32(base + offset).le_bytes())
+      target.poke(field_at(entry_from_last(nth), :size), u32(size).le_bytes())
     }
   }
 

@@ -1,7 +1,8 @@
 import ../board { Board, BusAccess, Device }
 import ../pins { Pins }
 import ../twowire { CutShort, Difference, OutOfRange, Probe, Span, SpanKind }
-import ./helpers { connect_to, data_at, gap, greeting, small_board }
+import ./helpers { connect_to, data_at, gap, small_board }
+import ./timing { greeting }
 
 with Pins = small_board()
 

@@ -3,16 +3,15 @@
 import ../board { Board, BusAccess, Device }
 import ../pins { Pins }
 import ../twowire { Probe, Span }
-import ./helpers { connect_to, data_at, gap, greeting }
+import ./entries { field_at, last_entry }
+import ./helpers { connect_to, data_at, gap }
+import ./timing { greeting }
 
 fn hung_at(start: u32, size: u32) -> Device {
   Device { name: "hung", kind: :rom, start, size, latency: 5s }
 }
 
 fn ram_at(start: u32, size: u32) -> Device { Device { name: "ram", kind: :ram, start, size } }
-
-// The table's entry for the board's last device. The one before it has the next 32 bytes.
-const last_entry: u32 = 0xe000_0000
 
 test "a hung device costs one wait, or one for each block if it's unlisted"
     with Pins = Board.new([hung_at(0x3000, 4096), ram_at(0x4000, 4)]) {
@@ -34,7 +33,8 @@ test "a hung device costs one wait, or one for each block if it's unlisted"
 test "a stall in unlisted memory ends with its block, or where a listed component begins"
     with Pins = Board.new([ram_at(0x3010, 2), ram_at(0x3400, 1), hung_at(0x3000, 4)]) {
   // The hung device's entry is made empty, so it neither lists it nor has edges.
-  Pins.poke(last_entry + 4, [0x08, 0x30, 0, 0, 0, 0, 0, 0])
+  Pins.poke(field_at(last_entry, :start), u32(0x3008).le_bytes())
+  Pins.poke(field_at(last_entry, :size), u32(0).le_bytes())
   var probe = Probe.connect()
   expect probe.snapshot(0x3000, 0x14, explore: true).spans
     == [gap(:stalled, 0x3000, 0x10), data_at(0x3010, [0, 0]), gap(:refused, 0x3012, 2)]
@@ -46,7 +46,7 @@ test "a stall in unlisted memory ends with its block, or where a listed componen
 
 test "an edge inside the access that stalled doesn't cost another wait"
     with Pins = Board.new([hung_at(0x3000, 8), ram_at(0x5000, 1)]) {
-  Pins.poke(last_entry + 4, u32(0x3001).le_bytes())
+  Pins.poke(field_at(last_entry, :start), u32(0x3001).le_bytes())
   var probe = Probe.connect()
   before = Pins.elapsed()
   expect probe.snapshot(0x3000, 8).spans == [gap(:stalled, 0x3000, 8)]
@@ -57,7 +57,7 @@ test "an edge inside the access that stalled doesn't cost another wait"
 fn hung_byte_board() -> Board {
   hung = Device { ..hung_at(0x3000, 1), latency: 1h }
   var board = Board.new([hung, ram_at(0x3001, 3), ram_at(0x5000, 4)])
-  board.poke(last_entry + 4, u32(0x3000).le_bytes())
+  board.poke(field_at(last_entry, :start), u32(0x3000).le_bytes())
   board.poke(0x3001, [1, 2, 3])
   board
 }
@@ -83,7 +83,7 @@ test "a byte that stalls in a refused word gives the same spans, whichever pulse
 
 test "after a stall, the next component is read as wide as it can be, even in a refused word"
     with Pins = Board.new([hung_at(0x3001, 1), ram_at(0x3002, 2), ram_at(0x5000, 4)]) {
-  Pins.poke(last_entry + 4, u32(0x3000).le_bytes())
+  Pins.poke(field_at(last_entry, :start), u32(0x3000).le_bytes())
   var probe = Probe.connect()
   Pins.start_log()
   expect probe.snapshot(0x3000, 4).spans
