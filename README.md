@@ -1,15 +1,20 @@
 # twowire
 
-A bit-banged driver for a two-wire debug port, and a simulated board to run it against. It finds a
-chip's components, and reads and writes its memory in pipelined batches. It finds its place again
-after waits, parity errors and resets, and slows the clock on a bad cable as far as that helps. It can
-also [check that a write took](#checked-writes), and take a [snapshot](#snapshots) of a whole board,
-without touching its marked registers.
+This package lets a program read and write a board's memory through a debug port that has just a clock
+pin and a data pin. It toggles the pins itself, and finds its place again after a busy chip, a damaged
+bit or a reset. On a bad cable, it slows the clock as far as that helps. It never repeats an access to a
+register that has side effects, such as a FIFO, if the first one may have arrived.
 
-The chip and its [protocol](PROTOCOL.md) are invented. It's like Arm's SWD, but isn't compatible.
+It can also [check that a write took](#checked-writes), and take a [snapshot](#snapshots) of a whole
+board. Before you rely on it, read [its limits](#limits-and-what-to-do-about-them) and
+[what's proved](#whats-proved-and-whats-only-tested).
 
-## Using it
-Add the package to your project with `stet add DIR probes/twowire`, where DIR is this folder.
+The chip and its [protocol](PROTOCOL.md) are invented. The protocol is like Arm's SWD, but isn't
+compatible with it. The package comes with a simulated board, so you can try it without hardware.
+
+## Connecting, reading and writing
+Add the package to your project with `stet add DIR probes/twowire`, where DIR is this folder. Then save
+this program there as first.stet, and run `stet run first.stet`. The comments show what it prints.
 
 ```stet
 import probes/twowire { Probe, Stopped }
@@ -35,35 +40,44 @@ fn main() {
 }
 ```
 
-To use real pins, provide the five operations in [pins.stet](pins.stet) in place of the board.
-For a longer tour, with a bad cable and a reset, build the demo and run it:
-`stet build demo/main.stet -o tmp/demo && tmp/demo`.
+The probe uses whatever provides `Pins`, which here is the simulated board. To use real pins, provide the
+five operations in [pins.stet](pins.stet) in its place.
+
+`Probe.connect` finds a clock speed that the cable can carry, and reads the chip's table of *components*,
+which are its memories and registers. The table says which of them have side effects, and the probe
+*marks* those. You can then read and write at any address, with any alignment. The probe turns each
+request into *accesses*, which are reads or writes of 1, 2 or 4 bytes. It splits them where a listed
+component begins or ends, unless one component holds the whole access.
 
 | Call | What it does |
 |-|-|
-| `Probe.connect(options)` | Finds a clock speed, and reads the component table. `Options` has the clock's limits, and how long to keep trying. |
-| `Probe.connect_without_table(options)` | The same, for a board whose table is broken. Nothing is marked until you mark it, and no edges are known. |
-| `read`, `write`, `read_word`, `write_word` | Move bytes, at any alignment. An access is split where a listed component begins or ends, unless one component holds all of it. |
-| `run([:read(address, size), :write(address, bytes), …])` | Runs requests in order as one pipeline, and returns each one's bytes. |
-| `checked_write(address, bytes)` | Writes, reads back, and says which bytes took. |
-| `snapshot(address, size, explore: false)` | Reads all that it safely can of a range, and says why the rest has no data. |
-| `mark_side_effects(address, size)` | Marks registers, beyond those that the table marks. |
-| `components`, `component(name)`, `clock_hz()`, `stats()` | Say what the probe has found and met. |
+| `Probe.connect(options)` | It connects, and reads the table. `Options` has the clock's limits, the `patience` for one access and the number of `attempts`. |
+| `Probe.connect_without_table(options)` | It connects to a board whose table is broken. Nothing is marked until you mark it, and no edges are known. |
+| `read`, `write`, `read_word`, `write_word` | They move bytes, or one little-endian word. |
+| `run([:read(address, size), :write(address, bytes), …])` | It runs a *batch* of requests in order, as one pipeline, and returns each one's bytes. |
+| `checked_write(address, bytes)` | It writes, reads back, and says which bytes took. |
+| `snapshot(address, size, explore: false)` | It reads all that it safely can of a range, and says why the rest has no data. |
+| `mark_side_effects(address, size)` | It marks registers that the table doesn't. |
+| `components`, `component(name)`, `part_number()`, `clock_hz()`, `stats()` | They say what the probe has found and met. |
 
+### When a request stops
 A request that can't finish fails with `Stopped`, which has the address, and all that was read
 before it. Everything before that address was done, and nothing after its access was written. A request
 that runs past 0xffffffff fails its whole batch with `OutOfRange`, before anything is sent.
 
-| Its reason | The access at that address |
+| Reason | What became of the access at that address |
 |-|-|
-| `fault` | was refused by the board, and changed nothing. |
-| `stalled` | didn't finish in time, or is unmarked and resets never let it finish. It may have happened, or may yet if the order to abandon it was lost. |
-| `uncertain` | has side effects, and may have happened. A reset, a lost link or heavy noise hid the answer. |
-| `link_lost`, `different_chip` | didn't happen if it has side effects. A plain write may have. |
+| `fault` | The board refused it, and it changed nothing. |
+| `stalled` | It didn't finish in time, or it's unmarked and resets never let it finish. It may have happened, or may yet if the order to abandon it was lost. |
+| `uncertain` | It has side effects, and may have happened. A reset, a lost link or heavy noise hid the answer. |
+| `link_lost`, `different_chip` | The chip stopped answering, or another kind of chip answered. The access didn't happen if it has side effects, but a plain write may have. |
 
+### The simulated board
 A `Board` has RAM, ROM and FIFOs of any latency. `set_cable` adds noise or a slow edge, and
 `schedule` flips a bit, resets the chip or pulls the plug at the pulse that you choose.
 `make_stuck(address, size)` has bytes of RAM keep their values, though writes to them succeed.
+For a longer tour, with a bad cable and a reset, run
+`stet build demo/main.stet -o tmp/demo && tmp/demo` in this folder.
 
 ## Checked writes
 Worn or locked memory can accept a write and not keep it. A checked write tells you whether it took.
@@ -181,9 +195,11 @@ as Intel HEX, and leaves the other spans out.
   one, and carries on. Of two probes on a port, only the first to meet a reset counts it.
 - **Leave `attempts` at its default on a noisy cable.** The promises about noise suppose that. With
   fewer, noise sinks the clock.
-- **Use a short cable if a watchdog is fast.** After a loose plug, finding the clock's speed again needs
-  some 4,000 pulses between resets at the cable's best speed, or 15,000 with 1 bit in 500 wrong. With
-  fewer, a call may still end as `link_lost`. At 10 MHz, a millisecond is 10,000.
+- **Use a short, quiet cable if a watchdog is fast.** Finding the clock's speed needs some 4,000 pulses
+  between resets at the cable's best speed, or 15,000 with 1 bit in 500 wrong. At 10 MHz, a millisecond
+  is 10,000. With fewer, a call may end as `link_lost`, whether or not the plug was ever loose. With a
+  1 ms watchdog, a cable that settles in 350 ns and 1 bit in 500 wrong, 63 of 500 first reads ended so.
+  Connecting may fail on such a board too.
 - **If you distrust a table, use `connect_without_table`.** Nothing can be marked before connecting,
   so a bad link could lead the probe to read a register.
 - **Without a table, ask for each register in a request of its own.** The probe then knows no edges,
@@ -194,16 +210,19 @@ as Intel HEX, and leaves the other spans out.
 - **Mark memory whose accesses take many seconds, if the cable is noisy.** An unmarked access may be
   redone after a wire error, and so take several times as long. A marked one is waited for, and is only
   sent again when the chip shows that it never arrived.
-- **Read back what matters if the cable is very noisy.** Some damage gets past a word's check, as the
-  end of this page says. With 1 bit in 500 wrong, that's about one word in 30 million.
+- **Read back what matters if the cable is very noisy.** Some damage gets past a word's check, as
+  [explained below](#damage-that-cant-be-noticed). With 1 bit in 500 wrong, that's about one word in
+  30 million.
 
 ## What it costs
-A transfer is 56 pulses. A batch takes one for each access, one for each jump or block edge, and one
-to finish, as does a read that a write follows. An access with side effects takes three. Each call
-that needs the chip also takes one to ask which chip is there. Those counts are for a link that works.
-A call that loses its link takes about 2,000 pulses more to search for a speed and reset the line.
-Connecting takes 16 ms or more, since it spends some pulses at `slowest_hz`. Giving up on a pulled plug
-takes about 0.4 s, since the probe first tries every speed.
+A *transfer* is one command and its answer, and takes 56 pulses of the clock. A batch takes one transfer
+for each access, one for each jump or block edge, and one to finish, as does a read that a write follows.
+An access with side effects takes three. Each call that needs the chip also takes one to ask which chip
+is there.
+
+Those counts are for a link that works. Giving up on a pulled plug takes about 0.4 s, since the probe
+first tries every speed. About 2,000 of those pulses go to a last search for a speed and a reset of the
+line. Connecting takes 16 ms or more, since it spends some pulses at `slowest_hz`.
 
 On a good cable, a checked write takes no more pulses than a write and then a read of the same bytes.
 
@@ -226,14 +245,29 @@ With up to 1 bit in 500 wrong at every speed, the clock stays near the best spee
 speed isn't promised beyond that. From about 4 in 1,000 it sinks, though that cures nothing, so
 mend such a cable.
 
-## What's proved, and what's tested
+## What's proved, and what's only tested
+In short, these things are proved, going by what the chip answers:
+- Once connected, the probe reads and writes only the bytes that you asked for. Each byte that it returns
+  is the one that the chip gave for that address.
+- It never reaches a marked register more often than you asked it to.
+- When a request stops, everything before the address was done, and nothing after its access was written.
+- A snapshot never writes, and neither a snapshot nor a checked write reads a marked register.
+- Every call comes to an end, if your pins' operations do.
+
+It's only tested, on the simulated board, that calls succeed through waits, noise and resets, how fast
+they are, and that a chip behaves as the proofs suppose. Nothing has run on real hardware. Four or more
+wrong bits in one transfer can go unnoticed, and then the promises about the board don't hold. The rest
+of this section gives the details.
+
+### What the proofs go by
 A proof can't see the chip, only the pins. So the proofs keep a *ledger* of what the chip's answers
 mean, going by PROTOCOL.md. It says which accesses may have reached the bus, and which bytes the chip
-*confirmed* that it read or wrote. An *access* is one read or write of 1, 2 or 4 bytes. The ledger is in
-[driver/ledger.stet](driver/ledger.stet), and isn't compiled in.
+*confirmed* that it read or wrote. The ledger is in [driver/ledger.stet](driver/ledger.stet), and isn't
+compiled in.
 
-Proved for `run`, `read`, `write` and their word forms, for any requests and whatever the pins read.
-The exact rules are in [driver/rules.stet](driver/rules.stet).
+### What's proved of reads and writes
+These are proved for `run`, `read`, `write` and their word forms, for any requests and whatever the pins
+read. The exact rules are in [driver/rules.stet](driver/rules.stet).
 - An access is only sent when the chip's address register is known to hold its address. It lies
   inside a request, and a write carries just that request's bytes for its addresses.
 - No access crosses the edge of a listed component, unless another holds all of it. That accesses are
@@ -247,7 +281,8 @@ The exact rules are in [driver/rules.stet](driver/rules.stet).
 - `OutOfRange` is only given if a request runs past 0xffffffff, and then no pulse was sent. That it
   names the right request is only tested.
 
-Proved for `snapshot`, for any range, table and marks, and whatever the pins read. The exact rules are
+### What's proved of a snapshot
+These are proved for any range, table and marks, and whatever the pins read. The exact rules are
 in [driver/snapshot_rules.stet](driver/snapshot_rules.stet).
 - It sends only reads, inside its range, and none covers a marked, skipped or unlisted byte.
 - Its spans cover the range once, in order. None is empty, and neighbors differ in kind. One that's
@@ -260,8 +295,9 @@ in [driver/snapshot_rules.stet](driver/snapshot_rules.stet).
 Which addresses are called stalled is only tested, and so are the accesses' widths, the pulse counts,
 comparing and Intel HEX. The tests check snapshots of random boards and tables against a plain model.
 
-Proved for `checked_write`, for any bytes, table and marks, and whatever the pins read. The exact rules
-are in [driver/checked_rules.stet](driver/checked_rules.stet).
+### What's proved of a checked write
+These are proved for any bytes, table and marks, and whatever the pins read. The exact rules are
+in [driver/checked_rules.stet](driver/checked_rules.stet).
 - Its runs cover the write once, in order. None is empty, and neighbors differ in kind.
 - The chip confirmed the whole write first. Each good or wrong byte was then read from its own address.
   A good one came back as you wrote it, and a wrong one as the different value that you're given.
@@ -276,7 +312,7 @@ Just which bytes a stop leaves unchecked is only tested. So are the reason, the 
 `is_all_good`, the board's stuck bytes, and that wrong bytes aren't written again. The tests check
 random boards against a plain model.
 
-Also proved:
+### What else is proved
 - What `mark_side_effects` marks is marked for every later batch. So is each byte of each component
   that the table says has side effects, and `connect` follows the table's links to its end. That
   nothing else gets marked, and so skipped or left unchecked, is only tested.
@@ -287,13 +323,14 @@ Also proved:
 - A transfer drives its command's bits, and drives its word only after an OK. It hands on a word
   only if that passed its check. One, two or three flipped bits never turn a command, an answer or
   a word into another.
-- Connecting and every batch, checked write or snapshot come to an end, provided that the `Pins` operations do.
-  That doesn't say how soon.
+- Connecting and every batch, checked write or snapshot come to an end, provided that the `Pins`
+  operations do. That doesn't say how soon.
 - The driver pauses after each edge of the clock, for a half period that's within the clock's limits.
 - A faster clock only passes its trial if the chip answers eight times in a row at that speed. That
   the clock doesn't speed up without a pass is only tested.
 - No index or sum in the driver goes out of range, unless a 64-bit counter in `stats()` overflows.
 
+### What's only tested
 **The proofs stop at the ledger.** That a chip does what the ledger concludes is only tested, by
 random transfers and mishaps on the simulated board. So are the order of the clock's edges and the
 data, the line reset, that the driver's parity bits are the chip's, and that trying a clock that's too
@@ -309,11 +346,24 @@ driver never reaches one of its four calls of `panic`.
 Also only tested are that a read sees the writes before it and no later ones, components' names and
 kinds, the refusal of a bad table, `stats()`, when the clock changes speed, how long a noisy job takes,
 and a batch's pulse count. The tests put a flip, a reset or a pulled plug at every pulse of sample
-batches, and compare generated batches with a plain model. Nothing has run on real hardware.
+batches, and compare generated batches with a plain model.
 
-**Some damage can't be noticed.** The ledger may then be wrong, and the rules with it, with no warning:
-- Four or more wrong bits in one transfer. With 3 to 5 bits in 1,000 wrong at every speed, about one
+### Damage that can't be noticed
+In these cases the ledger may be wrong, and the rules with it, and you get no warning.
+- Four or more bits are wrong in one transfer. With 3 to 5 bits in 1,000 wrong at every speed, about one
   word in a million is wrong. On a worse cable many calls fail, but don't trust those that succeed.
   With 1 bit in 100 wrong, most one-word reads do succeed, and roughly one in 40,000 of them is wrong.
-- A reset or a pulled plug during a word, if noise also flips the word's stop bit.
-- A clock edge that the chip misses. The tests don't simulate that.
+- A reset or a pulled plug comes during a word, and noise also flips the word's stop bit.
+- The chip misses a clock edge. The tests don't simulate that.
+
+## Finding your way in the code
+[twowire.stet](twowire.stet) has the calls, driver/ does their work, and sim/ is the simulated board.
+[NOTES.md](NOTES.md) has the rules that must always hold.
+
+In the driver, a batch turns requests into accesses, going by the chart of what's known of the board. It
+gives them to the link, which talks to one chip. The link makes its transfers on the line, which keeps
+the clock within its limits, and the wire toggles the pins. [driver/policy.stet](driver/policy.stet)
+decides when to retry, wait, change speed and give up.
+
+The ledger, the rules, the simulated chip and the tests' models repeat the driver's logic on purpose, so
+that one slip can't change both. Keep them independent of the code that they check.
