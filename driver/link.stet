@@ -18,6 +18,7 @@ pub type Trouble =
   | stalled          // The chip stayed busy for too long, and was told to abandon its access.
   | different_chip   // The probe has been moved to another kind of board.
 
+// Whether to go on after a setback.
 pub type Verdict = retry | give_up
 
 pub type ConnectError = no_answer | unknown_chip(u32)

@@ -8,8 +8,9 @@
 // - It slows down when errors come too often, or when errors that it was putting up with have used
 //   half of the attempts.
 // - It tries the next faster speed after enough clean transfers, but only straight after progress.
-// - It searches all the speeds when the attempts run out, and when a reset or a stall finds that
-//   the clock has sunk. It gets one search for each progress or WAIT.
+// - It searches all the speeds when the attempts run out, and at the next setback after a reset or
+//   a stall has found that the clock has sunk. It gets one search for each progress or WAIT, and
+//   none while the clock is at its fastest.
 // - It gives up when the attempts have run out and no search finds a faster speed.
 
 import ./pace { Pace }
