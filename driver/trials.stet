@@ -15,7 +15,8 @@ pub type Occasion = connecting | recovering
 
 // Slows down until a speed passes its trial, or there's none slower.
 pub fn search(edit wire: Wire, edit speed: Pace, occasion: Occasion) {
-  claim has_only_tried(wire, old wire)
+  claim wire.ledger.has_only_woken(old wire.ledger)
+  claim has_counted_pulses(wire, old wire)
   claim speed.half_period_ns == speed.slowest_ns or has_just_passed(speed.half_period_ns)
   claim speed.has_limits_of(old speed) and speed.allows(wire.half_period_ns)
   claim before Pins.pause(nanoseconds) { (old speed).allows(nanoseconds) }
@@ -40,7 +41,8 @@ pub fn search(edit wire: Wire, edit speed: Pace, occasion: Occasion) {
 
 // Tries the speed that's one step faster, and returns true if it passes.
 pub fn try_next_speed(edit wire: Wire, speed: Pace) -> Bool {
-  claim has_only_tried(wire, old wire)
+  claim wire.ledger.has_only_woken(old wire.ledger)
+  claim has_counted_pulses(wire, old wire)
   claim if result { has_just_passed(speed.faster_ns()) }
   claim speed.allows(wire.half_period_ns)
   claim before Pins.pause(nanoseconds) { speed.allows(nanoseconds) }
@@ -48,9 +50,8 @@ pub fn try_next_speed(edit wire: Wire, speed: Pace) -> Bool {
   trial(edit wire, speed.faster_ns(), speed.half_period_ns, speed.chances()) == trial_rounds
 }
 
-// All that the wire has done is to wake the chip and ask who's there, with each pulse counted.
-spec fn has_only_tried(now: Wire, before: Wire) -> Bool {
-  now.ledger.has_only_woken(before.ledger) and wire.are_all_counted(now.pulses - before.pulses)
+spec fn has_counted_pulses(now: Wire, before: Wire) -> Bool {
+  wire.are_all_counted(now.pulses - before.pulses)
 }
 
 // Whether the latest chance at this speed had eight clean rounds.
@@ -61,7 +62,8 @@ pub spec fn has_just_passed(half_period_ns: Size) -> Bool {
 // Returns the most clean rounds in a row from any of its chances. It passes if that's all of them.
 fn trial(edit wire: Wire, trial_ns: Size, trusted_ns: Size, chances: Int) -> Int {
   proved require trial_ns <= trusted_ns
-  claim has_only_tried(wire, old wire)
+  claim wire.ledger.has_only_woken(old wire.ledger)
+  claim has_counted_pulses(wire, old wire)
   claim before Pins.pause(nanoseconds) { trial_ns <= nanoseconds <= trusted_ns }
 
   var most = clean_rounds(edit wire, trial_ns, trusted_ns)
@@ -86,7 +88,8 @@ fn clean_rounds(edit wire: Wire, trial_ns: Size, trusted_ns: Size) -> Int {
       and every Wire.transfer(_, _, _) returned reply { reply is :ok(_) }
   }
 
-  claim has_only_tried(wire, old wire)
+  claim wire.ledger.has_only_woken(old wire.ledger)
+  claim has_counted_pulses(wire, old wire)
   claim before Pins.pause(nanoseconds) { trial_ns <= nanoseconds <= trusted_ns }
 
   wire.half_period_ns = trusted_ns
