@@ -342,9 +342,6 @@ fn Link.request(edit self, command: Command, word: u32 = 0) -> u32 fails Trouble
     decreases @tries().patience
     invariant @ledger() == ready or @ledger() == ready.after(command, word, :wait)
 
-    // The prover finds this by itself, but slowly.
-    invariant @address is none or command is :fetch | :locate_table
-
     proof ledger.waiting_again_changes_nothing(ready, command, word)
     match @transfer(command, word) {
       :ok(received) => {
@@ -369,6 +366,7 @@ fn Link.identify(edit self) fails Trouble {
   proved require not @is_identified()
   claim @ledger().has_only_woken(old @ledger()) and @is_identified() == succeeds
   claim if fails { fails :noise | :different_chip }
+  claim @address is none
 
   if @contact == :lost { @line.reset(@policy.speed) }
   @contact = :lost  // Unless our chip answers.
@@ -435,6 +433,7 @@ fn Link.transfer(edit self, command: Command, word: u32 = 0) -> Reply {
   proved require @address is none or command is :fetch | :locate_table
   claim @ledger() == (old @ledger()).after(command, word, result)
   claim @is_identified() == (result != :no_answer)
+  claim @address is none or @address == old @address
   claim if result is :damaged_word { command.word_from == :chip }
 
   reply = @line.transfer(@policy.speed, command, word)
